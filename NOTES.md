@@ -1,0 +1,32 @@
+# Notes
+
+## Open questions
+- **Should a shortage at one volcano stop work everywhere?** The brief says that *every* volcano has to keep enough sensors, and the app takes that literally. On a day when one volcano is short, no downtime is confirmed, even at a station that has nothing to do with it.
+- **May an overdue booking be given a new last day?** For now it may not, since others could then plan on a station that nobody has reported restored.
+- **Do radio links work both ways?** For now they don't. "A reaches B" lets A send to B, and the way back has to be listed too.
+
+## Rules that always hold
+1. Downtime is confirmed only if every volcano keeps enough sensors connected on every day of it. That goes for moving or extending a booking too.
+2. A sensor is connected if a chain of stations that are all on leads from its own to the observatory. It counts once for each volcano that it watches, however many chains there are.
+3. Two requests that are safe separately but unsafe together are never both confirmed.
+4. A station is off from its booking's first day until someone reports it restored. Once it's overdue, it counts as off on every day to come.
+5. A booking that has begun can't be canceled, and keeps its first day. One that's restored or canceled never changes again.
+6. Nobody books a day that has passed, or a day on which that station is already off.
+7. A booking that's no longer safe is flagged, and stays booked until a person moves or cancels it.
+8. The log is only ever added to.
+
+| Who | Sees | Does |
+|-|-|-|
+| A visitor | The sign-in form | Nothing. People join by invitation |
+| A technician | The network, every booking and the log | Books downtime in their own name. Moves, cancels and reports on their own bookings |
+| A duty scientist | That, and people's email addresses | That, for anyone's booking. Edits volcanoes, stations and sensors. Invites and disables technicians |
+| An admin | The same | That, and gives out roles |
+
+## Other rules
+- Days are Iceland's, which keeps UTC all year. A booking includes its first and last days, and lasts at most 90.
+- A request is confirmed or refused at once. A refused one isn't kept.
+- Giving up days of a booking is always allowed, even if what's left is still unsafe.
+- A station counts as on as soon as it's reported restored. A past day shows every station that was off for any part of it, on the network as it's listed now.
+- If a booking begins while an earlier one for that station is overdue, each needs its own report.
+- A change to the network or to a requirement is never refused because of the bookings that it makes unsafe.
+- A volcano needs from 0 to 99 sensors, which may be more than it has.
