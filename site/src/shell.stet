@@ -1,0 +1,37 @@
+// The frame around the screens of someone who is signed in.
+import avatar { Avatar }
+import icons { Icon }
+import router
+import widgets/menus
+import ../../src/account
+import ./layout { Layout }
+
+pub view Shell(children: view()) in Layout {
+  live me = await Server.account.me()
+
+  // Shows what other people have done meanwhile.
+  task live { await Server.follow_changes() }
+
+  <div class="shell">
+    <header>
+      <a class="brand" href="/"><Icon name={icons.mountain}/>"Station Downtime"</a>
+      <nav>
+        <a href="/" aria-current={current("")}><Icon name={icons.radio_tower}/>"Network"</a>
+      </nav>
+      <menus.Menu class="ghost" aria-label="Account menu">
+        view label() {
+          <Avatar name={@me.name}/> <span class="wide-only">{@me.name}</span>
+        }
+        <menus.MenuLink href="/account">"Your account"</menus.MenuLink>
+        if @me.is_scientist { <menus.MenuLink href="/people">"People"</menus.MenuLink> }
+        <menus.MenuItem on.click={Server.sign_out("/")}>"Sign out"</menus.MenuItem>
+      </menus.Menu>
+    </header>
+    children()
+  </div>
+}
+
+// Marks the link to the part of the app that's open.
+fn current(section: Str) -> Literal? {
+  if (router.segments().first() else "") == section { "page" } else { none }
+}
