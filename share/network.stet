@@ -12,5 +12,47 @@ pub data Volcano { name: Name, required: Requirement }
 
 pub Volcano is Json
 
+// Degrees north and west, within what the map of Iceland shows.
+pub type North = F64 where 63.0 <= it <= 67.0, "Enter a latitude in Iceland, from 63 to 67."
+pub type West = F64 where 13.0 <= it <= 25.0, "Enter a longitude in Iceland, from 13 to 25."
+
+// This stands for the observatory among the ids that a station reaches.
+pub const observatory = "observatory"
+
+// `reaches` has the ids of those that it can send to.
+pub data Station { name: Name, north: North, west: West, reaches: List<Text> = [] }
+
+pub Station is Json
+
+pub table Instrument | label: Str {
+  seismometer        | "Seismometer"
+  gps                | "GPS"
+  tiltmeter          | "Tiltmeter"
+  strainmeter        | "Strainmeter"
+  gas                | "Gas sensor"
+  river_gauge        | "River gauge"
+  camera             | "Camera"
+  other              | "Other"
+}
+
+// A sensor is wired to one station, and may watch several volcanoes.
+pub data Sensor {
+  name: Name,
+  instrument: Instrument = :seismometer,
+  station_id: Text,
+  volcano_ids: List<Text> = [],
+}
+
+pub Sensor is Json
+
 // Each map is by id.
-pub data Network { volcanoes: Map<Text, Volcano> = Map() }
+pub data Network {
+  volcanoes: Map<Text, Volcano> = Map(),
+  stations: Map<Text, Station> = Map(),
+  sensors: Map<Text, Sensor> = Map(),
+}
+
+pub fn Network.station_name(self, id: Str) -> Text {
+  if id == observatory { return "Observatory" }
+  @stations.get(id)?.name else "A removed station"
+}

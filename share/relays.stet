@@ -1,0 +1,93 @@
+// Traces which stations can get their readings to the observatory while others are off.
+import ./network { Network, observatory }
+
+// Returns the connected stations, with how many radio hops each is from the observatory, which is
+// among them with 0.
+pub fn trace_hops(listed: Network, off: [Text]) -> Map<Text, Int> {
+  claim result.get(observatory) == 0
+  claim every id, _ in result { has_way_on(listed, off, result, id) }
+  claim every id, station in listed.stations {
+    if not off.has(id) and station.reaches.any(next => result.has(next)) { result.has(id) }
+  }
+
+  var hops = Map<Text, Int>(), distance = 0
+  hops[observatory] = 0
+  loop {
+    invariant every _, count in hops { 0 <= count <= distance }
+
+    distance += 1
+    var has_grown = false
+    for id, station in listed.stations {
+      invariant every _, count in hops {
+        0 <= count <= distance and (has_grown or count < distance)
+      }
+
+      invariant has_grown or every done, other in listed.stations {
+        _rest.has(done)
+          or off.has(done)
+          or hops.has(done)
+          or every next in other.reaches { not hops.has(next) }
+      }
+
+      if off.has(id) or hops.has(id) { continue }
+      if station.reaches.any(next => is_nearer(hops, next, distance)) {
+        hops[id] = distance
+        has_grown = true
+      }
+    }
+
+    if not has_grown { return hops }
+  }
+}
+
+fn is_nearer(hops: Map<Text, Int>, id: Str, distance: Int) -> Bool {
+  hops.get(id) is some(count) and 0 <= count < distance
+}
+
+// Whether `id` is the observatory, or a station that's on and reaches a nearer one.
+spec fn has_way_on(listed: Network, off: [Text], hops: Map<Text, Int>, id: Text) -> Bool {
+  id == observatory
+    or (not off.has(id)
+      and listed.stations.get(id) is some(station)
+      and hops.get(id) is some(distance)
+      and any next in station.reaches { is_nearer(hops, next, distance) })
+}
+
+// Returns a shortest chain from a station to the observatory, with both ends. It's empty if the
+// station isn't connected.
+pub fn route(listed: Network, hops: Map<Text, Int>, id: Str) -> List<Text> {
+  var chain = List<Text>(), here = Text(id)
+  while hops.get(here) is some(distance) {
+    chain.push(here)
+    station = listed.stations.get(here) else break
+    here = station.reaches.first_where(next => is_nearer(hops, next, distance))
+      else panic("a connected station reaches a nearer one")
+  }
+
+  chain
+}
+
+// Goes through the sensors and not the chains, so none can be counted twice.
+pub fn connected_sensors(listed: Network, hops: Map<Text, Int>, volcano_id: Str) -> Int {
+  listed.sensors.count((_, sensor) => {
+    sensor.volcano_ids.has(volcano_id) and hops.has(sensor.station_id)
+  })
+}
+
+// ## What tracing means
+
+// Whether each of these stations is on and reaches the next, and the last is the observatory.
+spec fn is_chain(listed: Network, off: [Text], chain: [Text]) -> Bool {
+  if chain.size <= 1 { return chain.size == 1 and chain[0] == observatory }
+  not off.has(chain[0])
+    and listed.stations.get(chain[0]) is some(station)
+    and station.reaches.has(chain[1])
+    and is_chain(listed, off, chain[1..])
+}
+
+// No station that has a working chain is ever called silent, however long the chain is.
+pub proof fn finds_every_chain(listed: Network, off: [Text], chain: [Text]) {
+  claim if is_chain(listed, off, chain) { trace_hops(listed, off).has(chain[0]) }
+
+  if chain.size > 1 { finds_every_chain(listed, off, chain[1..]) }
+}
