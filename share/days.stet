@@ -1,0 +1,33 @@
+// Days in Iceland, which keeps UTC all year.
+import time
+
+// A day is its number, which is easier to count with than a date.
+pub type Day = time.DayNumber
+
+// A run of days, including both ends.
+pub data Span { first: Day, last: Day } where first <= last
+
+pub fn Span.length(self) -> Int { @last - @first + 1 }
+
+pub fn day_at(moment: Moment) -> Day { time.date(moment).day_number() }
+
+pub fn date_of(day: Day) -> time.Date { time.Date.from_day_number(day) }
+
+pub fn day_text(day: Day) -> Text {
+  date = date_of(day)
+  "{date.day} {time.month_names[date.month - 1].first_bytes(3)}"
+}
+
+// Says no more than it has to, as in "3–5 Mar".
+pub fn Span.text(self) -> Text {
+  (from, to) = (date_of(@first), date_of(@last))
+  if from == to { return day_text(@first) }
+  if from.year_month() == to.year_month() { return "{from.day}–{day_text(@last)}" }
+  "{day_text(@first)} – {day_text(@last)}"
+}
+
+pub fn Span.text_with_year(self) -> Text { "{@text()} {date_of(@last).year}" }
+
+expect Span { first: 0, last: 0 }.text_with_year() == "1 Jan 1970"
+expect Span { first: 2, last: 4 }.text() == "3–5 Jan"
+expect Span { first: 30, last: 31 }.text() == "31 Jan – 1 Feb"

@@ -1,0 +1,66 @@
+// What the bookings do to the network, day by day. The server decides by these functions, and the
+// page draws by them.
+import ./days { Day, Span }
+import ./downtime { Booking }
+import ./network { Network }
+import ./relays
+
+// The bookings are by id.
+pub data Plan { network: Network, bookings: Map<Text, Booking> = Map(), today: Day }
+
+pub fn Plan.stations_off(self, day: Int) -> List<Text> {
+  claim every _, booking in @bookings {
+    if booking.keeps_off(day, @today) { result.has(booking.station_id) }
+  }
+
+  claim every id in result {
+    any _, booking in @bookings { booking.station_id == id and booking.keeps_off(day, @today) }
+  }
+
+  var off = List<Text>()
+  for _, booking in @bookings {
+    if booking.keeps_off(day, @today) and not off.has(booking.station_id) {
+      off.push(booking.station_id)
+    }
+  }
+
+  off
+}
+
+pub fn Plan.hops_on(self, day: Int) -> Map<Text, Int> {
+  relays.trace_hops(@network, @stations_off(day))
+}
+
+pub fn Plan.is_safe_on(self, day: Int) -> Bool {
+  hops = @hops_on(day)
+  @network.volcanoes.all((id, volcano) => {
+    relays.connected_sensors(@network, hops, id) >= volcano.required
+  })
+}
+
+// Whether every volcano keeps enough sensors on each of these days that hasn't passed.
+pub fn Plan.is_safe_throughout(self, span: Span) -> Bool {
+  claim result == every day in max(span.first, @today)..span.last + 1 {
+    every id, volcano in @network.volcanoes {
+      relays.connected_sensors(@network, @hops_on(day), id) >= volcano.required
+    }
+  }
+
+  for day in max(span.first, @today)..span.last + 1 {
+    if not @is_safe_on(day) { return false }
+  }
+
+  true
+}
+
+// Returns another booking that has the same station off on one of this one's remaining days.
+pub fn Plan.clash(self, id: Str, booking: Booking) -> Booking? {
+  for other_id, other in @bookings {
+    if other_id == id or other.station_id != booking.station_id { continue }
+    for day in max(booking.span.first, @today)..=booking.span.last {
+      if other.keeps_off(day, @today) { return other }
+    }
+  }
+
+  none
+}

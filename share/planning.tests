@@ -1,0 +1,45 @@
+import ./network { small_network }
+
+pub fn booking(station_id: Str, first: Day, last: Day) -> Booking {
+  Booking { station_id, technician_id: "tor", work: "Batteries", span: Span { first, last } }
+}
+
+// Each booking's id is its station's. Day 0 is 1 January.
+pub fn plan_on(today: Day, bookings: List<Booking>) -> Plan {
+  Plan { network: small_network(), bookings: Map.of(bookings, it => (it.station_id, it)), today }
+}
+
+fn days_off(plan: Plan) -> List<Int> {
+  List.filled_by(10, day => day).filter(day => plan.stations_off(day).has("east"))
+}
+
+test "a station is off from its first day to its last, and for good once it's overdue" {
+  east = booking("east", 3, 5)
+  expect days_off(plan_on(each(0, 3, 5), [east])) == [3, 4, 5]
+  expect days_off(plan_on(6, [east])) == [3, 4, 5, 6, 7, 8, 9]
+  expect plan_on(6, [east]).stations_off(2_000_000) == ["east"]
+}
+
+test "a restored station is on at once, and past days still show when it was off" {
+  late = Booking { ..booking("east", 3, 5), status: :restored(7) }
+  expect days_off(plan_on(7, [late])) == [3, 4, 5, 6]
+  expect days_off(plan_on(8, [late])) == [3, 4, 5, 6, 7]
+  expect days_off(plan_on(4, [Booking { ..late, status: :restored(3) }])) == [3]
+  expect days_off(plan_on(each(0, 9), [Booking { ..late, status: :canceled }])).is_empty()
+}
+
+test "two bookings that are safe separately are unsafe if they share even one day" {
+  (east, week) = (booking("east", 3, 5), Span { first: 0, last: 9 })
+  expect plan_on(0, [east, booking("west", 6, 8)]).is_safe_throughout(week)
+  expect not plan_on(0, [east, booking("west", 5, 8)]).is_safe_throughout(east.span)
+  expect not plan_on(0, [east, booking("west", 1, 3)]).is_safe_throughout(east.span)
+  expect not plan_on(0, [east, booking("west", 4, 4)]).is_safe_throughout(east.span)
+}
+
+test "a booking clashes with one that has its station off, but not with itself" {
+  east = booking("east", 3, 5)
+  expect plan_on(0, [east]).clash("new", booking("east", 5, 6)) == east
+  expect plan_on(0, [east]).clash("new", booking("east", 6, 7)) is none
+  expect plan_on(0, [east]).clash("east", booking("east", 5, 6)) is none
+  expect plan_on(6, [east]).clash("new", booking("east", 50, 51)) == east
+}
