@@ -56,3 +56,10 @@ pub fn Network.station_name(self, id: Str) -> Text {
   if id == observatory { return "Observatory" }
   @stations.get(id)?.name else "A removed station"
 }
+
+// Whether everything that a station or a sensor names is listed.
+pub fn Network.is_complete(self) -> Bool {
+  @stations.all((_, station) => station.reaches.all(id => id == observatory or @stations.has(id)))
+    and @sensors.all((_, sensor) => @stations.has(sensor.station_id))
+    and @sensors.all((_, sensor) => sensor.volcano_ids.all(id => @volcanoes.has(id)))
+}

@@ -5,7 +5,10 @@ import ./account
 import ./account_mail
 import ./people
 import ./reset
+import ./schedule
+import ./sensors
 import ./state { database }
+import ./stations
 import ./volcanoes
 
 // To keep one user from filling the server, add `calls_per_tenant` (`stet doc OVERLOAD`).
@@ -20,6 +23,9 @@ pub fn add(edit router: backend.Router) {
   account.add_routes(edit router)
   people.add_routes(edit router)
   reset.add_routes(edit router)
+  schedule.add_routes(edit router)
+  sensors.add_routes(edit router)
+  stations.add_routes(edit router)
   volcanoes.add_routes(edit router)
   backend.add_sign_out(edit router, database)
   router.background(() => account_mail.send_codes(database))

@@ -3,7 +3,7 @@
 import server/members
 import server/saved_state
 import server/store
-import ../share/network { Network, Volcano }
+import ../share/network { Network, Sensor, Station, Volcano, observatory }
 import ./roles { Role }
 
 // A form shows the message that follows each `where`.
@@ -14,12 +14,22 @@ pub type UserName = Text
 pub type State {
   // By user id. Show these to others, and not email addresses.
   pub names: store.Table<Text, UserName> = store.Table(),
-  pub volcanoes: store.Table<Text, Volcano> = store.Table(),  // by id
+
+  // The rest are by id.
+  pub volcanoes: store.Table<Text, Volcano> = store.Table(),
+  pub stations: store.Table<Text, Station> = store.Table(),
+  pub sensors: store.Table<Text, Sensor> = store.Table(),
 }
 
 pub State is store.Tables
 
-pub fn State.network(self) -> Network { Network { volcanoes: @volcanoes.all().to_map() } }
+pub fn State.network(self) -> Network {
+  Network {
+    volcanoes: @volcanoes.all().to_map(),
+    stations: @stations.all().to_map(),
+    sensors: @sensors.all().to_map(),
+  }
+}
 
 pub const database = saved_state.Database<State>.new()
 
@@ -43,7 +53,7 @@ pub State is saved_state.Stored {
   // nothing is saved. state.tests breaks each on purpose.
   fn rules(before: State, after: State, edit tx: saved_state.Tx) {
     // A new table won't compile until it's listed here. Give it a rule, or write `name: _`.
-    State { names, volcanoes } = after
+    State { names, volcanoes, stations, sensors } = after
 
     only_own_name = names.all_changes(before.names, (member_id, _, _) => member_id == tx.user_id)
     tx.guard_rule(
@@ -52,9 +62,15 @@ pub State is saved_state.Stored {
     )
 
     is_same_network = volcanoes.all_changes(before.volcanoes, (_, _, _) => false)
+      and stations.all_changes(before.stations, (_, _, _) => false)
+      and sensors.all_changes(before.sensors, (_, _, _) => false)
     tx.guard_rule(
       "only a duty scientist edits the network",
       is_same_network or tx.role >= Role.scientist.rank(),
     )
+  }
+
+  fn invariants(_before: State, after: State, edit checks: saved_state.Checks) {
+    checks.guard_rule("links and sensors name only what's listed", after.network().is_complete())
   }
 }

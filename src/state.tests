@@ -1,9 +1,19 @@
 // These tests break each rule in `State.rules` on purpose. The mutations never do, so nothing else
-// would notice if a rule were weakened or removed. The same works for a rule that you add.
+// would notice if a rule were weakened or removed.
+import ../share/network { small_network }
 
-// Returns whether the rules let `user_id` make this edit.
+fn sample_state() -> State {
+  listed = small_network()
+  var db = State {}
+  for id, volcano in listed.volcanoes { db.volcanoes.put(id, volcano) }
+  for id, station in listed.stations { db.stations.put(id, station) }
+  for id, sensor in listed.sensors { db.sensors.put(id, sensor) }
+  db
+}
+
+// Returns whether the rules let `user_id` make this edit to `sample_state`.
 fn is_allowed(user_id: Str, role: Int = 0, make_edit: fn(edit State)) -> Bool {
-  before = State {}
+  before = sample_state()
   var after = copy before, tx = saved_state.fake_tx(user_id, Moment.epoch(), role)
   make_edit(edit after)
   saved_state.run_rules(before, after, edit tx)
@@ -17,7 +27,18 @@ test "only staff can set someone else's name" {
 }
 
 test "only a duty scientist edits the network" {
-  hekla = Volcano { name: "Hekla", required: 1 }
+  hekla = Volcano { name: "Hekla", required: 0 }
   expect is_allowed("sif", Role.scientist.rank(), db => db.volcanoes.put("hekla", hekla))
   expect not is_allowed("tor", db => db.volcanoes.put("hekla", hekla))
+  expect not is_allowed("tor", db => db.sensors.remove("k1"))
+  expect not is_allowed("tor", db => { _ = db.stations.update("east", it => it.reaches.clear()) })
+}
+
+test "links and sensors name only what's listed" {
+  expect not is_allowed(
+    "sif",
+    Role.scientist.rank(),
+    db => db.stations.remove(each("west", "farm")),
+  )
+  expect not is_allowed("sif", Role.scientist.rank(), db => db.volcanoes.remove("hekla"))
 }

@@ -1,14 +1,14 @@
 // The volcanoes, and how many sensors each needs.
-import ../../src/volcanoes
+import ../../src/schedule
 import ./shell { Shell }
 
 view VolcanoesScreen() at "/" in Shell {
-  live network = await Server.volcanoes.list()
+  live plan = await Server.schedule.plan()
 
   <main class="flow">
     <h1>"Volcanoes"</h1>
     <ul class="list">
-      for id, volcano in @network.volcanoes key id {
+      for id, volcano in @plan.network.volcanoes key id {
         <li>"{volcano.name} needs {volcano.required}"</li>
       }
     </ul>
