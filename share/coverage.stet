@@ -1,0 +1,91 @@
+// Explains a plan to people: which sensors are silent, which volcanoes are short, and why.
+import graph
+import ./days { Day, Span }
+import ./downtime { Booking }
+import ./network { Sensor }
+import ./planning { Plan }
+import ./relays
+
+// One volcano on one day. `silent` has those of its sensors that aren't connected.
+pub data Coverage { key id: Text, name: Text, required: Int, connected: Int, silent: List<Sensor> }
+
+pub type Margin = short | tight | spare
+
+pub fn Coverage.margin(self) -> Margin {
+  if @connected < @required { :short } else if @connected == @required { :tight } else { :spare }
+}
+
+pub fn on_day(plan: Plan, day: Int) -> List<Coverage> {
+  hops = plan.hops_on(day)
+  silent = plan.network.sensors.values().filter(sensor => not hops.has(sensor.station_id))
+  var covered = List<Coverage>()
+  for id, volcano in plan.network.volcanoes {
+    covered.push(Coverage {
+      id,
+      name: volcano.name,
+      required: volcano.required,
+      connected: relays.connected_sensors(plan.network, hops, id),
+      silent: silent.filter(sensor => sensor.volcano_ids.has(id)),
+    })
+  }
+
+  covered
+}
+
+// Returns the stations that are off, and that these sensors' readings could otherwise go through.
+pub fn blockers(plan: Plan, day: Int, sensors: [Sensor]) -> List<Text> {
+  onward = graph.reachable(sensors.map(sensor => sensor.station_id), id => {
+    plan.network.stations.get(id)?.reaches else []
+  })
+
+  plan.stations_off(day).filter(id => onward.has(id))
+}
+
+// A run of days on which a volcano is short in the same way.
+pub data Shortage { span: Span, volcano: Coverage, blockers: List<Text> }
+
+pub fn Shortage.text(self) -> Text {
+  sensors = @volcano.connected.with_noun("sensor", "sensors")
+  "{@volcano.name} has {sensors} connected on {@span.text()}, and needs {@volcano.required}."
+}
+
+// Returns the shortages on those of these days that haven't passed, earliest first.
+pub fn shortages(plan: Plan, span: Span) -> List<Shortage> {
+  var found = List<Shortage>()
+  for day in max(span.first, plan.today)..=span.last {
+    for volcano in on_day(plan, day).filter(it => it.margin() is :short) {
+      blocking = blockers(plan, day, volcano.silent)
+      continued = found.find_where(it => {
+        it.span.last == day - 1 and it.volcano == volcano and it.blockers == blocking
+      })
+
+      match continued {
+        some(at) => found[at].span.last = day
+        none =>
+          found.push(Shortage { span: Span { first: day, last: day }, volcano, blockers: blocking })
+      }
+    }
+  }
+
+  found
+}
+
+// Why a booking needs attention. One that `overlaps` a shortage wouldn't be confirmed now either,
+// but giving it up wouldn't help.
+pub table Flag | label: Str {
+  overdue      | "Overdue"
+  unsafe       | "Unsafe"
+  overlaps     | "Overlaps a shortage"
+}
+
+pub fn flag(plan: Plan, booking: Booking) -> Flag? {
+  claim (result is none)
+    == (booking.status is not :open
+      or (plan.today <= booking.span.last and plan.is_safe_throughout(booking.span)))
+
+  if booking.status is not :open { return none }
+  if booking.stage(plan.today) is :overdue { return :overdue }
+  if plan.is_safe_throughout(booking.span) { return none }
+  is_cause = shortages(plan, booking.span).any(it => it.blockers.has(booking.station_id))
+  if is_cause { :unsafe } else { :overlaps }
+}

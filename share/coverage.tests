@@ -1,0 +1,48 @@
+import ./planning { booking, plan_on }
+
+const january = Span { first: 0, last: 30 }
+
+test "a day's coverage names the silent sensors, and says what's to spare" {
+  plan = plan_on(0, [booking("east", 3, 5)])
+  expect on_day(plan, 2).map(it => (it.connected, it.margin())) == [(3, :spare), (1, :tight)]
+  katla = copy on_day(plan, 3)[0]
+  expect katla.margin() is :tight and katla.silent.map(it => it.name) == ["K3"]
+}
+
+test "days that are short in the same way make one shortage" {
+  plan = plan_on(2, [booking("summit", 0, 5), booking("east", 5, 6), booking("farm", 9, 9)])
+  expect shortages(plan, january).map(it => it.text()) == [
+    "Katla has 1 sensor connected on 3–5 Jan, and needs 2.",
+    "Katla has 0 sensors connected on 6 Jan, and needs 2.",
+    "Hekla has 0 sensors connected on 10 Jan, and needs 1.",
+  ]
+  expect shortages(plan, january).map(it => it.blockers.join(" "))
+    == ["summit", "summit east", "farm"]
+}
+
+test "a raised requirement flags the bookings that it makes unsafe, and tells which is the cause" {
+  (east, farm, west) = (booking("east", 3, 5), booking("farm", 5, 6), booking("west", 8, 9))
+  var plan = plan_on(0, [east, farm, west])
+  plan.network.volcanoes["hekla"].required = 0
+  expect [east, farm, west].all(it => flag(plan, it) is none)
+  plan.network.volcanoes["katla"].required = 3
+  expect [east, farm, west].map(it => flag(plan, it)) == [some(:unsafe), some(:overlaps), none]
+}
+
+test "an overdue station flags a later booking that counted on it" {
+  (east, west) = (booking("east", 3, 5), booking("west", 20, 21))
+  expect flag(plan_on(5, [east, west]), each(east, west)) is none
+  expect flag(plan_on(6, [east, west]), east) == :overdue
+  expect flag(plan_on(6, [east, west]), west) == :unsafe
+}
+
+type Small = Int where 0 <= it <= 3
+
+test "a shortage is explained just when a plan is unsafe" (
+  today: Small,
+  asked: List<(Small, Small, Small)>,
+) {
+  ids: [Str] = ["east", "west", "summit", "farm"]
+  plan = plan_on(today, asked.map(((at, first, more)) => booking(ids[at], first, first + more)))
+  expect shortages(plan, january).is_empty() == plan.is_safe_throughout(january)
+}
