@@ -8,6 +8,18 @@ import ./relays
 // The bookings are by id.
 pub data Plan { network: Network, bookings: Map<Text, Booking> = Map(), today: Day }
 
+// The plan as it would be if this booking were saved.
+pub fn Plan.with_booking(self, id: Str, booking: Booking) -> Plan {
+  claim result.network == @network and result.today == @today and result.bookings.get(id) == booking
+  claim every other_id, other in @bookings {
+    other_id == id or result.bookings.get(other_id) == other
+  }
+
+  var proposed = copy self
+  proposed.bookings[id] = booking
+  proposed
+}
+
 pub fn Plan.stations_off(self, day: Int) -> List<Text> {
   claim every _, booking in @bookings {
     if booking.keeps_off(day, @today) { result.has(booking.station_id) }

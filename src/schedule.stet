@@ -5,6 +5,4 @@ import ../share/planning { Plan }
 import ./access
 import ./state { State }
 
-export query plan(user: User, db: State, now: Now) -> Plan {
-  Plan { network: access.network(db, user), today: day_at(now) }
-}
+export query plan(user: User, db: State, now: Now) -> Plan { access.plan(db, user, day_at(now)) }

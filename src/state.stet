@@ -3,12 +3,25 @@
 import server/members
 import server/saved_state
 import server/store
+import ../share/days { Day, day_at }
+import ../share/downtime { Booking }
 import ../share/network { Network, Sensor, Station, Volcano, observatory }
+import ../share/planning { Plan }
+import ../share/requests
 import ./roles { Role }
 
 // A form shows the message that follows each `where`.
 pub type UserName = Text
   where not it.is_blank() and it.char_count() <= 100, "Enter a name of up to 100 characters."
+
+// Finished bookings pile up over the years, and no decision needs them.
+pub data BookingIndexes { open: store.Index<Text> }
+
+pub BookingIndexes is store.Indexes<Text, Booking> {
+  fn add_keys(edit self, id: Text, booking: Booking) {
+    if booking.status is :open { @open.add(id) }
+  }
+}
 
 // Everyone who is signed in may see all of these rows, so none is private.
 pub type State {
@@ -19,6 +32,7 @@ pub type State {
   pub volcanoes: store.Table<Text, Volcano> = store.Table(),
   pub stations: store.Table<Text, Station> = store.Table(),
   pub sensors: store.Table<Text, Sensor> = store.Table(),
+  pub bookings: store.Table<Text, Booking, store.InMemory, BookingIndexes> = store.Table(),
 }
 
 pub State is store.Tables
@@ -29,6 +43,18 @@ pub fn State.network(self) -> Network {
     stations: @stations.all().to_map(),
     sensors: @sensors.all().to_map(),
   }
+}
+
+pub fn State.open_bookings(self) -> Map<Text, Booking> { @bookings.all_by(it => it.open).to_map() }
+
+pub fn State.plan(self, today: Day) -> Plan {
+  claim every id: Text {
+    if @bookings.row(id) is some(booking) and booking.status is :open {
+      result.bookings.get(id) == booking
+    }
+  }
+
+  Plan { network: @network(), bookings: @open_bookings(), today }
 }
 
 pub const database = saved_state.Database<State>.new()
@@ -53,7 +79,8 @@ pub State is saved_state.Stored {
   // nothing is saved. state.tests breaks each on purpose.
   fn rules(before: State, after: State, edit tx: saved_state.Tx) {
     // A new table won't compile until it's listed here. Give it a rule, or write `name: _`.
-    State { names, volcanoes, stations, sensors } = after
+    State { names, volcanoes, stations, sensors, bookings } = after
+    today = day_at(tx.now)
 
     only_own_name = names.all_changes(before.names, (member_id, _, _) => member_id == tx.user_id)
     tx.guard_rule(
@@ -68,9 +95,29 @@ pub State is saved_state.Stored {
       "only a duty scientist edits the network",
       is_same_network or tx.role >= Role.scientist.rank(),
     )
+
+    is_safe = bookings.all_changes(before.bookings, (_, saved, changed) => {
+      booking = changed else return true
+      booking.status is not :open
+        or requests.only_gives_up_days(saved, booking)
+        or after.plan(today).is_safe_throughout(booking.span)
+    })
+
+    tx.guard_rule("downtime is confirmed only if every volcano keeps enough sensors", is_safe)
+
+    fits_calendar = bookings.all_changes(before.bookings, (id, saved, changed) => {
+      booking = changed else return true
+      booking.status is not :open
+        or (requests.timing_objection(saved, booking.span, today) is none
+          and after.plan(today).clash(id, booking) is none)
+    })
+
+    tx.guard_rule("nobody books a day that has passed or is taken", fits_calendar)
   }
 
   fn invariants(_before: State, after: State, edit checks: saved_state.Checks) {
     checks.guard_rule("links and sensors name only what's listed", after.network().is_complete())
+    has_stations = after.open_bookings().all((_, booking) => after.stations.has(booking.station_id))
+    checks.guard_rule("an open booking's station is listed", has_stations)
   }
 }

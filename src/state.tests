@@ -1,13 +1,16 @@
 // These tests break each rule in `State.rules` on purpose. The mutations never do, so nothing else
 // would notice if a rule were weakened or removed.
 import ../share/network { small_network }
+import ../share/planning { booking }
 
+// Today is day 0, and Tor has booked East for days 3 to 5.
 fn sample_state() -> State {
   listed = small_network()
   var db = State {}
   for id, volcano in listed.volcanoes { db.volcanoes.put(id, volcano) }
   for id, station in listed.stations { db.stations.put(id, station) }
   for id, sensor in listed.sensors { db.sensors.put(id, sensor) }
+  db.bookings.put("east", booking("east", 3, 5))
   db
 }
 
@@ -41,4 +44,22 @@ test "links and sensors name only what's listed" {
     db => db.stations.remove(each("west", "farm")),
   )
   expect not is_allowed("sif", Role.scientist.rank(), db => db.volcanoes.remove("hekla"))
+}
+
+test "downtime is confirmed only if every volcano keeps enough sensors" {
+  expect is_allowed("tor", db => db.bookings.put("new", booking("west", 6, 7)))
+  expect not is_allowed("tor", db => db.bookings.put("new", booking("west", 5, 7)))
+  expect not is_allowed("tor", db => {
+    db.bookings.put("new", booking("west", 6, 7))
+    db.bookings.put("east", booking("east", 3, 6))
+  })
+}
+
+test "nobody books a day that has passed or is taken" {
+  expect not is_allowed("tor", db => db.bookings.put("new", booking("west", -1, 1)))
+  expect not is_allowed("tor", db => db.bookings.put("new", booking("east", 5, 6)))
+}
+
+test "an open booking's station is listed" {
+  expect not is_allowed("tor", db => db.bookings.put("new", booking("gone", 6, 7)))
 }

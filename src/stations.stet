@@ -31,6 +31,10 @@ export mutation remove(_: Staff, edit db: State, id: Text, seen: Seen<Station>) 
     fail calls.invalid("{sender.name} still reaches {station.name}. Change that first.")
   }
 
+  if db.open_bookings().any((_, booking) => booking.station_id == id) {
+    fail calls.invalid("{station.name} has downtime that isn't finished or canceled yet.")
+  }
+
   db.stations.remove(id)
 }
 

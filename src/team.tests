@@ -1,9 +1,13 @@
 // The people and the network that most scenes begin with. A scene starts on Monday 1 March 2027.
-import calls { Edit }
+import calls { Edit, ExportCall }
+import time
 import server/scenarios { TestClient }
 import ../share/network {
   Network, Requirement, Sensor, Station, Volcano, observatory, small_network,
 }
+import ../share/planning { Plan }
+import ../share/requests { Dates }
+import ./bookings { Request }
 import ./people { invited }
 import ./schedule
 import ./sensors
@@ -32,7 +36,19 @@ pub fn set_up() -> Team {
   Team { sif, tor: invited("tor").0, una: invited("una").0, ids }
 }
 
-pub fn Team.network(self) -> Network { @sif.send(Server.schedule.plan()).network }
+// Day 1 is 1 March, and the count runs on into the months on either side.
+pub fn march(day: Int) -> time.Date {
+  time.Date { year: 2027, month: 3, day: 1 }.plus_days(day - 1) else panic("that's too far away")
+}
+
+pub fn Team.request(self, station: Str, first: Int, last: Int) -> ExportCall<Text> {
+  dates = Dates { first: march(first), last: march(last) }
+  Server.bookings.book(Request { station_id: @ids[station], dates, work: "New batteries" })
+}
+
+pub fn Team.plan(self) -> Plan { @sif.send(Server.schedule.plan()) }
+
+pub fn Team.network(self) -> Network { @plan().network }
 
 pub fn Team.set_requirement(self, volcano: Str, required: Requirement) {
   saved = copy @network().volcanoes[@ids[volcano]]
