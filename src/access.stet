@@ -1,9 +1,43 @@
 // Who may see and do what. Queries and mutations get their rows from here, and don't test the user
 // themselves. Those that edit the network take `Staff`, which admits duty scientists and admins.
+import calls
 import server/backend { User }
 import ../share/days { Day }
+import ../share/downtime { Booking, Stage }
 import ../share/planning { Plan }
+import ./roles { Role }
 import ./state { State }
 
 // Everyone who is signed in sees the whole network, and every booking.
 pub fn plan(db: State, _user: User, today: Day) -> Plan { db.plan(today) }
+
+pub type BookingAction = change | cancel | restore
+
+// Returns why `user` may not do this to a booking, or none if they may. The page is sent these
+// answers too, so it offers only what the server would allow.
+pub fn booking_refusal(user: User, saved: Booking, action: BookingAction, today: Day) -> Str? {
+  claim if result is none {
+    saved.technician_id == user.id or user.role >= Role.scientist.rank()
+  }
+
+  if saved.technician_id != user.id and user.role < Role.scientist.rank() {
+    return "Only the technician who booked this, or a duty scientist, can do that."
+  }
+
+  stage_refusal(saved.stage(today), action)
+}
+
+table stage_refusal(stage: Stage, action: BookingAction) -> Str? {
+  :restored  | _                  => "This station has already been reported restored."
+  :canceled  | _                  => "This booking has been canceled."
+  :upcoming  | :restore           => "This downtime hasn't begun. Cancel it instead."
+  :under_way | :cancel            => "This downtime has begun. Report the station restored instead."
+  :overdue   | :change or :cancel => "This booking is overdue, so it can only be reported restored."
+  _          | _                  => none
+}
+
+pub fn booking(db: State, user: User, id: Str, action: BookingAction, today: Day) -> Booking {
+  saved = db.bookings.get(id) else fail calls.not_found("There's no such booking.")
+  if booking_refusal(user, saved, action, today) is some(reason) { fail calls.forbidden(reason) }
+  saved
+}

@@ -1,13 +1,18 @@
 // Booking downtime. Changes take effect one at a time, so each request is judged with every booking
 // that was confirmed before it.
-import calls
+import calls { Edit, Seen }
 import server/backend { Tx, User }
 import ../share/days { Span, day_at }
 import ../share/downtime { Booking, Work }
 import ../share/requests { Dates }
+import ./access
 import ./state { State }
 
 pub data Request { station_id: Text, dates: Dates, work: Work }
+
+fn Request.of(booking: Booking) -> Request {
+  Request { station_id: booking.station_id, dates: Dates.of(booking.span), work: booking.work }
+}
 
 // Confirms the downtime and returns its id, or else says why not.
 export mutation book(_: User, edit db: State, edit tx: Tx, request: Request) -> Text {
@@ -16,6 +21,45 @@ export mutation book(_: User, edit db: State, edit tx: Tx, request: Request) -> 
   (id, span) = (tx.new_id(), span_of(dates))
   confirm(edit db, tx, id, Booking { station_id, technician_id: tx.user_id, work, span })
   id
+}
+
+// If the new days are refused, the booking keeps the ones that it had.
+export mutation change(
+  user: User,
+  edit db: State,
+  edit tx: Tx,
+  id: Text,
+  edited: Edit<Request>,
+) -> Request {
+  saved = access.booking(db, user, id, :change, day_at(tx.now))
+  request = edited.over(Request.of(saved))
+  if request.station_id != saved.station_id {
+    fail calls.invalid("Another station needs a booking of its own.")
+  }
+
+  confirm(edit db, tx, id, Booking { ..saved, span: span_of(request.dates), work: request.work })
+  request
+}
+
+// allow(mass-assignment): `seen` is only compared.
+export mutation cancel(user: User, edit db: State, edit tx: Tx, id: Text, seen: Seen<Booking>) {
+  saved = access.booking(db, user, id, :cancel, day_at(tx.now))
+  seen.check_unchanged(saved)
+  db.bookings.put(id, Booking { ..saved, status: :canceled })
+}
+
+// allow(mass-assignment): `seen` is only compared.
+export mutation report_restored(
+  user: User,
+  edit db: State,
+  edit tx: Tx,
+  id: Text,
+  seen: Seen<Booking>,
+) {
+  today = day_at(tx.now)
+  saved = access.booking(db, user, id, :restore, today)
+  seen.check_unchanged(saved)
+  db.bookings.put(id, Booking { ..saved, status: :restored(today) })
 }
 
 fn span_of(dates: Dates) -> Span { dates.span() else fail calls.invalid(requests.wrong_order) }

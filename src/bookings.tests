@@ -81,3 +81,77 @@ test "a booking is saved once, even if the server crashes or its disk fails" {
     expect crew.plan().bookings.size == 1
   })
 }
+
+test "an overdue booking can't be moved or canceled, and a report frees its days" {
+  play(() => {
+    crew = set_up()
+    id = crew.tor.send(crew.request("east", 1, 1))
+    seen = crew.seen(id)
+    wait(24h)
+    expect crew.sif.send(crew.moving(id, 1, 3)) fails e and e.message.contains("is overdue")
+    expect crew.sif.send(Server.bookings.cancel(id, seen)) fails e
+      and e.message.contains("is overdue")
+    expect crew.una.send(crew.request("west", 2, 3)) fails _
+    crew.tor.send(Server.bookings.report_restored(id, seen))
+    _ = crew.una.send(crew.request("west", 2, 3))
+    expect crew.tor.send(Server.bookings.report_restored(id, seen)) fails e
+      and e.message == "This station has already been reported restored."
+  })
+}
+
+test "a booking is canceled before it begins, and reported restored after" {
+  play(() => {
+    crew = set_up()
+    (begun, later) =
+      (crew.tor.send(crew.request("east", 1, 2)), crew.tor.send(crew.request("east", 5, 6)))
+    expect crew.tor.send(Server.bookings.cancel(begun, crew.seen(begun))) fails e
+      and e.message.contains("has begun")
+    expect crew.tor.send(Server.bookings.report_restored(later, crew.seen(later))) fails e
+      and e.message.contains("hasn't begun")
+    crew.tor.send(Server.bookings.cancel(later, crew.seen(later)))
+    _ = crew.una.send(crew.request("west", 5, 6))
+  })
+}
+
+test "another technician can't touch a booking, but a duty scientist can" {
+  play(() => {
+    crew = set_up()
+    (begun, later) =
+      (crew.tor.send(crew.request("east", 1, 2)), crew.tor.send(crew.request("east", 5, 6)))
+    expect crew.una.send(crew.moving(later, 7, 8)) fails e and e.kind is :forbidden
+    _ = crew.sif.send(crew.moving(later, 7, 8))
+    for call in [
+      Server.bookings.report_restored(begun, crew.seen(begun)),
+      Server.bookings.cancel(later, crew.seen(later)),
+    ] {
+      expect crew.una.send(call) fails e and e.message.starts_with("Only the technician who booked")
+      crew.sif.send(call)
+    }
+  })
+}
+
+test "a move is judged like a request, and a refused one keeps the old days" {
+  play(() => {
+    crew = set_up()
+    (id, _) = (crew.tor.send(crew.request("east", 1, 3)), crew.una.send(crew.request("west", 6, 7)))
+    expect crew.tor.send(crew.moving(id, 1, 6)) fails e and e.message.contains("on 6 Mar")
+    expect crew.tor.send(crew.moving(id, 2, 3)) fails e and e.message.contains("has begun")
+    expect crew.plan().bookings[id].span.text() == "1–3 Mar"
+    wait(24h)
+    expect crew.tor.send(crew.moving(id, 1, 1)) fails e and e.message.contains("already passed")
+    _ = crew.tor.send(crew.moving(id, 1, 5))
+  })
+}
+
+test "an unsafe booking can give up days, but can't take more" {
+  play(() => {
+    crew = set_up()
+    id = crew.tor.send(crew.request("east", 3, 6))
+    stale = crew.seen(id)
+    crew.set_requirement("katla", 3)
+    _ = crew.tor.send(crew.moving(id, 4, 5))
+    expect crew.tor.send(crew.moving(id, 4, 6)) fails e and e.message.contains("needs 3")
+    expect crew.sif.send(Server.bookings.cancel(id, stale)) fails e
+      and e.code == "changed_elsewhere"
+  })
+}

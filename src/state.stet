@@ -113,11 +113,37 @@ pub State is saved_state.Stored {
     })
 
     tx.guard_rule("nobody books a day that has passed or is taken", fits_calendar)
+
+    only_own =
+      bookings.all_old_rows(before.bookings, booking => booking.technician_id == tx.user_id)
+    tx.guard_rule(
+      "only its technician or a duty scientist changes a booking",
+      only_own or tx.role >= Role.scientist.rank(),
+    )
+
+    in_order = bookings.all_changes(before.bookings, (_, saved, changed) => {
+      is_next_step(saved, changed, tx.user_id, today)
+    })
+
+    tx.guard_rule("a station that's off stays off until it's reported restored", in_order)
   }
 
   fn invariants(_before: State, after: State, edit checks: saved_state.Checks) {
     checks.guard_rule("links and sensors name only what's listed", after.network().is_complete())
     has_stations = after.open_bookings().all((_, booking) => after.stations.has(booking.station_id))
     checks.guard_rule("an open booking's station is listed", has_stations)
+  }
+}
+
+// A booking begins open and in its maker's name, and is never removed. It can be canceled before
+// its first day, and from then on only a report ends it.
+fn is_next_step(saved: Booking?, changed: Booking?, user_id: Str, today: Day) -> Bool {
+  next = changed else return false
+  held = saved else return next.status is :open and next.technician_id == user_id
+  if (next.station_id, next.technician_id) != (held.station_id, held.technician_id) { return false }
+  held.status is :open and match next.status {
+    :open => today <= held.span.last
+    :canceled => today < held.span.first
+    :restored(day) => day == today and held.span.first <= today and next.span == held.span
   }
 }

@@ -1,9 +1,10 @@
 // These tests break each rule in `State.rules` on purpose. The mutations never do, so nothing else
 // would notice if a rule were weakened or removed.
+import ../share/downtime { Status }
 import ../share/network { small_network }
 import ../share/planning { booking }
 
-// Today is day 0, and Tor has booked East for days 3 to 5.
+// Tor has booked East for days 3 to 5.
 fn sample_state() -> State {
   listed = small_network()
   var db = State {}
@@ -15,9 +16,9 @@ fn sample_state() -> State {
 }
 
 // Returns whether the rules let `user_id` make this edit to `sample_state`.
-fn is_allowed(user_id: Str, role: Int = 0, make_edit: fn(edit State)) -> Bool {
+fn is_allowed(user_id: Str, role: Int = 0, today: Day = 0, make_edit: fn(edit State)) -> Bool {
   before = sample_state()
-  var after = copy before, tx = saved_state.fake_tx(user_id, Moment.epoch(), role)
+  var after = copy before, tx = saved_state.fake_tx(user_id, Moment.epoch() + 24h * today, role)
   make_edit(edit after)
   saved_state.run_rules(before, after, edit tx)
   tx.broken_rule is none  // It's an Error, whose text() is the rule's message, or else its name.
@@ -62,4 +63,31 @@ test "nobody books a day that has passed or is taken" {
 
 test "an open booking's station is listed" {
   expect not is_allowed("tor", db => db.bookings.put("new", booking("gone", 6, 7)))
+}
+
+fn set_status(edit db: State, status: Status) {
+  _ = db.bookings.update("east", east => { east.status = status })
+}
+
+test "only its technician or a duty scientist changes a booking" {
+  expect is_allowed("tor", db => set_status(edit db, :canceled))
+  expect is_allowed("sif", Role.scientist.rank(), db => set_status(edit db, :canceled))
+  expect not is_allowed("una", db => set_status(edit db, :canceled))
+  expect not is_allowed("una", db => db.bookings.put("new", booking("west", 6, 7)))
+}
+
+test "a station that's off stays off until it's reported restored" {
+  today: Day = each(3, 5, 6)
+  expect is_allowed("tor", today: today, db => set_status(edit db, :restored(today)))
+  expect not is_allowed("tor", today: today, db => set_status(edit db, :restored(today - 1)))
+  expect not is_allowed("tor", today: today, db => set_status(edit db, :canceled))
+  expect not is_allowed("tor", today: today, db => db.bookings.remove("east"))
+  expect not is_allowed("tor", today: today, db => db.bookings.put("east", booking("east", 8, 9)))
+  expect not is_allowed("tor", today: today, db => db.bookings.put("east", booking("west", 3, 5)))
+  expect not is_allowed("tor", today: 6, db => db.bookings.put("east", booking("east", 3, 9)))
+}
+
+test "a finished booking never changes" {
+  east = booking("east", 3, 5)
+  expect not is_next_step(Booking { ..east, status: each(:canceled, :restored(3)) }, east, "tor", 3)
 }

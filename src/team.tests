@@ -1,7 +1,8 @@
 // The people and the network that most scenes begin with. A scene starts on Monday 1 March 2027.
-import calls { Edit, ExportCall }
+import calls { Edit, ExportCall, Seen }
 import time
 import server/scenarios { TestClient }
+import ../share/downtime { Booking }
 import ../share/network {
   Network, Requirement, Sensor, Station, Volcano, observatory, small_network,
 }
@@ -44,6 +45,15 @@ pub fn march(day: Int) -> time.Date {
 pub fn Team.request(self, station: Str, first: Int, last: Int) -> ExportCall<Text> {
   dates = Dates { first: march(first), last: march(last) }
   Server.bookings.book(Request { station_id: @ids[station], dates, work: "New batteries" })
+}
+
+pub fn Team.seen(self, id: Str) -> Seen<Booking> { Seen.of(@plan().bookings[id]) }
+
+pub fn Team.moving(self, id: Str, first: Int, last: Int) -> ExportCall<Request> {
+  Booking { station_id, work, span, .. } = copy @plan().bookings[id]
+  saved = Request { station_id, dates: Dates.of(span), work }
+  dates = Dates { first: march(first), last: march(last) }
+  Server.bookings.change(id, Edit.of(saved, Request { ..saved, dates }))
 }
 
 pub fn Team.plan(self) -> Plan { @sif.send(Server.schedule.plan()) }
