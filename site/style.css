@@ -3,6 +3,12 @@
 /* Glacier blue, which leaves red and amber for what needs attention. */
 @palette { color: #1d6a96; gray: cool }
 
+:root {
+  --safe: light-dark(#17704f, #5fd0a2);
+  --tight: light-dark(#945a00, #f0b650);
+  --short: light-dark(#bf2c1c, #ff8575);
+}
+
 .sign-in { width: 100%; max-width: 24rem; margin-inline: auto }
 .sign-in .emblem { width: 2.5rem; height: 2.5rem; color: var(--primary-text) }
 .signed-out { visibility: hidden }
@@ -11,3 +17,24 @@
 .sign-in-again > .row { order: -1 }
 .sign-in-again::backdrop { background: var(--background) }
 fieldset[name=code] { display: contents }
+
+.form-dialog { width: 30rem }
+.form-dialog > h2 { margin-bottom: 1rem }
+.pencil { width: .8em; height: .8em; margin-inline-start: .4em; opacity: .6 }
+
+/* A tinted box with a heading and a few lines, in one of the look's tones. */
+.notice {
+  --tint: var(--muted-foreground);
+  display: grid;
+  gap: .4rem;
+  justify-items: start;
+  padding: .75rem 1rem;
+  border-radius: var(--radius);
+  background: color-mix(in srgb, var(--tint) 10%, var(--background));
+  color: var(--foreground);
+}
+.notice.success { --tint: var(--safe) }
+.notice.warning { --tint: var(--tight) }
+.notice.danger { --tint: var(--short) }
+.notice > strong { color: var(--tint) }
+.notice ul { margin: 0; padding-inline-start: 1.1rem }

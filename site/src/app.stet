@@ -6,8 +6,8 @@ import ./layout { Layout }
 import ./account_screen
 import ./people_screen
 import ./reset_screens
+import ./setup/screen
 import ./sign_in { SignInForm }
-import ./volcanoes_screen
 
 // The page's settings, which an ordinary app leaves as they are.
 const config = site.Config {}

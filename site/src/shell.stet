@@ -2,6 +2,7 @@
 import avatar { Avatar }
 import icons { Icon }
 import router
+import widgets/dialog
 import widgets/menus
 import ../../src/account
 import ./layout { Layout }
@@ -29,6 +30,7 @@ pub view Shell(children: view()) in Layout {
     </header>
     children()
   </div>
+  <dialog.ConfirmDialog/>
 }
 
 // Marks the link to the part of the app that's open.

@@ -1,0 +1,37 @@
+// The lists that make up the network. Everyone can read them, and a duty scientist can edit them.
+import widgets/tabs
+import /src/account
+import /src/schedule
+import ../shell { Shell }
+import ./volcano_list { VolcanoList }
+
+table Part  | label: Str {
+  volcanoes | "Volcanoes"
+}
+
+view SetupScreen(edit show: Part = :volcanoes) at "/" in Shell {
+  live plan = await Server.schedule.plan()
+  live me = await Server.account.me()
+
+  <title>"Network"</title>
+  <main class="flow">
+    <hgroup>
+      <h1>"Network"</h1>
+      <p>"The duty scientist keeps these lists, and every booking is checked against them."</p>
+    </hgroup>
+    <tabs.Tabs
+      id="lists"
+      aria-label="Lists"
+      items={Part.all}
+      selected={@show}
+      on.select={@show = value}
+    >
+      view label(listing) { {listing.label} }
+    </tabs.Tabs>
+    <tabs.Panel id="lists" class="stack">
+      match @show {
+        :volcanoes => <VolcanoList plan={@plan} may_edit={@me.is_scientist}/>
+      }
+    </tabs.Panel>
+  </main>
+}

@@ -1,0 +1,125 @@
+// The volcanoes, and how many sensors each needs.
+import calls
+import editing { Draft }
+import fields
+import extra/data_table { column }
+import /share/coverage
+import /share/downtime { Booking }
+import /share/network { Requirement, Volcano }
+import /share/planning { Plan }
+import /src/volcanoes
+import ../layout { Field }
+import ./parts { AddButton, Editor, FormButtons, FormDialog, NameCell, RemoveButton }
+
+data Row { id: Text, name: Text, required: Int, connected: Int, sensors: Int }
+
+Row is fields.Fields
+
+pub view VolcanoList(plan: Plan, may_edit: Bool) {
+  var editor = Editor.closed
+  live rows = coverage.on_day(plan, plan.today).map(it => Row {
+    id: it.id,
+    name: it.name,
+    required: it.required,
+    connected: it.connected,
+    sensors: it.connected + it.silent.size,
+  })
+
+  live columns = [
+    column("name", "Volcano"),
+    column("required", "Sensors needed"),
+    column("connected", "Connected today"),
+    column("sensors", "Sensors listed"),
+  ]
+  live table = data_table.table(@rows, row => row.id, @columns, default_sort: "name")
+
+  <div class="row">
+    <data_table.Search table={@table}/>
+    if may_edit {
+      <AddButton label="Add a volcano" on.click={@editor = :adding}/>
+    }
+  </div>
+  <data_table.Table table={@table} label="Volcanoes" empty="No volcanoes are listed yet.">
+    view cell(row, field) {
+      match field {
+        "name" => <NameCell
+          name={row.name}
+          may_edit={may_edit}
+          on.open={@editor = :editing(row.id)}
+        />
+        else => "{@table.cell_text(row, field)}"
+      }
+    }
+  </data_table.Table>
+  <data_table.Footer table={@table}/>
+  if @editor is :adding { <NewVolcano on.close={@editor = :closed}/> }
+  if @editor is :editing(id) and plan.network.volcanoes.get(id) is some(saved) {
+    <EditVolcano plan={plan} id={id} saved={saved} on.close={@editor = :closed}/>
+  }
+}
+
+view NewVolcano(on.close) {
+  var draft = Draft<Volcano>.blank()
+
+  <FormDialog title="New volcano" on.close={on.close()}>
+    <form
+      edits={edit @draft}
+      key={1}
+      on.submit={
+        _ = await Server.volcanoes.add(form)
+        on.close()
+      }
+    >
+      <VolcanoFields volcano={edit @draft}/>
+      <FormButtons on.cancel={on.close()}/>
+    </form>
+  </FormDialog>
+}
+
+view EditVolcano(plan: Plan, id: Text, saved: Volcano, on.close) {
+  var draft = Draft.of(saved)
+  live decision = calls.deciding_on(saved)
+  live affected = newly_flagged(plan, id, @draft.required.value() else saved.required)
+
+  <FormDialog title={saved.name} on.close={on.close()}>
+    <form
+      edits={edit @draft}
+      key={id}
+      on.submit={
+        await Server.volcanoes.update(id, form)
+        on.close()
+      }
+    >
+      <VolcanoFields volcano={edit @draft}/>
+      if not @affected.is_empty() {
+        <div class="notice warning" role="status">
+          <strong>"This will flag {@affected.size.with_noun("booking", "bookings")}"</strong>
+          <ul>
+            for i, booking in @affected key i {
+              <li>"{plan.network.station_name(booking.station_id)}, {booking.span.text()}"</li>
+            }
+          </ul>
+        </div>
+      }
+      <FormButtons on.cancel={on.close()}>
+        <RemoveButton
+          name={saved.name}
+          on.remove={await Server.volcanoes.remove(id, @decision.seen)}
+        />
+      </FormButtons>
+    </form>
+  </FormDialog>
+}
+
+view VolcanoFields(edit volcano: Draft<Volcano>) {
+  <Field label="Name" value={edit @volcano.name} required/>
+  <Field label="Working sensors needed" type="number" value={edit @volcano.required} required/>
+}
+
+fn newly_flagged(plan: Plan, id: Str, required: Requirement) -> List<Booking> {
+  var raised = copy plan
+  if edit raised.network.volcanoes.get(id) is some(volcano) { volcano.required = required }
+  plan.bookings.values().filter(booking => {
+    coverage.flag(plan, booking) is none and coverage.flag(raised, booking) is not none
+  })
+}
