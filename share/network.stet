@@ -57,6 +57,10 @@ pub fn Network.station_name(self, id: Str) -> Text {
   @stations.get(id)?.name else "A removed station"
 }
 
+pub fn Network.watched_by(self, sensor: Sensor) -> List<Text> {
+  sensor.volcano_ids.filter_map(id => @volcanoes.get(id).map(volcano => Text(volcano.name)))
+}
+
 // Whether everything that a station or a sensor names is listed.
 pub fn Network.is_complete(self) -> Bool {
   @stations.all((_, station) => station.reaches.all(id => id == observatory or @stations.has(id)))

@@ -20,6 +20,8 @@ fieldset[name=code] { display: contents }
 
 .form-dialog { width: 30rem }
 .form-dialog > h2 { margin-bottom: 1rem }
+.pair { display: grid; grid-template-columns: repeat(2, minmax(0, 1fr)); gap: .75rem; align-items: start }
+.picker { display: grid; gap: .35rem }
 .pencil { width: .8em; height: .8em; margin-inline-start: .4em; opacity: .6 }
 
 /* A tinted box with a heading and a few lines, in one of the look's tones. */

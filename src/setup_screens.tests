@@ -1,5 +1,5 @@
 // Listing the network, through the page.
-import test_tabs { BrowserTab, css }
+import test_tabs { BrowserTab, css, role }
 import server/scenarios
 import ./main { play }
 import ./team { set_up }
@@ -44,5 +44,44 @@ test "a technician reads the lists, with nothing to edit" {
     tab = set_up().tor.open_tab("/")
     expect tab.is_visible("Katla")
     expect not tab.is_visible("Edit Katla") and not tab.is_visible("Add a volcano")
+  })
+}
+
+fn pick(tab: BrowserTab, name: Str) {
+  tab.type(css("#picker"), name)
+  tab.click(css("[role=option]", text: name))
+}
+
+test "a duty scientist adds a station, and then links it" {
+  play(() => {
+    tab = set_up().sif.open_tab("/?show=stations")
+    tab.click("Add a station")
+    tab.type("Name", "Crater")
+    tab.type("Latitude (°N)", "63.6")
+    tab.type("Longitude (°W)", "19.1")
+    tab.click("Save")
+    expect cells(tab).starts_with("Crater||0|No route|East|Observatory|1|1|")
+    tab.click("Edit Crater")
+    pick(tab, "Summit")
+    tab.click("Save")
+    expect cells(tab).starts_with("Crater|Summit|0|3|")
+    expect cells(tab).ends_with("|Summit|East, West|2|2|West|Observatory|0|1")
+  })
+}
+
+test "a duty scientist adds a sensor that watches two volcanoes" {
+  play(() => {
+    crew = set_up()
+    tab = crew.sif.open_tab("/?show=sensors")
+    tab.click("Add a sensor")
+    tab.type("Name", "Both")
+    tab.type(role(:field, "Instrument"), "gps")
+    tab.type("Wired to", crew.ids["west"])
+    pick(tab, "Katla")
+    pick(tab, "Hekla")
+    tab.click("Save")
+    expect cells(tab).starts_with("Both|GPS|West|Katla, Hekla|H1|Seismometer|Farm|Hekla|")
+    tab.click(role(:tab, "Volcanoes"))
+    expect cells(tab) == "Hekla|1|2|2|Katla|2|4|4"
   })
 }

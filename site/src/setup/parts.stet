@@ -1,5 +1,8 @@
 // What the network's lists and their forms share.
+import editing { Draft }
 import icons { Icon }
+import text_search
+import widgets/combobox { Option }
 import widgets/dialog
 
 // Which form is open over a list.
@@ -47,4 +50,22 @@ pub view RemoveButton(name: Str, on.remove) {
   >
     "Remove"
   </button>
+}
+
+// Picks several ids by their names.
+pub view Picker(label: Str, hint: Str, options: List<Option>, edit ids: Draft<List<Text>>) {
+  var search = ""
+  live chosen = (@ids.value() else []).filter_map(id => options.first_where(it => it.value == id))
+
+  <div class="picker">
+    <label for="picker">{label}</label>
+    <combobox.MultiSelect
+      id="picker"
+      chosen={@chosen}
+      options={options.filter(it => text_search.contains(it.label, @search))}
+      on.search={@search = value}
+      on.change={@ids.set(value.map(it => it.value))}
+    />
+    <small class="muted">{hint}</small>
+  </div>
 }

@@ -3,10 +3,14 @@ import widgets/tabs
 import /src/account
 import /src/schedule
 import ../shell { Shell }
+import ./sensor_list { SensorList }
+import ./station_list { StationList }
 import ./volcano_list { VolcanoList }
 
 table Part  | label: Str {
   volcanoes | "Volcanoes"
+  stations  | "Stations"
+  sensors   | "Sensors"
 }
 
 view SetupScreen(edit show: Part = :volcanoes) at "/" in Shell {
@@ -31,6 +35,8 @@ view SetupScreen(edit show: Part = :volcanoes) at "/" in Shell {
     <tabs.Panel id="lists" class="stack">
       match @show {
         :volcanoes => <VolcanoList plan={@plan} may_edit={@me.is_scientist}/>
+        :stations => <StationList listed={@plan.network} may_edit={@me.is_scientist}/>
+        :sensors => <SensorList listed={@plan.network} may_edit={@me.is_scientist}/>
       }
     </tabs.Panel>
   </main>

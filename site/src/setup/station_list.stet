@@ -1,0 +1,135 @@
+// The radio stations, and which others each can reach.
+import calls
+import editing { Draft }
+import fields
+import extra/data_table { column }
+import widgets/combobox { Option }
+import /share/network { Network, Station, observatory }
+import /share/relays
+import /src/stations
+import ../layout { Field }
+import ./parts { AddButton, Editor, FormButtons, FormDialog, NameCell, Picker, RemoveButton }
+
+// `hops` is with every station on.
+data Row { id: Text, name: Text, reaches: Text, sensors: Int, hops: Int? }
+
+Row is fields.Fields
+
+fn rows_of(listed: Network) -> List<Row> {
+  hops = relays.trace_hops(listed, [])
+  listed.stations.keys().map(id => Row {
+    id,
+    name: listed.stations[id].name,
+    reaches: listed.stations[id].reaches.map(next => listed.station_name(next)).join(", "),
+    sensors: listed.sensors.count((_, sensor) => sensor.station_id == id),
+    hops: hops.get(id),
+  })
+}
+
+pub view StationList(listed: Network, may_edit: Bool) {
+  var editor = Editor.closed
+  live columns = [
+    column("name", "Station"),
+    column("reaches", "Reaches", cell_class: "wrap"),
+    column("sensors", "Sensors"),
+    column("hops", "Hops to the observatory"),
+  ]
+  live table = data_table.table(rows_of(listed), row => row.id, @columns, default_sort: "name")
+
+  <div class="row">
+    <data_table.Search table={@table}/>
+    if may_edit {
+      <AddButton label="Add a station" on.click={@editor = :adding}/>
+    }
+  </div>
+  <data_table.Table table={@table} label="Stations" empty="No stations are listed yet.">
+    view cell(row, field) {
+      match field {
+        "name" => <NameCell
+          name={row.name}
+          may_edit={may_edit}
+          on.open={@editor = :editing(row.id)}
+        />
+        "hops" if row.hops is none => <span class="badge danger">"No route"</span>
+        else => "{@table.cell_text(row, field)}"
+      }
+    }
+  </data_table.Table>
+  <data_table.Footer table={@table}/>
+  if @editor is :adding {
+    <NewStation listed={listed} on.close={@editor = :closed}/>
+  }
+  if @editor is :editing(id) and listed.stations.get(id) is some(saved) {
+    <EditStation listed={listed} id={id} saved={saved} on.close={@editor = :closed}/>
+  }
+}
+
+view NewStation(listed: Network, on.close) {
+  var draft = Draft<Station>.blank()
+
+  <FormDialog title="New station" on.close={on.close()}>
+    <form
+      edits={edit @draft}
+      key={1}
+      on.submit={
+        _ = await Server.stations.add(form)
+        on.close()
+      }
+    >
+      <StationFields listed={listed} id="" station={edit @draft}/>
+      <FormButtons on.cancel={on.close()}/>
+    </form>
+  </FormDialog>
+}
+
+view EditStation(listed: Network, id: Text, saved: Station, on.close) {
+  var draft = Draft.of(saved)
+  live decision = calls.deciding_on(saved)
+
+  <FormDialog title={saved.name} on.close={on.close()}>
+    <form
+      edits={edit @draft}
+      key={id}
+      on.submit={
+        await Server.stations.update(id, form)
+        on.close()
+      }
+    >
+      <StationFields listed={listed} id={id} station={edit @draft}/>
+      <FormButtons on.cancel={on.close()}>
+        <RemoveButton
+          name={saved.name}
+          on.remove={await Server.stations.remove(id, @decision.seen)}
+        />
+      </FormButtons>
+    </form>
+  </FormDialog>
+}
+
+view StationFields(listed: Network, id: Str, edit station: Draft<Station>) {
+  live others = [Text(observatory)] + listed.stations.keys().filter(other => other != id)
+
+  <Field label="Name" value={edit @station.name} required/>
+  <div class="pair">
+    <Field
+      label="Latitude (°N)"
+      inputmode="decimal"
+      placeholder="63.66"
+      value={edit @station.north}
+      required
+    />
+    <Field
+      label="Longitude (°W)"
+      inputmode="decimal"
+      placeholder="19.32"
+      value={edit @station.west}
+      required
+    />
+  </div>
+  <Picker
+    label="Reaches"
+    hint="Where it can send readings. A link works one way."
+    options={@others.map(other => Option { value: other, label: listed.station_name(other) })}
+    ids={edit @station.reaches}
+  />
+}
