@@ -7,8 +7,9 @@ pub type Name = Text
 
 pub type Requirement = Int where 0 <= it <= 99, "Enter a number from 0 to 99."
 
-// `required` is how many of its sensors have to be connected.
-pub data Volcano { name: Name, required: Requirement }
+// `required` is how many of its sensors have to be connected. The map shows it if it has a
+// position.
+pub data Volcano { name: Name, required: Requirement, north: North? = none, west: West? = none }
 
 pub Volcano is Json
 

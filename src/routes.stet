@@ -6,6 +6,7 @@ import ./account_mail
 import ./bookings
 import ./people
 import ./reset
+import ./sample
 import ./schedule
 import ./sensors
 import ./state { database }
@@ -25,6 +26,7 @@ pub fn add(edit router: backend.Router) {
   bookings.add_routes(edit router)
   people.add_routes(edit router)
   reset.add_routes(edit router)
+  sample.add_routes(edit router)
   schedule.add_routes(edit router)
   sensors.add_routes(edit router)
   stations.add_routes(edit router)

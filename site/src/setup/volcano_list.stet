@@ -114,6 +114,20 @@ view EditVolcano(plan: Plan, id: Text, saved: Volcano, on.close) {
 view VolcanoFields(edit volcano: Draft<Volcano>) {
   <Field label="Name" value={edit @volcano.name} required/>
   <Field label="Working sensors needed" type="number" value={edit @volcano.required} required/>
+  <div class="pair">
+    <Field
+      label="Latitude (°N)"
+      inputmode="decimal"
+      placeholder="Optional"
+      value={edit @volcano.north}
+    />
+    <Field
+      label="Longitude (°W)"
+      inputmode="decimal"
+      placeholder="Optional"
+      value={edit @volcano.west}
+    />
+  </div>
 }
 
 fn newly_flagged(plan: Plan, id: Str, required: Requirement) -> List<Booking> {
