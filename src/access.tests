@@ -1,18 +1,29 @@
+import calls { Edit, Seen }
 import server/access_test { Customer }
-import server/scenarios { anonymous }
+import server/scenarios { TestClient, anonymous }
 import server/two_worlds
+import ../share/network { Station, Volcano }
+import ../share/requests { Dates }
 import ./account { joined, signed_in }
+import ./bookings { Request }
 import ./main { play }
 import ./people { invited }
+import ./team { march }
+import ./stations
+import ./schedule
+import ./sample
+import ./volcanoes
 
-// This fails if a user can see or change what's another's, or use what's only for staff. It finds
-// each export by itself. What the app is meant to share is listed here.
-test "each route keeps users apart" with scenarios {
+// Everyone works on the same network, so this is about roles. It finds each export by itself, and
+// fails if a visitor, a technician or someone who has left can use one that isn't meant for them.
+// bookings.tests covers what one technician may do to another's booking.
+test "each route refuses those who may not use it" with scenarios {
   set_time_limit(5m)
   access_test.run(play, set_up_users, [
     :shared("/_calls/account/join"),
     :shared("/_calls/reset/*"),
     :shared("/_calls/schedule/*"),
+    :shared("/_calls/bookings/book"),
   ])
 }
 
@@ -24,10 +35,13 @@ test "only staff can tell what a member's email address is" with scenarios {
     (admin, (bo, _)) = (signed_in("admin"), invited("bo"))
     _ = worlds.secretly_either(
       owner: admin,
-      outsiders: [bo, anonymous()],
+      outsiders: [copy bo, anonymous()],
       () => admin.post_call(Server.people.invite("Ann", "ann@example.com", :technician)),
       () => admin.post_call(Server.people.invite("Ann", "amy@example.com", :technician)),
     )
+    work_on_a_station(admin, bo, "bo")
+    expect bo.send(Server.sample.load()) fails e and e.kind is :forbidden
+    expect anonymous().send(Server.sample.load()) fails e and e.kind is :signed_out
   })
 }
 
@@ -37,6 +51,11 @@ const only_for_admins = """
   /_calls/people/set_disabled
   """
 
+const only_for_scientists: List<Text> = [
+  "/_calls/people/*", "/_calls/sample/*", "/_calls/sensors/*", "/_calls/stations/*",
+  "/_calls/volcanoes/*",
+]
+
 // This is called for each of two users, on one server. If the test can't make an export work, it
 // prints a line to add here, and a release waits for that.
 fn set_up_users(name: Str) -> Customer {
@@ -44,14 +63,44 @@ fn set_up_users(name: Str) -> Customer {
   expect signed_out.post("/_calls/sign_out", "").status() == 204
   ((clerk, _), (leaver, leaver_id)) =
     (invited("clerk-{name}", :scientist), invited("left-{name}", :scientist))
+  drop_requirements(admin)
+  work_on_a_station(admin, user, name)
   Customer {
     people: [user],
     staff: [copy admin, copy clerk],  // They may see every user's data.
-    staff_only: [
-      "/_calls/people/*", "/_calls/sample/*", "/_calls/sensors/*", "/_calls/stations/*",
-      "/_calls/volcanoes/*",
+    staff_only: only_for_scientists,
+    refused: [
+      (signed_out, "/_calls/account/me /_calls/schedule/* /_calls/bookings/*"),
+      (clerk, only_for_admins),
     ],
-    refused: [(signed_out, "/_calls/account/me"), (clerk, only_for_admins)],
     leavers: [(leaver, admin.new_call(Server.people.set_disabled(leaver_id, true)))],
+  }
+}
+
+// Sends each call about bookings, since the tests above can't make those up.
+fn work_on_a_station(admin: TestClient, technician: TestClient, name: Str) {
+  station_id =
+    admin.send(Server.stations.add(Station { name: "Mast of {name}", north: 64.0, west: 19.0 }))
+  asked = [1, 3, 5].map(day => Request {
+    station_id,
+    dates: Dates { first: march(day), last: march(day) },
+    work: "Work by {name}",
+  })
+
+  ids = asked.map(request => technician.send(Server.bookings.book(request)))
+  saved = technician.send(Server.schedule.plan()).bookings
+  technician.send(Server.bookings.report_restored(ids[0], Seen.of(saved[ids[0]])))
+  technician.send(Server.bookings.cancel(ids[1], Seen.of(saved[ids[1]])))
+  reworded = Request { ..asked[2], work: "More work by {name}" }
+  _ = technician.send(Server.bookings.change(ids[2], Edit.of(asked[2], reworded)))
+}
+
+// The access test makes up volcanoes that have no sensors, which would rightly stop every booking.
+fn drop_requirements(admin: TestClient) {
+  for id, volcano in admin.send(Server.schedule.plan()).network.volcanoes {
+    _ = admin.send(Server.volcanoes.update(id, Edit.of(volcano, Volcano {
+      ..volcano,
+      required: 0,
+    })))
   }
 }
