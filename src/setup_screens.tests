@@ -10,7 +10,7 @@ pub fn cells(tab: BrowserTab) -> Text { tab.texts(css("tbody td, tbody th")).joi
 
 test "a duty scientist adds a volcano, and removes it" {
   play(() => {
-    tab = set_up().sif.open_tab("/")
+    tab = set_up().sif.open_tab("/network")
     tab.click("Add a volcano")
     tab.type("Name", "Askja")
     tab.type("Working sensors needed", "100")
@@ -30,7 +30,7 @@ test "raising a requirement first shows which bookings it will flag" {
   play(() => {
     crew = set_up()
     _ = (crew.tor.send(crew.request("east", 1, 5)), crew.tor.send(crew.request("west", 8, 9)))
-    tab = crew.sif.open_tab("/")
+    tab = crew.sif.open_tab("/network")
     tab.click("Edit Katla")
     tab.type("Working sensors needed", "3")
     expect tab.texts(css("dialog li")) == ["East, 1–5 Mar"]
@@ -41,7 +41,7 @@ test "raising a requirement first shows which bookings it will flag" {
 
 test "a technician reads the lists, with nothing to edit" {
   play(() => {
-    tab = set_up().tor.open_tab("/")
+    tab = set_up().tor.open_tab("/network")
     expect tab.is_visible("Katla")
     expect not tab.is_visible("Edit Katla") and not tab.is_visible("Add a volcano")
   })
@@ -54,7 +54,7 @@ fn pick(tab: BrowserTab, name: Str) {
 
 test "a duty scientist adds a station, and then links it" {
   play(() => {
-    tab = set_up().sif.open_tab("/?show=stations")
+    tab = set_up().sif.open_tab("/network?show=stations")
     tab.click("Add a station")
     tab.type("Name", "Crater")
     tab.type("Latitude (°N)", "63.6")
@@ -72,7 +72,7 @@ test "a duty scientist adds a station, and then links it" {
 test "a duty scientist adds a sensor that watches two volcanoes" {
   play(() => {
     crew = set_up()
-    tab = crew.sif.open_tab("/?show=sensors")
+    tab = crew.sif.open_tab("/network?show=sensors")
     tab.click("Add a sensor")
     tab.type("Name", "Both")
     tab.type(role(:field, "Instrument"), "gps")

@@ -13,7 +13,7 @@ table Part  | label: Str {
   sensors   | "Sensors"
 }
 
-view SetupScreen(edit show: Part = :volcanoes) at "/" in Shell {
+view SetupScreen(edit show: Part = :volcanoes) at "/network" in Shell {
   live plan = await Server.schedule.plan()
   live me = await Server.account.me()
 
