@@ -15,9 +15,13 @@ pub fn Coverage.margin(self) -> Margin {
   if @connected < @required { :short } else if @connected == @required { :tight } else { :spare }
 }
 
-pub fn on_day(plan: Plan, day: Int) -> List<Coverage> {
+pub fn silent_sensors(plan: Plan, day: Int) -> List<Sensor> {
   hops = plan.hops_on(day)
-  silent = plan.network.sensors.values().filter(sensor => not hops.has(sensor.station_id))
+  plan.network.sensors.values().filter(sensor => not hops.has(sensor.station_id))
+}
+
+pub fn on_day(plan: Plan, day: Int) -> List<Coverage> {
+  (hops, silent) = (plan.hops_on(day), silent_sensors(plan, day))
   var covered = List<Coverage>()
   for id, volcano in plan.network.volcanoes {
     covered.push(Coverage {

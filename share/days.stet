@@ -13,6 +13,20 @@ pub fn day_at(moment: Moment) -> Day { time.date(moment).day_number() }
 
 pub fn date_of(day: Day) -> time.Date { time.Date.from_day_number(day) }
 
+// Returns `count` days in a row, less any that are outside the calendar.
+pub fn run_from(first: Int, count: Int) -> List<Day> {
+  List.filled_by(count, i => first + i).filter_map(day => Day.of(day))
+}
+
+const weekdays: [Str] = ["Monday", "Tuesday", "Wednesday", "Thursday", "Friday", "Saturday", "Sunday"]
+
+pub fn weekday_text(day: Day) -> Str { weekdays[date_of(day).weekday() - 1] }
+
+pub fn long_text(day: Day) -> Text {
+  date = date_of(day)
+  "{weekday_text(day)} {date.day} {time.month_names[date.month - 1]} {date.year}"
+}
+
 pub fn day_text(day: Day) -> Text {
   date = date_of(day)
   "{date.day} {time.month_names[date.month - 1].first_bytes(3)}"

@@ -20,6 +20,11 @@ pub data Booking {
 // Everyone who is signed in may see all of a booking.
 pub Booking is Json
 
+// A booking that's only for seeing what would happen.
+pub fn trial(station_id: Str, span: Span) -> Booking {
+  Booking { station_id, technician_id: "", work: "Trial", span }
+}
+
 pub type Stage = upcoming | under_way | overdue | restored | canceled
 
 pub fn Booking.stage(self, today: Day) -> Stage {

@@ -40,3 +40,13 @@ fieldset[name=code] { display: contents }
 .notice.danger { --tint: var(--short) }
 .notice > strong { color: var(--tint) }
 .notice ul { margin: 0; padding-inline-start: 1.1rem }
+
+.flow.roomy { max-width: 84rem }
+
+/* A map or a table, with a narrow panel that goes under it on a phone. */
+.with-panel { display: grid; grid-template-columns: minmax(0, 1fr); gap: 1.5rem; align-items: start }
+@media (min-width: 60rem) {
+  .with-panel { grid-template-columns: minmax(0, 1fr) 20rem }
+}
+
+.station-card { --gap: .5rem; padding: 1rem }

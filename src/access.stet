@@ -9,7 +9,11 @@ import ./roles { Role }
 import ./state { State }
 
 // Everyone who is signed in sees the whole network, and every booking.
-pub fn plan(db: State, _user: User, today: Day) -> Plan { db.plan(today) }
+pub fn plan(db: State, _user: User, today: Day, since: Int) -> Plan {
+  var shown = db.plan(today)
+  for row in db.bookings.all_by(it => it.restored_on).from(since) { shown.bookings[row.key()] = row.value() }
+  shown
+}
 
 pub type BookingAction = change | cancel | restore
 

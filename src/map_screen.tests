@@ -1,8 +1,10 @@
 // The map, through the page.
 import test_tabs { BrowserTab, css }
-import server/scenarios
+import server/scenarios { wait }
 import ./main { play }
+import ./people { invited }
 import ./team { set_up }
+import ./bookings
 
 with scenarios, test_tabs
 
@@ -21,5 +23,63 @@ test "the map shows which links carry readings, and traces the way round a stati
     tab.click("Summit: Connected")
     expect is_drawn(tab, "traced", ["Summit to West", "West to Observatory"])
     expect is_drawn(tab, "working", ["Farm to Observatory"])
+  })
+}
+
+test "trying a station off names the sensors that would go silent, and saves nothing" {
+  play(() => {
+    crew = set_up()
+    _ = crew.tor.send(crew.request("east", 3, 4))
+    tab = crew.una.open_tab("/")
+    expect tab.texts(css(".figure")) == ["3 of 3, needs 2", "1 of 1, needs 1"]
+    expect tab.texts(css(".strip .state"))[..5] == ["All on", "All on", "1 off", "1 off", "All on"]
+    tab.click("3 Mar: 1 off")
+    expect tab.is_visible("Wednesday 3 March 2027")
+      and tab.is_visible("Every volcano has enough sensors")
+    expect tab.texts(css(".silent span")) == ["K3 Seismometer at East"]
+
+    tab.click("West: Connected")
+    tab.click("Show it switched off")
+    expect tab.is_visible("Too few sensors at Katla") and tab.is_visible("Summit: Cut off")
+    expect tab.texts(css(".figure")) == ["0 of 3, needs 2", "1 of 1, needs 1"]
+    expect tab.texts(css(".silent strong")) == ["K1", "K2", "K3"]
+    expect tab.texts(css(".silent small"))[1..]
+      == ["Katla · East and West are off", "Katla · East is off"]
+    expect crew.plan().bookings.size == 1
+  })
+}
+
+test "an overdue station is off on every later date until it's restored, and the past is kept" {
+  play(() => {
+    crew = set_up()
+    id = crew.tor.send(crew.request("east", 1, 1))
+    wait(24h)
+    tab = crew.una.open_tab("/")
+    tab.type("Date", "2099-01-01")
+    expect tab.is_visible("Thursday 1 January 2099") and tab.is_visible("East: Switched off")
+    crew.tor.send(Server.bookings.report_restored(id, crew.seen(id)))
+    wait(3s)
+    expect tab.is_visible("East: Connected")
+    tab.click("Today")
+    expect tab.is_visible("East: Connected")
+    tab.click("Previous day")
+    expect tab.is_visible("East: Switched off")
+  })
+}
+
+test "the map can be drawn at either end of the calendar" {
+  play(() => {
+    tab = set_up().una.open_tab("/?date={each("0000-01-01", "9999-12-31")}")
+    expect tab.is_visible("East: Connected") and tab.count(css(".strip button")) > 0
+  })
+}
+
+test "a new server offers the sample only to a duty scientist" {
+  play(() => {
+    expect not invited("tor").0.open_tab("/").is_visible("Load a made-up sample")
+    tab = invited("sif", :scientist).0.open_tab("/")
+    tab.click("Load a made-up sample")
+    tab.click("Háfell: Connected")
+    expect tab.texts(css(".route")) == ["Háfell → Heimaey → Bláfjöll → Observatory"]
   })
 }

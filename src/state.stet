@@ -15,11 +15,12 @@ pub type UserName = Text
   where not it.is_blank() and it.char_count() <= 100, "Enter a name of up to 100 characters."
 
 // Finished bookings pile up over the years, and no decision needs them.
-pub data BookingIndexes { open: store.Index<Text> }
+pub data BookingIndexes { open: store.Index<Text>, restored_on: store.Index<Int> }
 
 pub BookingIndexes is store.Indexes<Text, Booking> {
   fn add_keys(edit self, id: Text, booking: Booking) {
     if booking.status is :open { @open.add(id) }
+    if booking.status is :restored(day) { @restored_on.add(day) }
   }
 }
 

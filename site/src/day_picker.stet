@@ -1,0 +1,43 @@
+// Choosing the day to look at.
+import icons { Icon }
+import time
+import /share/days { Day, date_of }
+import /share/planning { Plan }
+
+// The arrows move by `step` days, which is called a `unit`. Picking none means today.
+pub view DayPicker(day: Day, step: Int, unit: Str, on.pick: time.Date?) {
+  live date: time.Date? = date_of(day)
+
+  <div class="row picker-row">
+    <button class="icon" aria-label="Previous {unit}" on.click={on.pick(date_of(day).plus_days(-step))}><Icon name={icons.chevron_left}/></button>
+    <input type="date" aria-label="Date" value={@date} on.change={if value is not none { on.pick(value) }}/>
+    <button class="icon" aria-label="Next {unit}" on.click={on.pick(date_of(day).plus_days(step))}><Icon name={icons.chevron_right}/></button>
+    <button on.click={on.pick(none)}>"Today"</button>
+  </div>
+}
+
+const strip_days = 14
+
+// Two weeks at a glance. They're counted from today, so the strip holds still as its days are picked.
+pub view DayStrip(plan: Plan, day: Day, on.pick: Day) {
+  live first = day - (day - plan.today).floor_mod(strip_days)
+
+  <div class="strip">
+    for other in days.run_from(@first, strip_days) {
+      (off, is_safe) = (plan.stations_off(other).size, plan.is_safe_on(other))
+      state = if not is_safe { "Short" } else if off > 0 { "{off} off" } else { "All on" }
+      <button
+        class="plain"
+        class.short={not is_safe}
+        class.busy={off > 0}
+        aria-label="{days.day_text(other)}: {state}"
+        aria-pressed={other == day}
+        on.click={on.pick(other)}
+      >
+        <small>{if other == plan.today { "Today" } else { days.weekday_text(other).first_bytes(3) }}</small>
+        <strong>"{date_of(other).day}"</strong>
+        <small class="state">{state}</small>
+      </button>
+    }
+  </div>
+}
