@@ -76,11 +76,7 @@ pub fn shortages(plan: Plan, span: Span) -> List<Shortage> {
 
 // Why a booking needs attention. One that `overlaps` a shortage wouldn't be confirmed now either,
 // but giving it up wouldn't help.
-pub table Flag | label: Str {
-  overdue      | "Overdue"
-  unsafe       | "Unsafe"
-  overlaps     | "Overlaps a shortage"
-}
+pub type Flag = overdue | unsafe | overlaps
 
 pub fn flag(plan: Plan, booking: Booking) -> Flag? {
   claim (result is none)

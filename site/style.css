@@ -41,7 +41,9 @@ fieldset[name=code] { display: contents }
 .notice > strong { color: var(--tint) }
 .notice ul { margin: 0; padding-inline-start: 1.1rem }
 
-.flow.roomy { max-width: 84rem }
+.attention { display: flex; flex-wrap: wrap; align-items: center; gap: .4rem 1.25rem }
+.attention a { color: inherit }
+h1 .badge { vertical-align: middle; letter-spacing: 0 }
 
 /* A map or a table, with a narrow panel that goes under it on a phone. */
 .with-panel { display: grid; grid-template-columns: minmax(0, 1fr); gap: 1.5rem; align-items: start }

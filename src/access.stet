@@ -15,6 +15,12 @@ pub fn plan(db: State, _user: User, today: Day, since: Int) -> Plan {
   shown
 }
 
+pub fn bookings_to_read(db: State, _user: User) -> List<(Text, Booking)> { db.bookings.all().to_list() }
+
+pub fn booking_to_read(db: State, _user: User, id: Str) -> Booking {
+  db.bookings.get(id) else fail calls.not_found("There's no such booking.")
+}
+
 pub type BookingAction = change | cancel | restore
 
 // Returns why `user` may not do this to a booking, or none if they may. The page is sent these
@@ -41,7 +47,7 @@ table stage_refusal(stage: Stage, action: BookingAction) -> Str? {
 }
 
 pub fn booking(db: State, user: User, id: Str, action: BookingAction, today: Day) -> Booking {
-  saved = db.bookings.get(id) else fail calls.not_found("There's no such booking.")
+  saved = booking_to_read(db, user, id)
   if booking_refusal(user, saved, action, today) is some(reason) { fail calls.forbidden(reason) }
   saved
 }

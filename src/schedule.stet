@@ -2,8 +2,10 @@
 import time
 import server/backend { Now, User }
 import ../share/days { day_at }
+import ../share/downtime { Booking }
 import ../share/planning { Plan }
-import ./access
+import ./access { BookingAction }
+import ./account
 import ./state { State }
 
 // A screen may show this many days before the one that it asks about.
@@ -13,4 +15,26 @@ const days_back = 14
 export query plan(user: User, db: State, now: Now, around: time.Date? = none) -> Plan {
   today = day_at(now)
   access.plan(db, user, today, since: (around?.day_number() else today) - days_back)
+}
+
+pub data ListedBooking { key id: Text, booking: Booking, technician: Text }
+
+export query all_bookings(user: User, db: State) -> List<ListedBooking> {
+  access.bookings_to_read(db, user).map(((id, booking)) => ListedBooking {
+    id,
+    booking,
+    technician: account.name_of(db, booking.technician_id),
+  })
+}
+
+// `actions` is what the user may do to it now.
+pub data BookingDetail { booking: Booking, technician: Text, actions: List<BookingAction> }
+
+export query one_booking(user: User, db: State, now: Now, id: Text) -> BookingDetail {
+  booking = access.booking_to_read(db, user, id)
+  BookingDetail {
+    booking,
+    technician: account.name_of(db, booking.technician_id),
+    actions: BookingAction.all.filter(it => access.booking_refusal(user, booking, it, day_at(now)) is none),
+  }
 }

@@ -4,6 +4,8 @@ import calls { CallError }
 import site
 import ./layout { Layout }
 import ./account_screen
+import ./bookings/detail_screen
+import ./bookings/list_screen
 import ./map_screen
 import ./people_screen
 import ./reset_screens

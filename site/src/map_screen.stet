@@ -6,6 +6,7 @@ import /share/planning { Plan }
 import /src/account
 import /src/sample
 import /src/schedule
+import ./bookings/standing { Attention }
 import ./day_picker { DayPicker, DayStrip }
 import ./day_report { DayReport, Headline }
 import ./map/network_map { NetworkMap }
@@ -18,7 +19,7 @@ view MapScreen(edit date: time.Date? = none, edit station: Text = "") at "/" in 
   live day: Day = @date?.day_number() else @plan.today
 
   <title>"Map"</title>
-  <main class="flow roomy">
+  <main class="flow">
     if @plan.network.stations.is_empty() {
       <NothingListed plan={@plan} may_edit={@me.is_scientist}/>
     } else {
@@ -26,6 +27,7 @@ view MapScreen(edit date: time.Date? = none, edit station: Text = "") at "/" in 
         <h1>{days.long_text(@day)}</h1>
         <DayPicker day={@day} step={1} unit="day" on.pick={@date = value}/>
       </header>
+      <Attention plan={@plan}/>
       <DayStrip plan={@plan} day={@day} on.pick={@date = date_of(value)}/>
       <DayView plan={@plan} day={@day} selected={edit @station}/>
     }

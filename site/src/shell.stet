@@ -18,6 +18,7 @@ pub view Shell(children: view()) in Layout {
       <a class="brand" href="/"><Icon name={icons.mountain}/>"Station Downtime"</a>
       <nav>
         <a href="/" aria-current={current("")}><Icon name={icons.map}/>"Map"</a>
+        <a href="/bookings" aria-current={current("bookings")}><Icon name={icons.wrench}/>"Bookings"</a>
         <a href="/network" aria-current={current("network")}><Icon name={icons.radio_tower}/>"Network"</a>
       </nav>
       <menus.Menu class="ghost" aria-label="Account menu">

@@ -1,0 +1,54 @@
+// Every booking, with the most urgent first.
+import fields
+import time
+import extra/data_table { DataTable, FilterOption, column }
+import /share/days { date_of }
+import /share/planning { Plan }
+import /src/schedule { ListedBooking }
+import ../shell { Shell }
+import ./standing { Standing, StandingBadge }
+
+data Row { id: Text, station: Text, first: time.Date, days: Text, standing: Standing, technician: Text, work: Text }
+
+Row is fields.Fields
+
+fn Row.new(plan: Plan, listed: ListedBooking) -> Row {
+  booking = listed.booking
+  Row {
+    id: listed.id,
+    station: plan.network.station_name(booking.station_id),
+    first: date_of(booking.span.first),
+    days: booking.span.text_with_year(),
+    standing: Standing.of(plan, booking),
+    technician: listed.technician,
+    work: booking.work,
+  }
+}
+
+view BookingsScreen() at "/bookings" in Shell {
+  live plan = await Server.schedule.plan()
+  live all = await Server.schedule.all_bookings()
+  live columns = [
+    column("station", "Station"),
+    column("first", "Days", also_shows: ["days"]),
+    column("standing", "Status", options: Standing.all.map(it => FilterOption { value: it.name, label: it.label })),
+    column("technician", "Technician", filter: true),
+    column("work", "Work", cell_class: "wrap"),
+  ]
+  live table = data_table.table(@all.map(it => Row(@plan, it)), row => row.id, @columns, default_sort: "standing,first")
+
+  <title>"Bookings"</title>
+  <main class="flow">
+    <header><h1>"Bookings"</h1></header>
+    <DataTable table={@table} label="Bookings" empty="Nobody has booked any downtime yet.">
+      view cell(row, field) {
+        match field {
+          "station" => <a class="row-link" href="/bookings/{row.id}">{row.station}</a>
+          "first" => "{row.days}"
+          "standing" => <StandingBadge standing={row.standing}/>
+          else => "{@table.cell_text(row, field)}"
+        }
+      }
+    </DataTable>
+  </main>
+}
