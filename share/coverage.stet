@@ -20,6 +20,20 @@ pub fn silent_sensors(plan: Plan, day: Int) -> List<Sensor> {
   plan.network.sensors.values().filter(sensor => not hops.has(sensor.station_id))
 }
 
+// Names the sensors that are silent on any of a booking's days, and wouldn't be without it.
+pub fn silenced_by(plan: Plan, id: Str) -> List<Text> {
+  var without = copy plan, names = List<Text>()
+  booking = without.bookings.swap_remove(id) else return names
+  for day in max(booking.span.first, plan.today)..=booking.span.last {
+    hops = without.hops_on(day)
+    for sensor in silent_sensors(plan, day) {
+      if hops.has(sensor.station_id) and not names.has(sensor.name) { names.push(sensor.name) }
+    }
+  }
+
+  names.sorted()
+}
+
 pub fn on_day(plan: Plan, day: Int) -> List<Coverage> {
   (hops, silent) = (plan.hops_on(day), silent_sensors(plan, day))
   var covered = List<Coverage>()

@@ -76,3 +76,26 @@ pub fn timing_objection(saved: Booking?, span: Span, today: Day) -> Text? {
 
   if span.length() > max_days { "A booking can last at most {max_days} days." } else { none }
 }
+
+const days_to_search = 365
+
+// Returns the first run of as many days that could be confirmed instead, from those that were
+// wanted on.
+pub fn next_opening(plan: Plan, id: Str, wanted: Booking) -> Span? {
+  var free_days = 0
+  for day in days.run_from(max(wanted.span.first, plan.today), days_to_search) {
+    one_day = Booking { ..wanted, span: Span { first: day, last: day } }
+    is_free = plan.clash(id, one_day) is none and plan.with_booking(id, one_day).is_safe_on(day)
+    free_days = if is_free { free_days + 1 } else { 0 }
+    if free_days == wanted.span.length() {
+      span = Span { first: day + 1 - free_days, last: day }
+      return if timing_objection(plan.bookings.get(id), span, plan.today) is none {
+        span
+      } else {
+        none
+      }
+    }
+  }
+
+  none
+}

@@ -45,10 +45,11 @@ fieldset[name=code] { display: contents }
 .attention a { color: inherit }
 h1 .badge { vertical-align: middle; letter-spacing: 0 }
 
-/* A map or a table, with a narrow panel that goes under it on a phone. */
-.with-panel { display: grid; grid-template-columns: minmax(0, 1fr); gap: 1.5rem; align-items: start }
+/* A map with a panel or a form beside it. On a phone they're stacked. */
+.with-panel, .with-form { display: grid; grid-template-columns: minmax(0, 1fr); gap: 1.5rem; align-items: start }
 @media (min-width: 60rem) {
   .with-panel { grid-template-columns: minmax(0, 1fr) 20rem }
+  .with-form { grid-template-columns: 22rem minmax(0, 1fr) }
 }
 
 .station-card { --gap: .5rem; padding: 1rem }

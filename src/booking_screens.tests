@@ -1,9 +1,9 @@
 // Bookings, through the page.
-import test_tabs { css }
+import test_tabs { BrowserTab, css }
 import server/scenarios { wait }
 import ./main { play }
 import ./setup_screens { cells }
-import ./team { set_up }
+import ./team { Team, march, set_up }
 
 with scenarios, test_tabs
 
@@ -53,5 +53,79 @@ test "an empty list and a wrong address each say so" {
     expect tab.is_visible("Nobody has booked any downtime yet.")
     tab.visit("/bookings/nothing")
     expect tab.is_visible("There's no such booking.")
+  })
+}
+
+fn fill_in(tab: BrowserTab, crew: Team, station: Str, first: Int, last: Int) {
+  tab.type("Station", crew.ids[station])
+  tab.type("First day", "{march(first)}")
+  tab.type("Last day", "{march(last)}")
+  tab.type("Work to be done", "De-ice the mast")
+}
+
+test "a technician sees what would go silent, takes the next safe days, and books them" {
+  play(() => {
+    crew = set_up()
+    _ = crew.una.send(crew.request("west", 5, 7))
+    tab = crew.tor.open_tab("/book")
+    fill_in(tab, crew, "east", 3, 5)
+    expect tab.is_visible("This can't be confirmed")
+      and tab.is_visible("It silences K1, K2, and K3.")
+    expect tab.texts(css(".shortages li"))
+      == ["Katla has 0 sensors connected on 5 Mar, and needs 2. Off then: West and East."]
+    expect tab.is_visible("The network on Friday 5 March 2027")
+      and tab.is_visible("Summit: Cut off")
+    tab.click("Use the next safe days, 8–10 Mar 2027")
+    expect tab.is_visible("Every volcano keeps enough sensors")
+      and tab.is_visible("It silences K3.")
+    tab.click("Book it")
+    expect tab.texts(css("h1")) == ["East Confirmed"]
+    expect tab.is_visible("8–10 Mar 2027 · tor · De-ice the mast")
+  })
+}
+
+test "of two technicians who both see their days as safe, the slower is told why not" {
+  play(() => {
+    crew = set_up()
+    (tor, una) = (crew.tor.open_tab("/book"), crew.una.open_tab("/book"))
+    fill_in(tor, crew, "east", 3, 5)
+    fill_in(una, crew, "west", 5, 6)
+    expect una.is_visible("No sensor goes silent because of it.")
+    una.set_network(:late_request(2s))
+    una.click("Book it")
+    tor.click("Book it")
+    wait(5s)
+    expect una.is_visible(
+      "Not confirmed. With this downtime, Katla has 0 sensors connected on 5 Mar, and needs 2."
+    )
+    expect una.value("Work to be done") == "De-ice the mast" and crew.plan().bookings.size == 1
+  })
+}
+
+test "downtime is booked once, whatever the network does" {
+  play(() => {
+    crew = set_up()
+    tab = crew.tor.open_tab("/book")
+    fill_in(tab, crew, "east", 3, 5)
+    tab.set_network(each(:lost_request(1), :lost_reply(1), :repeat(5s)))
+    tab.click("Book it")
+    wait(45s)
+    expect tab.texts(css("h1")) == ["East Confirmed"] and crew.plan().bookings.size == 1
+  })
+}
+
+test "a technician moves a booking, which doesn't get in its own way" {
+  play(() => {
+    crew = set_up()
+    tab = crew.tor.open_tab("/bookings/{crew.tor.send(crew.request("east", 3, 5))}")
+    tab.click("Change")
+    tab.type("Last day", "2027-03-02")
+    expect tab.is_visible("The last day can't be before the first.")
+    tab.type("Last day", "2207-03-08")
+    expect tab.is_visible("A booking can last at most 90 days.")
+    tab.type("Last day", "2027-03-08")
+    expect tab.is_visible("It silences K3.")
+    tab.click("Save")
+    expect tab.is_visible("3–8 Mar 2027 · tor · New batteries")
   })
 }

@@ -6,6 +6,7 @@ import ./layout { Layout }
 import ./account_screen
 import ./bookings/detail_screen
 import ./bookings/list_screen
+import ./bookings/request_screens
 import ./map_screen
 import ./people_screen
 import ./reset_screens

@@ -26,6 +26,7 @@ view MapScreen(edit date: time.Date? = none, edit station: Text = "") at "/" in 
       <header>
         <h1>{days.long_text(@day)}</h1>
         <DayPicker day={@day} step={1} unit="day" on.pick={@date = value}/>
+        <a class="button primary" href="/book?station={@station}&first={date_of(max(@day, @plan.today))}">"Book downtime"</a>
       </header>
       <Attention plan={@plan}/>
       <DayStrip plan={@plan} day={@day} on.pick={@date = date_of(value)}/>

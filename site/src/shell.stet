@@ -4,6 +4,7 @@ import icons { Icon }
 import router
 import widgets/dialog
 import widgets/menus
+import widgets/toasts
 import ../../src/account
 import ./layout { Layout }
 
@@ -33,6 +34,7 @@ pub view Shell(children: view()) in Layout {
     children()
   </div>
   <dialog.ConfirmDialog/>
+  <toasts.ToastList/>
 }
 
 // Marks the link to the part of the app that's open.

@@ -58,6 +58,7 @@ view Actions(id: Text, station: Text, detail: BookingDetail) {
   }
 
   <div class="row actions">
+    if detail.actions.has(:change) { <a class="button" href="/bookings/{id}/change">"Change"</a> }
     if detail.actions.has(:cancel) { <button on.click={await cancel()}>"Cancel booking"</button> }
     if detail.actions.has(:restore) { <button class="primary" on.click={await report()}>"Report restored"</button> }
   </div>

@@ -39,7 +39,7 @@ view BookingsScreen() at "/bookings" in Shell {
 
   <title>"Bookings"</title>
   <main class="flow">
-    <header><h1>"Bookings"</h1></header>
+    <header><h1>"Bookings"</h1><a class="button primary" href="/book">"Book downtime"</a></header>
     <DataTable table={@table} label="Bookings" empty="Nobody has booked any downtime yet.">
       view cell(row, field) {
         match field {

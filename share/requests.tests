@@ -1,0 +1,23 @@
+import ./planning { booking, plan_on }
+
+type Small = Int where 0 <= it <= 6
+
+test "the next opening is the first that would be confirmed" (
+  east: Small,
+  west: Small,
+  first: Small,
+  more: Small,
+) {
+  plan = plan_on(0, [booking("east", east, east + 1), booking("west", west + 8, west + 9)])
+  span = next_opening(plan, "", booking("west", first, first + more)) else panic("there is one")
+  expect span.length() == more + 1
+  for day in first..=span.first {
+    expect (objection(plan, "", booking("west", day, day + more)) is none) == (day == span.first)
+  }
+}
+
+test "nothing is suggested for a station that can't be spared, or for downtime that has begun" {
+  plan = plan_on(3, [booking("east", 3, 4), booking("west", 5, 6)])
+  expect next_opening(plan, "", booking("summit", 10, 10)) is none
+  expect next_opening(plan, "east", booking("east", 3, 5)) is none
+}

@@ -1,0 +1,75 @@
+// What a request would do. This is only advice, since the server decides when the form is sent.
+// `id` is that of the booking that's being changed, or "" for a new one.
+import editing { Draft }
+import locale
+import /share/coverage
+import /share/days
+import /share/downtime { Booking, max_days }
+import /share/planning { Plan }
+import /share/requests { Dates }
+import /src/bookings { Request }
+import ../map/network_map { NetworkMap }
+import ./impact { ShortageList }
+
+// Returns what the form describes, once it has a station and days.
+pub fn typed(request: Draft<Request>) -> Booking? {
+  station_id = try request.station_id.value()
+  if station_id.is_empty() { return none }
+  downtime.trial(station_id, try (try request.dates.value()).span())
+}
+
+pub view Verdict(plan: Plan, id: Str, edit request: Draft<Request>) {
+  <div class="verdict" role="status">
+    if typed(@request) is some(wanted) {
+      is_acceptable = requests.objection(plan, id, wanted) is none
+      is_safe = is_acceptable and plan.with_booking(id, wanted).is_safe_throughout(wanted.span)
+      <div class="notice {if is_safe { "success" } else if is_acceptable { "warning" } else { "danger" }}">
+        <Reasons plan={plan} id={id} wanted={wanted}/>
+        if not is_acceptable and requests.next_opening(plan, id, wanted) is some(span) {
+          <button type="button" class="small" on.click={@request.dates.set(Dates.of(span))}>
+            "Use the next safe days, {span.text_with_year()}"
+          </button>
+        }
+      </div>
+    } else if @request.dates.value() is some(dates) and dates.span() is none {
+      <div class="notice danger"><strong>{requests.wrong_order}</strong></div>
+    } else {
+      <div class="notice">"Choose a station and days, to see what would go silent."</div>
+    }
+  </div>
+}
+
+view Reasons(plan: Plan, id: Str, wanted: Booking) {
+  if requests.calendar_objection(plan, id, wanted) is some(reason) {
+    <strong>{reason}</strong>
+  } else {
+    proposed = plan.with_booking(id, wanted)
+    shortages = coverage.shortages(proposed, wanted.span)
+    silenced = coverage.silenced_by(proposed, id)
+    if shortages.is_empty() {
+      <strong>"Every volcano keeps enough sensors"</strong>
+    } else {
+      <strong>
+        if requests.only_gives_up_days(plan.bookings.get(id), wanted) { "This can be saved, but it stays flagged" } else { "This can't be confirmed" }
+      </strong>
+      <ShortageList plan={plan} shortages={shortages}/>
+    }
+    <p>
+      if silenced.is_empty() { "No sensor goes silent because of it." } else { "It silences {locale.list(silenced)}." }
+    </p>
+  }
+}
+
+pub view PreviewMap(plan: Plan, id: Str, wanted: Booking?, on.select: Text) {
+  live shown = if wanted is some(booking) and booking.span.length() <= max_days and booking.span.last >= plan.today {
+    proposed = plan.with_booking(id, booking)
+    (impact.day_to_show(proposed, booking.span), proposed)
+  } else {
+    (plan.today, plan)
+  }
+
+  <div class="stack">
+    <h2>"The network on {days.long_text(@shown.0)}"</h2>
+    <NetworkMap plan={@shown.1} day={@shown.0} selected={wanted?.station_id else ""} on.select={on.select(value)}/>
+  </div>
+}

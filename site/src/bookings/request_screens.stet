@@ -1,0 +1,86 @@
+// The forms that book downtime and change it. Both show what would happen as they're filled in.
+import editing { Draft }
+import router
+import time
+import widgets/toasts
+import /share/days { date_of }
+import /share/requests { Dates }
+import /src/bookings { Request }
+import /src/schedule
+import ../layout { Field }
+import ../shell { Shell }
+import ../station_choice { StationSelect }
+import ./preview { PreviewMap, Verdict }
+
+view BookScreen(station: Text = "", first: time.Date? = none) at "/book" in Shell {
+  live plan = await Server.schedule.plan()
+  var draft = Draft<Request>.blank().preset((edit new) => {
+    start = first else date_of(@plan.today)
+    new.dates.set(Dates { first: start, last: start })
+    if @plan.network.stations.has(station) { new.station_id.set(station) }
+  })
+
+  <title>"Book downtime"</title>
+  <main class="flow">
+    <h1>"Book downtime"</h1>
+    <div class="with-form">
+      <form
+        edits={edit @draft}
+        key={(station, first)}
+        on.submit={
+          id = await Server.bookings.book(form)
+          toasts.show("Your downtime is confirmed.", kind: :success)
+          router.push("/bookings/{id}")
+        }
+      >
+        <StationSelect label="Station" listed={@plan.network} id={edit @draft.station_id}/>
+        <RequestFields request={edit @draft}/>
+        <Verdict plan={@plan} id="" request={edit @draft}/>
+        <button class="primary">"Book it"</button>
+      </form>
+      <PreviewMap plan={@plan} id="" wanted={preview.typed(@draft)} on.select={@draft.station_id.set(value)}/>
+    </div>
+  </main>
+}
+
+view ChangeScreen(id: Text) at "/bookings/{id}/change" in Shell {
+  live plan = await Server.schedule.plan()
+  live detail = await Server.schedule.one_booking(id)
+  live saved = @detail.booking
+  var draft = Draft.of(Request { station_id: @saved.station_id, dates: Dates.of(@saved.span), work: @saved.work })
+
+  <title>"Change a booking"</title>
+  <main class="flow">
+    <h1>"Change the downtime at {@plan.network.station_name(@saved.station_id)}"</h1>
+    <div class="with-form">
+      <form
+        edits={edit @draft}
+        key={id}
+        on.submit={
+          await Server.bookings.change(id, form)
+          router.push("/bookings/{id}")
+        }
+      >
+        <RequestFields request={edit @draft}/>
+        <Verdict plan={@plan} id={id} request={edit @draft}/>
+        <footer>
+          <button class="primary">"Save"</button>
+          <button type="button" on.click={router.push("/bookings/{id}")}>"Leave it as it is"</button>
+        </footer>
+      </form>
+      <PreviewMap plan={@plan} id={id} wanted={preview.typed(@draft)}/>
+    </div>
+  </main>
+}
+
+view RequestFields(edit request: Draft<Request>) {
+  fn keep_in_order() {
+    if @request.dates.value() is some(dates) and dates.last < dates.first { @request.dates.last.set(dates.first) }
+  }
+
+  <div class="pair">
+    <Field label="First day" type="date" value={edit @request.dates.first} required on.change={keep_in_order()}/>
+    <Field label="Last day" type="date" value={edit @request.dates.last} required/>
+  </div>
+  <Field label="Work to be done" value={edit @request.work} required/>
+}
