@@ -7,6 +7,7 @@ import ./account_screen
 import ./bookings/detail_screen
 import ./bookings/list_screen
 import ./bookings/request_screens
+import ./calendar_screen
 import ./map_screen
 import ./people_screen
 import ./reset_screens

@@ -5,6 +5,7 @@ import router
 import widgets/dialog
 import widgets/menus
 import widgets/toasts
+import widgets/tooltips
 import ../../src/account
 import ./layout { Layout }
 
@@ -19,6 +20,7 @@ pub view Shell(children: view()) in Layout {
       <a class="brand" href="/"><Icon name={icons.mountain}/>"Station Downtime"</a>
       <nav>
         <a href="/" aria-current={current("")}><Icon name={icons.map}/>"Map"</a>
+        <a href="/calendar" aria-current={current("calendar")}><Icon name={icons.calendar_days}/>"Calendar"</a>
         <a href="/bookings" aria-current={current("bookings")}><Icon name={icons.wrench}/>"Bookings"</a>
         <a href="/network" aria-current={current("network")}><Icon name={icons.radio_tower}/>"Network"</a>
       </nav>
@@ -35,6 +37,7 @@ pub view Shell(children: view()) in Layout {
   </div>
   <dialog.ConfirmDialog/>
   <toasts.ToastList/>
+  <tooltips.Tooltips/>
 }
 
 // Marks the link to the part of the app that's open.

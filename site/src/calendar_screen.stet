@@ -1,0 +1,120 @@
+// Four weeks of downtime, under each volcano's count of connected sensors.
+import time
+import /share/coverage
+import /share/days { Day, date_of, day_text }
+import /share/planning { Plan }
+import /src/schedule
+import ./bookings/standing { Attention, Standing }
+import ./day_picker { DayPicker }
+import ./shell { Shell }
+import ./station_choice
+
+const days_shown = 28
+
+view CalendarScreen(edit date: time.Date? = none, edit only_booked: Bool = false) at "/calendar" in Shell {
+  live plan = await Server.schedule.plan(@date)
+  live monday: Day = (@date else date_of(@plan.today)).monday().day_number()
+  live shown = days.run_from(@monday, days_shown)
+
+  <title>"Calendar"</title>
+  <main class="flow">
+    <header>
+      <h1>{days.Span { first: @monday, last: @shown.last() else @monday }.text_with_year()}</h1>
+      <DayPicker day={@date?.day_number() else @plan.today} step={7} unit="week" on.pick={@date = value}/>
+      <a class="button primary" href="/book">"Book downtime"</a>
+    </header>
+    <Attention plan={@plan}/>
+    <div class="calendar">
+      <DayHeadings shown={@shown} today={@plan.today}/>
+      <h2>"Sensors connected"</h2>
+      <VolcanoLanes plan={@plan} shown={@shown}/>
+      <div class="row heading">
+        <h2>"Downtime"</h2>
+        <label><input type="checkbox" role="switch" checked={edit @only_booked}/>"Only booked stations"</label>
+        for standing in [Standing.confirmed, Standing.under_way, Standing.overlaps, Standing.unsafe, Standing.overdue, Standing.restored] {
+          <small class="key"><i class="bar {standing.name}"></i>{standing.label}</small>
+        }
+      </div>
+      for id in station_choice.ids_by_name(@plan.network) {
+        bars = bars_of(@plan, id, @shown)
+        if not (@only_booked and bars.is_empty()) { <StationLane plan={@plan} id={id} shown={@shown} bars={bars}/> }
+      }
+    </div>
+  </main>
+}
+
+view DayHeadings(shown: List<Day>, today: Day) {
+  <div class="lane">
+    <div class="title"></div>
+    for day in shown {
+      <div class="date" class.today={day == today}>
+        <small>{days.weekday_text(day).first_bytes(2)}</small>
+        "{date_of(day).day}"
+      </div>
+    }
+  </div>
+}
+
+view VolcanoLanes(plan: Plan, shown: List<Day>) {
+  live by_day = shown.map(day => (day, coverage.on_day(plan, day)))
+
+  for id, volcano in plan.network.volcanoes key id {
+    <div class="lane">
+      <div class="title"><span>{volcano.name}</span><small class="muted">"needs {volcano.required}"</small></div>
+      for (day, all) in @by_day key day {
+        covered = all.first_where(it => it.id == id) else continue
+        <a
+          class="count {covered.margin().name}"
+          class.reduced={not covered.silent.is_empty()}
+          href="/?date={date_of(day)}"
+          aria-label="{volcano.name} has {covered.connected} on {day_text(day)}, and needs {volcano.required}"
+        >
+          "{covered.connected}"
+        </a>
+      }
+    </div>
+  }
+}
+
+// The columns that a booking covers, counted from the first day that's shown.
+data Bar { key id: Text, start: Int, length: Int, standing: Standing, work: Text, days: Text }
+
+fn bars_of(plan: Plan, station_id: Str, shown: [Day]) -> List<Bar> {
+  var bars = List<Bar>()
+  for id, booking in plan.bookings {
+    if booking.station_id != station_id { continue }
+    start = shown.find_where(day => booking.keeps_off(day, plan.today)) else continue
+    length = shown.count(day => booking.keeps_off(day, plan.today))
+    bars.push(Bar { id, start, length, standing: Standing.of(plan, booking), work: booking.work, days: booking.span.text() })
+  }
+
+  // An overdue booking runs to the edge, so any later one has to be drawn over it.
+  bars.sorted_by(bar => bar.start)
+}
+
+// The first grid column has the station's name, and CSS counts from 1.
+view StationLane(plan: Plan, id: Str, shown: List<Day>, bars: List<Bar>) {
+  live name = plan.network.station_name(id)
+
+  <div class="lane station">
+    <div class="title"><span>{@name}</span></div>
+    for i, day in shown key day {
+      <div class="slot" class.weekend={date_of(day).weekday() > 5} style.grid-column="{i + 2}">
+        if day >= plan.today {
+          <a href="/book?station={id}&first={date_of(day)}" tabindex="-1" aria-label="Book {@name} on {day_text(day)}"></a>
+        }
+      </div>
+    }
+    for bar in bars {
+      <a
+        class="bar {bar.standing.name}"
+        href="/bookings/{bar.id}"
+        style.grid-column="{bar.start + 2} / span {bar.length}"
+        aria-label="{@name}, {bar.days}: {bar.standing.label}"
+        data-tip="{bar.days} · {bar.standing.label} · {bar.work}"
+      >
+        {bar.work}
+      </a>
+    }
+  </div>
+}

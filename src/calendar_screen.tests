@@ -1,0 +1,65 @@
+// The calendar, through the page.
+import test_tabs { BrowserTab, css }
+import server/scenarios { wait }
+import ./main { play }
+import ./team { set_up }
+
+with scenarios, test_tabs
+
+// Katla's count on each of the 28 days.
+fn katla_counts(tab: BrowserTab) -> Text { tab.texts(css(".count"))[..28].join("") }
+
+fn is_at(tab: BrowserTab, bar: Str, columns: Str) -> Bool {
+  (tab.attribute(bar, "style") else "").replace(";", "").ends_with(": {columns}")
+}
+
+test "each booking covers its days, and lowers the counts above them" {
+  play(() => {
+    crew = set_up()
+    _ = (crew.tor.send(crew.request("east", 6, 9)), crew.una.send(crew.request("west", 27, 33)))
+    tab = crew.una.open_tab("/calendar")
+    expect katla_counts(tab) == "3333322223333333333333333333"
+    expect is_at(tab, "East, 6–9 Mar: Confirmed", "7 / span 4")
+    expect is_at(tab, "West, 27 Mar – 2 Apr: Confirmed", "28 / span 2")
+    tab.click("Next week")
+    expect tab.texts(css("h1")) == ["8 Mar – 4 Apr 2027"]
+    expect is_at(tab, "East, 6–9 Mar: Confirmed", "2 / span 2")
+    tab.click("Only booked stations")
+    expect tab.texts(css(".station .title")) == ["East", "West"]
+  })
+}
+
+test "an overdue station runs to the edge, and flags the booking that counted on it" {
+  play(() => {
+    crew = set_up()
+    _ = (crew.tor.send(crew.request("east", 2, 2)), crew.una.send(crew.request("west", 5, 6)))
+    wait(48h)
+    tab = crew.una.open_tab("/calendar")
+    expect katla_counts(tab) == "3222002222222222222222222222"
+      and tab.count(css(".count.short")) == 2
+    expect is_at(tab, "East, 2 Mar: Overdue", "3 / span 27")
+    expect is_at(tab, "West, 5–6 Mar: Unsafe", "6 / span 2")
+    expect tab.is_visible("2 bookings need attention")
+  })
+}
+
+test "a screen that's left open over midnight shows that a station has become overdue" {
+  play(() => {
+    crew = set_up()
+    _ = crew.tor.send(crew.request("east", 1, 1))
+    wait(14h + 57m)
+    tab = crew.una.open_tab("/calendar")
+    expect tab.is_visible("East, 1 Mar: Switched off")
+    wait(4m)
+    expect tab.is_visible("East, 1 Mar: Overdue")
+  })
+}
+
+test "an empty day opens the form for that station and day" {
+  play(() => {
+    crew = set_up()
+    tab = crew.una.open_tab("/calendar")
+    tab.click("Book West on 12 Mar")
+    expect tab.value("Station") == crew.ids["west"] and tab.value("Last day") == "2027-03-12"
+  })
+}
