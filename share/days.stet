@@ -18,7 +18,9 @@ pub fn run_from(first: Int, count: Int) -> List<Day> {
   List.filled_by(count, i => first + i).filter_map(day => Day.of(day))
 }
 
-const weekdays: [Str] = ["Monday", "Tuesday", "Wednesday", "Thursday", "Friday", "Saturday", "Sunday"]
+const weekdays: [Str] = [
+  "Monday", "Tuesday", "Wednesday", "Thursday", "Friday", "Saturday", "Sunday",
+]
 
 pub fn weekday_text(day: Day) -> Str { weekdays[date_of(day).weekday() - 1] }
 

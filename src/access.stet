@@ -2,23 +2,36 @@
 // themselves. Those that edit the network take `Staff`, which admits duty scientists and admins.
 import calls
 import server/backend { User }
+import server/store
 import ../share/days { Day }
 import ../share/downtime { Booking, Stage }
 import ../share/planning { Plan }
 import ./roles { Role }
-import ./state { State }
+import ./state { LogEntry, State }
 
 // Everyone who is signed in sees the whole network, and every booking.
 pub fn plan(db: State, _user: User, today: Day, since: Int) -> Plan {
   var shown = db.plan(today)
-  for row in db.bookings.all_by(it => it.restored_on).from(since) { shown.bookings[row.key()] = row.value() }
+  for row in db.bookings.all_by(it => it.restored_on).from(since) {
+    shown.bookings[row.key()] = row.value()
+  }
+
   shown
 }
 
-pub fn bookings_to_read(db: State, _user: User) -> List<(Text, Booking)> { db.bookings.all().to_list() }
+pub fn bookings_to_read(db: State, _user: User) -> List<(Text, Booking)> {
+  db.bookings.all().to_list()
+}
 
 pub fn booking_to_read(db: State, _user: User, id: Str) -> Booking {
   db.bookings.get(id) else fail calls.not_found("There's no such booking.")
+}
+
+pub fn log(db: State, _user: User) -> store.Iter<Text, LogEntry> {
+  from db
+  claim not result.has_started
+
+  db.log.all()
 }
 
 pub type BookingAction = change | cancel | restore

@@ -23,6 +23,7 @@ test "each route refuses those who may not use it" with scenarios {
     :shared("/_calls/account/join"),
     :shared("/_calls/reset/*"),
     :shared("/_calls/schedule/*"),
+    :shared("/_calls/logbook/newest"),
     :shared("/_calls/bookings/book"),
   ])
 }

@@ -6,6 +6,7 @@ import ../share/days { Span, day_at }
 import ../share/downtime { Booking, Work }
 import ../share/requests { Dates }
 import ./access
+import ./logbook
 import ./state { State }
 
 pub data Request { station_id: Text, dates: Dates, work: Work }
@@ -17,9 +18,10 @@ fn Request.of(booking: Booking) -> Request {
 // Confirms the downtime and returns its id, or else says why not.
 export mutation book(_: User, edit db: State, edit tx: Tx, request: Request) -> Text {
   Request { station_id, dates, work } = request
-  if not db.stations.has(station_id) { fail calls.invalid("That station has been removed.") }
+  station = db.stations.get(station_id) else fail calls.invalid("That station has been removed.")
   (id, span) = (tx.new_id(), span_of(dates))
   confirm(edit db, tx, id, Booking { station_id, technician_id: tx.user_id, work, span })
+  logbook.record(edit db, edit tx, "booked downtime at {station.name} for {span.text()}", id)
   id
 }
 
@@ -37,7 +39,10 @@ export mutation change(
     fail calls.invalid("Another station needs a booking of its own.")
   }
 
-  confirm(edit db, tx, id, Booking { ..saved, span: span_of(request.dates), work: request.work })
+  span = span_of(request.dates)
+  confirm(edit db, tx, id, Booking { ..saved, span, work: request.work })
+  deed = "changed the downtime at {station_name(db, saved)}, which is now {span.text()}"
+  logbook.record(edit db, edit tx, deed, id)
   request
 }
 
@@ -46,6 +51,8 @@ export mutation cancel(user: User, edit db: State, edit tx: Tx, id: Text, seen: 
   saved = access.booking(db, user, id, :cancel, day_at(tx.now))
   seen.check_unchanged(saved)
   db.bookings.put(id, Booking { ..saved, status: :canceled })
+  deed = "canceled the downtime at {station_name(db, saved)} on {saved.span.text()}"
+  logbook.record(edit db, edit tx, deed, id)
 }
 
 // allow(mass-assignment): `seen` is only compared.
@@ -60,6 +67,11 @@ export mutation report_restored(
   saved = access.booking(db, user, id, :restore, today)
   seen.check_unchanged(saved)
   db.bookings.put(id, Booking { ..saved, status: :restored(today) })
+  logbook.record(edit db, edit tx, "reported {station_name(db, saved)} restored", id)
+}
+
+fn station_name(db: State, booking: Booking) -> Text {
+  db.network().station_name(booking.station_id)
 }
 
 fn span_of(dates: Dates) -> Span { dates.span() else fail calls.invalid(requests.wrong_order) }

@@ -1,7 +1,8 @@
 // A network to try the app on. The places are real, but its links and sensors are made up.
 import calls
-import server/backend { Staff }
+import server/backend { Staff, Tx }
 import ../share/network { Instrument, Name, North, Requirement, Sensor, Station, Volcano, West }
+import ./logbook
 import ./state { State }
 
 table SampleVolcano | title: Name  | north: North | west: West | required: Requirement {
@@ -57,11 +58,12 @@ table SampleSensor | instrument: Instrument | station: SampleStation | watches: 
   sva1             | :seismometer           | :sva                   | "askja"
 }
 
-export mutation load(_: Staff, edit db: State) {
+export mutation load(_: Staff, edit db: State, edit tx: Tx) {
   if db.volcanoes.size() + db.stations.size() > 0 {
     fail calls.invalid("The sample can only be loaded while nothing is listed.")
   }
 
+  logbook.record(edit db, edit tx, "loaded the sample network")
   for it in SampleVolcano.all {
     db.volcanoes.put(it.name, Volcano {
       name: it.title,

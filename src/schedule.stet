@@ -35,6 +35,8 @@ export query one_booking(user: User, db: State, now: Now, id: Text) -> BookingDe
   BookingDetail {
     booking,
     technician: account.name_of(db, booking.technician_id),
-    actions: BookingAction.all.filter(it => access.booking_refusal(user, booking, it, day_at(now)) is none),
+    actions: BookingAction.all.filter(
+      it => access.booking_refusal(user, booking, it, day_at(now)) is none
+    ),
   }
 }

@@ -2,6 +2,7 @@
 import calls { Edit, Seen }
 import server/backend { Staff, Tx }
 import ../share/network { Sensor }
+import ./logbook
 import ./names
 import ./state { State }
 
@@ -9,20 +10,30 @@ import ./state { State }
 export mutation add(_: Staff, edit db: State, edit tx: Tx, sensor: Sensor) -> Text {
   id = tx.new_id()
   save(edit db, id, sensor)
+  logbook.record(edit db, edit tx, "added the sensor {sensor.name}")
   id
 }
 
 // allow(mass-assignment): a duty scientist may set every field.
-export mutation update(_: Staff, edit db: State, id: Text, change: Edit<Sensor>) -> Sensor {
+export mutation update(
+  _: Staff,
+  edit db: State,
+  edit tx: Tx,
+  id: Text,
+  change: Edit<Sensor>,
+) -> Sensor {
   sensor = change.over(find(db, id))
   save(edit db, id, sensor)
+  logbook.record(edit db, edit tx, "edited the sensor {sensor.name}")
   sensor
 }
 
 // allow(mass-assignment): `seen` is only compared.
-export mutation remove(_: Staff, edit db: State, id: Text, seen: Seen<Sensor>) {
-  seen.check_unchanged(find(db, id))
+export mutation remove(_: Staff, edit db: State, edit tx: Tx, id: Text, seen: Seen<Sensor>) {
+  sensor = find(db, id)
+  seen.check_unchanged(sensor)
   db.sensors.remove(id)
+  logbook.record(edit db, edit tx, "removed the sensor {sensor.name}")
 }
 
 fn find(db: State, id: Str) -> Sensor {

@@ -14,6 +14,8 @@ import ./roles { Role }
 pub type UserName = Text
   where not it.is_blank() and it.char_count() <= 100, "Enter a name of up to 100 characters."
 
+pub data LogEntry { at: Moment, user_id: Text, deed: Text, booking_id: Text? = none }
+
 // Finished bookings pile up over the years, and no decision needs them.
 pub data BookingIndexes { open: store.Index<Text>, restored_on: store.Index<Int> }
 
@@ -34,6 +36,7 @@ pub type State {
   pub stations: store.Table<Text, Station> = store.Table(),
   pub sensors: store.Table<Text, Sensor> = store.Table(),
   pub bookings: store.Table<Text, Booking, store.InMemory, BookingIndexes> = store.Table(),
+  pub log: store.Table<Text, LogEntry> = store.Table(),
 }
 
 pub State is store.Tables
@@ -80,7 +83,7 @@ pub State is saved_state.Stored {
   // nothing is saved. state.tests breaks each on purpose.
   fn rules(before: State, after: State, edit tx: saved_state.Tx) {
     // A new table won't compile until it's listed here. Give it a rule, or write `name: _`.
-    State { names, volcanoes, stations, sensors, bookings } = after
+    State { names, volcanoes, stations, sensors, bookings, log } = after
     today = day_at(tx.now)
 
     only_own_name = names.all_changes(before.names, (member_id, _, _) => member_id == tx.user_id)
@@ -127,6 +130,8 @@ pub State is saved_state.Stored {
     })
 
     tx.guard_rule("a station that's off stays off until it's reported restored", in_order)
+
+    tx.guard_rule("the log is only ever added to", log.all_old_rows(before.log, _ => false))
   }
 
   fn invariants(_before: State, after: State, edit checks: saved_state.Checks) {

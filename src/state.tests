@@ -12,6 +12,7 @@ fn sample_state() -> State {
   for id, station in listed.stations { db.stations.put(id, station) }
   for id, sensor in listed.sensors { db.sensors.put(id, sensor) }
   db.bookings.put("east", booking("east", 3, 5))
+  db.log.put("1", LogEntry { at: Moment.epoch(), user_id: "tor", deed: "booked East" })
   db
 }
 
@@ -90,4 +91,8 @@ test "a station that's off stays off until it's reported restored" {
 test "a finished booking never changes" {
   east = booking("east", 3, 5)
   expect not is_next_step(Booking { ..east, status: each(:canceled, :restored(3)) }, east, "tor", 3)
+}
+
+test "the log is only ever added to" {
+  expect not is_allowed("tor", Role.admin.rank(), db => db.log.remove("1"))
 }

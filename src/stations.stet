@@ -2,6 +2,7 @@
 import calls { Edit, Seen }
 import server/backend { Staff, Tx }
 import ../share/network { Station, observatory }
+import ./logbook
 import ./names
 import ./state { State }
 
@@ -9,18 +10,26 @@ import ./state { State }
 export mutation add(_: Staff, edit db: State, edit tx: Tx, station: Station) -> Text {
   id = tx.new_id()
   save(edit db, id, station)
+  logbook.record(edit db, edit tx, "added the station {station.name}")
   id
 }
 
 // allow(mass-assignment): a duty scientist may set every field.
-export mutation update(_: Staff, edit db: State, id: Text, change: Edit<Station>) -> Station {
+export mutation update(
+  _: Staff,
+  edit db: State,
+  edit tx: Tx,
+  id: Text,
+  change: Edit<Station>,
+) -> Station {
   station = change.over(find(db, id))
   save(edit db, id, station)
+  logbook.record(edit db, edit tx, "edited the station {station.name}")
   station
 }
 
 // allow(mass-assignment): `seen` is only compared.
-export mutation remove(_: Staff, edit db: State, id: Text, seen: Seen<Station>) {
+export mutation remove(_: Staff, edit db: State, edit tx: Tx, id: Text, seen: Seen<Station>) {
   station = find(db, id)
   seen.check_unchanged(station)
   if db.sensors.all().values().first_where(it => it.station_id == id) is some(sensor) {
@@ -36,6 +45,7 @@ export mutation remove(_: Staff, edit db: State, id: Text, seen: Seen<Station>) 
   }
 
   db.stations.remove(id)
+  logbook.record(edit db, edit tx, "removed the station {station.name}")
 }
 
 fn find(db: State, id: Str) -> Station {

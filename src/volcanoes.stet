@@ -2,6 +2,7 @@
 import calls { Edit, Seen }
 import server/backend { Staff, Tx }
 import ../share/network { Volcano }
+import ./logbook
 import ./names
 import ./state { State }
 
@@ -9,18 +10,34 @@ import ./state { State }
 export mutation add(_: Staff, edit db: State, edit tx: Tx, volcano: Volcano) -> Text {
   id = tx.new_id()
   save(edit db, id, volcano)
+  needs = volcano.required.with_noun("sensor", "sensors")
+  logbook.record(edit db, edit tx, "added the volcano {volcano.name}, which needs {needs}")
   id
 }
 
 // allow(mass-assignment): a duty scientist may set every field.
-export mutation update(_: Staff, edit db: State, id: Text, change: Edit<Volcano>) -> Volcano {
-  volcano = change.over(find(db, id))
+export mutation update(
+  _: Staff,
+  edit db: State,
+  edit tx: Tx,
+  id: Text,
+  change: Edit<Volcano>,
+) -> Volcano {
+  saved = find(db, id)
+  volcano = change.over(saved)
   save(edit db, id, volcano)
+  logbook.record(edit db, edit tx, describe_edit(saved, volcano))
   volcano
 }
 
+fn describe_edit(saved: Volcano, edited: Volcano) -> Text {
+  if edited.required == saved.required { return "edited the volcano {edited.name}" }
+  needs = edited.required.with_noun("sensor", "sensors")
+  "changed what {edited.name} needs from {saved.required} to {needs}"
+}
+
 // allow(mass-assignment): `seen` is only compared.
-export mutation remove(_: Staff, edit db: State, id: Text, seen: Seen<Volcano>) {
+export mutation remove(_: Staff, edit db: State, edit tx: Tx, id: Text, seen: Seen<Volcano>) {
   volcano = find(db, id)
   seen.check_unchanged(volcano)
   if db.sensors.all().values().first_where(it => it.volcano_ids.has(id)) is some(sensor) {
@@ -28,6 +45,7 @@ export mutation remove(_: Staff, edit db: State, id: Text, seen: Seen<Volcano>) 
   }
 
   db.volcanoes.remove(id)
+  logbook.record(edit db, edit tx, "removed the volcano {volcano.name}")
 }
 
 fn find(db: State, id: Str) -> Volcano {

@@ -11,7 +11,10 @@ import ./station_choice
 
 const days_shown = 28
 
-view CalendarScreen(edit date: time.Date? = none, edit only_booked: Bool = false) at "/calendar" in Shell {
+view CalendarScreen(
+  edit date: time.Date? = none,
+  edit only_booked: Bool = false,
+) at "/calendar" in Shell {
   live plan = await Server.schedule.plan(@date)
   live monday: Day = (@date else date_of(@plan.today)).monday().day_number()
   live shown = days.run_from(@monday, days_shown)
@@ -20,7 +23,12 @@ view CalendarScreen(edit date: time.Date? = none, edit only_booked: Bool = false
   <main class="flow">
     <header>
       <h1>{days.Span { first: @monday, last: @shown.last() else @monday }.text_with_year()}</h1>
-      <DayPicker day={@date?.day_number() else @plan.today} step={7} unit="week" on.pick={@date = value}/>
+      <DayPicker
+        day={@date?.day_number() else @plan.today}
+        step={7}
+        unit="week"
+        on.pick={@date = value}
+      />
       <a class="button primary" href="/book">"Book downtime"</a>
     </header>
     <Attention plan={@plan}/>
@@ -30,14 +38,25 @@ view CalendarScreen(edit date: time.Date? = none, edit only_booked: Bool = false
       <VolcanoLanes plan={@plan} shown={@shown}/>
       <div class="row heading">
         <h2>"Downtime"</h2>
-        <label><input type="checkbox" role="switch" checked={edit @only_booked}/>"Only booked stations"</label>
-        for standing in [Standing.confirmed, Standing.under_way, Standing.overlaps, Standing.unsafe, Standing.overdue, Standing.restored] {
+        <label>
+          <input type="checkbox" role="switch" checked={edit @only_booked}/>"Only booked stations"
+        </label>
+        for standing in [
+          Standing.confirmed,
+          Standing.under_way,
+          Standing.overlaps,
+          Standing.unsafe,
+          Standing.overdue,
+          Standing.restored,
+        ] {
           <small class="key"><i class="bar {standing.name}"></i>{standing.label}</small>
         }
       </div>
       for id in station_choice.ids_by_name(@plan.network) {
         bars = bars_of(@plan, id, @shown)
-        if not (@only_booked and bars.is_empty()) { <StationLane plan={@plan} id={id} shown={@shown} bars={bars}/> }
+        if not (@only_booked and bars.is_empty()) {
+          <StationLane plan={@plan} id={id} shown={@shown} bars={bars}/>
+        }
       }
     </div>
   </main>
@@ -60,7 +79,9 @@ view VolcanoLanes(plan: Plan, shown: List<Day>) {
 
   for id, volcano in plan.network.volcanoes key id {
     <div class="lane">
-      <div class="title"><span>{volcano.name}</span><small class="muted">"needs {volcano.required}"</small></div>
+      <div class="title">
+        <span>{volcano.name}</span><small class="muted">"needs {volcano.required}"</small>
+      </div>
       for (day, all) in @by_day key day {
         covered = all.first_where(it => it.id == id) else continue
         <a
@@ -85,7 +106,14 @@ fn bars_of(plan: Plan, station_id: Str, shown: [Day]) -> List<Bar> {
     if booking.station_id != station_id { continue }
     start = shown.find_where(day => booking.keeps_off(day, plan.today)) else continue
     length = shown.count(day => booking.keeps_off(day, plan.today))
-    bars.push(Bar { id, start, length, standing: Standing.of(plan, booking), work: booking.work, days: booking.span.text() })
+    bars.push(Bar {
+      id,
+      start,
+      length,
+      standing: Standing.of(plan, booking),
+      work: booking.work,
+      days: booking.span.text(),
+    })
   }
 
   // An overdue booking runs to the edge, so any later one has to be drawn over it.
@@ -101,7 +129,11 @@ view StationLane(plan: Plan, id: Str, shown: List<Day>, bars: List<Bar>) {
     for i, day in shown key day {
       <div class="slot" class.weekend={date_of(day).weekday() > 5} style.grid-column="{i + 2}">
         if day >= plan.today {
-          <a href="/book?station={id}&first={date_of(day)}" tabindex="-1" aria-label="Book {@name} on {day_text(day)}"></a>
+          <a
+            href="/book?station={id}&first={date_of(day)}"
+            tabindex="-1"
+            aria-label="Book {@name} on {day_text(day)}"
+          ></a>
         }
       </div>
     }

@@ -9,16 +9,30 @@ pub view DayPicker(day: Day, step: Int, unit: Str, on.pick: time.Date?) {
   live date: time.Date? = date_of(day)
 
   <div class="row picker-row">
-    <button class="icon" aria-label="Previous {unit}" on.click={on.pick(date_of(day).plus_days(-step))}><Icon name={icons.chevron_left}/></button>
-    <input type="date" aria-label="Date" value={@date} on.change={if value is not none { on.pick(value) }}/>
-    <button class="icon" aria-label="Next {unit}" on.click={on.pick(date_of(day).plus_days(step))}><Icon name={icons.chevron_right}/></button>
+    <button
+      class="icon"
+      aria-label="Previous {unit}"
+      on.click={on.pick(date_of(day).plus_days(-step))}
+    >
+      <Icon name={icons.chevron_left}/>
+    </button>
+    <input
+      type="date"
+      aria-label="Date"
+      value={@date}
+      on.change={if value is not none { on.pick(value) }}
+    />
+    <button class="icon" aria-label="Next {unit}" on.click={on.pick(date_of(day).plus_days(step))}>
+      <Icon name={icons.chevron_right}/>
+    </button>
     <button on.click={on.pick(none)}>"Today"</button>
   </div>
 }
 
 const strip_days = 14
 
-// Two weeks at a glance. They're counted from today, so the strip holds still as its days are picked.
+// Two weeks at a glance. They're counted from today, so the strip holds still as its days are
+// picked.
 pub view DayStrip(plan: Plan, day: Day, on.pick: Day) {
   live first = day - (day - plan.today).floor_mod(strip_days)
 
@@ -34,7 +48,9 @@ pub view DayStrip(plan: Plan, day: Day, on.pick: Day) {
         aria-pressed={other == day}
         on.click={on.pick(other)}
       >
-        <small>{if other == plan.today { "Today" } else { days.weekday_text(other).first_bytes(3) }}</small>
+        <small>
+          {if other == plan.today { "Today" } else { days.weekday_text(other).first_bytes(3) }}
+        </small>
         <strong>"{date_of(other).day}"</strong>
         <small class="state">{state}</small>
       </button>

@@ -8,7 +8,11 @@ pub view Headline(plan: Plan, day: Int) {
 
   <div class="notice headline {if @short.is_empty() { "success" } else { "danger" }}" role="status">
     <strong>
-      if @short.is_empty() { "Every volcano has enough sensors" } else { "Too few sensors at {locale.list(@short)}" }
+      if @short.is_empty() {
+        "Every volcano has enough sensors"
+      } else {
+        "Too few sensors at {locale.list(@short)}"
+      }
     </strong>
   </div>
 }
@@ -28,8 +32,13 @@ pub view DayReport(plan: Plan, day: Int) {
       for i, sensor in @silent key i {
         blocking = coverage.blockers(plan, day, [sensor]).map(id => plan.network.station_name(id))
         <li>
-          <span><strong>{sensor.name}</strong>" {sensor.instrument.label} at {plan.network.station_name(sensor.station_id)}"</span>
-          <small class="muted">{(plan.network.watched_by(sensor) + [cause(blocking)]).join(" · ")}</small>
+          <span>
+            <strong>{sensor.name}</strong>
+            " {sensor.instrument.label} at {plan.network.station_name(sensor.station_id)}"
+          </span>
+          <small class="muted">
+            {(plan.network.watched_by(sensor) + [cause(blocking)]).join(" · ")}
+          </small>
         </li>
       }
     </ul>
@@ -48,7 +57,9 @@ fn cause(blocking: [Text]) -> Text {
 view VolcanoRow(volcano: Coverage) {
   <li class={volcano.margin().name}>
     <strong>{volcano.name}</strong>
-    <span class="figure">"{volcano.connected} of {volcano.connected + volcano.silent.size}, needs {volcano.required}"</span>
+    <span class="figure">
+      "{volcano.connected} of {volcano.connected + volcano.silent.size}, needs {volcano.required}"
+    </span>
     <div class="bars" aria-hidden="true">
       for i in 0..max(volcano.connected + volcano.silent.size, volcano.required) {
         <i class.on={i < volcano.connected} class.needed={i + 1 == volcano.required}></i>

@@ -26,7 +26,12 @@ view MapScreen(edit date: time.Date? = none, edit station: Text = "") at "/" in 
       <header>
         <h1>{days.long_text(@day)}</h1>
         <DayPicker day={@day} step={1} unit="day" on.pick={@date = value}/>
-        <a class="button primary" href="/book?station={@station}&first={date_of(max(@day, @plan.today))}">"Book downtime"</a>
+        <a
+          class="button primary"
+          href="/book?station={@station}&first={date_of(max(@day, @plan.today))}"
+        >
+          "Book downtime"
+        </a>
       </header>
       <Attention plan={@plan}/>
       <DayStrip plan={@plan} day={@day} on.pick={@date = date_of(value)}/>
@@ -48,11 +53,24 @@ view DayView(plan: Plan, day: Day, edit selected: Text) {
     <NetworkMap plan={@shown} day={day} selected={@selected} on.select={@selected = value}/>
     <aside class="stack">
       if @is_listed {
-        <StationCard plan={plan} day={day} id={@selected} is_trying={edit @is_trying} on.close={@selected = ""; @is_trying = false}/>
+        <StationCard
+          plan={plan}
+          day={day}
+          id={@selected}
+          is_trying={edit @is_trying}
+          on.close={
+            @selected = ""
+            @is_trying = false
+          }
+        />
       }
       <Headline plan={@shown} day={day}/>
       <DayReport plan={@shown} day={day}/>
-      if not @is_listed { <small class="muted">"Choose a station on the map to trace its route, or to try switching it off."</small> }
+      if not @is_listed {
+        <small class="muted">
+          "Choose a station on the map to trace its route, or to try switching it off."
+        </small>
+      }
     </aside>
   </div>
 }

@@ -20,9 +20,16 @@ pub view Shell(children: view()) in Layout {
       <a class="brand" href="/"><Icon name={icons.mountain}/>"Station Downtime"</a>
       <nav>
         <a href="/" aria-current={current("")}><Icon name={icons.map}/>"Map"</a>
-        <a href="/calendar" aria-current={current("calendar")}><Icon name={icons.calendar_days}/>"Calendar"</a>
-        <a href="/bookings" aria-current={current("bookings")}><Icon name={icons.wrench}/>"Bookings"</a>
-        <a href="/network" aria-current={current("network")}><Icon name={icons.radio_tower}/>"Network"</a>
+        <a href="/calendar" aria-current={current("calendar")}>
+          <Icon name={icons.calendar_days}/>"Calendar"
+        </a>
+        <a href="/bookings" aria-current={current("bookings")}>
+          <Icon name={icons.wrench}/>"Bookings"
+        </a>
+        <a href="/network" aria-current={current("network")}>
+          <Icon name={icons.radio_tower}/>"Network"
+        </a>
+        <a href="/log" aria-current={current("log")}><Icon name={icons.scroll_text}/>"Log"</a>
       </nav>
       <menus.Menu class="ghost" aria-label="Account menu">
         view label() {

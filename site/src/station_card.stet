@@ -12,7 +12,9 @@ pub view StationCard(plan: Plan, day: Day, id: Str, edit is_trying: Bool, on.clo
   <div class="card stack station-card">
     <div class="row">
       <h2>{plan.network.station_name(id)}</h2>
-      <button class="ghost icon small end" aria-label="Close" on.click={on.close()}><Icon name={icons.x}/></button>
+      <button class="ghost icon small end" aria-label="Close" on.click={on.close()}>
+        <Icon name={icons.x}/>
+      </button>
     </div>
     <p class="route">
       if @is_off {
@@ -24,10 +26,16 @@ pub view StationCard(plan: Plan, day: Day, id: Str, edit is_trying: Bool, on.clo
       }
     </p>
     <small class="muted">
-      if @sensors.is_empty() { "A relay, with no sensors of its own." } else { "Sensors: {@sensors.map(it => Text(it.name)).join(", ")}" }
+      if @sensors.is_empty() {
+        "A relay, with no sensors of its own."
+      } else {
+        "Sensors: {@sensors.map(it => Text(it.name)).join(", ")}"
+      }
     </small>
     if not @is_off {
-      <label><input type="checkbox" role="switch" checked={edit @is_trying}/>"Show it switched off"</label>
+      <label>
+        <input type="checkbox" role="switch" checked={edit @is_trying}/>"Show it switched off"
+      </label>
     }
   </div>
 }

@@ -34,7 +34,12 @@ view BookingScreen(id: Text) at "/bookings/{id}" in Shell {
       day = impact.day_to_show(@plan, @booking.span)
       <h2>"The network on {days.long_text(day)}"</h2>
       <div class="with-panel">
-        <NetworkMap plan={@plan} day={day} selected={@booking.station_id} on.select={router.push("/?date={days.date_of(day)}&station={value}")}/>
+        <NetworkMap
+          plan={@plan}
+          day={day}
+          selected={@booking.station_id}
+          on.select={router.push("/?date={days.date_of(day)}&station={value}")}
+        />
         <aside class="stack"><DayReport plan={@plan} day={day}/></aside>
       </div>
     }
@@ -45,13 +50,19 @@ view Actions(id: Text, station: Text, detail: BookingDetail) {
   live decision = calls.deciding_on(detail.booking)
 
   fn cancel() {
-    if await dialog.confirm("Cancel the downtime at {station}?", accept: "Cancel it", decline: "Keep it", is_destructive: true) {
+    if await dialog.confirm(
+      "Cancel the downtime at {station}?",
+      accept: "Cancel it",
+      decline: "Keep it",
+      is_destructive: true,
+    ) {
       await Server.bookings.cancel(id, @decision.seen)
     }
   }
 
   fn report() {
-    why = "Other people's downtime will be confirmed on the strength of this, and it can't be undone."
+    why =
+      "Other people's downtime will be confirmed on the strength of this, and it can't be undone."
     if await dialog.confirm("Is {station} back on?", detail: why, accept: "Yes, it's on") {
       await Server.bookings.report_restored(id, @decision.seen)
     }
@@ -59,8 +70,12 @@ view Actions(id: Text, station: Text, detail: BookingDetail) {
 
   <div class="row actions">
     if detail.actions.has(:change) { <a class="button" href="/bookings/{id}/change">"Change"</a> }
-    if detail.actions.has(:cancel) { <button on.click={await cancel()}>"Cancel booking"</button> }
-    if detail.actions.has(:restore) { <button class="primary" on.click={await report()}>"Report restored"</button> }
+    if detail.actions.has(:cancel) {
+      <button on.click={await cancel()}>"Cancel booking"</button>
+    }
+    if detail.actions.has(:restore) {
+      <button class="primary" on.click={await report()}>"Report restored"</button>
+    }
   </div>
 }
 
@@ -80,7 +95,9 @@ view Explanation(plan: Plan, booking: Booking) {
       <strong>"A volcano is short during this downtime, though not because of it"</strong>
       <ShortageList plan={plan} shortages={@shortages}/>
     </div>
-    (_, :open) => <div class="notice success"><strong>"Every volcano keeps enough sensors throughout"</strong></div>
+    (_, :open) => <div class="notice success">
+      <strong>"Every volcano keeps enough sensors throughout"</strong>
+    </div>
     (_, :restored(day)) => <div class="notice">"Reported restored on {day_text(day)}."</div>
     (_, :canceled) => <div class="notice">"This was canceled before it began."</div>
   }

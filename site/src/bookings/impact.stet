@@ -15,7 +15,11 @@ pub view ShortageList(plan: Plan, shortages: List<Shortage>) {
       names = shortage.blockers.map(id => plan.network.station_name(id))
       <li>
         {shortage.text()}
-        if names.is_empty() { " It's short even with every station on." } else { " Off then: {locale.list(names)}." }
+        if names.is_empty() {
+          " It's short even with every station on."
+        } else {
+          " Off then: {locale.list(names)}."
+        }
       </li>
     }
   </ul>

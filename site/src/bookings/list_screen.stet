@@ -8,7 +8,15 @@ import /src/schedule { ListedBooking }
 import ../shell { Shell }
 import ./standing { Standing, StandingBadge }
 
-data Row { id: Text, station: Text, first: time.Date, days: Text, standing: Standing, technician: Text, work: Text }
+data Row {
+  id: Text,
+  station: Text,
+  first: time.Date,
+  days: Text,
+  standing: Standing,
+  technician: Text,
+  work: Text,
+}
 
 Row is fields.Fields
 
@@ -31,11 +39,19 @@ view BookingsScreen() at "/bookings" in Shell {
   live columns = [
     column("station", "Station"),
     column("first", "Days", also_shows: ["days"]),
-    column("standing", "Status", options: Standing.all.map(it => FilterOption { value: it.name, label: it.label })),
+    column("standing", "Status", options: Standing.all.map(it => FilterOption {
+      value: it.name,
+      label: it.label,
+    })),
     column("technician", "Technician", filter: true),
     column("work", "Work", cell_class: "wrap"),
   ]
-  live table = data_table.table(@all.map(it => Row(@plan, it)), row => row.id, @columns, default_sort: "standing,first")
+  live table = data_table.table(
+    @all.map(it => Row(@plan, it)),
+    row => row.id,
+    @columns,
+    default_sort: "standing,first",
+  )
 
   <title>"Bookings"</title>
   <main class="flow">

@@ -50,18 +50,28 @@ view Reasons(plan: Plan, id: Str, wanted: Booking) {
       <strong>"Every volcano keeps enough sensors"</strong>
     } else {
       <strong>
-        if requests.only_gives_up_days(plan.bookings.get(id), wanted) { "This can be saved, but it stays flagged" } else { "This can't be confirmed" }
+        if requests.only_gives_up_days(plan.bookings.get(id), wanted) {
+          "This can be saved, but it stays flagged"
+        } else {
+          "This can't be confirmed"
+        }
       </strong>
       <ShortageList plan={plan} shortages={shortages}/>
     }
     <p>
-      if silenced.is_empty() { "No sensor goes silent because of it." } else { "It silences {locale.list(silenced)}." }
+      if silenced.is_empty() {
+        "No sensor goes silent because of it."
+      } else {
+        "It silences {locale.list(silenced)}."
+      }
     </p>
   }
 }
 
 pub view PreviewMap(plan: Plan, id: Str, wanted: Booking?, on.select: Text) {
-  live shown = if wanted is some(booking) and booking.span.length() <= max_days and booking.span.last >= plan.today {
+  live shown = if wanted is some(booking)
+      and booking.span.length() <= max_days
+      and booking.span.last >= plan.today {
     proposed = plan.with_booking(id, booking)
     (impact.day_to_show(proposed, booking.span), proposed)
   } else {
@@ -70,6 +80,11 @@ pub view PreviewMap(plan: Plan, id: Str, wanted: Booking?, on.select: Text) {
 
   <div class="stack">
     <h2>"The network on {days.long_text(@shown.0)}"</h2>
-    <NetworkMap plan={@shown.1} day={@shown.0} selected={wanted?.station_id else ""} on.select={on.select(value)}/>
+    <NetworkMap
+      plan={@shown.1}
+      day={@shown.0}
+      selected={wanted?.station_id else ""}
+      on.select={on.select(value)}
+    />
   </div>
 }

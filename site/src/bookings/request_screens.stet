@@ -38,7 +38,12 @@ view BookScreen(station: Text = "", first: time.Date? = none) at "/book" in Shel
         <Verdict plan={@plan} id="" request={edit @draft}/>
         <button class="primary">"Book it"</button>
       </form>
-      <PreviewMap plan={@plan} id="" wanted={preview.typed(@draft)} on.select={@draft.station_id.set(value)}/>
+      <PreviewMap
+        plan={@plan}
+        id=""
+        wanted={preview.typed(@draft)}
+        on.select={@draft.station_id.set(value)}
+      />
     </div>
   </main>
 }
@@ -47,7 +52,11 @@ view ChangeScreen(id: Text) at "/bookings/{id}/change" in Shell {
   live plan = await Server.schedule.plan()
   live detail = await Server.schedule.one_booking(id)
   live saved = @detail.booking
-  var draft = Draft.of(Request { station_id: @saved.station_id, dates: Dates.of(@saved.span), work: @saved.work })
+  var draft = Draft.of(Request {
+    station_id: @saved.station_id,
+    dates: Dates.of(@saved.span),
+    work: @saved.work,
+  })
 
   <title>"Change a booking"</title>
   <main class="flow">
@@ -65,7 +74,9 @@ view ChangeScreen(id: Text) at "/bookings/{id}/change" in Shell {
         <Verdict plan={@plan} id={id} request={edit @draft}/>
         <footer>
           <button class="primary">"Save"</button>
-          <button type="button" on.click={router.push("/bookings/{id}")}>"Leave it as it is"</button>
+          <button type="button" on.click={router.push("/bookings/{id}")}>
+            "Leave it as it is"
+          </button>
         </footer>
       </form>
       <PreviewMap plan={@plan} id={id} wanted={preview.typed(@draft)}/>
@@ -75,11 +86,19 @@ view ChangeScreen(id: Text) at "/bookings/{id}/change" in Shell {
 
 view RequestFields(edit request: Draft<Request>) {
   fn keep_in_order() {
-    if @request.dates.value() is some(dates) and dates.last < dates.first { @request.dates.last.set(dates.first) }
+    if @request.dates.value() is some(dates) and dates.last < dates.first {
+      @request.dates.last.set(dates.first)
+    }
   }
 
   <div class="pair">
-    <Field label="First day" type="date" value={edit @request.dates.first} required on.change={keep_in_order()}/>
+    <Field
+      label="First day"
+      type="date"
+      value={edit @request.dates.first}
+      required
+      on.change={keep_in_order()}
+    />
     <Field label="Last day" type="date" value={edit @request.dates.last} required/>
   </div>
   <Field label="Work to be done" value={edit @request.work} required/>

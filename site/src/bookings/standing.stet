@@ -4,14 +4,14 @@ import /share/downtime { Booking }
 import /share/planning { Plan }
 
 // The most urgent come first. `tone` is one of the look's classes.
-pub table Standing | label: Str | tone: Literal {
-  overdue | "Overdue" | "danger"
-  unsafe | "Unsafe" | "danger"
-  overlaps | "Overlaps a shortage" | "warning"
-  under_way | "Switched off" | "primary"
-  confirmed | "Confirmed" | "success"
-  restored | "Restored" | "finished"
-  canceled | "Canceled" | "finished"
+pub table Standing | label: Str            | tone: Literal {
+  overdue          | "Overdue"             | "danger"
+  unsafe           | "Unsafe"              | "danger"
+  overlaps         | "Overlaps a shortage" | "warning"
+  under_way        | "Switched off"        | "primary"
+  confirmed        | "Confirmed"           | "success"
+  restored         | "Restored"            | "finished"
+  canceled         | "Canceled"            | "finished"
 }
 
 pub fn Standing.of(plan: Plan, booking: Booking) -> Standing {
@@ -26,7 +26,9 @@ pub fn Standing.of(plan: Plan, booking: Booking) -> Standing {
   }
 }
 
-pub view StandingBadge(standing: Standing) {<span class="badge {standing.tone}">{standing.label}</span>}
+pub view StandingBadge(standing: Standing) {
+  <span class="badge {standing.tone}">{standing.label}</span>
+}
 
 pub view Attention(plan: Plan) {
   live flagged = plan.bookings.keys()

@@ -35,12 +35,21 @@ pub view NetworkMap(plan: Plan, day: Int, selected: Str, on.select: Text) {
         <g stroke-width={@shrink}>
           <polygon class="land" points={@projection.outline(iceland.coast)}/>
           <polygon class="land" points={@projection.outline(iceland.heimaey)}/>
-          for i, cap in iceland.ice_caps key i { <polygon class="ice" points={@projection.outline(cap)}/> }
+          for i, cap in iceland.ice_caps key i {
+            <polygon class="ice" points={@projection.outline(cap)}/>
+          }
         </g>
-        for i, link in picture.links(plan, day, @projection, selected) key i { <RadioLink link={link} shrink={@shrink}/> }
+        for i, link in picture.links(plan, day, @projection, selected) key i {
+          <RadioLink link={link} shrink={@shrink}/>
+        }
         for i, marker in @markers key marker.id {
           <g transform="translate({marker.at.x} {marker.at.y}) scale({@shrink})">
-            <Place marker={marker} offset={@offsets[i]} is_selected={marker.id == selected} on.select={on.select(marker.id)}/>
+            <Place
+              marker={marker}
+              offset={@offsets[i]}
+              is_selected={marker.id == selected}
+              on.select={on.select(marker.id)}
+            />
           </g>
         }
       </svg>
@@ -54,8 +63,17 @@ view RadioLink(link: Link, shrink: F64) {
   live degrees = (link.to.y - link.from.y).atan2(link.to.x - link.from.x).to_degrees()
 
   <g class="radio {link.traffic.name}" role="img" aria-label={link.name}>
-    <line x1={link.from.x} y1={link.from.y} x2={link.to.x} y2={link.to.y} stroke-width={shrink * if link.traffic is :traced { 3.5 } else { 1.4 }}/>
-    <path d="M2 -4 L10 0 L2 4 Z" transform="translate({@middle.x} {@middle.y}) rotate({@degrees}) scale({shrink})"/>
+    <line
+      x1={link.from.x}
+      y1={link.from.y}
+      x2={link.to.x}
+      y2={link.to.y}
+      stroke-width={shrink * if link.traffic is :traced { 3.5 } else { 1.4 }}
+    />
+    <path
+      d="M2 -4 L10 0 L2 4 Z"
+      transform="translate({@middle.x} {@middle.y}) rotate({@degrees}) scale({shrink})"
+    />
   </g>
 }
 
@@ -72,7 +90,9 @@ view Place(marker: Marker, offset: Point?, is_selected: Bool, on.select) {
   >
     if is_selected { <circle class="halo" r="15"/> }
     <Glyph symbol={marker.symbol} sensors={marker.sensors}/>
-    if offset is some(at) { <text class="name" x={at.x} y={at.y}>{marker.name}</text> }
+    if offset is some(at) {
+      <text class="name" x={at.x} y={at.y}>{marker.name}</text>
+    }
   </g>
 }
 
@@ -94,7 +114,12 @@ view Glyph(symbol: Symbol, sensors: Int = 0) {
 view Legend() {
   <figcaption>
     for symbol in [Symbol.connected, Symbol.off, Symbol.cut_off, Symbol.volcano] {
-      <span><svg viewBox="-12 -12 24 24" class={symbol.name} aria-hidden="true"><Glyph symbol={symbol}/></svg>{symbol.label}</span>
+      <span>
+        <svg viewBox="-12 -12 24 24" class={symbol.name} aria-hidden="true">
+          <Glyph symbol={symbol}/>
+        </svg>
+        {symbol.label}
+      </span>
     }
     <span>"A number is a station's sensors, and a dashed link carries nothing."</span>
   </figcaption>

@@ -8,12 +8,12 @@ import ./iceland
 
 // In the order in which their names get room.
 pub table Symbol | label: Str {
-  off | "Switched off"
-  cut_off | "Cut off"
-  short_volcano | "Volcano short of sensors"
-  volcano | "Volcano"
-  observatory | "Observatory"
-  connected | "Connected"
+  off            | "Switched off"
+  cut_off        | "Cut off"
+  short_volcano  | "Volcano short of sensors"
+  volcano        | "Volcano"
+  observatory    | "Observatory"
+  connected      | "Connected"
 }
 
 pub fn Symbol.is_station(self) -> Bool { self is :off | :cut_off | :connected }
@@ -27,12 +27,17 @@ pub data Link { name: Text, from: Point, to: Point, traffic: Traffic }
 
 pub fn projection_for(listed: Network, size: Point) -> Projection {
   stations = listed.stations.map((_, it) => (F64(it.north), F64(it.west)))
-  volcanoes = listed.volcanoes.values().filter_map(it => some((F64(try it.north), F64(try it.west))))
+  volcanoes =
+    listed.volcanoes.values().filter_map(it => some((F64(try it.north), F64(try it.west))))
   geometry.fit(stations + volcanoes + [iceland.reykjavik], size)
 }
 
 fn place_of(listed: Network, id: Str) -> (F64, F64) {
-  if listed.stations.get(id) is some(station) { (station.north, station.west) } else { iceland.reykjavik }
+  if listed.stations.get(id) is some(station) {
+    (station.north, station.west)
+  } else {
+    iceland.reykjavik
+  }
 }
 
 pub fn markers(plan: Plan, day: Int, projection: Projection) -> List<Marker> {
@@ -44,12 +49,24 @@ pub fn markers(plan: Plan, day: Int, projection: Projection) -> List<Marker> {
     at: projection.at(place_of(plan.network, id)),
     sensors: plan.network.sensors.count((_, sensor) => sensor.station_id == id),
   })
-  found.push(Marker { id: observatory, name: "Observatory", symbol: :observatory, at: projection.at(iceland.reykjavik) })
+
+  found.push(Marker {
+    id: observatory,
+    name: "Observatory",
+    symbol: :observatory,
+    at: projection.at(iceland.reykjavik),
+  })
+
   for covered in coverage.on_day(plan, day) {
     volcano = plan.network.volcanoes[covered.id]
     (some(north), some(west)) = (volcano.north, volcano.west) else continue
     symbol: Symbol = if covered.margin() is :short { :short_volcano } else { :volcano }
-    found.push(Marker { id: covered.id, name: covered.name, symbol, at: projection.at((north, west)) })
+    found.push(Marker {
+      id: covered.id,
+      name: covered.name,
+      symbol,
+      at: projection.at((north, west)),
+    })
   }
 
   found.sorted_by(marker => Int(marker.symbol))
@@ -66,7 +83,13 @@ pub fn links(plan: Plan, day: Int, projection: Projection, selected: Str) -> Lis
         name: "{station.name} to {listed.station_name(next)}",
         from: projection.at(place_of(listed, id)),
         to: projection.at(place_of(listed, next)),
-        traffic: if is_traced { :traced } else if hops.has(id) and hops.has(next) { :working } else { :dead },
+        traffic: if is_traced {
+          :traced
+        } else if hops.has(id) and hops.has(next) {
+          :working
+        } else {
+          :dead
+        },
       })
     }
   }
