@@ -69,6 +69,12 @@ pub fn route(listed: Network, hops: Map<Text, Int>, id: Str) -> List<Text> {
 
 // Goes through the sensors and not the chains, so none can be counted twice.
 pub fn connected_sensors(listed: Network, hops: Map<Text, Int>, volcano_id: Str) -> Int {
+  spec watching = listed.sensors.values().filter(sensor => sensor.volcano_ids.has(volcano_id))
+  claim result == watching.count(sensor => hops.has(sensor.station_id))
+
+  // No number of chains makes a volcano seem to have more sensors than it has.
+  claim result <= watching.size
+
   listed.sensors.count((_, sensor) => {
     sensor.volcano_ids.has(volcano_id) and hops.has(sensor.station_id)
   })
@@ -90,4 +96,19 @@ pub proof fn finds_every_chain(listed: Network, off: [Text], chain: [Text]) {
   claim if is_chain(listed, off, chain) { trace_hops(listed, off).has(chain[0]) }
 
   if chain.size > 1 { finds_every_chain(listed, off, chain[1..]) }
+}
+
+// No station is called connected unless it has a working chain, which this builds.
+pub spec fn chain_from(listed: Network, off: [Text], id: Text, distance: Size) -> [Text] {
+  claim if trace_hops(listed, off).get(id) == distance {
+    is_chain(listed, off, result) and result[0] == id
+  }
+
+  decreases distance
+
+  if id == observatory { return [id] }
+  hops = trace_hops(listed, off)
+  station = listed.stations.get(id) else return []
+  next = station.reaches.first_where(it => is_nearer(hops, it, distance)) else return []
+  [id] + chain_from(listed, off, next, hops[next])
 }

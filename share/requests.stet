@@ -20,23 +20,36 @@ pub fn Dates.span(self) -> Span? {
 
 pub const wrong_order = "The last day can't be before the first."
 
-// Returns why `wanted` can't be saved under `id`, which is a new one or that of an open booking.
-pub fn objection(plan: Plan, id: Str, wanted: Booking) -> Text? {
-  // Nothing unsafe gets through, and nothing safe is refused without another reason.
-  claim if not only_gives_up_days(plan.bookings.get(id), wanted) {
-    (result is none)
-      == (calendar_objection(plan, id, wanted) is none
-        and plan.with_booking(id, wanted).is_safe_throughout(wanted.span))
-  }
+// A booking that someone wants to save under `id`. `plan` already has it, and `saved` is the
+// booking that it replaces, if there is one.
+pub data Proposal { plan: Plan, id: Text, saved: Booking?, wanted: Booking }
 
-  if calendar_objection(plan, id, wanted) is some(reason) { return reason }
-  if only_gives_up_days(plan.bookings.get(id), wanted) { return none }
-  proposed = plan.with_booking(id, wanted)
-  if proposed.is_safe_throughout(wanted.span) { return none }
-  "With this downtime, {coverage.shortages(proposed, wanted.span)[0].text()}"
+pub fn propose(plan: Plan, id: Str, wanted: Booking) -> Proposal {
+  Proposal { plan: plan.with_booking(id, wanted), id, saved: plan.bookings.get(id), wanted }
+}
+
+// Returns why this can't be confirmed, or none if it can.
+pub fn Proposal.objection(self) -> Text? {
+  // Nothing unsafe gets through, and nothing safe is refused without another reason.
+  claim (result is none)
+    == (@calendar_objection() is none
+      and (only_gives_up_days(@saved, @wanted) or @plan.is_safe_throughout(@wanted.span)))
+
+  if @calendar_objection() is some(reason) { return reason }
+  if only_gives_up_days(@saved, @wanted) or @plan.is_safe_throughout(@wanted.span) { return none }
+  shortage = copy coverage.shortages(@plan, @wanted.span)[0]
+  is_cause = shortage.blockers.has(@wanted.station_id)
+  "{if is_cause { "With" } else { "With or without" }} this downtime, {shortage.text()}"
 }
 
 pub fn only_gives_up_days(saved: Booking?, wanted: Booking) -> Bool {
+  // This is the one way past the check on sensors, so it must never switch anything more off.
+  claim if result {
+    saved is some(held) and held.station_id == wanted.station_id and every today: Day {
+      every day in wanted.span.first..wanted.span.last + 1 { held.keeps_off(day, today) }
+    }
+  }
+
   saved is some(held)
     and held.status is :open
     and held.station_id == wanted.station_id
@@ -45,14 +58,11 @@ pub fn only_gives_up_days(saved: Booking?, wanted: Booking) -> Bool {
 }
 
 // The reasons that have nothing to do with sensors.
-pub fn calendar_objection(plan: Plan, id: Str, wanted: Booking) -> Text? {
-  if timing_objection(plan.bookings.get(id), wanted.span, plan.today) is some(reason) {
-    return reason
-  }
-
-  other = try plan.clash(id, wanted)
-  name = plan.network.station_name(wanted.station_id)
-  if other.stage(plan.today) is :overdue {
+pub fn Proposal.calendar_objection(self) -> Text? {
+  if timing_objection(@saved, @wanted.span, @plan.today) is some(reason) { return reason }
+  other = try @plan.clash(@id, @wanted)
+  name = @plan.network.station_name(@wanted.station_id)
+  if other.stage(@plan.today) is :overdue {
     "{name} is overdue, and has to be reported restored first."
   } else {
     "{name} is already booked for {other.span.text()}."

@@ -12,7 +12,8 @@ test "the next opening is the first that would be confirmed" (
   span = next_opening(plan, "", booking("west", first, first + more)) else panic("there is one")
   expect span.length() == more + 1
   for day in first..=span.first {
-    expect (objection(plan, "", booking("west", day, day + more)) is none) == (day == span.first)
+    expect (propose(plan, "", booking("west", day, day + more)).objection() is none)
+      == (day == span.first)
   }
 }
 

@@ -4,7 +4,7 @@ import calls { Edit, Seen }
 import server/backend { Tx, User }
 import ../share/days { Span, day_at }
 import ../share/downtime { Booking, Work }
-import ../share/requests { Dates }
+import ../share/requests { Dates, Proposal }
 import ./access
 import ./logbook
 import ./state { State }
@@ -20,6 +20,7 @@ export mutation book(_: User, edit db: State, edit tx: Tx, request: Request) -> 
   Request { station_id, dates, work } = request
   station = db.stations.get(station_id) else fail calls.invalid("That station has been removed.")
   (id, span) = (tx.new_id(), span_of(dates))
+  if db.bookings.has(id) { panic("a new id is never in use") }
   confirm(edit db, tx, id, Booking { station_id, technician_id: tx.user_id, work, span })
   logbook.record(edit db, edit tx, "booked downtime at {station.name} for {span.text()}", id)
   id
@@ -76,10 +77,10 @@ fn station_name(db: State, booking: Booking) -> Text {
 
 fn span_of(dates: Dates) -> Span { dates.span() else fail calls.invalid(requests.wrong_order) }
 
+// This judges the very rows that will be saved. A refusal undoes the edit.
 fn confirm(edit db: State, tx: Tx, id: Str, wanted: Booking) {
-  if requests.objection(db.plan(day_at(tx.now)), id, wanted) is some(reason) {
-    fail calls.invalid("Not confirmed. {reason}")
-  }
-
+  saved = db.bookings.get(id)
   db.bookings.put(id, wanted)
+  proposal = Proposal { plan: db.plan(day_at(tx.now)), id, saved, wanted }
+  if proposal.objection() is some(reason) { fail calls.invalid("Not confirmed. {reason}") }
 }

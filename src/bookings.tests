@@ -24,7 +24,8 @@ test "nothing is confirmed while any volcano is short" {
   play(() => {
     crew = set_up()
     crew.set_requirement("hekla", 2)
-    expect crew.tor.send(crew.request("west", 3, 5)) fails e and e.message.contains("Hekla has 1")
+    expect crew.tor.send(crew.request("west", 3, 5)) fails e
+      and e.message.contains("With or without this downtime, Hekla has 1")
   })
 }
 

@@ -52,6 +52,14 @@ pub fn State.network(self) -> Network {
 pub fn State.open_bookings(self) -> Map<Text, Booking> { @bookings.all_by(it => it.open).to_map() }
 
 pub fn State.plan(self, today: Day) -> Plan {
+  // The rules and the mutations both call this, so only these claims would notice a missing row.
+  claim result.today == today
+  claim every id: Text {
+    result.network.volcanoes.get(id) == @volcanoes.row(id)
+      and result.network.stations.get(id)?.reaches == @stations.row(id)?.reaches
+      and result.network.sensors.get(id) == @sensors.row(id)
+  }
+
   claim every id: Text {
     if @bookings.row(id) is some(booking) and booking.status is :open {
       result.bookings.get(id) == booking
@@ -84,21 +92,17 @@ pub State is saved_state.Stored {
   fn rules(before: State, after: State, edit tx: saved_state.Tx) {
     // A new table won't compile until it's listed here. Give it a rule, or write `name: _`.
     State { names, volcanoes, stations, sensors, bookings, log } = after
-    today = day_at(tx.now)
+    (today, is_scientist) = (day_at(tx.now), tx.role >= Role.scientist.rank())
 
     only_own_name = names.all_changes(before.names, (member_id, _, _) => member_id == tx.user_id)
-    tx.guard_rule(
-      "only staff can set someone else's name",
-      only_own_name or tx.role >= Role.scientist.rank(),
-    )
+    tx.guard_rule("only staff can set someone else's name", only_own_name or is_scientist)
 
     is_same_network = volcanoes.all_changes(before.volcanoes, (_, _, _) => false)
       and stations.all_changes(before.stations, (_, _, _) => false)
       and sensors.all_changes(before.sensors, (_, _, _) => false)
-    tx.guard_rule(
-      "only a duty scientist edits the network",
-      is_same_network or tx.role >= Role.scientist.rank(),
-    )
+    kept_network =
+      tx.keeps_rule("only a duty scientist edits the network", is_same_network or is_scientist)
+    proved require kept_network
 
     is_safe = bookings.all_changes(before.bookings, (_, saved, changed) => {
       booking = changed else return true
@@ -107,7 +111,9 @@ pub State is saved_state.Stored {
         or after.plan(today).is_safe_throughout(booking.span)
     })
 
-    tx.guard_rule("downtime is confirmed only if every volcano keeps enough sensors", is_safe)
+    kept_safe =
+      tx.keeps_rule("downtime is confirmed only if every volcano keeps enough sensors", is_safe)
+    proved require kept_safe
 
     fits_calendar = bookings.all_changes(before.bookings, (id, saved, changed) => {
       booking = changed else return true
@@ -116,22 +122,27 @@ pub State is saved_state.Stored {
           and after.plan(today).clash(id, booking) is none)
     })
 
-    tx.guard_rule("nobody books a day that has passed or is taken", fits_calendar)
+    kept_calendar = tx.keeps_rule("nobody books a day that has passed or is taken", fits_calendar)
+    proved require kept_calendar
 
-    only_own =
-      bookings.all_old_rows(before.bookings, booking => booking.technician_id == tx.user_id)
-    tx.guard_rule(
+    only_own = bookings.all_old_rows(before.bookings, it => it.technician_id == tx.user_id)
+    kept_owners = tx.keeps_rule(
       "only its technician or a duty scientist changes a booking",
-      only_own or tx.role >= Role.scientist.rank(),
+      only_own or is_scientist,
     )
+    proved require kept_owners
 
     in_order = bookings.all_changes(before.bookings, (_, saved, changed) => {
       is_next_step(saved, changed, tx.user_id, today)
     })
 
-    tx.guard_rule("a station that's off stays off until it's reported restored", in_order)
+    kept_off =
+      tx.keeps_rule("a station that's off stays off until it's reported restored", in_order)
+    proved require kept_off
 
-    tx.guard_rule("the log is only ever added to", log.all_old_rows(before.log, _ => false))
+    kept_log =
+      tx.keeps_rule("the log is only ever added to", log.all_old_rows(before.log, _ => false))
+    proved require kept_log
   }
 
   fn invariants(_before: State, after: State, edit checks: saved_state.Checks) {

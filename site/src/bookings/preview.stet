@@ -6,7 +6,7 @@ import /share/coverage
 import /share/days
 import /share/downtime { Booking, max_days }
 import /share/planning { Plan }
-import /share/requests { Dates }
+import /share/requests { Dates, Proposal }
 import /src/bookings { Request }
 import ../map/network_map { NetworkMap }
 import ./impact { ShortageList }
@@ -21,10 +21,11 @@ pub fn typed(request: Draft<Request>) -> Booking? {
 pub view Verdict(plan: Plan, id: Str, edit request: Draft<Request>) {
   <div class="verdict" role="status">
     if typed(@request) is some(wanted) {
-      is_acceptable = requests.objection(plan, id, wanted) is none
-      is_safe = is_acceptable and plan.with_booking(id, wanted).is_safe_throughout(wanted.span)
+      proposal = requests.propose(plan, id, wanted)
+      is_acceptable = proposal.objection() is none
+      is_safe = is_acceptable and proposal.plan.is_safe_throughout(wanted.span)
       <div class="notice {if is_safe { "success" } else if is_acceptable { "warning" } else { "danger" }}">
-        <Reasons plan={plan} id={id} wanted={wanted}/>
+        <Reasons proposal={proposal}/>
         if not is_acceptable and requests.next_opening(plan, id, wanted) is some(span) {
           <button type="button" class="small" on.click={@request.dates.set(Dates.of(span))}>
             "Use the next safe days, {span.text_with_year()}"
@@ -39,24 +40,23 @@ pub view Verdict(plan: Plan, id: Str, edit request: Draft<Request>) {
   </div>
 }
 
-view Reasons(plan: Plan, id: Str, wanted: Booking) {
-  if requests.calendar_objection(plan, id, wanted) is some(reason) {
+view Reasons(proposal: Proposal) {
+  if proposal.calendar_objection() is some(reason) {
     <strong>{reason}</strong>
   } else {
-    proposed = plan.with_booking(id, wanted)
-    shortages = coverage.shortages(proposed, wanted.span)
-    silenced = coverage.silenced_by(proposed, id)
+    shortages = coverage.shortages(proposal.plan, proposal.wanted.span)
+    silenced = coverage.silenced_by(proposal.plan, proposal.id)
     if shortages.is_empty() {
       <strong>"Every volcano keeps enough sensors"</strong>
     } else {
       <strong>
-        if requests.only_gives_up_days(plan.bookings.get(id), wanted) {
+        if requests.only_gives_up_days(proposal.saved, proposal.wanted) {
           "This can be saved, but it stays flagged"
         } else {
           "This can't be confirmed"
         }
       </strong>
-      <ShortageList plan={plan} shortages={shortages}/>
+      <ShortageList plan={proposal.plan} shortages={shortages}/>
     }
     <p>
       if silenced.is_empty() {
