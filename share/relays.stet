@@ -98,17 +98,26 @@ pub proof fn finds_every_chain(listed: Network, off: [Text], chain: [Text]) {
   if chain.size > 1 { finds_every_chain(listed, off, chain[1..]) }
 }
 
-// No station is called connected unless it has a working chain, which this builds.
-pub spec fn chain_from(listed: Network, off: [Text], id: Text, distance: Size) -> [Text] {
-  claim if trace_hops(listed, off).get(id) == distance {
-    is_chain(listed, off, result) and result[0] == id
+// No station is called connected unless it has a working chain.
+pub proof fn invents_no_chain(listed: Network, off: [Text], id: Text) {
+  claim if trace_hops(listed, off).has(id) {
+    chain = chain_from(listed, off, trace_hops(listed, off), id)
+    is_chain(listed, off, chain) and chain[0] == id
+  }
+}
+
+// Goes from each station to a nearer one, which has to end at the observatory.
+spec fn chain_from(listed: Network, off: [Text], hops: Map<Text, Int>, id: Text) -> [Text] {
+  claim if hops.has(id) and every other, _ in hops { has_way_on(listed, off, hops, other) } {
+    result.size > 0 and is_chain(listed, off, result) and result[0] == id
   }
 
-  decreases distance
+  decreases max(0, hops.get(id) else 0)
 
   if id == observatory { return [id] }
-  hops = trace_hops(listed, off)
-  station = listed.stations.get(id) else return []
+  (some(station), some(distance)) = (listed.stations.get(id), hops.get(id)) else return []
   next = station.reaches.first_where(it => is_nearer(hops, it, distance)) else return []
-  [id] + chain_from(listed, off, next, hops[next])
+  rest = chain_from(listed, off, hops, next)
+  prove ([id] + rest)[1..] == rest
+  [id] + rest
 }
