@@ -50,10 +50,12 @@ pub fn on_day(plan: Plan, day: Int) -> List<Coverage> {
   covered
 }
 
-// Returns the stations that are off, and that these sensors' readings could otherwise go through.
+// Returns the stations that are off between these sensors and the part of the network that works.
 pub fn blockers(plan: Plan, day: Int, sensors: [Sensor]) -> List<Text> {
+  hops = plan.hops_on(day)
   onward = graph.reachable(sensors.map(sensor => sensor.station_id), id => {
-    plan.network.stations.get(id)?.reaches else []
+    reaches = plan.network.stations.get(id)?.reaches else []
+    if reaches.any(next => hops.has(next)) { [] } else { reaches }
   })
 
   plan.stations_off(day).filter(id => onward.has(id))

@@ -36,6 +36,12 @@ test "an overdue station flags a later booking that counted on it" {
   expect flag(plan_on(6, [east, west]), west) == :unsafe
 }
 
+test "a station that's off isn't blamed for a sensor that has no need of it" {
+  var plan = plan_on(0, [booking("east", 0, 0), booking("farm", 0, 0)])
+  plan.network.stations["east"].reaches.push("farm")
+  expect blockers(plan, 0, [plan.network.sensors["k3"]]) == ["east"]
+}
+
 type Small = Int where 0 <= it <= 3
 
 test "a shortage is explained just when a plan is unsafe" (
