@@ -42,7 +42,8 @@ fieldset[name=code] { display: contents }
 .notice ul { margin: 0; padding-inline-start: 1.1rem }
 
 .attention { display: flex; flex-wrap: wrap; align-items: center; gap: .4rem 1.25rem }
-.attention a { color: inherit }
+.attention .badge { background: var(--background) }
+.booking-link { color: inherit; text-decoration: none }
 h1 .badge { vertical-align: middle; letter-spacing: 0 }
 
 /* A map with a panel or a form beside it. On a phone they're stacked. */

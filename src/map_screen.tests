@@ -37,6 +37,7 @@ test "trying a station off names the sensors that would go silent, and saves not
     expect tab.is_visible("Wednesday 3 March 2027")
       and tab.is_visible("Every volcano has enough sensors")
     expect tab.texts(css(".silent span")) == ["K3 Seismometer at East"]
+    expect tab.texts(css(".switched-off li")) == ["East, 3–4 Mar Confirmed"]
 
     tab.click("West: Connected")
     tab.click("Show it switched off")

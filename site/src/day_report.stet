@@ -2,6 +2,7 @@
 import locale
 import /share/coverage { Coverage }
 import /share/planning { Plan }
+import ./bookings/standing { BookingLink }
 
 pub view Headline(plan: Plan, day: Int) {
   live short = coverage.on_day(plan, day).filter(it => it.margin() is :short).map(it => it.name)
@@ -41,6 +42,18 @@ pub view DayReport(plan: Plan, day: Int) {
           </small>
         </li>
       }
+    </ul>
+  }
+}
+
+// The bookings that have stations off on this day. It's where a technician goes to report one.
+pub view SwitchedOff(plan: Plan, day: Int) {
+  live ids = plan.bookings.keys().filter(id => plan.bookings[id].keeps_off(day, plan.today))
+
+  if not @ids.is_empty() {
+    <h2>"Switched off"</h2>
+    <ul class="switched-off">
+      for id in @ids { <li><BookingLink plan={plan} id={id}/></li> }
     </ul>
   }
 }

@@ -8,7 +8,7 @@ import /src/sample
 import /src/schedule
 import ./bookings/standing { Attention }
 import ./day_picker { DayPicker, DayStrip }
-import ./day_report { DayReport, Headline }
+import ./day_report { DayReport, Headline, SwitchedOff }
 import ./map/network_map { NetworkMap }
 import ./shell { Shell }
 import ./station_card { StationCard }
@@ -65,6 +65,7 @@ view DayView(plan: Plan, day: Day, edit selected: Text) {
         />
       }
       <Headline plan={@shown} day={day}/>
+      <SwitchedOff plan={plan} day={day}/>
       <DayReport plan={@shown} day={day}/>
       if not @is_listed {
         <small class="muted">

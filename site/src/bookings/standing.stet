@@ -38,13 +38,16 @@ pub view Attention(plan: Plan) {
   if not @flagged.is_empty() {
     <div class="notice danger attention" role="status">
       <strong>"{@flagged.size.with_noun("booking needs", "bookings need")} attention"</strong>
-      for id in @flagged {
-        booking = plan.bookings.get(id) else continue
-        <a href="/bookings/{id}">
-          "{plan.network.station_name(booking.station_id)}, {booking.span.text()} "
-          <StandingBadge standing={Standing.of(plan, booking)}/>
-        </a>
-      }
+      for id in @flagged { <BookingLink plan={plan} id={id}/> }
     </div>
   }
+}
+
+pub view BookingLink(plan: Plan, id: Str) {
+  booking = plan.bookings.get(id) else return
+  <a class="booking-link" href="/bookings/{id}">
+    <u>"{plan.network.station_name(booking.station_id)}, {booking.span.text()}"</u>
+    " "
+    <StandingBadge standing={Standing.of(plan, booking)}/>
+  </a>
 }
