@@ -7,7 +7,7 @@ import ./team { set_up }
 with scenarios, test_tabs
 
 // Katla's count on each of the 28 days.
-fn katla_counts(tab: BrowserTab) -> Text { tab.texts(css(".count"))[..28].join("") }
+fn katla_counts(tab: BrowserTab) -> Text { tab.texts(css("a.count"))[..28].join("") }
 
 fn is_at(tab: BrowserTab, bar: Str, columns: Str) -> Bool {
   (tab.attribute(bar, "style") else "").replace(";", "").ends_with(": {columns}")
@@ -36,7 +36,7 @@ test "an overdue station runs to the edge, and flags the booking that counted on
     wait(48h)
     tab = crew.una.open_tab("/calendar")
     expect katla_counts(tab) == "3222002222222222222222222222"
-      and tab.count(css(".count.short")) == 2
+      and tab.count(css("a.count.short")) == 2
     expect is_at(tab, "East, 2 Mar: Overdue", "3 / span 27")
     expect is_at(tab, "West, 5–6 Mar: Unsafe", "6 / span 2")
     expect tab.is_visible("2 bookings need attention")

@@ -1,5 +1,5 @@
 // The map, through the page.
-import test_tabs { BrowserTab, css }
+import test_tabs { BrowserTab, browser_only, css }
 import server/scenarios { wait }
 import ./main { play }
 import ./people { invited }
@@ -82,5 +82,22 @@ test "a new server offers the sample only to a duty scientist" {
     tab.click("Load a made-up sample")
     tab.click("Háfell: Connected")
     expect tab.texts(css(".route")) == ["Háfell → Heimaey → Bláfjöll → Observatory"]
+  })
+}
+
+test "on a phone, a station can be tapped and no screen is too wide" {
+  set_time_limit(2m)
+  browser_only()
+  play(() => {
+    tab = invited("sif", :scientist).0.open_tab("/")
+    tab.add_touch_screen()
+    tab.resize(390, 800)
+    tab.click("Load a made-up sample")
+    tab.tap(css("[aria-label='Bláfell: Connected'] .shape"))
+    expect tab.texts(css(".route")) == ["Bláfell → Skálafell → Observatory"]
+    for address in ["/", "/calendar", "/book", "/bookings", "/network", "/log"] {
+      tab.visit(address)
+      expect not tab.overflows_horizontally(css("html"))
+    }
   })
 }

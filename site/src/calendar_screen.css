@@ -1,6 +1,6 @@
 .calendar { overflow-x: auto }
 .calendar h2 { position: sticky; left: 0; margin: .5rem 0; font-size: .75rem; letter-spacing: .05em; text-transform: uppercase; color: var(--muted-foreground) }
-.heading { position: sticky; left: 0; margin: 1rem 0 .4rem; gap: .25rem 1rem }
+.heading { position: sticky; left: 0; margin: .5rem 0 .2rem; gap: .25rem 1rem }
 .heading label { margin-inline-end: auto }
 
 .lane { display: grid; grid-template-columns: 9.5rem repeat(28, minmax(0, 1fr)); min-width: 58rem; min-height: 1.75rem }
@@ -32,4 +32,4 @@
 .bar.restored { background: var(--muted-foreground) }
 
 .key { display: flex; align-items: center; gap: .25rem; color: var(--muted-foreground) }
-.key .bar { width: 1rem; height: .75rem }
+.key i { width: 1rem; height: .75rem }

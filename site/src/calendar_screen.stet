@@ -34,7 +34,12 @@ view CalendarScreen(
     <Attention plan={@plan}/>
     <div class="calendar">
       <DayHeadings shown={@shown} today={@plan.today}/>
-      <h2>"Sensors connected"</h2>
+      <div class="row heading">
+        <h2>"Sensors connected"</h2>
+        <small class="key end"><i class="count reduced"></i>"Some silent"</small>
+        <small class="key"><i class="count tight"></i>"None to spare"</small>
+        <small class="key"><i class="count short"></i>"Too few"</small>
+      </div>
       <VolcanoLanes plan={@plan} shown={@shown}/>
       <div class="row heading">
         <h2>"Downtime"</h2>
@@ -145,7 +150,7 @@ view StationLane(plan: Plan, id: Str, shown: List<Day>, bars: List<Bar>) {
         aria-label="{@name}, {bar.days}: {bar.standing.label}"
         data-tip="{bar.days} · {bar.standing.label} · {bar.work}"
       >
-        {bar.work}
+        if bar.length > 1 { "{bar.work}" }
       </a>
     }
   </div>

@@ -33,9 +33,24 @@ pub fn Projection.at(self, place: (F64, F64)) -> Point {
   }
 }
 
+// An SVG path round these places, with its corners rounded off.
 pub fn Projection.outline(self, places: [(F64, F64)]) -> Text {
-  places.map(place => @at(place)).map(it => "{it.x.to_fixed(1)},{it.y.to_fixed(1)}").join(" ")
+  corners = places.map(place => @at(place))
+  var path = ""
+  for i, corner in corners {
+    (before, after) = (corners[(i - 1).floor_mod(corners.size)], corners[(i + 1) % corners.size])
+    path += if i == 0 { "M" } else { "L" }
+    path += "{corner.toward(before).text()} Q{corner.text()} {corner.toward(after).text()} "
+  }
+
+  path + "Z"
 }
+
+fn Point.toward(self, other: Point) -> Point {
+  Point { x: @x + (other.x - @x) * 0.4, y: @y + (other.y - @y) * 0.4 }
+}
+
+fn Point.text(self) -> Text { "{@x.to_fixed(1)},{@y.to_fixed(1)}" }
 
 data Area { middle: Point, width: F64, height: F64 }
 

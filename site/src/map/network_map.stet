@@ -7,8 +7,8 @@ import ./picture { Link, Marker, Symbol }
 
 // The drawing has about one unit to a pixel, so that names can be read on a phone.
 fn size_for_window() -> Point {
-  width = F64((Window.size().0 - 32).clamp(300, 880))
-  Point { x: width, y: max(width * 0.66, 320.0) }
+  width = F64((Window.size().0 - 32).clamp(300, 790))
+  Point { x: width, y: max(width * 0.7, 320.0) }
 }
 
 // `selected` is a station's id, or "".
@@ -33,10 +33,10 @@ pub view NetworkMap(plan: Plan, day: Int, selected: Str, on.select: Text) {
     <Zoomable label="Map of the network" zoom={edit @zoom}>
       <svg viewBox="0 0 {@size.x} {@size.y}" class="drawing">
         <g stroke-width={@shrink}>
-          <polygon class="land" points={@projection.outline(iceland.coast)}/>
-          <polygon class="land" points={@projection.outline(iceland.heimaey)}/>
+          <path class="land" d={@projection.outline(iceland.coast)}/>
+          <path class="land" d={@projection.outline(iceland.heimaey)}/>
           for i, cap in iceland.ice_caps key i {
-            <polygon class="ice" points={@projection.outline(cap)}/>
+            <path class="ice" d={@projection.outline(cap)}/>
           }
         </g>
         for i, link in picture.links(plan, day, @projection, selected) key i {
