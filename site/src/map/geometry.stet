@@ -81,14 +81,11 @@ pub fn place_names(marks: [(Point, Text)], map_width: F64, zoom: F64) -> List<Po
 
 fn sides(spot: Point, width: F64) -> List<Area> {
   beside = width / 2.0 + 13.0
-  [
-    (0.0, -20.0),
-    (0.0, 20.0),
-    (beside, 0.0),
-    (-beside, 0.0),
-    (beside - 6.0, 17.0),
-    (6.0 - beside, -17.0),
-  ].map(((x, y)) => Area { middle: Point { x: spot.x + x, y: spot.y + y }, width, height: 14.0 })
+  [(0.0, -20.0), (0.0, 20.0), (beside, 0.0), (-beside, 0.0)].map(((x, y)) => Area {
+    middle: Point { x: spot.x + x, y: spot.y + y },
+    width,
+    height: 14.0,
+  })
 }
 
 test "north is up, west is left, and one place alone is in the middle" {
