@@ -85,16 +85,19 @@ test "a new server offers the sample only to a duty scientist" {
   })
 }
 
-test "on a phone, a station can be tapped and no screen is too wide" {
+test "in a small window, a station can be tapped or clicked and no screen is too wide" {
   set_time_limit(2m)
   browser_only()
   play(() => {
     tab = invited("sif", :scientist).0.open_tab("/")
-    tab.add_touch_screen()
     tab.resize(390, 800)
     tab.click("Load a made-up sample")
     tab.tap(css("[aria-label='Bláfell: Connected'] .shape"))
     expect tab.texts(css(".route")) == ["Bláfell → Skálafell → Observatory"]
+    tab.point_at(css("[aria-label='Svartárkot: Connected'] .shape"), 8.0, 8.0)
+    tab.pointer_down()
+    tab.pointer_up()
+    expect tab.texts(css(".station-card h2")) == ["Svartárkot"]
     for address in ["/", "/calendar", "/book", "/bookings", "/network", "/log"] {
       tab.visit(address)
       expect not tab.overflows_horizontally(css("html"))
