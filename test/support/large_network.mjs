@@ -1,0 +1,115 @@
+// The network is a ladder. Each rung has two stations, and both reach both on the rung below. So
+// either one of a pair can be off, and never the two together.
+import assert from "node:assert/strict";
+import { spawn } from "node:child_process";
+import { once } from "node:events";
+import { mkdtempSync, rmSync } from "node:fs";
+import { createServer } from "node:net";
+import { tmpdir } from "node:os";
+import { join } from "node:path";
+import { setTimeout as sleep } from "node:timers/promises";
+
+const rungCount = 100;
+const volcanoCount = 33;
+
+async function freePort() {
+  const probe = createServer().listen(0, "127.0.0.1");
+  await once(probe, "listening");
+  const { port } = probe.address();
+  await once(probe.close(), "close");
+  return port;
+}
+
+const port = await freePort();
+const origin = `http://127.0.0.1:${port}`;
+const admin = { email: "admin@example.com", password: "a-long-test-password" };
+let cookie = "";
+
+async function post(name, body) {
+  const reply = await fetch(`${origin}/_calls/${name}`, {
+    method: "POST",
+    headers: { "content-type": "application/json", origin, cookie },
+    body: JSON.stringify(body),
+  });
+  cookie ||= reply.headers.getSetCookie().map((line) => line.split(";")[0]).join("; ");
+  return { ok: reply.ok, text: await reply.text() };
+}
+
+async function call(name, body) {
+  const reply = await post(name, body);
+  assert(reply.ok, `${name}: ${reply.text}`);
+  return reply.text && JSON.parse(reply.text);
+}
+
+async function waitForServer() {
+  for (let tries = 0; tries < 300; tries++) {
+    if (await fetch(`${origin}/healthz`).then((reply) => reply.ok, () => false)) return;
+    await sleep(100);
+  }
+  assert.fail("the server didn't start");
+}
+
+// Each volcano has at least 12 sensors, and needs the 6 on one side of the ladder.
+async function listNetwork() {
+  const volcanoes = [];
+  for (let i = 0; i < volcanoCount; i++) {
+    volcanoes.push(await call("volcanoes/add", { volcano: { name: `Volcano ${i}`, required: 6 } }));
+  }
+
+  const rungs = [];
+  for (let i = 0; i < rungCount; i++) {
+    const pair = [];
+    for (const side of [0, 1]) {
+      const place = { north: 63.5 + (i % 10) * 0.28 + side * 0.1, west: 22 - i * 0.07 };
+      const reaches = rungs.at(-1) ?? ["observatory"];
+      const station = { name: `Mast ${i}.${side}`, ...place, reaches };
+      const station_id = await call("stations/add", { station });
+      for (const instrument of ["gps", "seismometer"]) {
+        const name = `${instrument} ${i}.${side}`;
+        const volcano_ids = [volcanoes[i % volcanoCount]];
+        await call("sensors/add", { sensor: { name, instrument, station_id, volcano_ids } });
+      }
+      pair.push(station_id);
+    }
+    rungs.push(pair);
+  }
+  return rungs;
+}
+
+const start = Date.now();
+const inDays = (days) => new Date(start + days * 86_400_000).toISOString().slice(0, 10);
+
+async function race(pair, firstDay) {
+  const dates = { first: inDays(firstDay), last: inDays(firstDay + 89) };
+  const ask = (station_id) => post("bookings/book", { request: { station_id, dates, work: "Refit" } });
+  const refused = (await Promise.all(pair.map(ask))).filter((reply) => !reply.ok);
+  assert.equal(refused.length, 1);
+  assert.match(refused[0].text, /Not confirmed\. With this downtime, Volcano/);
+}
+
+const folder = mkdtempSync(join(tmpdir(), "downtime-"));
+const settings = {
+  PORT: String(port),
+  DATA: join(folder, "data"),
+  ADMIN_EMAIL: admin.email,
+  ADMIN_PASSWORD: admin.password,
+};
+const server = spawn(process.env.PROGRAM, {
+  env: { ...process.env, ...settings },
+  stdio: "ignore",
+  timeout: 180_000,
+});
+const stopped = once(server, "exit");
+try {
+  await waitForServer();
+  await call("account/sign_in", admin);
+  const rungs = await listNetwork();
+
+  // A cut near the top of the ladder would leave every volcano enough, so those rungs aren't raced.
+  for (let i = 0; i < 30; i++) await race(rungs[i], 2 + i * 5);
+  console.log(`200 stations, 400 sensors and 30 races took ${Date.now() - start} ms.`);
+} finally {
+  server.kill();
+  await stopped;
+  rmSync(folder, { recursive: true });
+}
