@@ -58,7 +58,12 @@ pub fn Plan.is_safe_throughout(self, span: Span) -> Bool {
     }
   }
 
-  for day in max(span.first, @today)..span.last + 1 {
+  first = max(span.first, @today)
+  for day in first..span.last + 1 {
+    invariant every earlier in first..day { @is_safe_on(earlier) }
+
+    // Most days are like the one before, and needn't be traced again.
+    if day > first and @stations_off(day) == @stations_off(day - 1) { continue }
     if not @is_safe_on(day) { return false }
   }
 

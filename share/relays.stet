@@ -29,8 +29,8 @@ pub fn trace_hops(listed: Network, off: [Text]) -> Map<Text, Int> {
           or every next in other.reaches { not hops.has(next) }
       }
 
-      if off.has(id) or hops.has(id) { continue }
-      if station.reaches.any(next => is_nearer(hops, next, distance)) {
+      if hops.has(id) { continue }
+      if station.reaches.any(next => is_nearer(hops, next, distance)) and not off.has(id) {
         hops[id] = distance
         has_grown = true
       }

@@ -19,23 +19,31 @@ pub fn typed(request: Draft<Request>) -> Booking? {
 }
 
 pub view Verdict(plan: Plan, id: Str, edit request: Draft<Request>) {
-  <div class="verdict" role="status">
-    if typed(@request) is some(wanted) {
-      proposal = requests.propose(plan, id, wanted)
-      is_acceptable = proposal.objection() is none
-      is_safe = is_acceptable and proposal.plan.is_safe_throughout(wanted.span)
-      <div class="notice {if is_safe { "success" } else if is_acceptable { "warning" } else { "danger" }}">
-        <Reasons proposal={proposal}/>
-        if not is_acceptable and requests.next_opening(plan, id, wanted) is some(span) {
-          <button type="button" class="small" on.click={@request.dates.set(Dates.of(span))}>
-            "Use the next safe days, {span.text_with_year()}"
-          </button>
-        }
-      </div>
+  // This leaves out the description, so that typing one doesn't trace the network again.
+  live wanted = typed(@request)
+
+  <div role="status">
+    if @wanted is some(wanted) {
+      <Outcome plan={plan} id={id} wanted={wanted} on.move={@request.dates.set(Dates.of(value))}/>
     } else if @request.dates.value() is some(dates) and dates.span() is none {
       <div class="notice danger"><strong>{requests.wrong_order}</strong></div>
     } else {
       <div class="notice">"Choose a station and days, to see what would go silent."</div>
+    }
+  </div>
+}
+
+view Outcome(plan: Plan, id: Str, wanted: Booking, on.move: days.Span) {
+  live proposal = requests.propose(plan, id, wanted)
+  live is_acceptable = @proposal.objection() is none
+  live is_safe = @is_acceptable and @proposal.plan.is_safe_throughout(wanted.span)
+
+  <div class="notice {if @is_safe { "success" } else if @is_acceptable { "warning" } else { "danger" }}">
+    <Reasons proposal={@proposal}/>
+    if not @is_acceptable and requests.next_opening(plan, id, wanted) is some(span) {
+      <button type="button" class="small" on.click={on.move(span)}>
+        "Use the next safe days, {span.text_with_year()}"
+      </button>
     }
   </div>
 }

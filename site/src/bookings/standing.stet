@@ -45,6 +45,7 @@ pub view Attention(plan: Plan) {
 
 pub view BookingLink(plan: Plan, id: Str) {
   booking = plan.bookings.get(id) else return
+
   <a class="booking-link" href="/bookings/{id}">
     <u>"{plan.network.station_name(booking.station_id)}, {booking.span.text()}"</u>
     " "
