@@ -26,7 +26,7 @@
 .cut_off .shape { fill: var(--land); stroke: var(--short); stroke-width: 2.2 }
 
 text { text-anchor: middle; dominant-baseline: central; user-select: none }
-.sensors { font-size: 11px; font-weight: 700; fill: var(--land) }
+.sensors { pointer-events: none; font-size: 11px; font-weight: 700; fill: var(--land) }
 .name { font-size: 12px; fill: var(--foreground); stroke: var(--land); stroke-width: 3; stroke-linejoin: round; paint-order: stroke }
 :is(.volcano, .short_volcano, .observatory, .off) .name { font-weight: 700 }
 :is(.off, .cut_off, .short_volcano) text { fill: var(--short) }
