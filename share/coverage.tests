@@ -42,6 +42,11 @@ test "a station that's off isn't blamed for a sensor that has no need of it" {
   expect blockers(plan, 0, [plan.network.sensors["k3"]]) == ["east"]
 }
 
+test "a booking isn't said to silence what would be silent anyway" {
+  plan = plan_on(0, [booking("east", 0, 5), booking("west", 5, 6)])
+  expect silenced_by(plan, "west") == ["K1", "K2"]
+}
+
 type Small = Int where 0 <= it <= 3
 
 test "a shortage is explained just when a plan is unsafe" (

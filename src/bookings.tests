@@ -156,3 +156,14 @@ test "an unsafe booking can give up days, but can't take more" {
       and e.code == "changed_elsewhere"
   })
 }
+
+test "a booking can't be handed to another station" {
+  play(() => {
+    crew = set_up()
+    id = crew.tor.send(crew.request("east", 1, 3))
+    saved = Request.of(crew.plan().bookings[id])
+    swapped = Edit.of(saved, Request { ..saved, station_id: crew.ids["west"] })
+    expect crew.tor.send(Server.bookings.change(id, swapped)) fails e
+      and e.message == "Another station needs a booking of its own."
+  })
+}

@@ -1,9 +1,10 @@
 // The map, through the page.
 import test_tabs { BrowserTab, browser_only, css }
-import server/scenarios { wait }
+import server/scenarios { kill, start, wait }
 import ./main { play }
 import ./people { invited }
 import ./team { set_up }
+import ./account { signed_in }
 import ./bookings
 
 with scenarios, test_tabs
@@ -68,6 +69,20 @@ test "an overdue station is off on every later date until it's restored, and the
   })
 }
 
+test "a day months ago still shows what was off, and so do the days around it" {
+  play(() => {
+    crew = set_up()
+    id = crew.tor.send(crew.request("east", 1, 1))
+    crew.tor.send(Server.bookings.report_restored(id, crew.seen(id)))
+    kill()
+    wait(24h * 70)
+    start([])
+    tab = signed_in("una").open_tab("/?date=2027-03-14")
+    tab.click("1 Mar: 1 off")
+    expect tab.texts(css(".switched-off li")) == ["East, 1 Mar Restored"]
+  })
+}
+
 test "the map can be drawn at either end of the calendar" {
   play(() => {
     tab = set_up().una.open_tab("/?date={each("0000-01-01", "9999-12-31")}")
@@ -82,6 +97,9 @@ test "a new server offers the sample only to a duty scientist" {
     tab.click("Load a made-up sample")
     tab.click("Háfell: Connected")
     expect tab.texts(css(".route")) == ["Háfell → Heimaey → Bláfjöll → Observatory"]
+    tab.click("Vaðalda: Connected")
+    tab.click("Show it switched off")
+    expect tab.texts(css(".short_volcano .name")) == ["Askja"]
   })
 }
 

@@ -5,6 +5,8 @@ import ./main { play }
 import ./team { set_up }
 import ./volcanoes
 import ./sensors
+import ./bookings
+import ./schedule
 
 with scenarios
 
@@ -84,5 +86,19 @@ test "an edit from a screen that's out of date doesn't undo a raised requirement
       Edit.of(Volcano { name: "Katla", required: 2 }, Volcano { name: "Kötlugjá", required: 2 })
     expect crew.sif.send(Server.volcanoes.update(crew.ids["katla"], stale)) fails e
       and e.code == "changed_elsewhere"
+  })
+}
+
+test "a station is removed only once its downtime is over, and its bookings are kept" {
+  play(() => {
+    var crew = set_up()
+    spare = Station { name: "Spare", north: 64.0, west: 19.0 }
+    crew.ids["spare"] = crew.sif.send(Server.stations.add(spare))
+    id = crew.tor.send(crew.request("spare", 1, 2))
+    removing = Server.stations.remove(crew.ids["spare"], Seen.of(spare))
+    expect crew.sif.send(removing) fails e and e.message.starts_with("Spare has downtime")
+    crew.tor.send(Server.bookings.report_restored(id, crew.seen(id)))
+    crew.sif.send(removing)
+    expect crew.tor.send(Server.schedule.all_bookings()).size == 1
   })
 }
