@@ -4,6 +4,7 @@
 - **Should a shortage at one volcano stop work everywhere?** The brief says that *every* volcano has to keep enough sensors, and the app takes that literally. On a day when one volcano is short, no downtime is confirmed, even at a station that has nothing to do with it.
 - **May an overdue booking be given a new last day?** For now it may not, since others could then plan on a station that nobody has reported restored.
 - **Do radio links work both ways?** For now they don't. "A reaches B" lets A send to B, and the way back has to be listed too.
+- **Should technicians also report switching a station off?** For now a booking begins by itself on its first day, even if it's flagged. Someone who stays away then reports the station restored.
 
 ## Rules that always hold
 1. Downtime is confirmed only if every volcano keeps enough sensors connected on every day of it. That goes for moving or extending a booking too.
@@ -12,7 +13,7 @@
 4. A station is off from its booking's first day until someone reports it restored. Once it's overdue, it counts as off on every day to come.
 5. A booking that has begun can't be canceled, and keeps its first day. One that's restored or canceled never changes again.
 6. Nobody books a day that has passed, or a day on which that station is already off.
-7. A booking that's no longer safe is flagged, and stays booked until a person moves or cancels it.
+7. A booking that's no longer safe is flagged, and stays booked until a person moves it, cancels it or reports it restored.
 8. The log is only ever added to.
 
 | Who | Sees | Does |
@@ -30,3 +31,9 @@
 - If a booking begins while an earlier one for that station is overdue, each needs its own report.
 - A change to the network or to a requirement is never refused because of the bookings that it makes unsafe.
 - A volcano needs from 0 to 99 sensors, which may be more than it has.
+- A flagged booking is "Unsafe" if its station stands in the way of a sensor that a short volcano has lost, and otherwise "Overlaps a shortage". Flags are shown in the app, and nobody is mailed.
+- The observatory is drawn in Reykjavík, and is always on. Stations have to be in Iceland.
+- No two volcanoes, stations or sensors share a name in their list, in whatever case.
+- A volcano can't be removed while a sensor watches it. A station can't be while it has a sensor or an open booking, or another reaches it. Its finished bookings are kept.
+- The next safe days are looked for up to a year on from those that were asked for.
+- The sample can only be loaded while nothing is listed.
