@@ -43,6 +43,9 @@ pub fn Booking.keeps_off(self, day: Int, today: Day) -> Bool {
 
   // An overdue station stays off, however far ahead anyone looks, until it's reported restored.
   claim if @status is :open and @span.last < today and @span.last < day { result }
+
+  // Nothing else has a station off on a day that's still to come.
+  claim if day < @span.first or today <= @span.last < day { not result }
   claim if @status is not :open and day >= today { not result }
 
   if day < @span.first { return false }

@@ -66,6 +66,8 @@ pub fn State.plan(self, today: Day) -> Plan {
     }
   }
 
+  claim every id, booking in result.bookings { @bookings.row(id) == booking }
+
   Plan { network: @network(), bookings: @open_bookings(), today }
 }
 
@@ -159,7 +161,8 @@ fn is_next_step(saved: Booking?, changed: Booking?, user_id: Str, today: Day) ->
   held = saved else return next.status is :open and next.technician_id == user_id
   if (next.station_id, next.technician_id) != (held.station_id, held.technician_id) { return false }
   held.status is :open and match next.status {
-    :open => today <= held.span.last
+    :open =>
+      today <= held.span.last and (today < held.span.first or next.span.first == held.span.first)
     :canceled => today < held.span.first
     :restored(day) => day == today and held.span.first <= today and next.span == held.span
   }
