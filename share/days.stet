@@ -9,7 +9,12 @@ pub data Span { first: Day, last: Day } where first <= last
 
 pub fn Span.length(self) -> Int { @last - @first + 1 }
 
-pub fn day_at(moment: Moment) -> Day { time.date(moment).day_number() }
+pub fn day_at(moment: Moment) -> Day {
+  // The rules and the mutations both get today from this, so they'd agree on a wrong day.
+  claim if 0 <= moment.ms() < 253_402_300_800_000 { result == moment.ms() / 86_400_000 }
+
+  time.date(moment).day_number()
+}
 
 pub fn date_of(day: Day) -> time.Date { time.Date.from_day_number(day) }
 

@@ -72,6 +72,15 @@ pub fn Plan.is_safe_throughout(self, span: Span) -> Bool {
 
 // Returns another booking that has the same station off on one of this one's remaining days.
 pub fn Plan.clash(self, id: Str, booking: Booking) -> Booking? {
+  claim (result is none) == every other_id, other in @bookings {
+    other_id == id or not takes_a_day_of(other, booking, @today)
+  }
+
+  claim if result is some(found) {
+    takes_a_day_of(found, booking, @today)
+      and any other_id, other in @bookings { other_id != id and other == found }
+  }
+
   for other_id, other in @bookings {
     if other_id == id or other.station_id != booking.station_id { continue }
     for day in max(booking.span.first, @today)..=booking.span.last {
@@ -80,4 +89,13 @@ pub fn Plan.clash(self, id: Str, booking: Booking) -> Booking? {
   }
 
   none
+}
+
+// Says by the dates alone what `clash` looks for. An overdue booking has no end.
+spec fn takes_a_day_of(other: Booking, booking: Booking, today: Day) -> Bool {
+  first_shared = max(today, max(booking.span.first, other.span.first))
+  other.status is :open
+    and other.station_id == booking.station_id
+    and first_shared <= booking.span.last
+    and (first_shared <= other.span.last or other.span.last < today)
 }

@@ -14,6 +14,11 @@ pub fn Dates.of(span: Span) -> Dates {
 }
 
 pub fn Dates.span(self) -> Span? {
+  claim match result {
+    some(span) => span.first == @first.day_number() and span.last == @last.day_number()
+    none => @last.day_number() < @first.day_number()
+  }
+
   (first, last) = (@first.day_number(), @last.day_number())
   if first <= last { Span { first, last } } else { none }
 }
@@ -70,6 +75,22 @@ pub fn Proposal.calendar_objection(self) -> Text? {
 }
 
 pub fn timing_objection(saved: Booking?, span: Span, today: Day) -> Text? {
+  spec may_begin = if saved is some(held) and held.span.first <= today {
+    span.first == held.span.first and today <= held.span.last
+  } else {
+    today <= span.first
+  }
+
+  claim (result is none) == (may_begin and today <= span.last < span.first + 90)
+
+  // The past is never rewritten, by taking a day or by giving one up.
+  claim if result is none {
+    every day: Day {
+      was_held = saved is some(held) and held.span.first <= day <= held.span.last
+      if day < today { (span.first <= day <= span.last) == was_held }
+    }
+  }
+
   if saved is some(held) and held.span.first <= today {
     if held.span.last < today {
       return "This booking is overdue, so it can only be reported restored."
