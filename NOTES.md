@@ -26,7 +26,7 @@
 ## Other rules
 - Days are Iceland's, which keeps UTC all year. A booking includes its first and last days, and lasts at most 90.
 - A request is confirmed or refused at once. A refused one isn't kept.
-- Giving up days of a booking is always allowed, even if what's left is still unsafe.
+- Giving up days that haven't begun is always allowed, even if what's left is still unsafe, or an earlier booking at that station is overdue.
 - A station counts as on as soon as it's reported restored. A past day shows every station that was off for any part of it, on the network as it's listed now.
 - If a booking begins while an earlier one for that station is overdue, each needs its own report.
 - A change to the network or to a requirement is never refused because of the bookings that it makes unsafe.

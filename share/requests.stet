@@ -40,11 +40,24 @@ pub fn Proposal.objection(self) -> Text? {
     == (@calendar_objection() is none
       and (only_gives_up_days(@saved, @wanted) or @plan.is_safe_throughout(@wanted.span)))
 
+  // Days can be given up whatever the network and the other bookings are, until they've begun.
+  claim if @saved is some(held) and is_shortened(held, @wanted, @plan.today) { result is none }
+
   if @calendar_objection() is some(reason) { return reason }
   if only_gives_up_days(@saved, @wanted) or @plan.is_safe_throughout(@wanted.span) { return none }
   shortage = copy coverage.shortages(@plan, @wanted.span)[0]
   is_cause = shortage.blockers.has(@wanted.station_id)
   "{if is_cause { "With" } else { "With or without" }} this downtime, {shortage.text()}"
+}
+
+// Whether `wanted` has no day that `held` didn't, and keeps each of those that has begun.
+pub spec fn is_shortened(held: Booking, wanted: Booking, today: Day) -> Bool {
+  held.status is :open
+    and held.span.length() <= max_days
+    and held.station_id == wanted.station_id
+    and held.span.first <= wanted.span.first
+    and today <= wanted.span.last <= held.span.last
+    and (today < held.span.first or wanted.span.first == held.span.first)
 }
 
 pub fn only_gives_up_days(saved: Booking?, wanted: Booking) -> Bool {
@@ -64,7 +77,14 @@ pub fn only_gives_up_days(saved: Booking?, wanted: Booking) -> Bool {
 
 // The reasons that have nothing to do with sensors.
 pub fn Proposal.calendar_objection(self) -> Text? {
+  claim (result is none)
+    == (timing_objection(@saved, @wanted.span, @plan.today) is none
+      and (only_gives_up_days(@saved, @wanted) or @plan.clash(@id, @wanted) is none))
+
   if timing_objection(@saved, @wanted.span, @plan.today) is some(reason) { return reason }
+
+  // An overdue booking runs over the later ones at its station, and they may still be shortened.
+  if only_gives_up_days(@saved, @wanted) { return none }
   other = try @plan.clash(@id, @wanted)
   name = @plan.network.station_name(@wanted.station_id)
   if other.stage(@plan.today) is :overdue {

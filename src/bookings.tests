@@ -157,6 +157,23 @@ test "an unsafe booking can give up days, but can't take more" {
   })
 }
 
+test "a booking can give up days while an earlier one at its station is overdue" {
+  play(() => {
+    crew = set_up()
+    (_, id) = (crew.una.send(crew.request("east", 1, 1)), crew.tor.send(crew.request("east", 3, 9)))
+    wait(24h)
+    _ = crew.tor.send(crew.moving(id, 4, 8))
+    for (first, last) in [(3, 8), (4, 9)] {
+      expect crew.tor.send(crew.moving(id, first, last)) fails e
+        and e.message.contains("East is overdue")
+    }
+
+    wait(48h)
+    _ = crew.tor.send(crew.moving(id, 4, 4))
+    expect crew.plan().bookings[id].span.text() == "4 Mar"
+  })
+}
+
 test "a booking can't be handed to another station" {
   play(() => {
     crew = set_up()

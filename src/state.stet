@@ -121,7 +121,8 @@ pub State is saved_state.Stored {
       booking = changed else return true
       booking.status is not :open
         or (requests.timing_objection(saved, booking.span, today) is none
-          and after.plan(today).clash(id, booking) is none)
+          and (requests.only_gives_up_days(saved, booking)
+            or after.plan(today).clash(id, booking) is none))
     })
 
     kept_calendar = tx.keeps_rule("nobody books a day that has passed or is taken", fits_calendar)

@@ -19,8 +19,13 @@ fn sample_state() -> State {
 // Returns whether the rules let `user_id` make this edit to `sample_state`.
 fn is_allowed(user_id: Str, role: Int = 0, today: Day = 0, make_edit: fn(edit State)) -> Bool {
   before = sample_state()
-  var after = copy before, tx = saved_state.fake_tx(user_id, Moment.epoch() + 24h * today, role)
+  var after = copy before
   make_edit(edit after)
+  keeps_rules(before, after, user_id, role, today)
+}
+
+fn keeps_rules(before: State, after: State, user_id: Str, role: Int = 0, today: Day = 0) -> Bool {
+  var tx = saved_state.fake_tx(user_id, Moment.epoch() + 24h * today, role)
   saved_state.run_rules(before, after, edit tx)
   tx.broken_rule is none  // It's an Error, whose text() is the rule's message, or else its name.
 }
@@ -60,6 +65,18 @@ test "downtime is confirmed only if every volcano keeps enough sensors" {
 test "nobody books a day that has passed or is taken" {
   expect not is_allowed("tor", db => db.bookings.put("new", booking("west", -1, 1)))
   expect not is_allowed("tor", db => db.bookings.put("new", booking("east", 5, 6)))
+  expect not is_allowed("tor", today: 6, db => db.bookings.put("new", booking("east", 20, 21)))
+  expect not is_allowed("tor", today: 5, db => db.bookings.put("east", booking("east", 3, 4)))
+}
+
+test "behind an overdue booking, a later one may give up days but not take any" {
+  var before = sample_state()
+  before.bookings.put("later", booking("east", 10, 12))
+  for (first, last, is_kept) in [(11, 11, true), (9, 12, false), (10, 13, false)] {
+    var after = copy before
+    after.bookings.put("later", booking("east", first, last))
+    expect keeps_rules(before, after, "tor", today: 6) == is_kept
+  }
 }
 
 test "an open booking's station is listed" {
