@@ -48,6 +48,10 @@ pub fn Booking.keeps_off(self, day: Int, today: Day) -> Bool {
   claim if day < @span.first or today <= @span.last < day { not result }
   claim if @status is not :open and day >= today { not result }
 
+  // A past day shows a station that was off for any part of it.
+  claim if @status is :restored(last) and day < today { result == (@span.first <= day <= last) }
+  claim if @status is :canceled { not result }
+
   if day < @span.first { return false }
   match @status {
     :open => day <= @span.last or @stage(today) is :overdue

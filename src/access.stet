@@ -11,12 +11,43 @@ import ./state { LogEntry, State }
 
 // Everyone who is signed in sees the whole network, and every booking.
 pub fn plan(db: State, _user: User, today: Day, since: Int) -> Plan {
+  claim is_whole_plan(result, db, today, since)
+
   var shown = db.plan(today)
-  for row in db.bookings.all_by(it => it.restored_on).from(since) {
-    shown.bookings[row.key()] = row.value()
+  spec open = shown.bookings
+  restored = db.bookings.all_by(it => it.restored_on).from(since).to_map()
+  prove every id: Text {
+    if db.bookings.row(id) is some(booking) and booking.status is :restored(day) and since <= day {
+      restored.get(id) == booking
+    }
+  }
+
+  for id, booking in restored {
+    invariant every other, kept in shown.bookings { db.bookings.row(other) == kept }
+    invariant every other, _ in open { shown.bookings.has(other) }
+    invariant every other, _ in restored { _rest.has(other) or shown.bookings.has(other) }
+
+    shown.bookings[id] = booking
   }
 
   shown
+}
+
+// Whether a page can draw every day from `since` onward by this plan. It has to have the network,
+// each booking that's open or had a station off on one of those days, and nothing that isn't saved.
+pub spec fn is_whole_plan(shown: Plan, db: State, today: Day, since: Int) -> Bool {
+  has_bookings = every id: Text {
+    if db.bookings.row(id) is some(booking)
+        and (booking.status is :open
+          or any day: Day { since <= day and booking.keeps_off(day, today) }) {
+      shown.bookings.get(id) == booking
+    }
+  }
+
+  shown.today == today
+    and db.has_network(shown.network)
+    and has_bookings
+    and every id, booking in shown.bookings { db.bookings.row(id) == booking }
 }
 
 pub fn bookings_to_read(db: State, _user: User) -> List<(Text, Booking)> {

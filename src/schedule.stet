@@ -13,6 +13,10 @@ const days_back = 14
 
 // The plan has every open booking, and the finished ones that matter from around a date onward.
 export query plan(user: User, db: State, now: Now, around: time.Date? = none) -> Plan {
+  // The map's strip of two weeks may end on the date that's asked about.
+  spec first_shown = (around?.day_number() else day_at(now)) - 13
+  claim succeeds and access.is_whole_plan(result, db, day_at(now), first_shown)
+
   today = day_at(now)
   access.plan(db, user, today, since: (around?.day_number() else today) - days_back)
 }

@@ -49,17 +49,21 @@ pub fn State.network(self) -> Network {
   }
 }
 
+// Whether `listed` has exactly the volcanoes, stations and sensors that are saved.
+pub spec fn State.has_network(self, listed: Network) -> Bool {
+  every id: Text {
+    listed.volcanoes.get(id) == @volcanoes.row(id)
+      and identical(listed.stations.get(id), @stations.row(id))
+      and listed.sensors.get(id) == @sensors.row(id)
+  }
+}
+
 pub fn State.open_bookings(self) -> Map<Text, Booking> { @bookings.all_by(it => it.open).to_map() }
 
 pub fn State.plan(self, today: Day) -> Plan {
   // The rules and the mutations both call this, so only these claims would notice a missing row.
   claim result.today == today
-  claim every id: Text {
-    result.network.volcanoes.get(id) == @volcanoes.row(id)
-      and result.network.stations.get(id)?.reaches == @stations.row(id)?.reaches
-      and result.network.sensors.get(id) == @sensors.row(id)
-  }
-
+  claim @has_network(result.network)
   claim every id: Text {
     if @bookings.row(id) is some(booking) and booking.status is :open {
       result.bookings.get(id) == booking
