@@ -7,6 +7,7 @@ import ../share/downtime { Booking, Work }
 import ../share/requests { Dates, Proposal }
 import ./access
 import ./logbook
+import ./roles { Role }
 import ./state { State }
 
 pub data Request { station_id: Text, dates: Dates, work: Work }
@@ -15,8 +16,23 @@ fn Request.of(booking: Booking) -> Request {
   Request { station_id: booking.station_id, dates: Dates.of(booking.span), work: booking.work }
 }
 
+spec fn is_as_asked(booking: Booking, request: Request) -> Bool {
+  booking.status is :open
+    and booking.station_id == request.station_id
+    and booking.span.first == request.dates.first.day_number()
+    and booking.span.last == request.dates.last.day_number()
+    and booking.work == request.work
+}
+
 // Confirms the downtime and returns its id, or else says why not.
 export mutation book(_: User, edit db: State, edit tx: Tx, request: Request) -> Text {
+  claim if succeeds {
+    db.bookings.row(result) is some(booking)
+      and is_as_asked(booking, request)
+      and (old db.bookings).row(result) is none
+      and db.bookings.differs_only_at(old db.bookings, result)
+  }
+
   Request { station_id, dates, work } = request
   station = db.stations.get(station_id) else fail calls.invalid("That station has been removed.")
   (id, span) = (tx.new_id(), span_of(dates))
@@ -34,6 +50,26 @@ export mutation change(
   id: Text,
   edited: Edit<Request>,
 ) -> Request {
+  claim if succeeds {
+    (old db.bookings).row(id) is some(held)
+      and db.bookings.row(id) is some(booking)
+      and is_as_asked(booking, edited.over(Request.of(held)))
+      and db.bookings.differs_only_at(old db.bookings, id)
+  }
+
+  // Nothing else on the way refuses someone who only gives up days.
+  claim if (old db.bookings).row(id) is some(held)
+      and (held.technician_id == user.id or user.role >= Role.scientist.rank())
+      and edited.over(Request.of(held)) returns asked
+      and asked.dates.span() is some(days)
+      and requests.is_shortened(
+        held,
+        Booking { ..held, station_id: asked.station_id, span: days },
+        day_at(old tx.now),
+      ) {
+    succeeds
+  }
+
   saved = access.booking(db, user, id, :change, day_at(tx.now))
   request = edited.over(Request.of(saved))
   if request.station_id != saved.station_id {

@@ -110,6 +110,13 @@ pub State is saved_state.Stored {
       tx.keeps_rule("only a duty scientist edits the network", is_same_network or is_scientist)
     proved require kept_network
 
+    is_same_bookings = bookings.all_changes(before.bookings, (_, _, _) => false)
+    kept_booked = tx.keeps_rule(
+      "a change to the network leaves every booking as it is",
+      is_same_network or is_same_bookings,
+    )
+    proved require kept_booked
+
     is_safe = bookings.all_changes(before.bookings, (_, saved, changed) => {
       booking = changed else return true
       booking.status is not :open

@@ -87,6 +87,15 @@ fn set_status(edit db: State, status: Status) {
   _ = db.bookings.update("east", east => { east.status = status })
 }
 
+test "a change to the network leaves every booking as it is" {
+  katla = Volcano { name: "Katla", required: 3 }
+  expect is_allowed("sif", Role.scientist.rank(), db => db.volcanoes.put("katla", katla))
+  expect not is_allowed("sif", Role.scientist.rank(), db => {
+    db.volcanoes.put("katla", katla)
+    set_status(edit db, :canceled)
+  })
+}
+
 test "only its technician or a duty scientist changes a booking" {
   expect is_allowed("tor", db => set_status(edit db, :canceled))
   expect is_allowed("sif", Role.scientist.rank(), db => set_status(edit db, :canceled))
