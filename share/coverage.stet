@@ -12,21 +12,54 @@ pub data Coverage { key id: Text, name: Text, required: Int, connected: Int, sil
 pub type Margin = short | tight | spare
 
 pub fn Coverage.margin(self) -> Margin {
+  claim (result is :short) == (@connected < @required)
+
   if @connected < @required { :short } else if @connected == @required { :tight } else { :spare }
 }
 
 pub fn silent_sensors(plan: Plan, day: Int) -> List<Sensor> {
+  spec listed = plan.network.sensors.values()
+  claim result == listed.filter(sensor => not plan.hops_on(day).has(sensor.station_id))
+
+  // Each of a volcano's sensors is either named here or in the count that decides a booking.
+  claim every id: Text {
+    relays.connected_sensors(plan.network, plan.hops_on(day), id)
+        + result.count(sensor => sensor.volcano_ids.has(id))
+      == listed.count(sensor => sensor.volcano_ids.has(id))
+  }
+
   hops = plan.hops_on(day)
   plan.network.sensors.values().filter(sensor => not hops.has(sensor.station_id))
 }
 
 // Names the sensors that are silent on any of a booking's days, and wouldn't be without it.
 pub fn silenced_by(plan: Plan, id: Str) -> List<Text> {
-  var without = copy plan, names = List<Text>()
-  booking = without.bookings.swap_remove(id) else return names
-  for day in max(booking.span.first, plan.today)..=booking.span.last {
-    hops = without.hops_on(day)
-    for sensor in silent_sensors(plan, day) {
+  claim every name: Text {
+    result.has(name)
+      == (plan.bookings.get(id) is some(booking)
+        and any day in max(booking.span.first, plan.today)..booking.span.last + 1 {
+          is_silenced(plan, id, day, name)
+        })
+  }
+
+  var names = List<Text>()
+  booking = plan.bookings.get(id) else return names
+  without = plan.without_booking(id)
+  first = max(booking.span.first, plan.today)
+  for day in first..booking.span.last + 1 {
+    invariant every name: Text {
+      names.has(name) == any earlier in first..day { is_silenced(plan, id, earlier, name) }
+    }
+
+    (hops, silent) = (without.hops_on(day), silent_sensors(plan, day))
+    spec before = names
+    for at, sensor in silent {
+      invariant every name: Text {
+        names.has(name)
+          == (before.has(name)
+            or silent[..at].any(it => it.name == name and hops.has(it.station_id)))
+      }
+
       if hops.has(sensor.station_id) and not names.has(sensor.name) { names.push(sensor.name) }
     }
   }
@@ -34,10 +67,26 @@ pub fn silenced_by(plan: Plan, id: Str) -> List<Text> {
   names.sorted()
 }
 
+spec fn is_silenced(plan: Plan, id: Str, day: Int, name: Text) -> Bool {
+  any sensor in plan.network.sensors.values() {
+    sensor.name == name
+      and not plan.hops_on(day).has(sensor.station_id)
+      and plan.without_booking(id).hops_on(day).has(sensor.station_id)
+  }
+}
+
 pub fn on_day(plan: Plan, day: Int) -> List<Coverage> {
+  claim result.map(it => it.id) == plan.network.volcanoes.keys()
+  claim every volcano in result { volcano.is_true_of(plan, day) }
+
+  // The page shows a volcano as short on just the days when downtime would be refused.
+  claim result.any(it => it.margin() is :short) == not plan.is_safe_on(day)
+
   (hops, silent) = (plan.hops_on(day), silent_sensors(plan, day))
   var covered = List<Coverage>()
   for id, volcano in plan.network.volcanoes {
+    invariant every done in covered { done.is_true_of(plan, day) }
+
     covered.push(Coverage {
       id,
       name: volcano.name,
@@ -48,6 +97,14 @@ pub fn on_day(plan: Plan, day: Int) -> List<Coverage> {
   }
 
   covered
+}
+
+spec fn Coverage.is_true_of(self, plan: Plan, day: Int) -> Bool {
+  plan.network.volcanoes.get(@id) is some(volcano)
+    and @name == volcano.name
+    and @required == volcano.required
+    and @connected == relays.connected_sensors(plan.network, plan.hops_on(day), @id)
+    and @silent == silent_sensors(plan, day).filter(sensor => sensor.volcano_ids.has(@id))
 }
 
 // Returns the stations that are off between these sensors and the part of the network that works.

@@ -2,7 +2,7 @@
 // page draws by them.
 import ./days { Day, Span }
 import ./downtime { Booking }
-import ./network { Network }
+import ./network { Network, observatory }
 import ./relays
 
 // The bookings are by id.
@@ -11,13 +11,25 @@ pub data Plan { network: Network, bookings: Map<Text, Booking> = Map(), today: D
 // The plan as it would be if this booking were saved.
 pub fn Plan.with_booking(self, id: Str, booking: Booking) -> Plan {
   claim result.network == @network and result.today == @today and result.bookings.get(id) == booking
-  claim every other_id, other in @bookings {
-    other_id == id or result.bookings.get(other_id) == other
+  claim every other: Text {
+    other == id or result.bookings.get(other) == @bookings.get(other)
   }
 
   var proposed = copy self
   proposed.bookings[id] = booking
   proposed
+}
+
+// The plan as it would be if this booking had never been made.
+pub fn Plan.without_booking(self, id: Str) -> Plan {
+  claim result.network == @network and result.today == @today and not result.bookings.has(id)
+  claim every other: Text {
+    other == id or result.bookings.get(other) == @bookings.get(other)
+  }
+
+  var without = copy self
+  _ = without.bookings.swap_remove(id)
+  without
 }
 
 pub fn Plan.stations_off(self, day: Int) -> List<Text> {
@@ -40,6 +52,16 @@ pub fn Plan.stations_off(self, day: Int) -> List<Text> {
 }
 
 pub fn Plan.hops_on(self, day: Int) -> Map<Text, Int> {
+  // Every claim about a day goes by this, so only this one would notice if it traced another day.
+  claim every id, station in @network.stations {
+    is_off = any _, booking in @bookings {
+      booking.station_id == id and booking.keeps_off(day, @today)
+    }
+
+    id == observatory
+      or result.has(id) == (not is_off and station.reaches.any(it => result.has(it)))
+  }
+
   relays.trace_hops(@network, @stations_off(day))
 }
 
