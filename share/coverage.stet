@@ -1,8 +1,8 @@
 // Explains a plan to people: which sensors are silent, which volcanoes are short, and why.
-import graph
 import ./days { Day, Span }
 import ./downtime { Booking }
 import ./network { Sensor }
+import ./obstacles
 import ./planning { Plan }
 import ./relays
 
@@ -107,15 +107,15 @@ spec fn Coverage.is_true_of(self, plan: Plan, day: Int) -> Bool {
     and @silent == silent_sensors(plan, day).filter(sensor => sensor.volcano_ids.has(@id))
 }
 
-// Returns the stations that are off between these sensors and the part of the network that works.
+// Returns the stations that are off and in the way of one of these sensors.
 pub fn blockers(plan: Plan, day: Int, sensors: [Sensor]) -> List<Text> {
-  hops = plan.hops_on(day)
-  onward = graph.reachable(sensors.map(sensor => sensor.station_id), id => {
-    reaches = plan.network.stations.get(id)?.reaches else []
-    if reaches.any(next => hops.has(next)) { [] } else { reaches }
-  })
+  off = Set.of(plan.stations_off(day))
+  var found = Set<Text>()
+  for start in Set.of(sensors.map(sensor => sensor.station_id)) {
+    found.extend(obstacles.in_the_way(plan.network, off, start))
+  }
 
-  plan.stations_off(day).filter(id => onward.has(id))
+  off.keys().filter(id => found.has(id))
 }
 
 // A run of days on which a volcano is short in the same way.
@@ -129,7 +129,17 @@ pub fn Shortage.text(self) -> Text {
 // Returns the shortages on those of these days that haven't passed, earliest first.
 pub fn shortages(plan: Plan, span: Span) -> List<Shortage> {
   var found = List<Shortage>()
-  for day in max(span.first, plan.today)..=span.last {
+  first = max(span.first, plan.today)
+  for day in first..=span.last {
+    // Most days are like the one before, and needn't be traced again.
+    if day > first and plan.stations_off(day) == plan.stations_off(day - 1) {
+      for edit shortage in found {
+        if shortage.span.last == day - 1 { shortage.span.last = day }
+      }
+
+      continue
+    }
+
     for volcano in on_day(plan, day).filter(it => it.margin() is :short) {
       blocking = blockers(plan, day, volcano.silent)
       continued = found.find_where(it => {
@@ -159,6 +169,18 @@ pub fn flag(plan: Plan, booking: Booking) -> Flag? {
   if booking.status is not :open { return none }
   if booking.stage(plan.today) is :overdue { return :overdue }
   if plan.is_safe_throughout(booking.span) { return none }
-  is_cause = shortages(plan, booking.span).any(it => it.blockers.has(booking.station_id))
-  if is_cause { :unsafe } else { :overlaps }
+  first = max(booking.span.first, plan.today)
+  for day in first..booking.span.last + 1 {
+    if day > first and plan.stations_off(day) == plan.stations_off(day - 1) { continue }
+    if is_blamed_on(plan, day, booking.station_id) { return :unsafe }
+  }
+
+  :overlaps
+}
+
+// Whether this station is in the way of a sensor that a short volcano has lost.
+fn is_blamed_on(plan: Plan, day: Int, station_id: Text) -> Bool {
+  on_day(plan, day).any(volcano => {
+    volcano.margin() is :short and blockers(plan, day, volcano.silent).has(station_id)
+  })
 }

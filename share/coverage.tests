@@ -1,3 +1,4 @@
+import ./network { station }
 import ./planning { booking, plan_on }
 
 const january = Span { first: 0, last: 30 }
@@ -40,6 +41,17 @@ test "a station that's off isn't blamed for a sensor that has no need of it" {
   var plan = plan_on(0, [booking("east", 0, 0), booking("farm", 0, 0)])
   plan.network.stations["east"].reaches.push("farm")
   expect blockers(plan, 0, [plan.network.sensors["k3"]]) == ["east"]
+}
+
+test "a station at a dead end only overlaps a shortage, even if it's linked both ways" {
+  (east, west, spur) = (booking("east", 3, 3), booking("west", 3, 3), booking("spur", 3, 3))
+  var plan = plan_on(0, [east, west, spur])
+  plan.network.stations["spur"] = station("Spur", [])
+  plan.network.stations["summit"].reaches.push("spur")
+  if each(false, true) { plan.network.stations["spur"].reaches.push("summit") }
+  expect shortages(plan, january).map(it => it.blockers.join(" ")) == ["east west"]
+  expect [east, west, spur].map(it => flag(plan, it))
+    == [some(:unsafe), some(:unsafe), some(:overlaps)]
 }
 
 test "a booking isn't said to silence what would be silent anyway" {

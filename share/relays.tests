@@ -29,10 +29,10 @@ test "links work one way, and stations that only reach each other aren't connect
   expect route(listed, trace_hops(listed, ["west"]), "east").is_empty()
 }
 
-type Node = Int where 0 <= it <= 6
+pub type Node = Int where 0 <= it <= 6
 
 // A slow model, which tries every chain from `node`. Node 0 is the observatory.
-fn has_chain(links: [(Node, Node)], barred: List<Node>, node: Node) -> Bool {
+pub fn has_chain(links: [(Node, Node)], barred: List<Node>, node: Node) -> Bool {
   if node == 0 { return true }
   if barred.has(node) { return false }
   for next in 0..=6 {
@@ -42,18 +42,22 @@ fn has_chain(links: [(Node, Node)], barred: List<Node>, node: Node) -> Bool {
   false
 }
 
-fn id_of(node: Int) -> Text {
+pub fn id_of(node: Int) -> Text {
   if node == 0 { observatory } else { "{node}" }
 }
 
-test "tracing agrees with trying every chain" (links: List<(Node, Node)>, a: Node, b: Node) {
+pub fn network_of(links: [(Node, Node)]) -> Network {
   var listed = Network {}
   for node in 1..=6 {
     reaches = links.filter(link => link.0 == node).map(link => id_of(link.1))
     listed.stations[id_of(node)] = station("Relay", reaches)
   }
 
-  hops = trace_hops(listed, [id_of(a), id_of(b)])
+  listed
+}
+
+test "tracing agrees with trying every chain" (links: List<(Node, Node)>, a: Node, b: Node) {
+  hops = trace_hops(network_of(links), [id_of(a), id_of(b)])
   for node in 1..=6 {
     expect hops.has(id_of(node)) == has_chain(links, [a, b], node)
   }

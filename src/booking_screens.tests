@@ -32,6 +32,25 @@ test "a raised requirement flags a booking on a screen that's already open" {
   })
 }
 
+test "a station on a spur isn't blamed for a shortage, on any screen or in a refusal" {
+  play(() => {
+    crew = set_up()
+    crew.set_requirement("katla", 0)
+    crew.set_links("west", ["summit"])
+    _ = (crew.tor.send(crew.request("east", 3, 5)), crew.una.send(crew.request("west", 3, 3)))
+    crew.set_requirement("katla", 2)
+    tab = crew.una.open_tab("/")
+    expect tab.is_visible("East, 3–5 Mar Unsafe")
+    tab.click("West, 3 Mar Overlaps a shortage")
+    expect tab.is_visible("A volcano is short during this downtime, though not because of it")
+    expect tab.texts(css(".shortages li"))
+      == ["Katla has 0 sensors connected on 3 Mar, and needs 2. Off then: East."]
+    expect tab.texts(css(".silent small")) == List.filled(3, Text("Katla · East is off"))
+    expect crew.una.send(crew.request("west", 5, 5)) fails e
+      and e.message.contains("With or without this downtime")
+  })
+}
+
 test "only its technician and a duty scientist are offered an overdue station's report" {
   play(() => {
     crew = set_up()

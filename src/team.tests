@@ -65,3 +65,9 @@ pub fn Team.set_requirement(self, volcano: Str, required: Requirement) {
   change = Edit.of(saved, Volcano { ..saved, required })
   _ = @sif.send(Server.volcanoes.update(@ids[volcano], change))
 }
+
+pub fn Team.set_links(self, station: Str, reaches: [Str]) {
+  saved = copy @network().stations[@ids[station]]
+  change = Edit.of(saved, Station { ..saved, reaches: reaches.map(next => @ids[next]) })
+  _ = @sif.send(Server.stations.update(@ids[station], change))
+}
