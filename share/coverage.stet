@@ -1,8 +1,8 @@
 // Explains a plan to people: which sensors are silent, which volcanoes are short, and why.
 import ./days { Day, Span }
 import ./downtime { Booking }
-import ./network { Sensor }
-import ./obstacles
+import ./network { Network, Sensor }
+import ./obstacles { in_the_way }
 import ./planning { Plan }
 import ./relays
 
@@ -109,13 +109,25 @@ spec fn Coverage.is_true_of(self, plan: Plan, day: Int) -> Bool {
 
 // Returns the stations that are off and in the way of one of these sensors.
 pub fn blockers(plan: Plan, day: Int, sensors: [Sensor]) -> List<Text> {
-  off = Set.of(plan.stations_off(day))
-  var found = Set<Text>()
-  for start in Set.of(sensors.map(sensor => sensor.station_id)) {
-    found.extend(obstacles.in_the_way(plan.network, off, start))
+  claim every id: Text {
+    result.has(id) == any sensor in sensors {
+      in_the_way(plan.network, plan.stations_off(day), sensor.station_id).has(id)
+    }
   }
 
-  off.keys().filter(id => found.has(id))
+  (off, starts) = (plan.stations_off(day), Set.of(sensors.map(sensor => sensor.station_id)))
+  var found = Set<Text>()
+  for start in starts {
+    invariant every id: Text {
+      found.has(id) == any done in starts {
+        not _rest.has(done) and in_the_way(plan.network, off, done).has(id)
+      }
+    }
+
+    found.extend(in_the_way(plan.network, off, start))
+  }
+
+  off.filter(id => found.has(id))
 }
 
 // A run of days on which a volcano is short in the same way.
@@ -166,11 +178,22 @@ pub fn flag(plan: Plan, booking: Booking) -> Flag? {
     == (booking.status is not :open
       or (plan.today <= booking.span.last and plan.is_safe_throughout(booking.span)))
 
+  claim (result == :overdue) == (booking.status is :open and booking.span.last < plan.today)
+  claim (result == :unsafe)
+    == (booking.status is :open
+      and any day in max(booking.span.first, plan.today)..booking.span.last + 1 {
+        is_to_blame(plan.network, plan.stations_off(day), booking.station_id)
+      })
+
   if booking.status is not :open { return none }
   if booking.stage(plan.today) is :overdue { return :overdue }
   if plan.is_safe_throughout(booking.span) { return none }
   first = max(booking.span.first, plan.today)
   for day in first..booking.span.last + 1 {
+    invariant every earlier in first..day {
+      not is_to_blame(plan.network, plan.stations_off(earlier), booking.station_id)
+    }
+
     if day > first and plan.stations_off(day) == plan.stations_off(day - 1) { continue }
     if is_blamed_on(plan, day, booking.station_id) { return :unsafe }
   }
@@ -178,9 +201,42 @@ pub fn flag(plan: Plan, booking: Booking) -> Flag? {
   :overlaps
 }
 
-// Whether this station is in the way of a sensor that a short volcano has lost.
 fn is_blamed_on(plan: Plan, day: Int, station_id: Text) -> Bool {
-  on_day(plan, day).any(volcano => {
-    volcano.margin() is :short and blockers(plan, day, volcano.silent).has(station_id)
+  claim result == is_to_blame(plan.network, plan.stations_off(day), station_id)
+
+  blockers(plan, day, missed_sensors(plan.network, plan.hops_on(day))).has(station_id)
+}
+
+// Returns the sensors that a short volcano has lost.
+fn missed_sensors(listed: Network, hops: Map<Text, Int>) -> List<Sensor> {
+  claim every sensor in result {
+    listed.sensors.values().has(sensor) and is_missed(listed, hops, sensor)
+  }
+
+  claim every sensor in listed.sensors.values() {
+    if is_missed(listed, hops, sensor) { result.has(sensor) }
+  }
+
+  short =
+    listed.volcanoes.filter((id, it) => relays.connected_sensors(listed, hops, id) < it.required)
+  listed.sensors.values().filter(sensor => {
+    not hops.has(sensor.station_id) and sensor.volcano_ids.any(id => short.has(id))
   })
+}
+
+spec fn is_missed(listed: Network, hops: Map<Text, Int>, sensor: Sensor) -> Bool {
+  not hops.has(sensor.station_id) and any id in sensor.volcano_ids {
+    listed.volcanoes.get(id) is some(volcano)
+      and relays.connected_sensors(listed, hops, id) < volcano.required
+  }
+}
+
+// Whether this station is in the way of a sensor that a short volcano has lost.
+spec fn is_to_blame(listed: Network, off: [Text], station_id: Text) -> Bool {
+  opaque
+
+  any sensor in listed.sensors.values() {
+    is_missed(listed, relays.trace_hops(listed, off), sensor)
+      and in_the_way(listed, off, sensor.station_id).has(station_id)
+  }
 }

@@ -5,8 +5,16 @@ import ./network { Network, observatory }
 // Returns the stations that are off and in the way of `start`'s readings. One is in their way if
 // it would lead them on to the observatory, without going back to anywhere that they'd have
 // reached anyway. So a dead end isn't, and nor is a detour.
-pub fn in_the_way(listed: Network, off: Set<Text>, start: Text) -> List<Text> {
-  // For each station that's found, those that are off and that the readings must have met by then.
+pub fn in_the_way(listed: Network, off: [Text], start: Text) -> List<Text> {
+  claim every id in result { off.has(id) }
+
+  found = search(listed, Set.of(off), start)
+  off.filter(id => if id == start { leads_on(listed, id, Set()) } else { found.has(id) })
+}
+
+// Returns `start` and the stations in its way, each with those that are off and that the readings
+// must have met by then.
+fn search(listed: Network, off: Set<Text>, start: Text) -> Map<Text, Set<Text>> {
   var met_by = Map<Text, Set<Text>>(), pending = Deque<Text>()
   met_by[start] = Set.of([start])
   pending.push_back(start)
@@ -26,7 +34,7 @@ pub fn in_the_way(listed: Network, off: Set<Text>, start: Text) -> List<Text> {
     }
   }
 
-  met_by.keys().filter(id => off.has(id) and (id != start or leads_on(listed, start, Set())))
+  met_by
 }
 
 fn leads_on(listed: Network, id: Text, avoided: Set<Text>) -> Bool {

@@ -10,7 +10,7 @@ fn blamed(links: Str, off: Str) -> Text {
     listed.stations.get_or_insert("{Char(link[0])}", station("Relay", [])).reaches.push(to)
   }
 
-  in_the_way(listed, Set.of(off.bytes.map(it => "{Char(it)}")), "s").sorted().join("")
+  in_the_way(listed, off.bytes.map(it => "{Char(it)}"), "s").sorted().join("")
 }
 
 test blamed {
@@ -47,6 +47,6 @@ test "a station is blamed just when switching it on could reconnect the sensor" 
   }
 
   expected = off.filter(node => matters(links, [], off.filter(other => other != node), node))
-  expect in_the_way(network_of(links), Set.of(off.map(it => id_of(it))), "1").sorted()
+  expect in_the_way(network_of(links), off.map(it => id_of(it)), "1").sorted()
     == expected.map(it => id_of(it))
 }
