@@ -23,7 +23,7 @@ test blamed {
   "sa a! sx xa", "ax"                       => "a"       // on a detour
   "sa a! sx x!", "x"                        => ""        // beside a way that works
   "sa sb ap bp px xc ac c! pz z!", "abpxcz" => "abcpxz"  // X is a detour after A, but not after B
-  "sb sa ap bp px xc ac c! pz z!", "abpxcz" => "abcpxz"
+  "sa sb ap bp px xc ac c! pz z!", "bapxcz" => "abcpxz"
 }
 
 // A slow model. A station matters if switching it on would reconnect node 1, once some choice of

@@ -83,7 +83,7 @@ pub fn connected_sensors(listed: Network, hops: Map<Text, Int>, volcano_id: Str)
 // ## What tracing means
 
 // Whether each of these stations is on and reaches the next, and the last is the observatory.
-spec fn is_chain(listed: Network, off: [Text], chain: [Text]) -> Bool {
+pub spec fn is_chain(listed: Network, off: [Text], chain: [Text]) -> Bool {
   if chain.size <= 1 { return chain.size == 1 and chain[0] == observatory }
   not off.has(chain[0])
     and listed.stations.get(chain[0]) is some(station)
@@ -107,7 +107,7 @@ pub proof fn invents_no_chain(listed: Network, off: [Text], id: Text) {
 }
 
 // Goes from each station to a nearer one, which has to end at the observatory.
-spec fn chain_from(listed: Network, off: [Text], hops: Map<Text, Int>, id: Text) -> [Text] {
+pub spec fn chain_from(listed: Network, off: [Text], hops: Map<Text, Int>, id: Text) -> [Text] {
   claim if hops.has(id) and every other, _ in hops { has_way_on(listed, off, hops, other) } {
     result.size > 0 and is_chain(listed, off, result) and result[0] == id
   }
