@@ -1,0 +1,157 @@
+// The server against a plain model of NOTES.md, which calls nothing in share/. The rules on saved
+// data would pass a server that refused too much, and this wouldn't.
+import random
+import server/scenarios { kill, start, wait }
+import ../share/coverage { Flag }
+import ./bookings
+import ./main { play }
+import ./team { Team, march, set_up }
+
+with scenarios
+
+// An open booking. Days are counted as `march` counts them.
+data Held { id: Text, station: Text, first: Int, last: Int }
+
+data Model { held: List<Held> = [], today: Int = 1, katla_needs: Int = 2 }
+
+fn Model.is_off(self, station: Str, day: Int) -> Bool {
+  @held.any(
+    it => it.station == station and it.first <= day and (day <= it.last or it.last < @today)
+  )
+}
+
+// Katla's silent sensors, as worked out by hand for `small_network`.
+fn Model.silent(self, day: Int) -> List<Text> {
+  var names = List<Text>()
+  if @is_off("summit", day) or (@is_off("east", day) and @is_off("west", day)) {
+    names = ["K1", "K2"]
+  }
+
+  if @is_off("east", day) { names.push("K3") }
+  names
+}
+
+fn Model.short_days(self, booking: Held) -> List<Int> {
+  var short = List<Int>()
+  for day in max(booking.first, @today)..=booking.last {
+    if 3 - @silent(day).size < @katla_needs { short.push(day) }
+  }
+
+  short
+}
+
+fn Model.flag(self, booking: Held) -> Flag? {
+  if booking.last < @today { return :overdue }
+  if @short_days(booking).is_empty() { return none }
+
+  // Farm carries nothing for Katla, and Summit only needs West while East is off.
+  is_in_the_way = match booking.station {
+    "farm" => false
+    "west" => @short_days(booking).any(day => @is_off("east", day))
+    else => true
+  }
+
+  if is_in_the_way { :unsafe } else { :overlaps }
+}
+
+fn Model.accepts(self, wanted: Held) -> Bool {
+  if wanted.last < max(wanted.first, @today) { return false }
+  saved = @held.first_where(it => it.id == wanted.id)
+  if saved is some(begun) and begun.first <= @today {
+    if wanted.first != begun.first or begun.last < @today { return false }
+  } else if wanted.first < @today {
+    return false
+  }
+
+  if saved is some(held) and held.first <= wanted.first and wanted.last <= held.last { return true }
+  var after = copy self
+  after.held.retain(it => it.id != wanted.id)
+  for day in max(wanted.first, @today)..=wanted.last {
+    if after.is_off(wanted.station, day) { return false }
+  }
+
+  after.held.push(wanted)
+  after.short_days(wanted).is_empty()
+}
+
+fn book(crew: Team, edit model: Model, station: Str, first: Int, last: Int) {
+  (wanted, call) = (Held { id: "", station, first, last }, crew.request(station, first, last))
+  if model.accepts(wanted) {
+    model.held.push(Held { ..wanted, id: crew.tor.send(call) })
+  } else {
+    expect crew.tor.send(call) fails e and e.kind is :invalid
+  }
+}
+
+fn move(crew: Team, edit model: Model, at: Int, first_by: Int, last_by: Int) {
+  held = copy model.held[at]
+  wanted = Held { ..held, first: held.first + first_by, last: held.last + last_by }
+  call = crew.moving(wanted.id, wanted.first, wanted.last)
+  if model.accepts(wanted) {
+    _ = crew.tor.send(call)
+    model.held[at] = wanted
+  } else {
+    is_overdue = model.held[at].last < model.today
+    expect crew.tor.send(call) fails e and e.kind == if is_overdue { :forbidden } else { :invalid }
+  }
+}
+
+fn finish(crew: Team, edit model: Model, at: Int) {
+  Held { id, first, .. } = model.held.remove(at)
+  cancel = Server.bookings.cancel(id, crew.seen(id))
+  report = Server.bookings.report_restored(id, crew.seen(id))
+  (right, wrong) = if model.today < first { (cancel, report) } else { (report, cancel) }
+  expect crew.tor.send(wrong) fails e and e.kind is :forbidden
+  crew.tor.send(right)
+}
+
+// Checks what a page would work out from the plan that it's sent.
+fn compare(crew: Team, model: Model) {
+  plan = crew.plan()
+  expect plan.bookings.count((_, it) => it.status is :open) == model.held.size
+  for held in model.held {
+    expect coverage.flag(plan, plan.bookings[held.id]) == model.flag(held)
+  }
+
+  for day in model.today..model.today + 12 {
+    silent = coverage.silent_sensors(plan, march(day).day_number())
+    var expected = model.silent(day)
+    if model.is_off("farm", day) { expected.push("H1") }
+    expect silent.map(it => Text(it.name)) == expected
+  }
+}
+
+const stations: [Str] = ["east", "east", "west", "west", "summit", "farm"]
+
+test "the server confirms, refuses and flags just what a plain model does" (seed: Int) {
+  set_time_limit(3m)
+  play(() => {
+    crew = set_up()
+    crew.set_requirement("hekla", 0)
+    var model = Model {}, rng = random.new(seed)
+    for _ in 0..40 {
+      count = model.held.size
+      match rng.below(20) {
+        0..=5 if count > 0 =>
+          move(crew, edit model, rng.below(count), rng.below(3) - 1, rng.below(3) - 1)
+        6 if count > 0 => finish(crew, edit model, rng.below(count))
+        7..=10 => {
+          kill()
+          wait(24h)
+          start([])
+          model.today += 1
+        }
+        11 | 12 => {
+          model.katla_needs = rng.below(4)
+          crew.set_requirement("katla", model.katla_needs)
+        }
+        else => {
+          first = model.today - 1 + rng.below(8)
+          book(crew, edit model, stations[rng.below(stations.size)], first, first + rng.below(3))
+        }
+      }
+
+      compare(crew, model)
+    }
+  })
+}
