@@ -1,3 +1,4 @@
+import random
 import ./network { station }
 import ./planning { booking, plan_on }
 
@@ -68,4 +69,23 @@ test "a shortage is explained just when a plan is unsafe" (
   ids: [Str] = ["east", "west", "summit", "farm"]
   plan = plan_on(today, asked.map(((at, first, more)) => booking(ids[at], first, first + more)))
   expect shortages(plan, january).is_empty() == plan.is_safe_throughout(january)
+}
+
+test "the shortages say of each day just what that day shows by itself" (seed: Int) {
+  ids: [Str] = ["east", "west", "summit", "farm"]
+  var rng = random.new(seed)
+  var plan = plan_on(rng.below(4), [])
+  for i in 0..rng.below(6) {
+    first = rng.below(10)
+    plan.bookings["{i}"] = booking(ids[rng.below(4)], first, first + rng.below(4))
+  }
+
+  found = shortages(plan, january)
+  for day in -1..=31 {
+    short = on_day(plan, day).filter(it => it.margin() is :short and plan.today <= day <= 30)
+    listed = found.filter(it => it.span.first <= day <= it.span.last)
+    expect listed.map(it => it.volcano).sorted_by(it => it.id[..])
+      == short.sorted_by(it => it.id[..])
+    expect listed.all(it => it.blockers == blockers(plan, day, it.volcano.silent))
+  }
 }

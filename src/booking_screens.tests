@@ -148,3 +148,20 @@ test "a technician moves a booking, which doesn't get in its own way" {
     expect tab.is_visible("3–8 Mar 2027 · tor · New batteries")
   })
 }
+
+test "the form lets a flagged booking give up days behind an overdue one, but not take any" {
+  play(() => {
+    crew = set_up()
+    (_, id) = (crew.una.send(crew.request("east", 1, 1)), crew.tor.send(crew.request("east", 3, 6)))
+    crew.set_requirement("katla", 3)
+    wait(24h)
+    tab = crew.tor.open_tab("/bookings/{id}/change")
+    tab.type("Last day", "2027-03-07")
+    expect tab.is_visible("East is overdue, and has to be reported restored first.")
+    tab.type("Last day", "2027-03-04")
+    expect tab.is_visible("This can be saved, but it stays flagged")
+    tab.click("Save")
+    expect tab.texts(css("h1")) == ["East Unsafe"]
+    expect tab.is_visible("3–4 Mar 2027 · tor · New batteries")
+  })
+}

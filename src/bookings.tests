@@ -40,6 +40,21 @@ test "of two requests at once that are unsafe together, exactly one is confirmed
   })
 }
 
+test "of a move and a request at once that are unsafe together, exactly one is confirmed" {
+  play(() => {
+    crew = set_up()
+    id = crew.tor.send(crew.request("east", 3, 4))
+    (move, request) = (crew.moving(id, 3, 6), crew.request("west", 6, 7))
+    replies = simulate(only: [], () => tasks.map_index(2, i => {
+      if i == 0 { crew.tor.post_call(move) } else { crew.una.post_call(request) }
+    }))
+
+    expect replies.map(reply => reply.status()).sorted() == [200, 400]
+    saved = crew.plan().bookings.values().map(it => it.span.text()).join(", ")
+    expect saved == if replies[0].status() == 200 { "3–6 Mar" } else { "3–4 Mar, 6–7 Mar" }
+  })
+}
+
 test "each mistake in a request is explained" {
   play(() => {
     crew = set_up()
