@@ -15,6 +15,13 @@ pub table Standing | label: Str            | tone: Literal {
 }
 
 pub fn Standing.of(plan: Plan, booking: Booking) -> Standing {
+  claim match coverage.flag(plan, booking) {
+    some(:overdue) => result is :overdue
+    some(:unsafe) => result is :unsafe
+    some(:overlaps) => result is :overlaps
+    none => result is :under_way | :confirmed | :restored | :canceled
+  }
+
   match (coverage.flag(plan, booking), booking.stage(plan.today)) {
     (some(:unsafe), _) => :unsafe
     (some(:overlaps), _) => :overlaps
