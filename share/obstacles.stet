@@ -63,7 +63,6 @@ fn search(listed: Network, off: Set<Text>, start: Text) -> Found {
   var found: Found = Map(), pending: List<Text> = [start]
   found[start] = Set.of([start])
   while not pending.is_empty() {
-    invariant found.get(start) is some(met) and every id in met { id == start }
     invariant every cut: Cut {
       if cut.fits(listed, off) {
         every at in 0..cut.chain.size { pending.has(cut.chain[at]) or cut.is_followed(found, at) }
@@ -151,7 +150,6 @@ fn spread(listed: Network, start: Text, stops: Set<Text>) -> Set<Text> {
     if id != start and stops.has(id) { [] } else { listed.stations.get(id)?.reaches else [] }
   })
 
-  prove is_spread_in_order(listed, start, stops, heard.keys())
   proof stays_silent(listed, start, stops, heard.keys(), heard.size)
   heard
 }

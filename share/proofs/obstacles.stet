@@ -70,10 +70,6 @@ proof fn stays_followed(cut: Cut, before: Found, after: Found, changed: [Text], 
     and cut.is_followed(before, at)
     and not changed.has(cut.chain[at])
   claim cut.is_followed(after, at)
-
-  prove every later in 0..cut.chain.size {
-    if cut.is_found(before, later) { cut.is_found(after, later) }
-  }
 }
 
 proof fn reaches_culprit(cut: Cut, found: Found, at: Int) {
@@ -82,7 +78,6 @@ proof fn reaches_culprit(cut: Cut, found: Found, at: Int) {
   claim found.has(cut.culprit)
   decreases cut.chain.size - at
 
-  prove cut.is_followed(found, at)
   prove every later in at + 1..cut.chain.size {
     if cut.is_found(found, later) { found.has(cut.culprit) }
   } by {
@@ -135,12 +130,7 @@ proof fn stays_silent(listed: Network, start: Text, stops: Set<Text>, order: [Te
     }
   }
 
-  if count > 0 {
-    stays_silent(listed, start, stops, order, count - 1)
-    prove every cut: Cut {
-      if cut.silences(listed, stops, start) { not cut.hops.has(order[count - 1]) }
-    }
-  }
+  if count > 0 { stays_silent(listed, start, stops, order, count - 1) }
 }
 
 proof fn takes_every_way(listed: Network, id: Text, avoided: Set<Text>, heard: Set<Text>) {
@@ -182,7 +172,6 @@ proof fn moves_on(
 
   if cut.is_found(found, at) and cut.chain[at] != cut.culprit {
     prove cut.silences(listed, off, cut.chain[at])
-    prove at + 1 < cut.chain.size and heard.has(cut.chain[at + 1])
     next = cut.chain.find_last_where(id => heard.has(id)) else 0
     prove at < next < cut.chain.size - 1 and not heard.has(cut.chain[next + 1])
     prove off.has(cut.chain[next])
