@@ -19,22 +19,37 @@ Open http://127.0.0.1:8081, sign in, and list a network or load the made-up samp
 share/ has the tracing and the decisions, which both sides use. Start at relays.stet, planning.stet and requests.stet. src/ is the server, with the rules on saved data in state.stet, and site/ is the page.
 
 ## What's proved
-`stet prove --thorough` shows these for every call that returns. It takes Stet's store on trust.
+`stet prove --thorough` shows these for every call that returns. It takes Stet's store on trust. The rules on mutations cover this build's changes, and not rows that another saved.
+
+**Tracing**
 - A station counts as connected exactly when a chain of stations that are on leads from it to the observatory. A volcano's count is the number of its sensors at such stations, so none counts twice.
+- The sensors that are listed as silent on a day are exactly the others. So each of a volcano's sensors is either named or counted, and some volcano is reported short on just the days that fail the check on downtime.
+- A preview's list has exactly the sensors that are silent on one of the booking's remaining days, and wouldn't be without it.
+
+**Booking**
 - No mutation confirms, moves or extends downtime unless every volcano keeps enough sensors on each remaining day of it, with every other open booking counted. So two requests that are unsafe together are never both confirmed. Only a change that takes no new days skips that check.
-- The check accepts every safe request that has no problem with its dates. That the booking is then saved is only tested.
+- No mutation books a day that has passed, a day on which another booking has that station off, or more than 90 days. Today is the server's day in UTC.
+- The check accepts every safe request whose dates are allowed, and a booking or a change that succeeds saves what was asked for and touches no other booking. That nothing else refuses such a request is only tested.
+- Giving up days that haven't begun always succeeds, whatever the network and the other bookings are, for someone who may change the booking and whose form is up to date.
 - An overdue station counts as off on every later day. Once downtime has begun, no mutation removes it, cancels it or changes its first day, and an overdue booking can only be reported restored.
-- An open booking is flagged exactly when it's overdue, or a volcano is short on one of its remaining days. Which flag it gets, and that the page shows it, is only tested.
-- Only a duty scientist or an admin edits the network or someone else's booking, and no entry in the log is ever changed or removed.
+- Only a duty scientist or an admin edits the network or someone else's booking. No edit of the network changes a booking, and no entry in the log is ever changed or removed.
+
+**Flags and the page's data**
+- The plan that the page is sent has exactly the saved network, every open booking, and each restored one that had a station off from 13 days before the date that's asked about. It has no booking that isn't saved.
+- An open booking is flagged exactly when it's overdue, or a volcano is short on one of its remaining days. In that second case it's "Unsafe" exactly when its station is among those found in the way of a sensor that a short volcano has lost, and otherwise "Overlaps a shortage".
+- Those that are found are all off, and include every station whose return would reconnect the sensor, alone or as one of several that are all needed. That a dead end or a detour is left out is only tested.
+
+The proofs stop at these values. What the screens do with them is only tested.
 
 ## What's only tested
 `stet test --thorough --scripts` covers the rest:
-- All that the page shows, including the map's links, the calendar, the explanations and the next safe days. One test, of a phone's layout and the pointer, needs `--browser`.
-- Spotting days that have passed or are already booked. It's proved only that no mutation skips those checks.
+- That the server confirms, refuses and flags just what a plain model of the rules does, as random requests are made and days pass on a network of four stations.
+- That no station is blamed unless it makes a difference, by examples and against a slow model on random networks of six stations. It isn't true of every network, and NOTES.md has the exception.
+- All that the page shows, including the map's links, the calendar, the lists of shortages and the next safe days. One test, of a phone's layout and the pointer, needs `--browser`.
 - That visitors see nothing, that technicians see no email addresses, and what's written in the log.
 - Requests at the same moment, screens that are out of date, lost replies, crashes, and a network of 200 stations on the built server.
 
-That links, sensors and open bookings name only what's listed is checked on every change.
+Two things are checked on every change, and not proved: that links, sensors and open bookings name only what's listed, and that only staff set someone else's name.
 
 ## Stet's parts
 The lists are extra/data_table, and the map is in extra/zoomable. It also uses the look, icons, dialog, toasts, tabs, menus, tooltips and MultiSelect. The calendar isn't a data_table, since its bars span columns and it has nothing to sort. The log is a plain list of sentences. A station is chosen with the browser's own select and not the combobox, since that suits a phone, and a booking's can be picked on the map too.
