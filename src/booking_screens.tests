@@ -165,3 +165,15 @@ test "the form lets a flagged booking give up days behind an overdue one, but no
     expect tab.is_visible("3–4 Mar 2027 · tor · New batteries")
   })
 }
+
+// A browser reports a date after each of its parts, so this one is 28 April before it's 1 April.
+test "typing a later first day, a part at a time, leaves the last day alone" {
+  play(() => {
+    crew = set_up()
+    tab = crew.tor.open_tab("/bookings/{crew.tor.send(crew.request("east", 28, 35))}/change")
+    tab.type("First day", "2027-04-28")
+    tab.type("First day", "2027-04-01")
+    tab.click("Save")
+    expect tab.texts(css("hgroup p")) == ["1–4 Apr 2027 · tor · New batteries"]
+  })
+}
