@@ -177,3 +177,25 @@ test "typing a later first day, a part at a time, leaves the last day alone" {
     expect tab.texts(css("hgroup p")) == ["1–4 Apr 2027 · tor · New batteries"]
   })
 }
+
+type March = Int where 1 <= it <= 60
+
+test "the last day moves only as far as the first day that's finally typed" (
+  on_the_way: (March, March),
+  first: March,
+  last: March,
+  earlier: March,
+) {
+  set_time_limit(2m)
+  play(() => {
+    tab = set_up().tor.open_tab("/book")
+    tab.type("Last day", "{march(last)}")
+    for day in [on_the_way.0, on_the_way.1, first] { tab.type("First day", "{march(day)}") }
+    expect tab.value("Last day") == "{march(max(first, last))}"
+
+    // Once they've gone on to another field, the last day that's shown is theirs.
+    tab.type("Work to be done", "De-ice the mast")
+    tab.type("First day", "{march(earlier)}")
+    expect tab.value("Last day") == "{march(max(earlier, max(first, last)))}"
+  })
+}
