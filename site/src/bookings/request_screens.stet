@@ -85,10 +85,15 @@ view ChangeScreen(id: Text) at "/bookings/{id}/change" in Shell {
 }
 
 view RequestFields(edit request: Draft<Request>) {
+  // A date is typed a part at a time, so the first day may pass the last and come back. This is the
+  // last day that it has pushed aside since it got the focus.
+  var displaced: time.Date? = none
+
   fn keep_in_order() {
-    if @request.dates.value() is some(dates) and dates.last < dates.first {
-      @request.dates.last.set(dates.first)
-    }
+    dates = @request.dates.value() else return
+    chosen = @displaced else dates.last
+    @displaced = if chosen < dates.first { chosen } else { none }
+    @request.dates.last.set(max(chosen, dates.first))
   }
 
   <div class="pair">
@@ -98,6 +103,7 @@ view RequestFields(edit request: Draft<Request>) {
       value={edit @request.dates.first}
       required
       on.change={keep_in_order()}
+      on.blur={@displaced = none}
     />
     <Field label="Last day" type="date" value={edit @request.dates.last} required/>
   </div>
