@@ -122,3 +122,20 @@ test "in a small window, a station can be tapped or clicked and no screen is too
     }
   })
 }
+
+// Points at a station's marker, clear of its cross. That fails if anything is drawn over it.
+fn point_at_marker(tab: BrowserTab, label: Str) {
+  tab.point_at(css("[aria-label='{label}'] .shape"), 9.0, 4.0)
+  tab.pointer_down()
+  tab.pointer_up()
+}
+
+test "a station that's off shows, though others on the same hill are on" {
+  play(() => {
+    crew = set_up()  // Its stations are all in one place.
+    _ = crew.tor.send(crew.request("east", 1, 2))
+    tab = crew.una.open_tab("/")
+    point_at_marker(tab, "East: Switched off")
+    expect tab.texts(css(".station-card h2")) == ["East"]
+  })
+}
