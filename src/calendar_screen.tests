@@ -63,3 +63,19 @@ test "an empty day opens the form for that station and day" {
     expect tab.value("Station") == crew.ids["west"] and tab.value("Last day") == "2027-03-12"
   })
 }
+
+test "an overdue booking doesn't cover a later one, whichever was booked first" {
+  play(() => {
+    crew = set_up()
+    var spans: List<(Int, Int)> = [(1, 1), (7, 12)]
+    if each(false, true) { spans.reverse() }
+    for (first, last) in spans { _ = crew.tor.send(crew.request("east", first, last)) }
+
+    wait(24h)
+    tab = crew.una.open_tab("/calendar?date={each("2027-03-01", "2027-03-08")}")
+    tab.point_at("East, 7–12 Mar: Confirmed", 8.0, 8.0)
+    tab.pointer_down()
+    tab.pointer_up()
+    expect tab.texts(css("h1")) == ["East Confirmed"]
+  })
+}

@@ -1,11 +1,15 @@
 // The map, through the page.
 import test_tabs { BrowserTab, browser_only, css }
 import server/scenarios { kill, start, wait }
+import ../share/network { Station, Volcano, observatory }
+import ../share/requests { Dates }
 import ./main { play }
 import ./people { invited }
-import ./team { set_up }
+import ./team { march, set_up }
 import ./account { signed_in }
-import ./bookings
+import ./bookings { Request }
+import ./stations
+import ./volcanoes
 
 with scenarios, test_tabs
 
@@ -137,5 +141,30 @@ test "a station that's off shows, though others on the same hill are on" {
     tab = crew.una.open_tab("/")
     point_at_marker(tab, "East: Switched off")
     expect tab.texts(css(".station-card h2")) == ["East"]
+  })
+}
+
+test "a station that's off or cut off is never covered by something that matters less" {
+  set_time_limit(2m)
+  play(() => {
+    crew = set_up()
+    (north, west) = (64.13, 21.91)  // the observatory's place
+    crew.set_requirement("katla", 0)
+    _ = crew.sif.send(Server.stations.add(Station { name: "Mast", north, west }))
+    for day, name in ["Early", "Late"] {
+      station = Station { name, north, west, reaches: [observatory] }
+      station_id = crew.sif.send(Server.stations.add(station))
+      dates = Dates { first: march(day + 2), last: march(day + 2) }
+      _ = crew.tor.send(Server.bookings.book(Request { station_id, dates, work: "Paint" }))
+    }
+
+    _ = crew.sif.send(Server.volcanoes.add(Volcano { name: "Spare", required: 0, north, west }))
+    _ = crew.sif.send(Server.volcanoes.add(Volcano { name: "Short", required: 1, north, west }))
+    tab = crew.una.open_tab("/")
+    for day, label in ["Mast: Cut off", "Early: Switched off", "Late: Switched off"] {
+      tab.visit("/?date={march(day + 1)}")
+      point_at_marker(tab, label)
+      expect tab.texts(css(".station-card h2")) == [label.cut(':').0]
+    }
   })
 }
