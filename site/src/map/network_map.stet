@@ -18,6 +18,9 @@ pub view NetworkMap(plan: Plan, day: Int, selected: Str, on.select: Text) {
   live projection = picture.projection_for(plan.network, @size)
   live markers = picture.markers(plan, day, @projection)
   live offsets = geometry.place_names(@markers.map(it => (it.at, it.name)), @size.x, @zoom.scale)
+  live bottom_first = List
+    .filled_by(@markers.size, i => (@markers[i], @offsets[i]))
+    .sorted_by(((marker, _)) => marker.symbol.layer)
 
   // Symbols keep their size as the map is enlarged, so zooming in pulls a crowd apart.
   live shrink = 1.0 / @zoom.scale
@@ -42,11 +45,11 @@ pub view NetworkMap(plan: Plan, day: Int, selected: Str, on.select: Text) {
         for i, link in picture.links(plan, day, @projection, selected) key i {
           <RadioLink link={link} shrink={@shrink}/>
         }
-        for i, marker in @markers key marker.id {
+        for (marker, offset) in @bottom_first key marker.id {
           <g transform="translate({marker.at.x} {marker.at.y}) scale({@shrink})">
             <Place
               marker={marker}
-              offset={@offsets[i]}
+              offset={offset}
               is_selected={marker.id == selected}
               on.select={on.select(marker.id)}
             />

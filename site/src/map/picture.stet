@@ -6,14 +6,15 @@ import /share/relays
 import ./geometry { Point, Projection }
 import ./iceland
 
-// In the order in which their names get room.
-pub table Symbol | label: Str {
-  off            | "Switched off"
-  cut_off        | "Cut off"
-  short_volcano  | "Volcano short of sensors"
-  volcano        | "Volcano"
-  observatory    | "Observatory"
-  connected      | "Connected"
+// In the order in which their names get room. Where markers overlap, the highest layer shows, so a
+// station can always be chosen, and one that's off is never taken for its neighbor.
+pub table Symbol | label: Str                 | layer: Int {
+  off            | "Switched off"             | 5
+  cut_off        | "Cut off"                  | 4
+  short_volcano  | "Volcano short of sensors" | 2
+  volcano        | "Volcano"                  | 0
+  observatory    | "Observatory"              | 1
+  connected      | "Connected"                | 3
 }
 
 pub fn Symbol.is_station(self) -> Bool { self is :off | :cut_off | :connected }
