@@ -1,6 +1,7 @@
 // Bookings, through the page.
 import test_tabs { BrowserTab, css }
 import server/scenarios { wait }
+import ./bookings
 import ./main { play }
 import ./setup_screens { cells }
 import ./team { Team, march, set_up }
@@ -197,5 +198,16 @@ test "the last day moves only as far as the first day that's finally typed" (
     tab.type("Work to be done", "De-ice the mast")
     tab.type("First day", "{march(earlier)}")
     expect tab.value("Last day") == "{march(max(earlier, max(first, last)))}"
+  })
+}
+
+test "the form doesn't call a booking overdue once it has been reported restored" {
+  play(() => {
+    crew = set_up()
+    id = crew.tor.send(crew.request("east", 1, 1))
+    crew.sif.send(Server.bookings.report_restored(id, crew.seen(id)))
+    wait(24h)
+    expect crew.tor.open_tab("/bookings/{id}/change").texts(css("form .notice"))
+      == ["This station has already been reported restored."]
   })
 }
