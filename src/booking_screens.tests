@@ -211,3 +211,31 @@ test "the form doesn't call a booking overdue once it has been reported restored
       == ["This station has already been reported restored."]
   })
 }
+
+type Fate = upcoming | under_way | overdue | restored | canceled
+
+test "a form that's left open says just what the server would, whatever becomes of its booking" {
+  set_time_limit(2m)
+  play(() => {
+    crew = set_up()
+    person = if each(true, false) { crew.tor } else { crew.una }
+    fate = Fate.all[each(0..Fate.all.size)]
+    day = if fate is :upcoming | :canceled { 3 } else { 1 }
+    id = crew.tor.send(crew.request("east", day, day))
+    saving = crew.moving(id, day, day)
+    wait(14h + 57m)
+    tab = person.open_tab("/bookings/{id}/change")
+    match fate {
+      :upcoming | :under_way => {}
+      :overdue => wait(4m)
+      :restored => crew.sif.send(Server.bookings.report_restored(id, crew.seen(id)))
+      :canceled => crew.sif.send(Server.bookings.cancel(id, crew.seen(id)))
+    }
+
+    wait(5s)
+    said = tab.texts(css("form .notice strong"))
+    var answer = "Every volcano keeps enough sensors"
+    _ = person.send(saving) catch e { answer = e.message }
+    expect said == [answer]
+  })
+}
