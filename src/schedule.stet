@@ -31,8 +31,14 @@ export query all_bookings(user: User, db: State) -> List<ListedBooking> {
   })
 }
 
-// `actions` is what the user may do to it now.
-pub data BookingDetail { booking: Booking, technician: Text, actions: List<BookingAction> }
+// `actions` is what the user may do to it now. If they may not change it, `change_refusal` says
+// why.
+pub data BookingDetail {
+  booking: Booking,
+  technician: Text,
+  actions: List<BookingAction>,
+  change_refusal: Text?,
+}
 
 export query one_booking(user: User, db: State, now: Now, id: Text) -> BookingDetail {
   booking = access.booking_to_read(db, user, id)
@@ -42,5 +48,6 @@ export query one_booking(user: User, db: State, now: Now, id: Text) -> BookingDe
     actions: BookingAction.all.filter(
       it => access.booking_refusal(user, booking, it, day_at(now)) is none
     ),
+    change_refusal: access.booking_refusal(user, booking, :change, day_at(now)),
   }
 }

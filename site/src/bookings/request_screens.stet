@@ -71,7 +71,11 @@ view ChangeScreen(id: Text) at "/bookings/{id}/change" in Shell {
         }
       >
         <RequestFields request={edit @draft}/>
-        <Verdict plan={@plan} id={id} request={edit @draft}/>
+        if @detail.change_refusal is some(reason) {
+          <div class="notice danger" role="status"><strong>{reason}</strong></div>
+        } else {
+          <Verdict plan={@plan} id={id} request={edit @draft}/>
+        }
         <footer>
           <button class="primary">"Save"</button>
           <button type="button" on.click={router.push("/bookings/{id}")}>
@@ -79,7 +83,9 @@ view ChangeScreen(id: Text) at "/bookings/{id}/change" in Shell {
           </button>
         </footer>
       </form>
-      <PreviewMap plan={@plan} id={id} wanted={preview.typed(@draft)}/>
+      if @detail.change_refusal is none {
+        <PreviewMap plan={@plan} id={id} wanted={preview.typed(@draft)}/>
+      }
     </div>
   </main>
 }
