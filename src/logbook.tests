@@ -40,3 +40,15 @@ test "the older page starts where the first one ends" {
     expect tab.texts(css(".deed")) == ["sif added the volcano Katla, which needs 2 sensors"]
   })
 }
+
+test "the log says when downtime is in another year" {
+  play(() => {
+    crew = set_up()
+    id = crew.tor.send(crew.request("east", 3, 5))
+    _ = crew.tor.send(crew.moving(id, 369, 371))
+    expect crew.una.open_tab("/log").texts(css(".deed"))[..2] == [
+      "tor changed the downtime at East, which is now 3–5 Mar 2028",
+      "tor booked downtime at East for 3–5 Mar",
+    ]
+  })
+}
