@@ -1,5 +1,6 @@
 // Bookings, through the page.
 import test_tabs { BrowserTab, css }
+import time
 import server/scenarios { wait }
 import ./bookings
 import ./main { play }
@@ -237,5 +238,37 @@ test "a form that's left open says just what the server would, whatever becomes 
     var answer = "Every volcano keeps enough sensors"
     _ = person.send(saving) catch e { answer = e.message }
     expect said == [answer]
+  })
+}
+
+type Ahead = Int where 3 <= it <= 900
+
+test "wherever a booking's days are named, so is their year if it isn't this one" (first: Ahead) {
+  set_time_limit(2m)
+  play(() => {
+    crew = set_up()
+    (day, year) = (march(first), march(first).year)
+    short = "{day.day} {time.month_names[day.month - 1].first_bytes(3)}"
+    named = if year == 2027 { short } else { "{short} {year}" }
+    id = crew.tor.send(crew.request("east", first, first))
+    expect crew.una.send(crew.request("east", first, first)) fails e
+      and e.message.ends_with("booked for {named}.")
+    expect crew.una.send(crew.request("west", first, first)) fails e
+      and e.message.contains("on {named}, and")
+
+    tab = crew.sif.open_tab("/network")
+    tab.click("Edit Katla")
+    tab.type("Working sensors needed", "3")
+    expect tab.texts(css("dialog li")) == ["East, {named}"]
+    tab.click("Save")
+    tab.visit("/calendar?date={day}")
+    expect tab.is_visible("East, {named}: Unsafe")
+    tab.click("East, {named} Unsafe")
+    expect tab.texts(css(".shortages li"))[0].contains("on {named}, and")
+
+    _ = crew.tor.send(crew.moving(id, first, first))
+    crew.tor.send(Server.bookings.cancel(id, crew.seen(id)))
+    tab.click("Log")
+    expect tab.texts(css(".deed")).count(deed => deed.ends_with(named)) == 3
   })
 }
