@@ -25,6 +25,7 @@
 
 ## Other rules
 - Days are Iceland's, which keeps UTC all year. A booking includes its first and last days, and lasts at most 90.
+- A booking's days are named with their year, unless they end in this one. In the log, that's the year of the entry.
 - A request is confirmed or refused at once. A refused one isn't kept.
 - Giving up days that haven't begun is always allowed, even if what's left is still unsafe, or an earlier booking at that station is overdue.
 - A station counts as on as soon as it's reported restored. A past day shows every station that was off for any part of it, on the network as it's listed now.

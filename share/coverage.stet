@@ -133,9 +133,9 @@ pub fn blockers(plan: Plan, day: Int, sensors: [Sensor]) -> List<Text> {
 // A run of days on which a volcano is short in the same way.
 pub data Shortage { span: Span, volcano: Coverage, blockers: List<Text> }
 
-pub fn Shortage.text(self) -> Text {
+pub fn Shortage.text(self, today: Day) -> Text {
   sensors = @volcano.connected.with_noun("sensor", "sensors")
-  "{@volcano.name} has {sensors} connected on {@span.text()}, and needs {@volcano.required}."
+  "{@volcano.name} has {sensors} connected on {@span.text(today)}, and needs {@volcano.required}."
 }
 
 // Returns the shortages on those of these days that haven't passed, earliest first.

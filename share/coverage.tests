@@ -13,7 +13,7 @@ test "a day's coverage names the silent sensors, and says what's to spare" {
 
 test "days that are short in the same way make one shortage" {
   plan = plan_on(2, [booking("summit", 0, 5), booking("east", 5, 6), booking("farm", 9, 9)])
-  expect shortages(plan, january).map(it => it.text()) == [
+  expect shortages(plan, january).map(it => it.text(plan.today)) == [
     "Katla has 1 sensor connected on 3–5 Jan, and needs 2.",
     "Katla has 0 sensors connected on 6 Jan, and needs 2.",
     "Hekla has 0 sensors connected on 10 Jan, and needs 1.",

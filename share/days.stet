@@ -39,16 +39,22 @@ pub fn day_text(day: Day) -> Text {
   "{date.day} {time.month_names[date.month - 1].first_bytes(3)}"
 }
 
-// Says no more than it has to, as in "3–5 Mar".
-pub fn Span.text(self) -> Text {
+// Says no more than it has to, as in "3–5 Mar". It has the year unless it ends in today's.
+pub fn Span.text(self, today: Day) -> Text {
+  if date_of(@last).year == date_of(today).year { @text_without_year() } else { @text_with_year() }
+}
+
+pub fn Span.text_with_year(self) -> Text { "{@text_without_year()} {date_of(@last).year}" }
+
+fn Span.text_without_year(self) -> Text {
   (from, to) = (date_of(@first), date_of(@last))
   if from == to { return day_text(@first) }
   if from.year_month() == to.year_month() { return "{from.day}–{day_text(@last)}" }
   "{day_text(@first)} – {day_text(@last)}"
 }
 
-pub fn Span.text_with_year(self) -> Text { "{@text()} {date_of(@last).year}" }
-
 expect Span { first: 0, last: 0 }.text_with_year() == "1 Jan 1970"
-expect Span { first: 2, last: 4 }.text() == "3–5 Jan"
-expect Span { first: 30, last: 31 }.text() == "31 Jan – 1 Feb"
+expect Span { first: 2, last: 4 }.text(0) == "3–5 Jan"
+expect Span { first: 30, last: 31 }.text(364) == "31 Jan – 1 Feb"
+expect Span { first: 30, last: 31 }.text(365) == "31 Jan – 1 Feb 1970"
+expect Span { first: 364, last: 365 }.text(0) == "31 Dec – 1 Jan 1971"

@@ -47,7 +47,7 @@ pub fn Proposal.objection(self) -> Text? {
   if only_gives_up_days(@saved, @wanted) or @plan.is_safe_throughout(@wanted.span) { return none }
   shortage = copy coverage.shortages(@plan, @wanted.span)[0]
   is_cause = shortage.blockers.has(@wanted.station_id)
-  "{if is_cause { "With" } else { "With or without" }} this downtime, {shortage.text()}"
+  "{if is_cause { "With" } else { "With or without" }} this downtime, {shortage.text(@plan.today)}"
 }
 
 // Whether `wanted` has no day that `held` didn't, and keeps each of those that has begun.
@@ -90,7 +90,7 @@ pub fn Proposal.calendar_objection(self) -> Text? {
   if other.stage(@plan.today) is :overdue {
     "{name} is overdue, and has to be reported restored first."
   } else {
-    "{name} is already booked for {other.span.text()}."
+    "{name} is already booked for {other.span.text(@plan.today)}."
   }
 }
 

@@ -38,7 +38,8 @@ export mutation book(_: User, edit db: State, edit tx: Tx, request: Request) -> 
   (id, span) = (tx.new_id(), span_of(dates))
   if db.bookings.has(id) { panic("a new id is never in use") }
   confirm(edit db, tx, id, Booking { station_id, technician_id: tx.user_id, work, span })
-  logbook.record(edit db, edit tx, "booked downtime at {station.name} for {span.text()}", id)
+  deed = "booked downtime at {station.name} for {span.text(day_at(tx.now))}"
+  logbook.record(edit db, edit tx, deed, id)
   id
 }
 
@@ -70,7 +71,8 @@ export mutation change(
     succeeds
   }
 
-  saved = access.booking(db, user, id, :change, day_at(tx.now))
+  today = day_at(tx.now)
+  saved = access.booking(db, user, id, :change, today)
   request = edited.over(Request.of(saved))
   if request.station_id != saved.station_id {
     fail calls.invalid("Another station needs a booking of its own.")
@@ -78,17 +80,18 @@ export mutation change(
 
   span = span_of(request.dates)
   confirm(edit db, tx, id, Booking { ..saved, span, work: request.work })
-  deed = "changed the downtime at {station_name(db, saved)}, which is now {span.text()}"
+  deed = "changed the downtime at {station_name(db, saved)}, which is now {span.text(today)}"
   logbook.record(edit db, edit tx, deed, id)
   request
 }
 
 // allow(mass-assignment): `seen` is only compared.
 export mutation cancel(user: User, edit db: State, edit tx: Tx, id: Text, seen: Seen<Booking>) {
-  saved = access.booking(db, user, id, :cancel, day_at(tx.now))
+  today = day_at(tx.now)
+  saved = access.booking(db, user, id, :cancel, today)
   seen.check_unchanged(saved)
   db.bookings.put(id, Booking { ..saved, status: :canceled })
-  deed = "canceled the downtime at {station_name(db, saved)} on {saved.span.text()}"
+  deed = "canceled the downtime at {station_name(db, saved)} on {saved.span.text(today)}"
   logbook.record(edit db, edit tx, deed, id)
 }
 

@@ -2,7 +2,7 @@
 import tasks
 import server/scenarios { anonymous, kill, start, wait }
 import ./main { play }
-import ./team { set_up }
+import ./team { march, set_up }
 
 with scenarios
 
@@ -50,7 +50,7 @@ test "of a move and a request at once that are unsafe together, exactly one is c
     }))
 
     expect replies.map(reply => reply.status()).sorted() == [200, 400]
-    saved = crew.plan().bookings.values().map(it => it.span.text()).join(", ")
+    saved = crew.plan().bookings.values().map(it => it.span.text(march(1).day_number())).join(", ")
     expect saved == if replies[0].status() == 200 { "3–6 Mar" } else { "3–4 Mar, 6–7 Mar" }
   })
 }
@@ -152,7 +152,7 @@ test "a move is judged like a request, and a refused one keeps the old days" {
     (id, _) = (crew.tor.send(crew.request("east", 1, 3)), crew.una.send(crew.request("west", 6, 7)))
     expect crew.tor.send(crew.moving(id, 1, 6)) fails e and e.message.contains("on 6 Mar")
     expect crew.tor.send(crew.moving(id, 2, 3)) fails e and e.message.contains("has begun")
-    expect crew.plan().bookings[id].span.text() == "1–3 Mar"
+    expect crew.plan().bookings[id].span.text(march(1).day_number()) == "1–3 Mar"
     wait(24h)
     expect crew.tor.send(crew.moving(id, 1, 1)) fails e and e.message.contains("already passed")
     _ = crew.tor.send(crew.moving(id, 1, 5))
@@ -185,7 +185,7 @@ test "a booking can give up days while an earlier one at its station is overdue"
 
     wait(48h)
     _ = crew.tor.send(crew.moving(id, 4, 4))
-    expect crew.plan().bookings[id].span.text() == "4 Mar"
+    expect crew.plan().bookings[id].span.text(march(1).day_number()) == "4 Mar"
   })
 }
 

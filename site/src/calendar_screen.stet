@@ -117,7 +117,7 @@ fn bars_of(plan: Plan, station_id: Str, shown: [Day]) -> List<Bar> {
       length,
       standing: Standing.of(plan, booking),
       work: booking.work,
-      days: booking.span.text(),
+      days: booking.span.text(plan.today),
     })
   }
 

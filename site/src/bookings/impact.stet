@@ -14,7 +14,7 @@ pub view ShortageList(plan: Plan, shortages: List<Shortage>) {
     for i, shortage in shortages key i {
       names = shortage.blockers.map(id => plan.network.station_name(id))
       <li>
-        {shortage.text()}
+        {shortage.text(plan.today)}
         if names.is_empty() {
           " It's short even with every station on."
         } else {

@@ -54,7 +54,7 @@ pub view BookingLink(plan: Plan, id: Str) {
   booking = plan.bookings.get(id) else return
 
   <a class="booking-link" href="/bookings/{id}">
-    <u>"{plan.network.station_name(booking.station_id)}, {booking.span.text()}"</u>
+    <u>"{plan.network.station_name(booking.station_id)}, {booking.span.text(plan.today)}"</u>
     " "
     <StandingBadge standing={Standing.of(plan, booking)}/>
   </a>

@@ -96,7 +96,9 @@ view EditVolcano(plan: Plan, id: Text, saved: Volcano, on.close) {
           <strong>"This will flag {@affected.size.with_noun("booking", "bookings")}"</strong>
           <ul>
             for i, booking in @affected key i {
-              <li>"{plan.network.station_name(booking.station_id)}, {booking.span.text()}"</li>
+              <li>
+                "{plan.network.station_name(booking.station_id)}, {booking.span.text(plan.today)}"
+              </li>
             }
           </ul>
         </div>
