@@ -102,3 +102,11 @@ test "a station is removed only once its downtime is over, and its bookings are 
     expect crew.tor.send(Server.schedule.all_bookings()).size == 1
   })
 }
+
+test "a station can't take the observatory's name" {
+  play(() => {
+    mast = Station { name: "Observatory", north: 64.1, west: 21.9 }
+    expect set_up().sif.send(Server.stations.add(mast)) fails e
+      and e.message == "Observatory is already listed. Choose another name."
+  })
+}
