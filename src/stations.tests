@@ -1,6 +1,6 @@
 // Listing the network, by calls to the server.
 import server/scenarios
-import ../share/network { Sensor, Volcano }
+import ../share/network { Name, Sensor, Volcano }
 import ./main { play }
 import ./team { set_up }
 import ./volcanoes
@@ -108,5 +108,39 @@ test "a station can't take the observatory's name" {
     mast = Station { name: "Observatory", north: 64.1, west: 21.9 }
     expect set_up().sif.send(Server.stations.add(mast)) fails e
       and e.message == "Observatory is already listed. Choose another name."
+  })
+}
+
+// A page shows any run of spaces as one, and none at either end.
+table Gap  | text: Str {
+  one      | " "
+  two      | "  "
+  tab      | "\t"
+  no_break | "\u{a0}"
+}
+
+test "no two choices under Reaches read the same, whether a station is added or renamed" (
+  gap: Gap,
+  is_padded: Bool,
+  is_shouted: Bool,
+  is_renamed: Bool,
+) {
+  play(() => {
+    crew = set_up()
+    _ = crew.sif.send(Server.stations.add(Station { name: "Far East", north: 64.0, west: 19.0 }))
+    (id, farm) = (crew.ids["farm"], copy crew.network().stations[crew.ids["farm"]])
+    for taken in ["Far East", "Observatory"] {
+      var typed = taken.replace(" ", gap.text)
+      if is_padded { typed += gap.text }
+      if is_shouted { typed = typed.upper_ascii() }
+      twin = Station { ..farm, name: Name.of(typed) else panic("it's short") }
+      refusal = "{taken} is already listed. Choose another name."
+      if is_renamed {
+        expect crew.sif.send(Server.stations.update(id, Edit.of(farm, twin))) fails e
+          and e.message == refusal
+      } else {
+        expect crew.sif.send(Server.stations.add(twin)) fails e and e.message == refusal
+      }
+    }
   })
 }
