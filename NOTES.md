@@ -35,7 +35,7 @@
 - A flagged booking is "Unsafe" if its station stands in the way of a sensor that a short volcano has lost, and otherwise "Overlaps a shortage". Flags are shown in the app, and nobody is mailed.
 - A station that's off stands in a sensor's way if it would lead the readings on to the observatory, without going back to anywhere that they'd have reached anyway. So a dead end, a spur that's linked both ways and a mere detour don't. The exception is a station that lies beyond several broken ways, and is a different detour after each. It may still be blamed, since trying every combination could take too long.
 - The observatory is drawn in Reykjavík, and is always on. Stations have to be in Iceland.
-- No two volcanoes, stations or sensors share a name in their list, in whatever case.
+- No two volcanoes, stations or sensors share a name in their list, whatever its case and the spaces between its words. No station is called Observatory.
 - A volcano can't be removed while a sensor watches it. A station can't be while it has a sensor or an open booking, or another reaches it. Its finished bookings are kept.
 - The next safe days are looked for up to a year on from those that were asked for.
 - The sample can only be loaded while nothing is listed.

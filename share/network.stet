@@ -19,6 +19,7 @@ pub type West = F64 where 13.0 <= it <= 25.0, "Enter a longitude in Iceland, fro
 
 // This stands for the observatory among the ids that a station reaches.
 pub const observatory = "observatory"
+pub const observatory_name = "Observatory"
 
 // `reaches` has the ids of those that it can send to.
 pub data Station { name: Name, north: North, west: West, reaches: List<Text> = [] }
@@ -54,7 +55,7 @@ pub data Network {
 }
 
 pub fn Network.station_name(self, id: Str) -> Text {
-  if id == observatory { return "Observatory" }
+  if id == observatory { return observatory_name }
   @stations.get(id)?.name else "A removed station"
 }
 

@@ -3,18 +3,23 @@ import calls
 import unicode
 import server/store
 
-// Refuses `name` if any row but the one at `id` has it, in whatever case.
+// Refuses `name` if any row but the one at `id` has one that reads the same.
 pub fn check_free<Row: Copy + Owned>(
   rows: store.Table<Text, Row>,
   id: Str,
   name: Str,
   name_of: fn(Row) -> Text,
 ) {
-  wanted = unicode.name_key(name)
   for row in rows.all() {
-    taken = name_of(row.value())
-    if row.key() != id and unicode.name_key(taken) == wanted {
-      fail calls.invalid("{taken} is already listed. Choose another name.")
-    }
+    if row.key() != id { check_differs(name, name_of(row.value())) }
   }
 }
+
+pub fn check_differs(name: Str, taken: Str) {
+  if as_read(name) == as_read(taken) {
+    fail calls.invalid("{taken} is already listed. Choose another name.")
+  }
+}
+
+// Case doesn't tell two names apart, and a page shows any run of spaces as one.
+fn as_read(name: Str) -> Text { unicode.name_key(unicode.words(name).join(" ")) }

@@ -1,7 +1,7 @@
 // The duty scientist's list of radio stations, and which others each can reach.
 import calls { Edit, Seen }
 import server/backend { Staff, Tx }
-import ../share/network { Station, observatory }
+import ../share/network { Station, observatory, observatory_name }
 import ./logbook
 import ./names
 import ./state { State }
@@ -54,6 +54,7 @@ fn find(db: State, id: Str) -> Station {
 
 fn save(edit db: State, id: Str, station: Station) {
   names.check_free(db.stations, id, station.name, other => other.name)
+  names.check_differs(station.name, observatory_name)
   if station.reaches.has(id) { fail calls.invalid("A station can't relay to itself.") }
   if not station.reaches.all(next => next == observatory or db.stations.has(next)) {
     fail calls.invalid("One of the stations that it reaches has been removed.")

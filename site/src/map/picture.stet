@@ -1,6 +1,6 @@
 // What the map shows on one day.
 import /share/coverage
-import /share/network { Network, observatory }
+import /share/network { Network, observatory, observatory_name }
 import /share/planning { Plan }
 import /share/relays
 import ./geometry { Point, Projection }
@@ -53,7 +53,7 @@ pub fn markers(plan: Plan, day: Int, projection: Projection) -> List<Marker> {
 
   found.push(Marker {
     id: observatory,
-    name: "Observatory",
+    name: observatory_name,
     symbol: :observatory,
     at: projection.at(iceland.reykjavik),
   })
