@@ -27,7 +27,7 @@ fn book_for_90_days(admin: TestClient, station_id: Text, first: Int) {
 
 // Katla's 100 sensors are behind one hub, which is off. Nothing depends on the 60 spare stations,
 // and their bookings each begin a day after the last.
-test "the screens don't freeze when a raised requirement flags a whole season" {
+test "no screen freezes when a raised requirement flags a whole season" {
   play(() => {
     admin = signed_in("admin")
     katla = Volcano { name: "Katla", required: 0 }
@@ -48,8 +48,13 @@ test "the screens don't freeze when a raised requirement flags a whole season" {
 
     raising = Edit.of(katla, Volcano { ..katla, required: 1 })
     _ = admin.send(Server.volcanoes.update(katla_id, raising))
-    tab = admin.open_tab("/")
-    expect tab.count(css(".attention .badge", text: "Unsafe")) == 1
-    expect tab.count(css(".attention .badge", text: "Overlaps a shortage")) == 60
+    (address, marks, expected) = each(
+      ("/", ".attention .badge.warning", 60),
+      ("/?date=2027-05-20", ".switched-off .badge.warning", 60),
+      ("/calendar?date=2027-05-20", "a.bar.overlaps", 60),
+      ("/bookings", "tbody .badge.danger", 1),
+    )
+
+    expect admin.open_tab(address).count(css(marks)) == expected
   })
 }
