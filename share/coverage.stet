@@ -173,38 +173,97 @@ pub fn shortages(plan: Plan, span: Span) -> List<Shortage> {
 // but giving it up wouldn't help.
 pub type Flag = overdue | unsafe | overlaps
 
+// For more than one booking, use `flags`, which is far quicker.
 pub fn flag(plan: Plan, booking: Booking) -> Flag? {
-  claim (result is none)
-    == (booking.status is not :open
-      or (plan.today <= booking.span.last and plan.is_safe_throughout(booking.span)))
+  claim is_flag_of(plan, booking, result)
 
-  claim (result == :overdue) == (booking.status is :open and booking.span.last < plan.today)
-  claim (result == :unsafe)
-    == (booking.status is :open
-      and any day in max(booking.span.first, plan.today)..booking.span.last + 1 {
-        is_to_blame(plan.network, plan.stations_off(day), booking.station_id)
-      })
+  var known: Findings = Map()
+  find_flag(plan, booking, edit known)
+}
+
+// The flag of each booking that has one, by its id.
+pub type Flags = Map<Text, Flag>
+
+pub fn flags(plan: Plan) -> Flags {
+  claim every id, booking in plan.bookings { is_flag_of(plan, booking, result.get(id)) }
+  claim every id, _ in result { plan.bookings.has(id) }
+
+  var flagged: Flags = Map(), known: Findings = Map()
+  for id, booking in plan.bookings {
+    invariant are_true_of(known, plan)
+    invariant every done, _ in flagged { plan.bookings.has(done) and not _rest.has(done) }
+    invariant every done, other in plan.bookings {
+      _rest.has(done) or is_flag_of(plan, other, flagged.get(done))
+    }
+
+    if find_flag(plan, booking, edit known) is some(found) { flagged[id] = found }
+  }
+
+  flagged
+}
+
+spec fn is_flag_of(plan: Plan, booking: Booking, given: Flag?) -> Bool {
+  is_open = booking.status is :open
+  is_overdue = booking.span.last < plan.today
+  (first, end) = (max(booking.span.first, plan.today), booking.span.last + 1)
+  is_safe = every day in first..end { plan.is_safe_on(day) }
+  is_blamed = any day in first..end {
+    is_to_blame(plan.network, plan.stations_off(day), booking.station_id)
+  }
+
+  (given is none) == (not is_open or (not is_overdue and is_safe))
+    and (given == :overdue) == (is_open and is_overdue)
+    and (given == :unsafe) == (is_open and is_blamed)
+}
+
+fn find_flag(plan: Plan, booking: Booking, edit known: Findings) -> Flag? {
+  proved require are_true_of(known, plan)
+  claim are_true_of(known, plan) and is_flag_of(plan, booking, result)
 
   if booking.status is not :open { return none }
   if booking.stage(plan.today) is :overdue { return :overdue }
-  if plan.is_safe_throughout(booking.span) { return none }
+  var is_safe = true
   first = max(booking.span.first, plan.today)
   for day in first..booking.span.last + 1 {
+    invariant are_true_of(known, plan)
+    invariant is_safe == every earlier in first..day { plan.is_safe_on(earlier) }
     invariant every earlier in first..day {
       not is_to_blame(plan.network, plan.stations_off(earlier), booking.station_id)
     }
 
     if day > first and plan.stations_off(day) == plan.stations_off(day - 1) { continue }
-    if is_blamed_on(plan, day, booking.station_id) { return :unsafe }
+    if not known.has(day) { known[day] = examine(plan, day) }
+    if known[day] is :short(blamed) {
+      if blamed.has(booking.station_id) { return :unsafe }
+      is_safe = false
+    }
   }
 
-  :overlaps
+  if is_safe { none } else { :overlaps }
 }
 
-fn is_blamed_on(plan: Plan, day: Int, station_id: Text) -> Bool {
-  claim result == is_to_blame(plan.network, plan.stations_off(day), station_id)
+// Whether a volcano is short on one day, and if so which stations are to blame.
+type Finding = safe | short(List<Text>)
 
-  blockers(plan, day, missed_sensors(plan.network, plan.hops_on(day))).has(station_id)
+// By day. Finding one is slow, and every booking on that day needs it.
+type Findings = Map<Int, Finding>
+
+fn examine(plan: Plan, day: Int) -> Finding {
+  claim result.is_true_of(plan, day)
+
+  if plan.is_safe_on(day) { return :safe }
+  :short(blockers(plan, day, missed_sensors(plan.network, plan.hops_on(day))))
+}
+
+spec fn Finding.is_true_of(self, plan: Plan, day: Int) -> Bool {
+  (self is :safe) == plan.is_safe_on(day) and every id: Text {
+    (self is :short(blamed) and blamed.has(id))
+      == is_to_blame(plan.network, plan.stations_off(day), id)
+  }
+}
+
+spec fn are_true_of(known: Findings, plan: Plan) -> Bool {
+  every day, finding in known { finding.is_true_of(plan, day) }
 }
 
 // Returns the sensors that a short volcano has lost.

@@ -1,6 +1,6 @@
 // Four weeks of downtime, under each volcano's count of connected sensors.
 import time
-import /share/coverage
+import /share/coverage { Flags }
 import /share/days { Day, date_of, day_text }
 import /share/planning { Plan }
 import /src/schedule
@@ -16,6 +16,7 @@ view CalendarScreen(
   edit only_booked: Bool = false,
 ) at "/calendar" in Shell {
   live plan = await Server.schedule.plan(@date)
+  live flags = coverage.flags(@plan)
   live monday: Day = (@date else date_of(@plan.today)).monday().day_number()
   live shown = days.run_from(@monday, days_shown)
 
@@ -31,7 +32,7 @@ view CalendarScreen(
       />
       <a class="button primary" href="/book">"Book downtime"</a>
     </header>
-    <Attention plan={@plan}/>
+    <Attention plan={@plan} flags={@flags}/>
     <div class="calendar">
       <DayHeadings shown={@shown} today={@plan.today}/>
       <div class="row heading">
@@ -58,7 +59,7 @@ view CalendarScreen(
         }
       </div>
       for id in station_choice.ids_by_name(@plan.network) {
-        bars = bars_of(@plan, id, @shown)
+        bars = bars_of(@plan, @flags, id, @shown)
         if not (@only_booked and bars.is_empty()) {
           <StationLane plan={@plan} id={id} shown={@shown} bars={bars}/>
         }
@@ -105,7 +106,7 @@ view VolcanoLanes(plan: Plan, shown: List<Day>) {
 // The columns that a booking covers, counted from the first day that's shown.
 data Bar { key id: Text, start: Int, length: Int, standing: Standing, work: Text, days: Text }
 
-fn bars_of(plan: Plan, station_id: Str, shown: [Day]) -> List<Bar> {
+fn bars_of(plan: Plan, flags: Flags, station_id: Str, shown: [Day]) -> List<Bar> {
   var bars = List<Bar>()
   for id, booking in plan.bookings {
     if booking.station_id != station_id { continue }
@@ -115,7 +116,7 @@ fn bars_of(plan: Plan, station_id: Str, shown: [Day]) -> List<Bar> {
       id,
       start,
       length,
-      standing: Standing.of(plan, booking),
+      standing: Standing.of(flags.get(id), booking.stage(plan.today)),
       work: booking.work,
       days: booking.span.text(plan.today),
     })

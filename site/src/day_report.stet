@@ -1,6 +1,6 @@
 // What goes beside a map: each volcano's count, and the sensors that are silent.
 import locale
-import /share/coverage { Coverage }
+import /share/coverage { Coverage, Flags }
 import /share/planning { Plan }
 import ./bookings/standing { BookingLink }
 
@@ -47,13 +47,15 @@ pub view DayReport(plan: Plan, day: Int) {
 }
 
 // The bookings that have stations off on this day. It's where a technician goes to report one.
-pub view SwitchedOff(plan: Plan, day: Int) {
+pub view SwitchedOff(plan: Plan, flags: Flags, day: Int) {
   live ids = plan.bookings.keys().filter(id => plan.bookings[id].keeps_off(day, plan.today))
 
   if not @ids.is_empty() {
     <h2>"Switched off"</h2>
     <ul class="switched-off">
-      for id in @ids { <li><BookingLink plan={plan} id={id}/></li> }
+      for id in @ids {
+        <li><BookingLink plan={plan} flags={flags} id={id}/></li>
+      }
     </ul>
   }
 }

@@ -1,5 +1,6 @@
 // The first screen, which shows the network on any day.
 import time
+import /share/coverage { Flags }
 import /share/days { Day, Span, date_of }
 import /share/downtime
 import /share/planning { Plan }
@@ -16,6 +17,7 @@ import ./station_card { StationCard }
 view MapScreen(edit date: time.Date? = none, edit station: Text = "") at "/" in Shell {
   live plan = await Server.schedule.plan(@date)
   live me = await Server.account.me()
+  live flags = coverage.flags(@plan)
   live day: Day = @date?.day_number() else @plan.today
 
   <title>"Map"</title>
@@ -33,14 +35,14 @@ view MapScreen(edit date: time.Date? = none, edit station: Text = "") at "/" in 
           "Book downtime"
         </a>
       </header>
-      <Attention plan={@plan}/>
+      <Attention plan={@plan} flags={@flags}/>
       <DayStrip plan={@plan} day={@day} on.pick={@date = date_of(value)}/>
-      <DayView plan={@plan} day={@day} selected={edit @station}/>
+      <DayView plan={@plan} flags={@flags} day={@day} selected={edit @station}/>
     }
   </main>
 }
 
-view DayView(plan: Plan, day: Day, edit selected: Text) {
+view DayView(plan: Plan, flags: Flags, day: Day, edit selected: Text) {
   var is_trying = false
   live is_listed = plan.network.stations.has(@selected)
   live shown = if @is_trying and @is_listed {
@@ -65,7 +67,7 @@ view DayView(plan: Plan, day: Day, edit selected: Text) {
         />
       }
       <Headline plan={@shown} day={day}/>
-      <SwitchedOff plan={plan} day={day}/>
+      <SwitchedOff plan={plan} flags={flags} day={day}/>
       <DayReport plan={@shown} day={day}/>
       if not @is_listed {
         <small class="muted">

@@ -18,18 +18,19 @@ view BookingScreen(id: Text) at "/bookings/{id}" in Shell {
   live plan = await Server.schedule.plan()
   live detail = await Server.schedule.one_booking(id)
   live booking = @detail.booking
+  live standing = Standing.of(coverage.flag(@plan, @booking), @booking.stage(@plan.today))
   live station = @plan.network.station_name(@booking.station_id)
 
   <title>"Downtime at {@station}"</title>
   <main class="flow">
     <header>
       <hgroup>
-        <h1>"{@station} " <StandingBadge standing={Standing.of(@plan, @booking)}/></h1>
+        <h1>"{@station} " <StandingBadge standing={@standing}/></h1>
         <p>"{@booking.span.text_with_year()} · {@detail.technician} · {@booking.work}"</p>
       </hgroup>
       <Actions id={id} station={@station} detail={@detail}/>
     </header>
-    <Explanation plan={@plan} booking={@booking}/>
+    <Explanation plan={@plan} booking={@booking} standing={@standing}/>
     if @booking.status is :open {
       day = impact.day_to_show(@plan, @booking.span)
       <h2>"The network on {days.long_text(day)}"</h2>
@@ -79,10 +80,10 @@ view Actions(id: Text, station: Text, detail: BookingDetail) {
   </div>
 }
 
-view Explanation(plan: Plan, booking: Booking) {
+view Explanation(plan: Plan, booking: Booking, standing: Standing) {
   live shortages = coverage.shortages(plan, booking.span)
 
-  match (Standing.of(plan, booking), booking.status) {
+  match (standing, booking.status) {
     (:overdue, _) => <div class="notice danger">
       <strong>"Overdue by {(plan.today - booking.span.last).with_noun("day", "days")}"</strong>
       "This station counts as off on every day to come, until it's reported restored."

@@ -2,6 +2,7 @@
 import fields
 import time
 import extra/data_table { DataTable, FilterOption, column }
+import /share/coverage { Flags }
 import /share/days { date_of }
 import /share/planning { Plan }
 import /src/schedule { ListedBooking }
@@ -20,14 +21,14 @@ data Row {
 
 Row is fields.Fields
 
-fn Row.new(plan: Plan, listed: ListedBooking) -> Row {
+fn Row.new(plan: Plan, flags: Flags, listed: ListedBooking) -> Row {
   booking = listed.booking
   Row {
     id: listed.id,
     station: plan.network.station_name(booking.station_id),
     first: date_of(booking.span.first),
     days: booking.span.text_with_year(),
-    standing: Standing.of(plan, booking),
+    standing: Standing.of(flags.get(listed.id), booking.stage(plan.today)),
     technician: listed.technician,
     work: booking.work,
   }
@@ -36,6 +37,7 @@ fn Row.new(plan: Plan, listed: ListedBooking) -> Row {
 view BookingsScreen() at "/bookings" in Shell {
   live plan = await Server.schedule.plan()
   live all = await Server.schedule.all_bookings()
+  live flags = coverage.flags(@plan)
   live columns = [
     column("station", "Station"),
     column("first", "Days", also_shows: ["days"]),
@@ -47,7 +49,7 @@ view BookingsScreen() at "/bookings" in Shell {
     column("work", "Work", cell_class: "wrap"),
   ]
   live table = data_table.table(
-    @all.map(it => Row(@plan, it)),
+    @all.map(it => Row(@plan, @flags, it)),
     row => row.id,
     @columns,
     default_sort: "standing,first",

@@ -1,6 +1,6 @@
 // How a booking stands, in a word, and which bookings need attention.
-import /share/coverage { Flag }
-import /share/downtime { Booking }
+import /share/coverage { Flag, Flags }
+import /share/downtime { Stage }
 import /share/planning { Plan }
 
 // The most urgent come first. `tone` is one of the look's classes.
@@ -14,18 +14,18 @@ pub table Standing | label: Str            | tone: Literal {
   canceled         | "Canceled"            | "finished"
 }
 
-pub fn Standing.of(plan: Plan, booking: Booking) -> Standing {
-  claim match coverage.flag(plan, booking) {
+pub fn Standing.of(flag: Flag?, stage: Stage) -> Standing {
+  claim match flag {
     some(:overdue) => result is :overdue
     some(:unsafe) => result is :unsafe
     some(:overlaps) => result is :overlaps
-    none => result is :under_way | :confirmed | :restored | :canceled
+    none => stage is :overdue or result is :under_way | :confirmed | :restored | :canceled
   }
 
-  match (coverage.flag(plan, booking), booking.stage(plan.today)) {
+  match (flag, stage) {
     (some(:unsafe), _) => :unsafe
     (some(:overlaps), _) => :overlaps
-    (_, :overdue) => :overdue
+    (some(:overdue), _) | (_, :overdue) => :overdue
     (_, :under_way) => :under_way
     (_, :upcoming) => :confirmed
     (_, :restored) => :restored
@@ -37,25 +37,23 @@ pub view StandingBadge(standing: Standing) {
   <span class="badge {standing.tone}">{standing.label}</span>
 }
 
-pub view Attention(plan: Plan) {
-  live flagged = plan.bookings.keys()
-    .filter(id => coverage.flag(plan, plan.bookings[id]) is not none)
-    .sorted_by(id => plan.bookings[id].span.first)
+pub view Attention(plan: Plan, flags: Flags) {
+  live flagged = flags.keys().sorted_by(id => plan.bookings[id].span.first)
 
   if not @flagged.is_empty() {
     <div class="notice danger attention" role="status">
       <strong>"{@flagged.size.with_noun("booking needs", "bookings need")} attention"</strong>
-      for id in @flagged { <BookingLink plan={plan} id={id}/> }
+      for id in @flagged { <BookingLink plan={plan} flags={flags} id={id}/> }
     </div>
   }
 }
 
-pub view BookingLink(plan: Plan, id: Str) {
+pub view BookingLink(plan: Plan, flags: Flags, id: Str) {
   booking = plan.bookings.get(id) else return
 
   <a class="booking-link" href="/bookings/{id}">
     <u>"{plan.network.station_name(booking.station_id)}, {booking.span.text(plan.today)}"</u>
     " "
-    <StandingBadge standing={Standing.of(plan, booking)}/>
+    <StandingBadge standing={Standing.of(flags.get(id), booking.stage(plan.today))}/>
   </a>
 }

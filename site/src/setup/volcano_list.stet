@@ -135,7 +135,6 @@ view VolcanoFields(edit volcano: Draft<Volcano>) {
 fn newly_flagged(plan: Plan, id: Str, required: Requirement) -> List<Booking> {
   var raised = copy plan
   if edit raised.network.volcanoes.get(id) is some(volcano) { volcano.required = required }
-  plan.bookings.values().filter(booking => {
-    coverage.flag(plan, booking) is none and coverage.flag(raised, booking) is not none
-  })
+  (before, after) = (coverage.flags(plan), coverage.flags(raised))
+  plan.bookings.filter((it, _) => after.has(it) and not before.has(it)).values()
 }
