@@ -3,7 +3,7 @@
 import calls { Edit, Seen }
 import server/backend { Tx, User }
 import ../share/days { Span, day_at }
-import ../share/downtime { Booking, Work }
+import ../share/downtime { Booking, Status, Work }
 import ../share/requests { Dates, Proposal }
 import ./access
 import ./logbook
@@ -87,6 +87,8 @@ export mutation change(
 
 // allow(mass-assignment): `seen` is only compared.
 export mutation cancel(user: User, edit db: State, edit tx: Tx, id: Text, seen: Seen<Booking>) {
+  claim if succeeds { only_ends(old db, db, id, :canceled) }
+
   today = day_at(tx.now)
   saved = access.booking(db, user, id, :cancel, today)
   seen.check_unchanged(saved)
@@ -103,11 +105,20 @@ export mutation report_restored(
   id: Text,
   seen: Seen<Booking>,
 ) {
+  claim if succeeds { only_ends(old db, db, id, :restored(day_at(old tx.now))) }
+
   today = day_at(tx.now)
   saved = access.booking(db, user, id, :restore, today)
   seen.check_unchanged(saved)
   db.bookings.put(id, Booking { ..saved, status: :restored(today) })
   logbook.record(edit db, edit tx, "reported {station_name(db, saved)} restored", id)
+}
+
+// The rules would let a duty scientist's report switch any number of stations back on.
+spec fn only_ends(before: State, after: State, id: Text, status: Status) -> Bool {
+  before.bookings.row(id) is some(held)
+    and after.bookings.row(id) == Booking { ..held, status }
+    and after.bookings.differs_only_at(before.bookings, id)
 }
 
 fn station_name(db: State, booking: Booking) -> Text {
