@@ -5,6 +5,9 @@
 - **May an overdue booking be given a new last day?** For now it may not, since others could then plan on a station that nobody has reported restored.
 - **Do radio links work both ways?** For now they don't. "A reaches B" lets A send to B, and the way back has to be listed too.
 - **Should technicians also report switching a station off?** For now a booking begins by itself on its first day, even if it's flagged. Someone who stays away then reports the station restored.
+- **Should one report do for every booking that has the station off?** For now each needs its own. If Una reports East restored while Tor's earlier booking there is overdue, her booking says "Restored", but East counts as off until Tor or a duty scientist reports it too. That errs toward refusing downtime.
+- **Should a past day show a shortage that never happened?** For now it can. If East is restored in the morning and West goes off that afternoon, the day afterward shows both off and "Too few sensors". The alternative is to save the time of each report and each switching off.
+- **May a booking be called "Unsafe" when it only overlaps a shortage?** For now it may, in the rare case under "Other rules". It's flagged either way, and no request is decided by it. An exact answer could take exponential time.
 
 ## Rules that always hold
 1. Downtime is confirmed only if every volcano keeps enough sensors connected on every day of it. That goes for moving or extending a booking too.

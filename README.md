@@ -30,7 +30,8 @@ share/ has the tracing and the decisions, which both sides use. Start at relays.
 - No mutation confirms, moves or extends downtime unless every volcano keeps enough sensors on each remaining day of it, with every other open booking counted. So two requests that are unsafe together are never both confirmed. Only a change that takes no new days skips that check.
 - No mutation books a day that has passed, a day on which another booking has that station off, or more than 90 days. Today is the server's day in UTC.
 - The check accepts every safe request whose dates are allowed, and a booking or a change that succeeds saves what was asked for and touches no other booking. That nothing else refuses such a request is only tested.
-- Giving up days that haven't begun always succeeds, whatever the network and the other bookings are, for someone who may change the booking and whose form is up to date.
+- A report or a cancellation that succeeds ends that booking, and touches no other.
+- Shortening a booking by days that haven't begun always succeeds, whatever the network and the other bookings are, for someone who may change the booking and whose form is up to date.
 - An overdue station counts as off on every later day. Once downtime has begun, no mutation removes it, cancels it or changes its first day, and an overdue booking can only be reported restored.
 - Only a duty scientist or an admin edits the network or someone else's booking. No edit of the network changes a booking, and no entry in the log is ever changed or removed.
 
@@ -46,8 +47,9 @@ The proofs stop at these values. What the screens do with them is only tested.
 - That the server confirms, refuses and flags just what a plain model of the rules does, as random requests are made and days pass on a network of four stations.
 - That no station is blamed unless it makes a difference, by examples and against a slow model on random networks of six stations. It isn't true of every network, and NOTES.md has the exception.
 - All that the page shows, including the map's links, the calendar, the lists of shortages and the next safe days. One test, of a phone's layout and the pointer, needs `--browser`.
+- That an edit of the network is saved as it was typed, and that no two names in a list read the same.
 - That visitors see nothing, that technicians see no email addresses, and what's written in the log.
-- Requests at the same moment, screens that are out of date, lost replies, crashes, and a network of 200 stations on the built server.
+- Requests at the same moment, screens that are out of date, lost replies, crashes, a network of 200 stations on the built server, and 61 flagged bookings on the page.
 
 Two things are checked on every change, and not proved: that links, sensors and open bookings name only what's listed, and that only staff set someone else's name.
 
