@@ -122,8 +122,8 @@ fn bars_of(plan: Plan, flags: Flags, station_id: Str, shown: [Day]) -> List<Bar>
     })
   }
 
-  // Bars can overlap, as when an overdue one runs to the edge, so the shortest are drawn last.
-  bars.sorted_by(bar => -bar.length)
+  // An overdue booking runs to the edge, so any later or shorter one has to be drawn over it.
+  bars.sorted_by(bar => (bar.start, -bar.length))
 }
 
 // The first grid column has the station's name, and CSS counts from 1.

@@ -7,7 +7,7 @@ import ./geometry { Point, Projection }
 import ./iceland
 
 // In the order in which their names get room. Where markers overlap, the highest layer shows, so a
-// station can always be chosen, and one that's off is never taken for its neighbor.
+// volcano never hides a station, and one that's off isn't hidden by a neighbor that's on.
 pub table Symbol | label: Str                 | layer: Int {
   off            | "Switched off"             | 5
   cut_off        | "Cut off"                  | 4
