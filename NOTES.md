@@ -1,44 +1,60 @@
 # Notes
 
 ## Open questions
-- **Should a shortage at one volcano stop work everywhere?** The brief says that *every* volcano has to keep enough sensors, and the app takes that literally. On a day when one volcano is short, no downtime is confirmed, even at a station that has nothing to do with it.
-- **May an overdue booking be given a new last day?** For now it may not, since others could then plan on a station that nobody has reported restored.
-- **Do radio links work both ways?** For now they don't. "A reaches B" lets A send to B, and the way back has to be listed too.
-- **Should technicians also report switching a station off?** For now a booking begins by itself on its first day, even if it's flagged. Someone who stays away then reports the station restored.
-- **Should one report do for every booking that has the station off?** For now each needs its own. If Una reports East restored while Tor's earlier booking there is overdue, her booking says "Restored", but East counts as off until Tor or a duty scientist reports it too. That errs toward refusing downtime.
-- **Should a past day show a shortage that never happened?** For now it can. If East is restored in the morning and West goes off that afternoon, the day afterward shows both off and "Too few sensors". The alternative is to save the time of each report and each switching off.
-- **May a booking be called "Unsafe" when it only overlaps a shortage?** For now it may, in the rare case under "Other rules". It's flagged either way, and no request is decided by it. An exact answer could take exponential time.
+- **Is a booking at a failed station "Unsafe" when that station is in a short volcano's way?** For now it is, since repairing the station wouldn't be enough while the booking has it off. But canceling the booking wouldn't help either, so it could be "Overlaps a shortage". It's flagged either way.
+- **Should a failure's note and an allowance's reason have a longest length?** For now they only mustn't be blank, since the ticket gives no limit. A booking's description has at most 200 characters.
 
 ## Rules that always hold
-1. Downtime is confirmed only if every volcano keeps enough sensors connected on every day of it. That goes for moving or extending a booking too.
-2. A sensor is connected if a chain of stations that are all on leads from its own to the observatory. It counts once for each volcano that it watches, however many chains there are.
+1. Downtime is confirmed only if, on each of its days, every volcano keeps the number of sensors that it needs on that day. That goes for moving or extending a booking too.
+2. A sensor is connected if it hasn't failed, and a chain of stations that are all on leads from its own to the observatory. A failed station is off. A sensor counts once for each volcano that it watches, however many chains there are.
 3. Two requests that are safe separately but unsafe together are never both confirmed.
 4. A station is off from its booking's first day until someone reports it restored. Once it's overdue, it counts as off on every day to come.
 5. A booking that has begun can't be canceled, and keeps its first day. One that's restored or canceled never changes again.
-6. Nobody books a day that has passed, or a day on which that station is already off.
+6. Nobody books a day that has passed, or a day on which another booking has that station off.
 7. A booking that's no longer safe is flagged, and stays booked until a person moves it, cancels it or reports it restored.
 8. The log is only ever added to.
+9. A failure holds on every day from that of its report, until someone reports it repaired or its station or sensor is removed. Nothing else ends it, and it ends no booking.
+10. A station or a sensor has at most one open failure. No shortage or booking prevents a report.
+11. An allowance lowers only its own volcano's number, only on its own days, and never outlasts a rise in that volcano's requirement.
+12. An allowance is never edited. Withdrawing it changes no day that has passed.
 
 | Who | Sees | Does |
 |-|-|-|
 | A visitor | The sign-in form | Nothing. People join by invitation |
-| A technician | The network, every booking and the log | Books downtime in their own name. Moves, cancels and reports on their own bookings |
-| A duty scientist | That, and people's email addresses | That, for anyone's booking. Edits volcanoes, stations and sensors. Invites and disables technicians |
+| A technician | The network, every booking, failure and allowance, and the log | Books downtime in their own name. Moves, cancels and reports on their own bookings. Reports any station or sensor failed or repaired |
+| A duty scientist | That, and people's email addresses | That, for anyone's booking. Edits volcanoes, stations and sensors. Grants and withdraws allowances. Invites and disables technicians |
 | An admin | The same | That, and gives out roles |
 
 ## Other rules
 - Days are Iceland's, which keeps UTC all year. A booking includes its first and last days, and lasts at most 90.
 - A booking's days are named with their year, unless they end in this one. In the log, that's the year of the entry.
 - A request is confirmed or refused at once. A refused one isn't kept.
+- On a day when one volcano is short, no downtime is confirmed anywhere, even at a station that has nothing to do with it.
+- A booking begins by itself on its first day, even if it's flagged. An overdue one can't be given a new last day.
+- A link works one way. "A reaches B" lets A send to B, and the way back has to be listed too.
 - Giving up days that haven't begun is always allowed, even if what's left is still unsafe, or an earlier booking at that station is overdue.
-- A station counts as on as soon as it's reported restored. A past day shows every station that was off for any part of it, on the network as it's listed now.
-- If a booking begins while an earlier one for that station is overdue, each needs its own report.
-- A change to the network or to a requirement is never refused because of the bookings that it makes unsafe.
+- A station counts as on as soon as it's reported restored. A past day shows every station that was off for any part of it, on the network as it's listed now. So it may show a shortage that never happened, if one station was restored before another went off.
+- If a booking begins while an earlier one for that station is overdue, each needs its own report, and the station is off until both have one.
+- A change to the network or to a requirement, or the withdrawal of an allowance, is never refused because of the bookings that it makes unsafe.
 - A volcano needs from 0 to 99 sensors, which may be more than it has.
-- A flagged booking is "Unsafe" if its station stands in the way of a sensor that a short volcano has lost, and otherwise "Overlaps a shortage". Flags are shown in the app, and nobody is mailed.
+- A flagged booking is "Unsafe" if its station stands in the way of a sensor that a short volcano has lost, and otherwise "Overlaps a shortage". No station is blamed for a sensor that has itself failed. Flags are shown in the app, and nobody is mailed.
 - A station that's off stands in a sensor's way if it would lead the readings on to the observatory, without going back to anywhere that they'd have reached anyway. So a dead end, a spur that's linked both ways and a mere detour don't. The exception is a station that lies beyond several broken ways, and is a different detour after each. It may still be blamed, since trying every combination could take too long.
 - The observatory is drawn in Reykjavík, and is always on. Stations have to be in Iceland.
 - No two volcanoes, stations or sensors share a name in their list, whatever its case and the spaces between its words. No station is called Observatory.
 - A volcano can't be removed while a sensor watches it. A station can't be while it has a sensor or an open booking, or another reaches it. Its finished bookings are kept.
 - The next safe days are looked for up to a year on from those that were asked for.
 - The sample can only be loaded while nothing is listed.
+
+### Failures
+- A failed sensor is silent for all its volcanoes, and its station still relays.
+- A repair counts at once. A past day shows whatever was failed for any part of it.
+- A failed station is booked by the usual rules. If it's both failed and switched off, the map draws it as failed, and the panel lists both.
+- Editing a station or a sensor keeps its failure, and removing it closes the failure.
+- The failures behind a shortage are those of the volcano's own sensors, and of the stations in the way of its other sensors.
+
+### Allowances
+- On an allowance's days, its volcano needs the lower of its number and the usual requirement. Those days are marked even if the usual one has since become as low.
+- Its number runs from 0 to one below the usual. It can't begin in the past, last over 90 days, or share a day with another for that volcano.
+- One that's withdrawn stops applying from that day on, and frees those days. One that has ended can't be withdrawn.
+- Raising a volcano's usual requirement withdraws its current and coming allowances, and the log has each. Lowering it again doesn't bring them back.
+- Removing a volcano removes its allowances.
