@@ -173,7 +173,7 @@ pub fn shortages(plan: Plan, span: Span) -> List<Shortage> {
 // but giving it up wouldn't help.
 pub type Flag = overdue | unsafe | overlaps
 
-// For more than one booking, use `flags`, which is far quicker.
+// For more than one booking, use `Flags`, which is far quicker.
 pub fn flag(plan: Plan, booking: Booking) -> Flag? {
   claim is_flag_of(plan, booking, result)
 
@@ -181,28 +181,60 @@ pub fn flag(plan: Plan, booking: Booking) -> Flag? {
   find_flag(plan, booking, edit known)
 }
 
-// The flag of each booking that has one, by its id.
-pub type Flags = Map<Text, Flag>
+// A plan, with its bookings' flags worked out together. They're kept under the bookings themselves,
+// and beside the plan that they're true of, so that none can be given another's.
+pub type Flags { pub readonly plan: Plan, found: Map<Booking, Flag?> }
+  claim every booking, given in @found { is_flag_of(@plan, booking, given) }
 
 pub fn flags(plan: Plan) -> Flags {
-  claim every id, booking in plan.bookings { is_flag_of(plan, booking, result.get(id)) }
-  claim every id, _ in result { plan.bookings.has(id) }
+  claim identical(result.plan, plan)
 
-  var flagged: Flags = Map(), known: Findings = Map()
-  for id, booking in plan.bookings {
+  var found = Map<Booking, Flag?>(), known: Findings = Map()
+  for _, booking in plan.bookings {
     invariant are_true_of(known, plan)
-    invariant every done, _ in flagged { plan.bookings.has(done) and not _rest.has(done) }
-    invariant every done, other in plan.bookings {
-      _rest.has(done) or is_flag_of(plan, other, flagged.get(done))
+    invariant every done, given in found { is_flag_of(plan, done, given) }
+
+    found[booking] = find_flag(plan, booking, edit known)
+  }
+
+  Flags { plan, found }
+}
+
+// Works out each flag only when it's asked for, which suits a screen that shows just one.
+pub fn flags_on_demand(plan: Plan) -> Flags {
+  claim identical(result.plan, plan)
+
+  Flags { plan, found: Map() }
+}
+
+pub fn Flags.get(self, booking: Booking) -> Flag? {
+  claim is_flag_of(@plan, booking, result)
+
+  if @found.get(booking) is some(given) { given } else { flag(@plan, booking) }
+}
+
+// The ids of the bookings that have a flag.
+pub fn Flags.ids(self) -> List<Text> {
+  claim every id, booking in @plan.bookings {
+    result.has(id) == not is_flag_of(@plan, booking, none)
+  }
+
+  claim every id in result { @plan.bookings.has(id) }
+
+  var flagged = List<Text>()
+  for id, booking in @plan.bookings {
+    invariant every done in flagged { @plan.bookings.has(done) and not _rest.has(done) }
+    invariant every done, other in @plan.bookings {
+      _rest.has(done) or flagged.has(done) == not is_flag_of(@plan, other, none)
     }
 
-    if find_flag(plan, booking, edit known) is some(found) { flagged[id] = found }
+    if @get(booking) is not none { flagged.push(id) }
   }
 
   flagged
 }
 
-spec fn is_flag_of(plan: Plan, booking: Booking, given: Flag?) -> Bool {
+pub spec fn is_flag_of(plan: Plan, booking: Booking, given: Flag?) -> Bool {
   is_open = booking.status is :open
   is_overdue = booking.span.last < plan.today
   (first, end) = (max(booking.span.first, plan.today), booking.span.last + 1)

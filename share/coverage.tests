@@ -31,6 +31,18 @@ test "a raised requirement flags the bookings that it makes unsafe, and tells wh
   expect [east, farm, west].map(it => flag(plan, it)) == [some(:unsafe), some(:overlaps), none]
 }
 
+test "a booking gets its own flag, even if the plan has another version of it" {
+  (east, farm) = (booking("east", 3, 5), booking("farm", 5, 6))
+  var plan = plan_on(0, [east, farm])
+  plan.network.volcanoes["hekla"].required = 0
+  plan.network.volcanoes["katla"].required = 3
+  found = if each(false, true) { flags(plan) } else { flags_on_demand(plan) }
+  expect found.ids() == ["east", "farm"]
+  expect [east, farm].map(it => found.get(it)) == [some(:unsafe), some(:overlaps)]
+  expect found.get(Booking { ..east, status: :canceled }) is none
+  expect found.get(booking("farm", 6, 6)) is none
+}
+
 test "an overdue station flags a later booking that counted on it" {
   (east, west) = (booking("east", 3, 5), booking("west", 20, 21))
   expect flag(plan_on(5, [east, west]), each(east, west)) is none

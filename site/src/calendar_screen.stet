@@ -32,7 +32,7 @@ view CalendarScreen(
       />
       <a class="button primary" href="/book">"Book downtime"</a>
     </header>
-    <Attention plan={@plan} flags={@flags}/>
+    <Attention flags={@flags}/>
     <div class="calendar">
       <DayHeadings shown={@shown} today={@plan.today}/>
       <div class="row heading">
@@ -59,7 +59,7 @@ view CalendarScreen(
         }
       </div>
       for id in station_choice.ids_by_name(@plan.network) {
-        bars = bars_of(@plan, @flags, id, @shown)
+        bars = bars_of(@flags, id, @shown)
         if not (@only_booked and bars.is_empty()) {
           <StationLane plan={@plan} id={id} shown={@shown} bars={bars}/>
         }
@@ -106,7 +106,12 @@ view VolcanoLanes(plan: Plan, shown: List<Day>) {
 // The columns that a booking covers, counted from the first day that's shown.
 data Bar { key id: Text, start: Int, length: Int, standing: Standing, work: Text, days: Text }
 
-fn bars_of(plan: Plan, flags: Flags, station_id: Str, shown: [Day]) -> List<Bar> {
+fn bars_of(flags: Flags, station_id: Str, shown: [Day]) -> List<Bar> {
+  claim every bar in result {
+    flags.plan.bookings.get(bar.id) is some(booking) and bar.standing == Standing.of(flags, booking)
+  }
+
+  plan = flags.plan
   var bars = List<Bar>()
   for id, booking in plan.bookings {
     if booking.station_id != station_id { continue }
@@ -116,7 +121,7 @@ fn bars_of(plan: Plan, flags: Flags, station_id: Str, shown: [Day]) -> List<Bar>
       id,
       start,
       length,
-      standing: Standing.of(flags.get(id), booking.stage(plan.today)),
+      standing: Standing.of(flags, booking),
       work: booking.work,
       days: booking.span.text(plan.today),
     })

@@ -47,14 +47,14 @@ pub view DayReport(plan: Plan, day: Int) {
 }
 
 // The bookings that have stations off on this day. It's where a technician goes to report one.
-pub view SwitchedOff(plan: Plan, flags: Flags, day: Int) {
-  live ids = plan.bookings.keys().filter(id => plan.bookings[id].keeps_off(day, plan.today))
+pub view SwitchedOff(flags: Flags, day: Int) {
+  live ids = flags.plan.bookings.filter((_, it) => it.keeps_off(day, flags.plan.today)).keys()
 
   if not @ids.is_empty() {
     <h2>"Switched off"</h2>
     <ul class="switched-off">
       for id in @ids {
-        <li><BookingLink plan={plan} flags={flags} id={id}/></li>
+        <li><BookingLink flags={flags} id={id}/></li>
       }
     </ul>
   }

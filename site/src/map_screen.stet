@@ -35,7 +35,7 @@ view MapScreen(edit date: time.Date? = none, edit station: Text = "") at "/" in 
           "Book downtime"
         </a>
       </header>
-      <Attention plan={@plan} flags={@flags}/>
+      <Attention flags={@flags}/>
       <DayStrip plan={@plan} day={@day} on.pick={@date = date_of(value)}/>
       <DayView plan={@plan} flags={@flags} day={@day} selected={edit @station}/>
     }
@@ -67,7 +67,7 @@ view DayView(plan: Plan, flags: Flags, day: Day, edit selected: Text) {
         />
       }
       <Headline plan={@shown} day={day}/>
-      <SwitchedOff plan={plan} flags={flags} day={day}/>
+      <SwitchedOff flags={flags} day={day}/>
       <DayReport plan={@shown} day={day}/>
       if not @is_listed {
         <small class="muted">

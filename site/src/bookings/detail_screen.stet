@@ -18,7 +18,7 @@ view BookingScreen(id: Text) at "/bookings/{id}" in Shell {
   live plan = await Server.schedule.plan()
   live detail = await Server.schedule.one_booking(id)
   live booking = @detail.booking
-  live standing = Standing.of(coverage.flag(@plan, @booking), @booking.stage(@plan.today))
+  live standing = Standing.of(coverage.flags_on_demand(@plan), @booking)
   live station = @plan.network.station_name(@booking.station_id)
 
   <title>"Downtime at {@station}"</title>

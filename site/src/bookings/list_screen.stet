@@ -4,7 +4,6 @@ import time
 import extra/data_table { DataTable, FilterOption, column }
 import /share/coverage { Flags }
 import /share/days { date_of }
-import /share/planning { Plan }
 import /src/schedule { ListedBooking }
 import ../shell { Shell }
 import ./standing { Standing, StandingBadge }
@@ -21,14 +20,16 @@ data Row {
 
 Row is fields.Fields
 
-fn Row.new(plan: Plan, flags: Flags, listed: ListedBooking) -> Row {
+fn Row.new(flags: Flags, listed: ListedBooking) -> Row {
+  claim result.id == listed.id and result.standing == Standing.of(flags, listed.booking)
+
   booking = listed.booking
   Row {
     id: listed.id,
-    station: plan.network.station_name(booking.station_id),
+    station: flags.plan.network.station_name(booking.station_id),
     first: date_of(booking.span.first),
     days: booking.span.text_with_year(),
-    standing: Standing.of(flags.get(listed.id), booking.stage(plan.today)),
+    standing: Standing.of(flags, booking),
     technician: listed.technician,
     work: booking.work,
   }
@@ -49,7 +50,7 @@ view BookingsScreen() at "/bookings" in Shell {
     column("work", "Work", cell_class: "wrap"),
   ]
   live table = data_table.table(
-    @all.map(it => Row(@plan, @flags, it)),
+    @all.map(it => Row(@flags, it)),
     row => row.id,
     @columns,
     default_sort: "standing,first",

@@ -1,7 +1,6 @@
 // How a booking stands, in a word, and which bookings need attention.
 import /share/coverage { Flag, Flags }
-import /share/downtime { Stage }
-import /share/planning { Plan }
+import /share/downtime { Booking }
 
 // The most urgent come first. `tone` is one of the look's classes.
 pub table Standing | label: Str            | tone: Literal {
@@ -14,18 +13,23 @@ pub table Standing | label: Str            | tone: Literal {
   canceled         | "Canceled"            | "finished"
 }
 
-pub fn Standing.of(flag: Flag?, stage: Stage) -> Standing {
-  claim match flag {
-    some(:overdue) => result is :overdue
-    some(:unsafe) => result is :unsafe
-    some(:overlaps) => result is :overlaps
-    none => stage is :overdue or result is :under_way | :confirmed | :restored | :canceled
+// The flag that a badge stands for.
+spec fn Standing.flag(self) -> Flag? {
+  match self {
+    :overdue => :overdue
+    :unsafe => :unsafe
+    :overlaps => :overlaps
+    :under_way | :confirmed | :restored | :canceled => none
   }
+}
 
-  match (flag, stage) {
+pub fn Standing.of(flags: Flags, booking: Booking) -> Standing {
+  claim coverage.is_flag_of(flags.plan, booking, result.flag())
+
+  match (flags.get(booking), booking.stage(flags.plan.today)) {
     (some(:unsafe), _) => :unsafe
     (some(:overlaps), _) => :overlaps
-    (some(:overdue), _) | (_, :overdue) => :overdue
+    (_, :overdue) => :overdue
     (_, :under_way) => :under_way
     (_, :upcoming) => :confirmed
     (_, :restored) => :restored
@@ -37,23 +41,24 @@ pub view StandingBadge(standing: Standing) {
   <span class="badge {standing.tone}">{standing.label}</span>
 }
 
-pub view Attention(plan: Plan, flags: Flags) {
-  live flagged = flags.keys().sorted_by(id => plan.bookings[id].span.first)
+pub view Attention(flags: Flags) {
+  live flagged = flags.ids().sorted_by(id => flags.plan.bookings[id].span.first)
 
   if not @flagged.is_empty() {
     <div class="notice danger attention" role="status">
       <strong>"{@flagged.size.with_noun("booking needs", "bookings need")} attention"</strong>
-      for id in @flagged { <BookingLink plan={plan} flags={flags} id={id}/> }
+      for id in @flagged { <BookingLink flags={flags} id={id}/> }
     </div>
   }
 }
 
-pub view BookingLink(plan: Plan, flags: Flags, id: Str) {
+pub view BookingLink(flags: Flags, id: Str) {
+  plan = flags.plan
   booking = plan.bookings.get(id) else return
 
   <a class="booking-link" href="/bookings/{id}">
     <u>"{plan.network.station_name(booking.station_id)}, {booking.span.text(plan.today)}"</u>
     " "
-    <StandingBadge standing={Standing.of(flags.get(id), booking.stage(plan.today))}/>
+    <StandingBadge standing={Standing.of(flags, booking)}/>
   </a>
 }

@@ -136,5 +136,5 @@ fn newly_flagged(plan: Plan, id: Str, required: Requirement) -> List<Booking> {
   var raised = copy plan
   if edit raised.network.volcanoes.get(id) is some(volcano) { volcano.required = required }
   (before, after) = (coverage.flags(plan), coverage.flags(raised))
-  plan.bookings.filter((it, _) => after.has(it) and not before.has(it)).values()
+  plan.bookings.values().filter(it => before.get(it) is none and after.get(it) is not none)
 }
