@@ -46,6 +46,10 @@ fieldset[name=code] { display: contents }
 .booking-link { color: inherit; text-decoration: none }
 h1 .badge { vertical-align: middle; letter-spacing: 0 }
 
+/* The map's buttons are at its top and a long notice scrolls, so that they stay in view. */
+.map .zoomable-buttons { top: .5rem; bottom: auto }
+@media screen { .attention, .shortages { max-height: 10rem; overflow-y: auto } }
+
 /* A map with a panel or a form beside it. On a phone they're stacked. */
 .with-panel, .with-form { display: grid; grid-template-columns: minmax(0, 1fr); gap: 1.5rem; align-items: start }
 @media (min-width: 60rem) {

@@ -1,4 +1,5 @@
 // The map, through the page.
+import calls { Edit }
 import test_tabs { BrowserTab, browser_only, css }
 import server/scenarios { kill, start, wait }
 import ../share/network { Station, Volcano, observatory }
@@ -8,6 +9,7 @@ import ./people { invited }
 import ./team { march, set_up }
 import ./account { signed_in }
 import ./bookings { Request }
+import ./sample
 import ./stations
 import ./volcanoes
 
@@ -165,6 +167,29 @@ test "a station that's off or cut off is never covered by something that matters
       tab.visit("/?date={march(day + 1)}")
       point_at_marker(tab, label)
       expect tab.texts(css(".station-card h2")) == [label.cut(':').0]
+    }
+  })
+}
+
+test "at 1280 by 800 the zoom buttons are in view, however much a notice has to say" {
+  set_time_limit(3m)
+  play(() => {
+    sif = invited("sif", :scientist).0
+    sif.send(Server.sample.load())
+    var id = ""
+    for week in 0..each(1, 150) {
+      dates = Dates { first: march(week * 7 + 1), last: march(week * 7 + 2) }
+      id = sif.send(Server.bookings.book(Request { station_id: "haf", dates, work: "Paint" }))
+    }
+
+    katla = Volcano { name: "Katla", required: 3, north: 63.63, west: 19.05 }
+    _ = sif.send(Server.volcanoes.update("katla", Edit.of(katla, Volcano { ..katla, required: 5 })))
+    tab = sif.open_tab("/")
+    tab.resize(1280, 800)
+    for address in [Text("/"), "/bookings/{id}"] {
+      tab.visit(address)
+      button = tab.bounding_box("Zoom in")
+      expect tab.count(css(".notice.danger")) > 0 and 0.0 < button.y < 800.0 - button.height
     }
   })
 }
