@@ -79,3 +79,22 @@ test "an overdue booking doesn't cover a later one, whichever was booked first" 
     expect tab.texts(css("h1")) == ["East Confirmed"]
   })
 }
+
+test "each step down from full cover has its own mark, and the key has all four" {
+  play(() => {
+    crew = set_up()
+    crew.set_requirement("katla", 0)
+    for (station, first, last) in [("east", 2, 2), ("summit", 3, 4), ("east", 4, 4)] {
+      _ = crew.tor.send(crew.request(station, first, last))
+    }
+
+    crew.set_requirement("katla", 1)
+    tab = crew.una.open_tab("/calendar")
+    for i, classes in ["spare", "spare reduced", "tight reduced", "short reduced"] {
+      expect tab.attribute("Katla has {3 - i} on {i + 1} Mar, and needs 1", "class")
+        == "count {classes}"
+    }
+
+    expect tab.texts(css(".key"))[..4] == ["Full cover", "Some silent", "None to spare", "Too few"]
+  })
+}

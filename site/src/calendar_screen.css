@@ -12,9 +12,9 @@
 .date small { font-weight: 400; opacity: .75 }
 .date.today { background: var(--primary); color: var(--primary-foreground) }
 
-.count { display: grid; place-items: center; margin: 1px; border-radius: 3px; text-decoration: none; color: var(--muted-foreground); background: var(--muted) }
-.count.reduced { color: var(--safe); font-weight: 700; background: color-mix(in srgb, var(--safe) 16%, var(--background)) }
-.count.tight { color: var(--tight); font-weight: 700; background: color-mix(in srgb, orange 22%, var(--background)) }
+.count { display: grid; place-items: center; margin: 1px; border-radius: 3px; text-decoration: none; color: var(--safe); background: color-mix(in srgb, var(--safe) 12%, var(--background)) }
+.count.reduced { color: var(--foreground); font-weight: 700; background: color-mix(in srgb, gold 26%, var(--background)) }
+.count.tight { color: var(--foreground); font-weight: 700; background: color-mix(in srgb, darkorange 48%, var(--background)) }
 .count.short { color: var(--background); font-weight: 700; background: var(--short) }
 .count:hover { outline: 2px solid var(--primary) }
 

@@ -37,7 +37,8 @@ view CalendarScreen(
       <DayHeadings shown={@shown} today={@plan.today}/>
       <div class="row heading">
         <h2>"Sensors connected"</h2>
-        <small class="key end"><i class="count reduced"></i>"Some silent"</small>
+        <small class="key end"><i class="count"></i>"Full cover"</small>
+        <small class="key"><i class="count reduced"></i>"Some silent"</small>
         <small class="key"><i class="count tight"></i>"None to spare"</small>
         <small class="key"><i class="count short"></i>"Too few"</small>
       </div>
