@@ -1,13 +1,17 @@
 // Explains a plan to people: which sensors are silent, which volcanoes are short, and why.
+import ./breakdown { Equipment }
 import ./days { Day, Span }
 import ./downtime { Booking }
 import ./network { Network, Sensor }
 import ./obstacles { in_the_way }
-import ./planning { Plan }
+import ./planning { Conditions, Plan }
 import ./relays
 
+// By id.
+pub type Sensors = Map<Text, Sensor>
+
 // One volcano on one day. `silent` has those of its sensors that aren't connected.
-pub data Coverage { key id: Text, name: Text, required: Int, connected: Int, silent: List<Sensor> }
+pub data Coverage { key id: Text, name: Text, required: Int, connected: Int, silent: Sensors }
 
 pub type Margin = short | tight | spare
 
@@ -17,19 +21,31 @@ pub fn Coverage.margin(self) -> Margin {
   if @connected < @required { :short } else if @connected == @required { :tight } else { :spare }
 }
 
-pub fn silent_sensors(plan: Plan, day: Int) -> List<Sensor> {
-  spec listed = plan.network.sensors.values()
-  claim result == listed.filter(sensor => not plan.hops_on(day).has(sensor.station_id))
+pub fn silent_sensors(plan: Plan, day: Int) -> Sensors {
+  spec listed = plan.network.sensors
+  claim identical(result, listed.filter((id, sensor) => {
+    not plan.hops_on(day).has(sensor.station_id) or plan.failed(:sensor, day).has(id)
+  }))
 
   // Each of a volcano's sensors is either named here or in the count that decides a booking.
   claim every id: Text {
-    relays.connected_sensors(plan.network, plan.hops_on(day), id)
-        + result.count(sensor => sensor.volcano_ids.has(id))
-      == listed.count(sensor => sensor.volcano_ids.has(id))
+    relays.connected_sensors(plan.network, plan.hops_on(day), plan.failed(:sensor, day), id)
+        + result.count((_, sensor) => sensor.volcano_ids.has(id))
+      == listed.count((_, sensor) => sensor.volcano_ids.has(id))
   }
 
-  hops = plan.hops_on(day)
-  plan.network.sensors.values().filter(sensor => not hops.has(sensor.station_id))
+  (hops, failed) = (plan.hops_on(day), plan.failed(:sensor, day))
+  plan.network.sensors.filter((id, sensor) => not hops.has(sensor.station_id) or failed.has(id))
+}
+
+// The sensors that haven't failed themselves. No station is blamed for the others.
+fn unbroken(sensors: Sensors, failed: [Text]) -> List<Sensor> {
+  claim every id, sensor in sensors { failed.has(id) or result.has(sensor) }
+  claim every sensor in result {
+    any id, other in sensors { other == sensor and not failed.has(id) }
+  }
+
+  sensors.filter((id, _) => not failed.has(id)).values()
 }
 
 // Names the sensors that are silent on any of a booking's days, and wouldn't be without it.
@@ -51,7 +67,8 @@ pub fn silenced_by(plan: Plan, id: Str) -> List<Text> {
       names.has(name) == any earlier in first..day { is_silenced(plan, id, earlier, name) }
     }
 
-    (hops, silent) = (without.hops_on(day), silent_sensors(plan, day))
+    hops = without.hops_on(day)
+    silent = unbroken(silent_sensors(plan, day), plan.failed(:sensor, day))
     spec before = names
     for at, sensor in silent {
       invariant every name: Text {
@@ -68,8 +85,9 @@ pub fn silenced_by(plan: Plan, id: Str) -> List<Text> {
 }
 
 spec fn is_silenced(plan: Plan, id: Str, day: Int, name: Text) -> Bool {
-  any sensor in plan.network.sensors.values() {
+  any sensor_id, sensor in plan.network.sensors {
     sensor.name == name
+      and not plan.failed(:sensor, day).has(sensor_id)
       and not plan.hops_on(day).has(sensor.station_id)
       and plan.without_booking(id).hops_on(day).has(sensor.station_id)
   }
@@ -82,7 +100,7 @@ pub fn on_day(plan: Plan, day: Int) -> List<Coverage> {
   // The page shows a volcano as short on just the days when downtime would be refused.
   claim result.any(it => it.margin() is :short) == not plan.is_safe_on(day)
 
-  (hops, silent) = (plan.hops_on(day), silent_sensors(plan, day))
+  (hops, failed, silent) = (plan.hops_on(day), plan.failed(:sensor, day), silent_sensors(plan, day))
   var covered = List<Coverage>()
   for id, volcano in plan.network.volcanoes {
     invariant every done in covered { done.is_true_of(plan, day) }
@@ -91,8 +109,8 @@ pub fn on_day(plan: Plan, day: Int) -> List<Coverage> {
       id,
       name: volcano.name,
       required: volcano.required,
-      connected: relays.connected_sensors(plan.network, hops, id),
-      silent: silent.filter(sensor => sensor.volcano_ids.has(id)),
+      connected: relays.connected_sensors(plan.network, hops, failed, id),
+      silent: silent.filter((_, sensor) => sensor.volcano_ids.has(id)),
     })
   }
 
@@ -103,19 +121,22 @@ spec fn Coverage.is_true_of(self, plan: Plan, day: Int) -> Bool {
   plan.network.volcanoes.get(@id) is some(volcano)
     and @name == volcano.name
     and @required == volcano.required
-    and @connected == relays.connected_sensors(plan.network, plan.hops_on(day), @id)
-    and @silent == silent_sensors(plan, day).filter(sensor => sensor.volcano_ids.has(@id))
+    and @connected
+      == relays.connected_sensors(plan.network, plan.hops_on(day), plan.failed(:sensor, day), @id)
+    and @silent == silent_sensors(plan, day).filter((_, sensor) => sensor.volcano_ids.has(@id))
 }
 
-// Returns the stations that are off and in the way of one of these sensors.
-pub fn blockers(plan: Plan, day: Int, sensors: [Sensor]) -> List<Text> {
+// Returns the stations that are off and in the way of one of these sensors, unless that has failed.
+pub fn blockers(plan: Plan, day: Int, sensors: Sensors) -> List<Text> {
   claim every id: Text {
-    result.has(id) == any sensor in sensors {
-      in_the_way(plan.network, plan.stations_off(day), sensor.station_id).has(id)
+    result.has(id) == any sensor_id, sensor in sensors {
+      not plan.failed(:sensor, day).has(sensor_id)
+        and in_the_way(plan.network, plan.stations_off(day), sensor.station_id).has(id)
     }
   }
 
-  (off, starts) = (plan.stations_off(day), Set.of(sensors.map(sensor => sensor.station_id)))
+  off = plan.stations_off(day)
+  starts = Set.of(unbroken(sensors, plan.failed(:sensor, day)).map(sensor => sensor.station_id))
   var found = Set<Text>()
   for start in starts {
     invariant every id: Text {
@@ -130,8 +151,16 @@ pub fn blockers(plan: Plan, day: Int, sensors: [Sensor]) -> List<Text> {
   off.filter(id => found.has(id))
 }
 
-// A run of days on which a volcano is short in the same way.
-pub data Shortage { span: Span, volcano: Coverage, blockers: List<Text> }
+// A run of days on which a volcano is short in the same way. `failed` has those of its blockers and
+// its sensors that have failed.
+pub data Shortage { span: Span, volcano: Coverage, blockers: List<Text>, failed: List<Equipment> }
+
+fn failures_behind(plan: Plan, day: Int, volcano: Coverage, blocking: [Text]) -> List<Equipment> {
+  stations = plan.failed(:station, day).filter(id => blocking.has(id))
+  sensors = plan.failed(:sensor, day).filter(id => volcano.silent.has(id))
+  stations.map(id => Equipment { kind: :station, id })
+    + sensors.map(id => Equipment { kind: :sensor, id })
+}
 
 pub fn Shortage.text(self, today: Day) -> Text {
   sensors = @volcano.connected.with_noun("sensor", "sensors")
@@ -143,8 +172,7 @@ pub fn shortages(plan: Plan, span: Span) -> List<Shortage> {
   var found = List<Shortage>()
   first = max(span.first, plan.today)
   for day in first..=span.last {
-    // Most days are like the one before, and needn't be traced again.
-    if day > first and plan.stations_off(day) == plan.stations_off(day - 1) {
+    if day > first and plan.conditions(day) == plan.conditions(day - 1) {
       for edit shortage in found {
         if shortage.span.last == day - 1 { shortage.span.last = day }
       }
@@ -154,14 +182,22 @@ pub fn shortages(plan: Plan, span: Span) -> List<Shortage> {
 
     for volcano in on_day(plan, day).filter(it => it.margin() is :short) {
       blocking = blockers(plan, day, volcano.silent)
+      failed = failures_behind(plan, day, volcano, blocking)
       continued = found.find_where(it => {
-        it.span.last == day - 1 and it.volcano == volcano and it.blockers == blocking
+        it.span.last == day - 1
+          and it.volcano == volcano
+          and it.blockers == blocking
+          and it.failed == failed
       })
 
       match continued {
         some(at) => found[at].span.last = day
-        none =>
-          found.push(Shortage { span: Span { first: day, last: day }, volcano, blockers: blocking })
+        none => found.push(Shortage {
+          span: Span { first: day, last: day },
+          volcano,
+          blockers: blocking,
+          failed,
+        })
       }
     }
   }
@@ -240,7 +276,7 @@ pub spec fn is_flag_of(plan: Plan, booking: Booking, given: Flag?) -> Bool {
   (first, end) = (max(booking.span.first, plan.today), booking.span.last + 1)
   is_safe = every day in first..end { plan.is_safe_on(day) }
   is_blamed = any day in first..end {
-    is_to_blame(plan.network, plan.stations_off(day), booking.station_id)
+    is_to_blame(plan.network, plan.conditions(day), booking.station_id)
   }
 
   (given is none) == (not is_open or (not is_overdue and is_safe))
@@ -260,11 +296,10 @@ fn find_flag(plan: Plan, booking: Booking, edit known: Findings) -> Flag? {
     invariant are_true_of(known, plan)
     invariant is_safe == every earlier in first..day { plan.is_safe_on(earlier) }
     invariant every earlier in first..day {
-      not is_to_blame(plan.network, plan.stations_off(earlier), booking.station_id)
+      not is_to_blame(plan.network, plan.conditions(earlier), booking.station_id)
     }
 
-    if day > first and plan.stations_off(day) == plan.stations_off(day - 1) { continue }
-    if not known.has(day) { known[day] = examine(plan, day) }
+    if not known.has(day) { known[day] = examine(plan, day, known) }
     if known[day] is :short(blamed) {
       if blamed.has(booking.station_id) { return :unsafe }
       is_safe = false
@@ -280,17 +315,22 @@ type Finding = safe | short(List<Text>)
 // By day. Finding one is slow, and every booking on that day needs it.
 type Findings = Map<Int, Finding>
 
-fn examine(plan: Plan, day: Int) -> Finding {
+fn examine(plan: Plan, day: Day, known: Findings) -> Finding {
+  proved require are_true_of(known, plan)
   claim result.is_true_of(plan, day)
 
+  if known.get(day - 1) is some(before) and plan.conditions(day) == plan.conditions(day - 1) {
+    return before
+  }
+
   if plan.is_safe_on(day) { return :safe }
-  :short(blockers(plan, day, missed_sensors(plan.network, plan.hops_on(day))))
+  :short(blockers(plan, day, missed_sensors(plan.network, plan.conditions(day))))
 }
 
 spec fn Finding.is_true_of(self, plan: Plan, day: Int) -> Bool {
   (self is :safe) == plan.is_safe_on(day) and every id: Text {
     (self is :short(blamed) and blamed.has(id))
-      == is_to_blame(plan.network, plan.stations_off(day), id)
+      == is_to_blame(plan.network, plan.conditions(day), id)
   }
 }
 
@@ -298,36 +338,42 @@ spec fn are_true_of(known: Findings, plan: Plan) -> Bool {
   every day, finding in known { finding.is_true_of(plan, day) }
 }
 
-// Returns the sensors that a short volcano has lost.
-fn missed_sensors(listed: Network, hops: Map<Text, Int>) -> List<Sensor> {
-  claim every sensor in result {
-    listed.sensors.values().has(sensor) and is_missed(listed, hops, sensor)
+// Returns the sensors that have no chain, and that watch a short volcano.
+fn missed_sensors(listed: Network, conditions: Conditions) -> Sensors {
+  claim every id, sensor in result {
+    listed.sensors.get(id) == sensor and is_missed(listed, conditions, sensor)
   }
 
-  claim every sensor in listed.sensors.values() {
-    if is_missed(listed, hops, sensor) { result.has(sensor) }
+  claim every id, sensor in listed.sensors {
+    if is_missed(listed, conditions, sensor) { result.get(id) == sensor }
   }
 
-  short =
-    listed.volcanoes.filter((id, it) => relays.connected_sensors(listed, hops, id) < it.required)
-  listed.sensors.values().filter(sensor => {
+  hops = relays.trace_hops(listed, conditions.off)
+  short = listed.volcanoes.filter((id, it) => {
+    relays.connected_sensors(listed, hops, conditions.failed_sensors, id) < it.required
+  })
+
+  listed.sensors.filter((_, sensor) => {
     not hops.has(sensor.station_id) and sensor.volcano_ids.any(id => short.has(id))
   })
 }
 
-spec fn is_missed(listed: Network, hops: Map<Text, Int>, sensor: Sensor) -> Bool {
+spec fn is_missed(listed: Network, conditions: Conditions, sensor: Sensor) -> Bool {
+  hops = relays.trace_hops(listed, conditions.off)
   not hops.has(sensor.station_id) and any id in sensor.volcano_ids {
     listed.volcanoes.get(id) is some(volcano)
-      and relays.connected_sensors(listed, hops, id) < volcano.required
+      and relays.connected_sensors(listed, hops, conditions.failed_sensors, id) < volcano.required
   }
 }
 
-// Whether this station is in the way of a sensor that a short volcano has lost.
-spec fn is_to_blame(listed: Network, off: [Text], station_id: Text) -> Bool {
+// Whether this station is in the way of a sensor that a short volcano has lost, and that hasn't
+// failed itself.
+spec fn is_to_blame(listed: Network, conditions: Conditions, station_id: Text) -> Bool {
   opaque
 
-  any sensor in listed.sensors.values() {
-    is_missed(listed, relays.trace_hops(listed, off), sensor)
-      and in_the_way(listed, off, sensor.station_id).has(station_id)
+  any id, sensor in listed.sensors {
+    not conditions.failed_sensors.has(id)
+      and is_missed(listed, conditions, sensor)
+      and in_the_way(listed, conditions.off, sensor.station_id).has(station_id)
   }
 }

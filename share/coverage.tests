@@ -1,6 +1,6 @@
 import random
 import ./network { station }
-import ./planning { booking, plan_on }
+import ./planning { booking, failure, plan_on }
 
 const january = Span { first: 0, last: 30 }
 
@@ -8,7 +8,7 @@ test "a day's coverage names the silent sensors, and says what's to spare" {
   plan = plan_on(0, [booking("east", 3, 5)])
   expect on_day(plan, 2).map(it => (it.connected, it.margin())) == [(3, :spare), (1, :tight)]
   katla = copy on_day(plan, 3)[0]
-  expect katla.margin() is :tight and katla.silent.map(it => it.name) == ["K3"]
+  expect katla.margin() is :tight and katla.silent.map((_, it) => it.name) == ["K3"]
 }
 
 test "days that are short in the same way make one shortage" {
@@ -53,7 +53,7 @@ test "an overdue station flags a later booking that counted on it" {
 test "a station that's off isn't blamed for a sensor that has no need of it" {
   var plan = plan_on(0, [booking("east", 0, 0), booking("farm", 0, 0)])
   plan.network.stations["east"].reaches.push("farm")
-  expect blockers(plan, 0, [plan.network.sensors["k3"]]) == ["east"]
+  expect blockers(plan, 0, plan.network.sensors.filter((id, _) => id == "k3")) == ["east"]
 }
 
 test "a station at a dead end only overlaps a shortage, even if it's linked both ways" {
@@ -70,6 +70,34 @@ test "a station at a dead end only overlaps a shortage, even if it's linked both
 test "a booking isn't said to silence what would be silent anyway" {
   plan = plan_on(0, [booking("east", 0, 5), booking("west", 5, 6)])
   expect silenced_by(plan, "west") == ["K1", "K2"]
+}
+
+test "a failed sensor is silent while its station still relays" {
+  var plan = plan_on(2, [])
+  plan.failures["1"] = failure(:sensor, "k3", 2)
+  expect silent_sensors(plan, 1).is_empty() and silent_sensors(plan, 2).keys() == ["k3"]
+  expect plan.with_booking("", booking("west", 2, 2)).is_safe_on(2)
+}
+
+test "no station is blamed for a sensor that has itself failed, or said to silence it" {
+  east = booking("east", 3, 5)
+  var plan = plan_on(0, [east])
+  plan.failures["1"] = failure(:sensor, "k1", 0)
+  expect flag(plan, east) == :unsafe and silenced_by(plan, "east") == ["K3"]
+  plan.failures["2"] = failure(:sensor, "k3", 0)
+  expect flag(plan, east) == :overlaps and silenced_by(plan, "east").is_empty()
+}
+
+test "a shortage names the failures behind it, and no others" {
+  var plan = plan_on(0, [booking("east", 3, 3)])
+  plan.network.volcanoes["hekla"].required = 0
+  plan.failures["1"] = failure(:station, "west", 0)
+  plan.failures["2"] = failure(:sensor, "k1", 0)
+  plan.failures["3"] = failure(:station, "farm", 0)
+  plan.failures["4"] = failure(:sensor, "h1", 0)
+  [shortage] = shortages(plan, january) else panic("only the booking's day is short")
+  expect shortage.blockers == ["east", "west"]
+  expect shortage.failed.map(it => plan.network.name_of(it)) == ["West", "K1"]
 }
 
 type Small = Int where 0 <= it <= 3
@@ -92,6 +120,14 @@ test "the shortages say of each day just what that day shows by itself" (seed: I
     plan.bookings["{i}"] = booking(ids[rng.below(4)], first, first + rng.below(4))
   }
 
+  for i in 0..rng.below(3) {
+    plan.failures["{i}"] = if rng.below(2) == 0 {
+      failure(:station, ids[rng.below(4)], rng.below(10))
+    } else {
+      failure(:sensor, "k{1 + rng.below(3)}", rng.below(10))
+    }
+  }
+
   found = shortages(plan, january)
   for day in -1..=31 {
     short = on_day(plan, day).filter(it => it.margin() is :short and plan.today <= day <= 30)
@@ -99,5 +135,6 @@ test "the shortages say of each day just what that day shows by itself" (seed: I
     expect listed.map(it => it.volcano).sorted_by(it => it.id[..])
       == short.sorted_by(it => it.id[..])
     expect listed.all(it => it.blockers == blockers(plan, day, it.volcano.silent))
+    expect listed.all(it => it.failed == failures_behind(plan, day, it.volcano, it.blockers))
   }
 }

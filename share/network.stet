@@ -1,6 +1,7 @@
 // The network as the duty scientist lists it. A form shows the message that follows each `where`.
 // These rows go to the page whole, and a duty scientist may set every field.
 import json { Json }
+import ./breakdown { Equipment }
 
 pub type Name = Text
   where not it.is_blank() and it.char_count() <= 40, "Enter a name of up to 40 characters."
@@ -57,6 +58,13 @@ pub data Network {
 pub fn Network.station_name(self, id: Str) -> Text {
   if id == observatory { return observatory_name }
   @stations.get(id)?.name else "A removed station"
+}
+
+pub fn Network.name_of(self, equipment: Equipment) -> Text {
+  match equipment.kind {
+    :station => @station_name(equipment.id)
+    :sensor => @sensors.get(equipment.id)?.name else "A removed sensor"
+  }
 }
 
 pub fn Network.watched_by(self, sensor: Sensor) -> List<Text> {

@@ -1,16 +1,23 @@
-// What the bookings do to the network, day by day. The server decides by these functions, and the
-// page draws by them.
+// What the bookings and the failures do to the network, day by day. The server decides by these
+// functions, and the page draws by them.
+import ./breakdown { Equipment, Failure, Kind }
 import ./days { Day, Span }
 import ./downtime { Booking }
 import ./network { Network, observatory }
 import ./relays
 
-// The bookings are by id.
-pub data Plan { network: Network, bookings: Map<Text, Booking> = Map(), today: Day }
+// Each map is by id.
+pub data Plan {
+  network: Network,
+  bookings: Map<Text, Booking> = Map(),
+  failures: Map<Text, Failure> = Map(),
+  today: Day,
+}
 
 // The plan as it would be if this booking were saved.
 pub fn Plan.with_booking(self, id: Str, booking: Booking) -> Plan {
-  claim result.network == @network and result.today == @today and result.bookings.get(id) == booking
+  claim identical(result, Plan { ..self, bookings: result.bookings })
+  claim result.bookings.get(id) == booking
   claim every other: Text {
     other == id or result.bookings.get(other) == @bookings.get(other)
   }
@@ -22,7 +29,8 @@ pub fn Plan.with_booking(self, id: Str, booking: Booking) -> Plan {
 
 // The plan as it would be if this booking had never been made.
 pub fn Plan.without_booking(self, id: Str) -> Plan {
-  claim result.network == @network and result.today == @today and not result.bookings.has(id)
+  claim identical(result, Plan { ..self, bookings: result.bookings })
+  claim not result.bookings.has(id)
   claim every other: Text {
     other == id or result.bookings.get(other) == @bookings.get(other)
   }
@@ -32,7 +40,8 @@ pub fn Plan.without_booking(self, id: Str) -> Plan {
   without
 }
 
-pub fn Plan.stations_off(self, day: Int) -> List<Text> {
+// The stations that bookings have off.
+pub fn Plan.switched_off(self, day: Int) -> List<Text> {
   claim every _, booking in @bookings {
     if booking.keeps_off(day, @today) { result.has(booking.station_id) }
   }
@@ -51,24 +60,77 @@ pub fn Plan.stations_off(self, day: Int) -> List<Text> {
   off
 }
 
+// The ids of the stations, or of the sensors, that are failed on this day.
+pub fn Plan.failed(self, kind: Kind, day: Int) -> List<Text> {
+  claim every _, failure in @failures {
+    if failure.equipment.kind == kind and failure.holds_on(day, @today) {
+      result.has(failure.equipment.id)
+    }
+  }
+
+  claim every id in result {
+    any _, failure in @failures {
+      failure.equipment == Equipment { kind, id } and failure.holds_on(day, @today)
+    }
+  }
+
+  var ids = List<Text>()
+  for _, failure in @failures {
+    if failure.equipment.kind == kind
+        and failure.holds_on(day, @today)
+        and not ids.has(failure.equipment.id) {
+      ids.push(failure.equipment.id)
+    }
+  }
+
+  ids
+}
+
+// A station is off if it's switched off, failed or both.
+pub fn Plan.stations_off(self, day: Int) -> List<Text> {
+  claim every id: Text {
+    result.has(id) == (@switched_off(day).has(id) or @failed(:station, day).has(id))
+  }
+
+  switched = @switched_off(day)
+  switched + @failed(:station, day).filter(id => not switched.has(id))
+}
+
+// All that a day's counts and their explanations depend on. Most days have the same as the one
+// before, and needn't be traced again.
+pub data Conditions { off: List<Text>, failed_stations: List<Text>, failed_sensors: List<Text> }
+
+pub fn Plan.conditions(self, day: Int) -> Conditions {
+  Conditions {
+    off: @stations_off(day),
+    failed_stations: @failed(:station, day),
+    failed_sensors: @failed(:sensor, day),
+  }
+}
+
 pub fn Plan.hops_on(self, day: Int) -> Map<Text, Int> {
   // Every claim about a day goes by this, so only this one would notice if it traced another day.
   claim every id, station in @network.stations {
-    is_off = any _, booking in @bookings {
+    is_booked = any _, booking in @bookings {
       booking.station_id == id and booking.keeps_off(day, @today)
     }
 
+    is_failed = any _, failure in @failures {
+      failure.equipment == Equipment { kind: :station, id } and failure.holds_on(day, @today)
+    }
+
     id == observatory
-      or result.has(id) == (not is_off and station.reaches.any(it => result.has(it)))
+      or result.has(id)
+        == (not is_booked and not is_failed and station.reaches.any(it => result.has(it)))
   }
 
   relays.trace_hops(@network, @stations_off(day))
 }
 
 pub fn Plan.is_safe_on(self, day: Int) -> Bool {
-  hops = @hops_on(day)
+  (hops, failed) = (@hops_on(day), @failed(:sensor, day))
   @network.volcanoes.all((id, volcano) => {
-    relays.connected_sensors(@network, hops, id) >= volcano.required
+    relays.connected_sensors(@network, hops, failed, id) >= volcano.required
   })
 }
 
@@ -76,7 +138,8 @@ pub fn Plan.is_safe_on(self, day: Int) -> Bool {
 pub fn Plan.is_safe_throughout(self, span: Span) -> Bool {
   claim result == every day in max(span.first, @today)..span.last + 1 {
     every id, volcano in @network.volcanoes {
-      relays.connected_sensors(@network, @hops_on(day), id) >= volcano.required
+      relays.connected_sensors(@network, @hops_on(day), @failed(:sensor, day), id)
+        >= volcano.required
     }
   }
 
@@ -84,8 +147,7 @@ pub fn Plan.is_safe_throughout(self, span: Span) -> Bool {
   for day in first..span.last + 1 {
     invariant every earlier in first..day { @is_safe_on(earlier) }
 
-    // Most days are like the one before, and needn't be traced again.
-    if day > first and @stations_off(day) == @stations_off(day - 1) { continue }
+    if day > first and @conditions(day) == @conditions(day - 1) { continue }
     if not @is_safe_on(day) { return false }
   }
 

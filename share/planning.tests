@@ -4,6 +4,10 @@ pub fn booking(station_id: Str, first: Day, last: Day) -> Booking {
   Booking { station_id, technician_id: "tor", work: "Batteries", span: Span { first, last } }
 }
 
+pub fn failure(kind: Kind, id: Str, reported_on: Day) -> Failure {
+  Failure { equipment: Equipment { kind, id }, reporter_id: "una", note: "Iced up", reported_on }
+}
+
 // Each booking's id is its station's. Day 0 is 1 January.
 pub fn plan_on(today: Day, bookings: List<Booking>) -> Plan {
   Plan { network: small_network(), bookings: Map.of(bookings, it => (it.station_id, it)), today }
@@ -26,6 +30,23 @@ test "a restored station is on at once, and past days still show when it was off
   expect days_off(plan_on(8, [late])) == [3, 4, 5, 6, 7]
   expect days_off(plan_on(4, [Booking { ..late, status: :restored(3) }])) == [3]
   expect days_off(plan_on(each(0, 9), [Booking { ..late, status: :canceled }])).is_empty()
+}
+
+test "a failed station is off until it's repaired, and past days still show that" {
+  var plan = plan_on(5, [])
+  plan.failures["1"] = failure(:station, "east", 3)
+  expect days_off(plan) == [3, 4, 5, 6, 7, 8, 9] and plan.stations_off(2_000_000) == ["east"]
+  plan.failures["1"].closed_on = 5
+  expect days_off(plan) == [3, 4]
+  plan.today = 6
+  expect days_off(plan) == [3, 4, 5]
+}
+
+test "a station that's failed and switched off is off once, and its failure is no clash" {
+  var plan = plan_on(0, [booking("east", 3, 5)])
+  plan.failures["1"] = failure(:station, "east", 0)
+  expect plan.stations_off(3) == ["east"] and plan.switched_off(6).is_empty()
+  expect plan.clash("new", booking("east", 6, 7)) is none
 }
 
 test "two bookings that are safe separately are unsafe if they share even one day" {

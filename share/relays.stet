@@ -67,16 +67,22 @@ pub fn route(listed: Network, hops: Map<Text, Int>, id: Str) -> List<Text> {
   chain
 }
 
-// Goes through the sensors and not the chains, so none can be counted twice.
-pub fn connected_sensors(listed: Network, hops: Map<Text, Int>, volcano_id: Str) -> Int {
-  spec watching = listed.sensors.values().filter(sensor => sensor.volcano_ids.has(volcano_id))
-  claim result == watching.count(sensor => hops.has(sensor.station_id))
+// Goes through the sensors and not the chains, so none can be counted twice. `failed` has the ids
+// of those that have failed themselves.
+pub fn connected_sensors(
+  listed: Network,
+  hops: Map<Text, Int>,
+  failed: [Text],
+  volcano_id: Str,
+) -> Int {
+  spec watching = listed.sensors.filter((_, sensor) => sensor.volcano_ids.has(volcano_id))
+  claim result == watching.count((id, sensor) => hops.has(sensor.station_id) and not failed.has(id))
 
   // No number of chains makes a volcano seem to have more sensors than it has.
   claim result <= watching.size
 
-  listed.sensors.count((_, sensor) => {
-    sensor.volcano_ids.has(volcano_id) and hops.has(sensor.station_id)
+  listed.sensors.count((id, sensor) => {
+    sensor.volcano_ids.has(volcano_id) and hops.has(sensor.station_id) and not failed.has(id)
   })
 }
 

@@ -1,7 +1,7 @@
 import ./network { small_network, station }
 
 fn katla_with(off: List<Text>) -> Int {
-  connected_sensors(small_network(), trace_hops(small_network(), off), "katla")
+  connected_sensors(small_network(), trace_hops(small_network(), off), [], "katla")
 }
 
 test "a sensor counts once however many chains it has, and until the last is broken" {
@@ -16,8 +16,10 @@ test "a sensor counts once for each volcano that it watches, even one that's lis
   var listed = small_network()
   listed.sensors["h1"].volcano_ids = ["hekla", "katla", "katla"]
   hops = trace_hops(listed, [])
-  expect connected_sensors(listed, hops, "katla") == 4
-  expect connected_sensors(listed, hops, "hekla") == 1
+  expect connected_sensors(listed, hops, [], "katla") == 4
+  expect connected_sensors(listed, hops, [], "hekla") == 1
+  expect connected_sensors(listed, hops, ["h1"], "katla") == 3
+  expect connected_sensors(listed, hops, ["h1"], "hekla") == 0
 }
 
 test "links work one way, and stations that only reach each other aren't connected" {

@@ -46,7 +46,8 @@ pub fn Proposal.objection(self) -> Text? {
   if @calendar_objection() is some(reason) { return reason }
   if only_gives_up_days(@saved, @wanted) or @plan.is_safe_throughout(@wanted.span) { return none }
   shortage = copy coverage.shortages(@plan, @wanted.span)[0]
-  is_cause = shortage.blockers.has(@wanted.station_id)
+  is_failed = @plan.failed(:station, shortage.span.first).has(@wanted.station_id)
+  is_cause = shortage.blockers.has(@wanted.station_id) and not is_failed
   "{if is_cause { "With" } else { "With or without" }} this downtime, {shortage.text(@plan.today)}"
 }
 

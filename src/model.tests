@@ -117,7 +117,7 @@ fn compare(crew: Team, model: Model) {
     silent = coverage.silent_sensors(plan, march(day).day_number())
     var expected = model.silent(day)
     if model.is_off("farm", day) { expected.push("H1") }
-    expect silent.map(it => Text(it.name)) == expected
+    expect silent.map((_, it) => Text(it.name)) == expected
   }
 }
 

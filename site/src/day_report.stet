@@ -30,8 +30,9 @@ pub view DayReport(plan: Plan, day: Int) {
     <p class="muted">"Every sensor reaches the observatory."</p>
   } else {
     <ul class="silent">
-      for i, sensor in @silent key i {
-        blocking = coverage.blockers(plan, day, [sensor]).map(id => plan.network.station_name(id))
+      for id, sensor in @silent key id {
+        blocking = coverage.blockers(plan, day, Map.of([id], it => (it, sensor)))
+          .map(it => plan.network.station_name(it))
         <li>
           <span>
             <strong>{sensor.name}</strong>
