@@ -2,13 +2,16 @@ import calls { Edit, Seen }
 import server/access_test { Customer }
 import server/scenarios { TestClient, anonymous }
 import server/two_worlds
-import ../share/network { Station, Volcano }
+import ../share/breakdown { Equipment }
+import ../share/network { Sensor, Station, Volcano }
 import ../share/requests { Dates }
 import ./account { joined, signed_in }
 import ./bookings { Request }
+import ./failures { Report }
 import ./main { play }
 import ./people { invited }
 import ./team { march }
+import ./sensors
 import ./stations
 import ./schedule
 import ./sample
@@ -25,6 +28,7 @@ test "each route refuses those who may not use it" with scenarios {
     :shared("/_calls/schedule/*"),
     :shared("/_calls/logbook/newest"),
     :shared("/_calls/bookings/book"),
+    :shared("/_calls/failures/*"),
   ])
 }
 
@@ -41,6 +45,12 @@ test "only staff can tell what a member's email address is" with scenarios {
       () => admin.post_call(Server.people.invite("Ann", "amy@example.com", :technician)),
     )
     work_on_a_station(admin, bo, "bo")
+    for id, station in bo.send(Server.schedule.plan()).network.stations {
+      removing = Server.stations.remove(id, Seen.of(station))
+      expect bo.send(removing) fails e and e.kind is :forbidden
+      expect anonymous().send(removing) fails e and e.kind is :signed_out
+    }
+
     expect bo.send(Server.sample.load()) fails e and e.kind is :forbidden
     expect anonymous().send(Server.sample.load()) fails e and e.kind is :signed_out
   })
@@ -71,14 +81,14 @@ fn set_up_users(name: Str) -> Customer {
     staff: [copy admin, copy clerk],  // They may see every user's data.
     staff_only: only_for_scientists,
     refused: [
-      (signed_out, "/_calls/account/me /_calls/schedule/* /_calls/bookings/*"),
+      (signed_out, "/_calls/account/me /_calls/schedule/* /_calls/bookings/* /_calls/failures/*"),
       (clerk, only_for_admins),
     ],
     leavers: [(leaver, admin.new_call(Server.people.set_disabled(leaver_id, true)))],
   }
 }
 
-// Sends each call about bookings, since the tests above can't make those up.
+// Sends each call about bookings and failures, since the tests above can't make those up.
 fn work_on_a_station(admin: TestClient, technician: TestClient, name: Str) {
   station_id =
     admin.send(Server.stations.add(Station { name: "Mast of {name}", north: 64.0, west: 19.0 }))
@@ -94,6 +104,13 @@ fn work_on_a_station(admin: TestClient, technician: TestClient, name: Str) {
   technician.send(Server.bookings.cancel(ids[1], Seen.of(saved[ids[1]])))
   reworded = Request { ..asked[2], work: "More work by {name}" }
   _ = technician.send(Server.bookings.change(ids[2], Edit.of(asked[2], reworded)))
+  sensor_id = admin.send(Server.sensors.add(Sensor { name: "Gauge of {name}", station_id }))
+  reports = [
+    Equipment { kind: :station, id: station_id },
+    Equipment { kind: :sensor, id: sensor_id },
+  ].map(equipment => Report { equipment, note: "Seen by {name}" })
+  failure_ids = reports.map(report => technician.send(Server.failures.report(report)))
+  technician.send(Server.failures.report_repaired(failure_ids[0]))
 }
 
 // The access test makes up volcanoes that have no sensors, which would rightly stop every booking.

@@ -4,6 +4,7 @@ import server/http
 import ./account
 import ./account_mail
 import ./bookings
+import ./failures
 import ./logbook
 import ./people
 import ./reset
@@ -25,6 +26,7 @@ pub fn config() -> http.Config {
 pub fn add(edit router: backend.Router) {
   account.add_routes(edit router)
   bookings.add_routes(edit router)
+  failures.add_routes(edit router)
   logbook.add_routes(edit router)
   people.add_routes(edit router)
   reset.add_routes(edit router)

@@ -1,7 +1,10 @@
 // The duty scientist's list of sensors.
 import calls { Edit, Seen }
 import server/backend { Staff, Tx }
+import ../share/breakdown { Equipment }
+import ../share/days { day_at }
 import ../share/network { Sensor }
+import ./failures
 import ./logbook
 import ./names
 import ./state { State }
@@ -33,7 +36,8 @@ export mutation remove(_: Staff, edit db: State, edit tx: Tx, id: Text, seen: Se
   sensor = find(db, id)
   seen.check_unchanged(sensor)
   db.sensors.remove(id)
-  logbook.record(edit db, edit tx, "removed the sensor {sensor.name}")
+  closing = failures.close_on_removal(edit db, Equipment { kind: :sensor, id }, day_at(tx.now))
+  logbook.record(edit db, edit tx, "removed the sensor {sensor.name}{closing}")
 }
 
 fn find(db: State, id: Str) -> Sensor {

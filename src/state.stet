@@ -3,6 +3,7 @@
 import server/members
 import server/saved_state
 import server/store
+import ../share/breakdown { Equipment, Failure }
 import ../share/days { Day, day_at }
 import ../share/downtime { Booking }
 import ../share/network { Network, Sensor, Station, Volcano, observatory }
@@ -26,6 +27,16 @@ pub BookingIndexes is store.Indexes<Text, Booking> {
   }
 }
 
+// `until` is the last day on which a failure may hold.
+pub data FailureIndexes { open: store.Index<Text>, until: store.Index<Int> }
+
+pub FailureIndexes is store.Indexes<Text, Failure> {
+  fn add_keys(edit self, id: Text, failure: Failure) {
+    if failure.is_open() { @open.add(id) }
+    @until.add(if failure.closed_on is some(day) { day } else { Int.max_value() })
+  }
+}
+
 // Everyone who is signed in may see all of these rows, so none is private.
 pub type State {
   // By user id. Show these to others, and not email addresses.
@@ -36,6 +47,7 @@ pub type State {
   pub stations: store.Table<Text, Station> = store.Table(),
   pub sensors: store.Table<Text, Sensor> = store.Table(),
   pub bookings: store.Table<Text, Booking, store.InMemory, BookingIndexes> = store.Table(),
+  pub failures: store.Table<Text, Failure, store.InMemory, FailureIndexes> = store.Table(),
   pub log: store.Table<Text, LogEntry> = store.Table(),
 }
 
@@ -58,12 +70,37 @@ pub spec fn State.has_network(self, listed: Network) -> Bool {
   }
 }
 
+pub fn State.lists(self, equipment: Equipment) -> Bool {
+  match equipment.kind {
+    :station => @stations.has(equipment.id)
+    :sensor => @sensors.has(equipment.id)
+  }
+}
+
+pub fn State.open_failures(self) -> Map<Text, Failure> { @failures.all_by(it => it.open).to_map() }
+
+pub fn State.failures_since(self, day: Int) -> Map<Text, Failure> {
+  claim @has_failures(result, day)
+
+  @failures.all_by(it => it.until).from(day).to_map()
+}
+
+// Whether `found` has each failure that wasn't closed before `day`, and none that isn't saved.
+pub spec fn State.has_failures(self, found: Map<Text, Failure>, day: Int) -> Bool {
+  (every id, failure in found { @failures.row(id) == failure }) and every id: Text {
+    if @failures.row(id) is some(failure) and not (failure.closed_on is some(last) and last < day) {
+      found.get(id) == failure
+    }
+  }
+}
+
 pub fn State.open_bookings(self) -> Map<Text, Booking> { @bookings.all_by(it => it.open).to_map() }
 
 pub fn State.plan(self, today: Day) -> Plan {
   // The rules and the mutations both call this, so only these claims would notice a missing row.
   claim result.today == today
   claim @has_network(result.network)
+  claim @has_failures(result.failures, today)
   claim every id: Text {
     if @bookings.row(id) is some(booking) and booking.status is :open {
       result.bookings.get(id) == booking
@@ -72,7 +109,7 @@ pub fn State.plan(self, today: Day) -> Plan {
 
   claim every id, booking in result.bookings { @bookings.row(id) == booking }
 
-  Plan { network: @network(), bookings: @open_bookings(), today }
+  Plan { network: @network(), bookings: @open_bookings(), failures: @failures_since(today), today }
 }
 
 pub const database = saved_state.Database<State>.new()
@@ -97,7 +134,7 @@ pub State is saved_state.Stored {
   // nothing is saved. state.tests breaks each on purpose.
   fn rules(before: State, after: State, edit tx: saved_state.Tx) {
     // A new table won't compile until it's listed here. Give it a rule, or write `name: _`.
-    State { names, volcanoes, stations, sensors, bookings, log } = after
+    State { names, volcanoes, stations, sensors, bookings, failures, log } = after
     (today, is_scientist) = (day_at(tx.now), tx.role >= Role.scientist.rank())
 
     only_own_name = names.all_changes(before.names, (member_id, _, _) => member_id == tx.user_id)
@@ -154,6 +191,33 @@ pub State is saved_state.Stored {
       tx.keeps_rule("a station that's off stays off until it's reported restored", in_order)
     proved require kept_off
 
+    failures_in_order = failures.all_changes(before.failures, (_, saved, changed) => {
+      is_next_step_of_failure(saved, changed, tx.user_id, today)
+    })
+
+    kept_failed =
+      tx.keeps_rule("a failure is only ever reported today, or closed today", failures_in_order)
+    proved require kept_failed
+
+    has_one_failure = failures.all_changes(before.failures, (id, _, changed) => {
+      failure = changed else return true
+      not failure.is_open()
+        or after.open_failures()
+          .all((other_id, other) => other_id == id or other.equipment != failure.equipment)
+    })
+
+    kept_one = tx.keeps_rule("a station or a sensor has one open failure at most", has_one_failure)
+    proved require kept_one
+
+    // So restoring ends no failure, repairing ends no booking, and an edit keeps its failure.
+    stands_alone = failures.all_changes(before.failures, (_, _, changed) => {
+      is_same_bookings
+        and (is_same_network or (changed is some(failure) and not after.lists(failure.equipment)))
+    })
+
+    kept_apart = tx.keeps_rule("only its own report or a removal changes a failure", stands_alone)
+    proved require kept_apart
+
     kept_log =
       tx.keeps_rule("the log is only ever added to", log.all_old_rows(before.log, _ => false))
     proved require kept_log
@@ -163,6 +227,8 @@ pub State is saved_state.Stored {
     checks.guard_rule("links and sensors name only what's listed", after.network().is_complete())
     has_stations = after.open_bookings().all((_, booking) => after.stations.has(booking.station_id))
     checks.guard_rule("an open booking's station is listed", has_stations)
+    has_equipment = after.open_failures().all((_, failure) => after.lists(failure.equipment))
+    checks.guard_rule("an open failure's station or sensor is listed", has_equipment)
   }
 }
 
@@ -178,4 +244,12 @@ fn is_next_step(saved: Booking?, changed: Booking?, user_id: Str, today: Day) ->
     :canceled => today < held.span.first
     :restored(day) => day == today and held.span.first <= today and next.span == held.span
   }
+}
+
+// A failure begins today and in its reporter's name. It's closed once, and is never removed.
+fn is_next_step_of_failure(saved: Failure?, changed: Failure?, user_id: Str, today: Day) -> Bool {
+  next = changed else return false
+  held =
+    saved else return next.is_open() and next.reporter_id == user_id and next.reported_on == today
+  held.is_open() and next == Failure { ..held, closed_on: today }
 }

@@ -2,7 +2,7 @@
 // would notice if a rule were weakened or removed.
 import ../share/downtime { Status }
 import ../share/network { small_network }
-import ../share/planning { booking }
+import ../share/planning { booking, failure }
 
 // Tor has booked East for days 3 to 5.
 fn sample_state() -> State {
@@ -117,6 +117,63 @@ test "a station that's off stays off until it's reported restored" {
 test "a finished booking never changes" {
   east = booking("east", 3, 5)
   expect not is_next_step(Booking { ..east, status: each(:canceled, :restored(3)) }, east, "tor", 3)
+}
+
+// Whether the rules let Sif make this edit on day 3, when K1 and West have been failed since day 0.
+fn is_allowed_after_failures(make_edit: fn(edit State)) -> Bool {
+  var before = sample_state()
+  before.failures.put("k1", failure(:sensor, "k1", 0))
+  before.failures.put("west", failure(:station, "west", 0))
+  var after = copy before
+  make_edit(edit after)
+  keeps_rules(before, after, "sif", Role.scientist.rank(), today: 3)
+}
+
+fn close(edit db: State, id: Str, day: Day) {
+  _ = db.failures.update(id, it => { it.closed_on = day })
+}
+
+test "a failure is only ever reported today, or closed today" {
+  expect is_allowed("una", today: 3, db => db.failures.put("new", failure(:sensor, "k1", 3)))
+  expect not is_allowed("tor", today: 3, db => db.failures.put("new", failure(:sensor, "k1", 3)))
+  expect not is_allowed(
+    "una",
+    today: 3,
+    db => db.failures.put("new", failure(:sensor, "k1", each(2, 4))),
+  )
+  expect is_allowed_after_failures(db => close(edit db, "k1", 3))
+  expect not is_allowed_after_failures(db => close(edit db, "k1", 2))
+  expect not is_allowed_after_failures(db => db.failures.remove("k1"))
+  expect not is_allowed_after_failures(db => db.failures.put("k1", failure(:sensor, "k2", 0)))
+}
+
+test "a station or a sensor has one open failure at most" {
+  for (id, is_kept) in [("k2", true), ("k1", false), ("gone", false)] {
+    new = Failure { ..failure(:sensor, id, 3), reporter_id: "sif" }
+    expect is_allowed_after_failures(db => db.failures.put("new", new)) == is_kept
+  }
+}
+
+test "only its own report or a removal changes a failure" {
+  expect not is_allowed_after_failures(db => db.sensors.remove("k1"))
+  for (id, is_kept) in [("k1", true), ("k2", false)] {
+    expect is_kept == is_allowed_after_failures(db => {
+      db.sensors.remove(id)
+      close(edit db, "k1", 3)
+    })
+  }
+
+  expect not is_allowed_after_failures(db => {
+    set_status(edit db, :restored(3))
+    close(edit db, "west", 3)
+  })
+}
+
+test "downtime isn't confirmed on the strength of something that has failed" {
+  for (station, is_kept) in [("west", true), ("east", false)] {
+    new = Booking { ..booking(station, 8, 9), technician_id: "sif" }
+    expect is_allowed_after_failures(db => db.bookings.put("new", new)) == is_kept
+  }
 }
 
 test "the log is only ever added to" {

@@ -1,7 +1,10 @@
 // The duty scientist's list of radio stations, and which others each can reach.
 import calls { Edit, Seen }
 import server/backend { Staff, Tx }
+import ../share/breakdown { Equipment }
+import ../share/days { day_at }
 import ../share/network { Station, observatory, observatory_name }
+import ./failures
 import ./logbook
 import ./names
 import ./state { State }
@@ -45,7 +48,8 @@ export mutation remove(_: Staff, edit db: State, edit tx: Tx, id: Text, seen: Se
   }
 
   db.stations.remove(id)
-  logbook.record(edit db, edit tx, "removed the station {station.name}")
+  closing = failures.close_on_removal(edit db, Equipment { kind: :station, id }, day_at(tx.now))
+  logbook.record(edit db, edit tx, "removed the station {station.name}{closing}")
 }
 
 fn find(db: State, id: Str) -> Station {

@@ -2,6 +2,7 @@
 import calls { Edit, ExportCall, Seen }
 import time
 import server/scenarios { TestClient }
+import ../share/breakdown { Equipment, Kind }
 import ../share/downtime { Booking }
 import ../share/network {
   Network, Requirement, Sensor, Station, Volcano, observatory, small_network,
@@ -9,6 +10,8 @@ import ../share/network {
 import ../share/planning { Plan }
 import ../share/requests { Dates }
 import ./bookings { Request }
+import ./failures { Report }
+import ./logbook
 import ./people { invited }
 import ./schedule
 import ./sensors
@@ -54,6 +57,20 @@ pub fn Team.moving(self, id: Str, first: Int, last: Int) -> ExportCall<Request> 
   saved = Request { station_id, dates: Dates.of(span), work }
   dates = Dates { first: march(first), last: march(last) }
   Server.bookings.change(id, Edit.of(saved, Request { ..saved, dates }))
+}
+
+pub fn Team.failing(self, kind: Kind, id: Str) -> ExportCall<Text> {
+  Server.failures.report(Report { equipment: Equipment { kind, id: @ids[id] }, note: "Iced up" })
+}
+
+pub fn Team.open_failures(self) -> List<Text> {
+  plan = @plan()
+  plan.failures.values().filter(it => it.is_open()).map(it => plan.network.name_of(it.equipment))
+}
+
+// The newest entries come first.
+pub fn Team.log(self) -> List<Text> {
+  @una.send(Server.logbook.newest(none)).lines.map(line => "{line.person} {line.deed}")
 }
 
 pub fn Team.plan(self) -> Plan { @sif.send(Server.schedule.plan()) }
