@@ -39,6 +39,8 @@ pub fn day_text(day: Day) -> Text {
   "{date.day} {time.month_names[date.month - 1].first_bytes(3)}"
 }
 
+pub fn day_text_with_year(day: Day) -> Text { "{day_text(day)} {date_of(day).year}" }
+
 // Says no more than it has to, as in "3–5 Mar". It has the year unless it ends in today's.
 pub fn Span.text(self, today: Day) -> Text {
   if date_of(@last).year == date_of(today).year { @text_without_year() } else { @text_with_year() }

@@ -3,6 +3,7 @@
 import calls
 import server/backend { User }
 import server/store
+import ../share/breakdown { Failure }
 import ../share/days { Day }
 import ../share/downtime { Booking, Stage }
 import ../share/planning { Plan }
@@ -60,6 +61,8 @@ pub fn bookings_to_read(db: State, _user: User) -> List<(Text, Booking)> {
 pub fn booking_to_read(db: State, _user: User, id: Str) -> Booking {
   db.bookings.get(id) else fail calls.not_found("There's no such booking.")
 }
+
+pub fn open_failures(db: State, _user: User) -> Map<Text, Failure> { db.open_failures() }
 
 pub fn log(db: State, _user: User) -> store.Iter<Text, LogEntry> {
   from db

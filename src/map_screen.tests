@@ -122,7 +122,7 @@ test "in a small window, a station can be tapped or clicked and no screen is too
     tab.pointer_down()
     tab.pointer_up()
     expect tab.texts(css(".station-card h2")) == ["Svartárkot"]
-    for address in ["/", "/calendar", "/book", "/bookings", "/network", "/log"] {
+    for address in ["/", "/calendar", "/book", "/bookings", "/failures", "/network", "/log"] {
       tab.visit(address)
       expect not tab.overflows_horizontally(css("html"))
     }

@@ -1,6 +1,7 @@
 // What the page draws its maps and calendars from.
 import time
 import server/backend { Now, User }
+import ../share/breakdown { Failure }
 import ../share/days { day_at }
 import ../share/downtime { Booking }
 import ../share/planning { Plan }
@@ -50,4 +51,14 @@ export query one_booking(user: User, db: State, now: Now, id: Text) -> BookingDe
     ),
     change_refusal: access.booking_refusal(user, booking, :change, day_at(now)),
   }
+}
+
+pub data ListedFailure { key id: Text, failure: Failure, reporter: Text }
+
+export query open_failures(user: User, db: State) -> List<ListedFailure> {
+  access.open_failures(db, user).map((id, failure) => ListedFailure {
+    id,
+    failure,
+    reporter: account.name_of(db, failure.reporter_id),
+  })
 }

@@ -8,6 +8,7 @@ import ./bookings/detail_screen
 import ./bookings/list_screen
 import ./bookings/request_screens
 import ./calendar_screen
+import ./failures/failures_screen
 import ./log_screen
 import ./map_screen
 import ./people_screen

@@ -26,6 +26,9 @@ pub view Shell(children: view()) in Layout {
         <a href="/bookings" aria-current={current("bookings")}>
           <Icon name={icons.wrench}/>"Bookings"
         </a>
+        <a href="/failures" aria-current={current("failures")}>
+          <Icon name={icons.triangle_alert}/>"Failures"
+        </a>
         <a href="/network" aria-current={current("network")}>
           <Icon name={icons.radio_tower}/>"Network"
         </a>

@@ -1,0 +1,64 @@
+// Failures, through the page.
+import test_tabs { BrowserTab, css, role }
+import server/scenarios { wait }
+import ./main { play }
+import ./team { Team, set_up }
+
+with scenarios, test_tabs
+
+fn listed(tab: BrowserTab) -> Text { tab.texts(css(".failures tbody :is(td, th)")).join("|") }
+
+fn fill_in(tab: BrowserTab, crew: Team, kind: Str, id: Str) {
+  tab.click("Report a failure")
+  tab.type(role(:field, "What has failed"), kind)
+  tab.type("Which one", crew.ids[id])
+  tab.type("What's wrong", "No signal")
+}
+
+test "one technician reports a failure, and another sees who, when and why, and closes it" {
+  play(() => {
+    crew = set_up()
+    tab = crew.una.open_tab("/")
+    tab.click("Failures")
+    expect tab.is_visible("Nothing has failed.")
+    fill_in(tab, crew, "sensor", "k1")
+    tab.click("Save")
+    tab.close()
+    wait(24h)
+    _ = crew.sif.send(crew.failing(:station, "east"))
+    other = crew.tor.open_tab("/failures")
+    east = "East|Station|2 Mar 2027|sif|Iced up|Report repaired"
+    expect listed(other) == "K1|Sensor|1 Mar 2027|una|No signal|Report repaired|{east}"
+    other.click("Report K1 repaired")
+    other.click("Yes, it works")
+    expect listed(other) == east
+  })
+}
+
+test "the slower of two people who report the same failure is told, and keeps their note" {
+  play(() => {
+    crew = set_up()
+    tab = crew.una.open_tab("/failures")
+    fill_in(tab, crew, "station", "east")
+    _ = crew.tor.send(crew.failing(:station, "east"))
+    wait(3s)
+    tab.click("Save")
+    expect tab.is_visible("East has already been reported failed.")
+    expect tab.value("What's wrong") == "No signal" and crew.open_failures() == ["East"]
+  })
+}
+
+test "a report needs a note, and another choice once its kind is changed" {
+  play(() => {
+    crew = set_up()
+    tab = crew.una.open_tab("/failures")
+    fill_in(tab, crew, "station", "east")
+    tab.type("What's wrong", " ")
+    tab.click("Save")
+    expect tab.is_visible("Say what's wrong.")
+    tab.type("What's wrong", "No signal")
+    tab.type(role(:field, "What has failed"), "sensor")
+    tab.click("Save")
+    expect tab.value("Which one") == "" and crew.open_failures().is_empty()
+  })
+}
