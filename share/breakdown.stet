@@ -1,6 +1,6 @@
 // A station or a sensor that has failed by itself, and the days on which that holds.
 import json { Json }
-import ./days { Day }
+import ./days { Day, Span }
 
 pub table Kind | label: Str {
   station      | "Station"
@@ -37,4 +37,13 @@ pub fn Failure.holds_on(self, day: Int, today: Day) -> Bool {
   if day < @reported_on { return false }
   last = @closed_on else return true
   day <= last and day < today
+}
+
+// As in "since 1 Mar", or "on 1–4 Mar" once it's closed.
+pub fn Failure.days_text(self, today: Day) -> Text {
+  if @closed_on is some(last) and @reported_on <= last {
+    "on {Span { first: @reported_on, last }.text(today)}"
+  } else {
+    "since {Span { first: @reported_on, last: @reported_on }.text(today)}"
+  }
 }

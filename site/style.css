@@ -7,6 +7,7 @@
   --safe: light-dark(#17704f, #5fd0a2);
   --tight: light-dark(#945a00, #f0b650);
   --short: light-dark(#bf2c1c, #ff8575);
+  --failed: light-dark(#7b2fb0, #cf9bf5);
 }
 
 .sign-in { width: 100%; max-width: 24rem; margin-inline: auto }

@@ -62,3 +62,38 @@ test "a report needs a note, and another choice once its kind is changed" {
     expect tab.value("Which one") == "" and crew.open_failures().is_empty()
   })
 }
+
+test "the map tells failed from switched off, and says why each sensor is silent" {
+  play(() => {
+    crew = set_up()
+    _ = crew.tor.send(crew.request("east", 2, 2))
+    _ = (crew.una.send(crew.failing(:station, "west")), crew.una.send(crew.failing(:sensor, "k1")))
+    tab = crew.una.open_tab("/")
+    expect tab.texts(css(".strip .state"))[..3] == ["2 failed", "Short", "2 failed"]
+    expect tab.is_visible("West: Failed") and tab.texts(css(".figure"))[0] == "2 of 3, needs 2"
+    expect tab.texts(css("ul.failed span")) == ["West since 1 Mar", "K1 since 1 Mar"]
+    tab.press_in("Summit: Connected, 1 sensor failed", "enter")
+    expect tab.is_visible("Sensors: K1 (failed), K2")
+    tab.click("2 Mar: Short")
+    expect tab.is_visible("West: Failed") and tab.is_visible("East: Switched off")
+    expect tab.texts(css(".silent small"))
+      == ["Katla · It has failed", "Katla · East is off · West has failed", "Katla · East is off"]
+
+    tab.click(css(".attention a"))
+    expect tab.texts(css(".shortages li")) == [
+      "Katla has 0 sensors connected on 2 Mar, and needs 2. Off then: East. Failed: West and K1.",
+    ]
+  })
+}
+
+test "a station that's both failed and switched off says so, and so does its booking" {
+  play(() => {
+    crew = set_up()
+    _ = (crew.una.send(crew.failing(:station, "east")), crew.tor.send(crew.request("east", 1, 1)))
+    tab = crew.tor.open_tab("/?station={crew.ids["east"]}")
+    expect tab.is_visible("East: Failed") and tab.is_visible("1 Mar: 1 off, 1 failed")
+    expect tab.texts(css(".route")) == ["Failed and switched off on this day."]
+    tab.click("East, 1 Mar Switched off")
+    expect tab.screen().contains("East has failed, and stays off until it's")
+  })
+}

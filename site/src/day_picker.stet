@@ -38,12 +38,13 @@ pub view DayStrip(plan: Plan, day: Day, on.pick: Day) {
 
   <div class="strip">
     for other in days.run_from(@first, strip_days) {
-      (off, is_safe) = (plan.stations_off(other).size, plan.is_safe_on(other))
-      state = if not is_safe { "Short" } else if off > 0 { "{off} off" } else { "All on" }
+      (off, is_safe) = (plan.switched_off(other).size, plan.is_safe_on(other))
+      failed = plan.failed(:station, other).size + plan.failed(:sensor, other).size
+      state = if is_safe { summary(off, failed) } else { "Short" }
       <button
         class="plain"
         class.short={not is_safe}
-        class.busy={off > 0}
+        class.busy={off + failed > 0}
         aria-label="{days.day_text(other)}: {state}"
         aria-pressed={other == day}
         on.click={on.pick(other)}
@@ -56,4 +57,13 @@ pub view DayStrip(plan: Plan, day: Day, on.pick: Day) {
       </button>
     }
   </div>
+}
+
+fn summary(off: Int, failed: Int) -> Text {
+  match (off, failed) {
+    (0, 0) => "All on"
+    (_, 0) => "{off} off"
+    (0, _) => "{failed} failed"
+    else => "{off} off, {failed} failed"
+  }
 }

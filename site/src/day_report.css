@@ -13,3 +13,5 @@ li { display: grid; margin: 0 }
 .bars .needed::after { content: ""; position: absolute; inset: -3px -3px -3px auto; width: 2px; background: var(--foreground) }
 
 .silent strong { color: var(--short) }
+.failed strong { color: var(--failed) }
+.failed small { overflow-wrap: anywhere }

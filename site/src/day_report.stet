@@ -1,6 +1,7 @@
 // What goes beside a map: each volcano's count, and the sensors that are silent.
 import locale
 import /share/coverage { Coverage, Flags }
+import /share/network { Sensor }
 import /share/planning { Plan }
 import ./bookings/standing { BookingLink }
 
@@ -31,15 +32,13 @@ pub view DayReport(plan: Plan, day: Int) {
   } else {
     <ul class="silent">
       for id, sensor in @silent key id {
-        blocking = coverage.blockers(plan, day, Map.of([id], it => (it, sensor)))
-          .map(it => plan.network.station_name(it))
         <li>
           <span>
             <strong>{sensor.name}</strong>
             " {sensor.instrument.label} at {plan.network.station_name(sensor.station_id)}"
           </span>
           <small class="muted">
-            {(plan.network.watched_by(sensor) + [cause(blocking)]).join(" · ")}
+            {(plan.network.watched_by(sensor) + causes(plan, day, id, sensor)).join(" · ")}
           </small>
         </li>
       }
@@ -61,12 +60,39 @@ pub view SwitchedOff(flags: Flags, day: Int) {
   }
 }
 
-fn cause(blocking: [Text]) -> Text {
-  match blocking {
-    [] => "No route is listed"
-    [one] => "{one} is off"
-    else => "{locale.list(blocking)} are off"
+pub view Failed(plan: Plan, day: Int) {
+  live holding = plan.failures.filter((_, failure) => failure.holds_on(day, plan.today))
+
+  if not @holding.is_empty() {
+    <h2>"Failed"</h2>
+    <ul class="failed">
+      for id, failure in @holding key id {
+        <li>
+          <span>
+            <strong>{plan.network.name_of(failure.equipment)}</strong>
+            " {failure.days_text(plan.today)}"
+          </span>
+          <small class="muted">{failure.note}</small>
+        </li>
+      }
+    </ul>
   }
+}
+
+// Why a sensor is silent.
+fn causes(plan: Plan, day: Int, id: Text, sensor: Sensor) -> List<Text> {
+  if plan.failed(:sensor, day).has(id) { return ["It has failed"] }
+  blocking = coverage.blockers(plan, day, Map.of([id], it => (it, sensor)))
+  if blocking.is_empty() { return ["No route is listed"] }
+  failed = plan.failed(:station, day)
+  said_of(plan, blocking.filter(it => not failed.has(it)), "is off", "are off")
+    + said_of(plan, blocking.filter(it => failed.has(it)), "has failed", "have failed")
+}
+
+fn said_of(plan: Plan, station_ids: [Text], one: Str, several: Str) -> List<Text> {
+  names = station_ids.map(id => plan.network.station_name(id))
+  if names.is_empty() { return [] }
+  ["{locale.list(names)} {if names.size == 1 { one } else { several }}"]
 }
 
 // There's a bar for each sensor, and a mark after the last that's needed.

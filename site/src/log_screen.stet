@@ -11,7 +11,8 @@ view LogScreen(before: Text? = none) at "/log" in Shell {
   <title>"Log"</title>
   <main class="flow">
     <hgroup>
-      <h1>"Log"</h1><p>"Every change to the network, the bookings and the failures, in Icelandic time."</p>
+      <h1>"Log"</h1>
+      <p>"Every change to the network, the bookings and the failures, in Icelandic time."</p>
     </hgroup>
     if @page.lines.is_empty() { <p class="empty">"Nothing has happened yet."</p> }
     <ul class="list">

@@ -9,7 +9,7 @@ import /src/sample
 import /src/schedule
 import ./bookings/standing { Attention }
 import ./day_picker { DayPicker, DayStrip }
-import ./day_report { DayReport, Headline, SwitchedOff }
+import ./day_report { DayReport, Failed, Headline, SwitchedOff }
 import ./map/network_map { NetworkMap }
 import ./shell { Shell }
 import ./station_card { StationCard }
@@ -68,6 +68,7 @@ view DayView(plan: Plan, flags: Flags, day: Day, edit selected: Text) {
       }
       <Headline plan={@shown} day={day}/>
       <SwitchedOff flags={flags} day={day}/>
+      <Failed plan={plan} day={day}/>
       <DayReport plan={@shown} day={day}/>
       if not @is_listed {
         <small class="muted">

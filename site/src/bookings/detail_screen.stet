@@ -31,6 +31,12 @@ view BookingScreen(id: Text) at "/bookings/{id}" in Shell {
       <Actions id={id} station={@station} detail={@detail}/>
     </header>
     <Explanation plan={@plan} booking={@booking} standing={@standing}/>
+    if @plan.failed(:station, @plan.today).has(@booking.station_id) {
+      <p>
+        "{@station} has failed, and stays off until it's "
+        <a href="/failures">"reported repaired"</a>". Restoring it doesn't end that."
+      </p>
+    }
     if @booking.status is :open {
       day = impact.day_to_show(@plan, @booking.span)
       <h2>"The network on {days.long_text(day)}"</h2>

@@ -1,5 +1,6 @@
 // What a run of days looks like for the volcanoes.
 import locale
+import /share/breakdown { Equipment }
 import /share/coverage { Shortage }
 import /share/days { Day, Span }
 import /share/planning { Plan }
@@ -12,14 +13,15 @@ pub fn day_to_show(plan: Plan, span: Span) -> Day {
 pub view ShortageList(plan: Plan, shortages: List<Shortage>) {
   <ul class="shortages">
     for i, shortage in shortages key i {
-      names = shortage.blockers.map(id => plan.network.station_name(id))
+      failed = shortage.failed.map(it => plan.network.name_of(it))
+      off = shortage.blockers
+        .filter(id => not shortage.failed.has(Equipment { kind: :station, id }))
+        .map(id => plan.network.station_name(id))
       <li>
         {shortage.text(plan.today)}
-        if names.is_empty() {
-          " It's short even with every station on."
-        } else {
-          " Off then: {locale.list(names)}."
-        }
+        if shortage.blockers.is_empty() { " It's short even with every station on." }
+        if not off.is_empty() { " Off then: {locale.list(off)}." }
+        if not failed.is_empty() { " Failed: {locale.list(failed)}." }
       </li>
     }
   </ul>

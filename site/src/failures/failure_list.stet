@@ -54,12 +54,15 @@ pub view FailureList(plan: Plan, listed: List<ListedFailure>) {
     </data_table.Table>
     <data_table.Footer table={@table}/>
   </section>
-  if @is_reporting { <NewFailure plan={plan} on.close={@is_reporting = false}/> }
+  if @is_reporting {
+    <NewFailure plan={plan} on.close={@is_reporting = false}/>
+  }
 }
 
 view RepairButton(id: Text, name: Text) {
   fn report() {
-    why = "It will count as working at once, and downtime will be confirmed on the strength of this."
+    why =
+      "It will count as working at once, and downtime will be confirmed on the strength of this."
     if await dialog.confirm("Is {name} repaired?", detail: why, accept: "Yes, it works") {
       await Server.failures.report_repaired(id)
     }

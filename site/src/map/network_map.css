@@ -23,13 +23,16 @@
 .observatory .shape { fill: var(--foreground) }
 .volcano :is(.shape, .name) { fill: var(--rock) }
 :is(.off, .short_volcano) .shape { fill: var(--short) }
+.failed .shape, .failed-sensor { fill: var(--failed) }
+.failed-sensor { stroke: var(--land); stroke-width: 1.5 }
 .cut_off .shape { fill: var(--land); stroke: var(--short); stroke-width: 2.2 }
 
 text { text-anchor: middle; dominant-baseline: central; user-select: none }
 .sensors { pointer-events: none; font-size: 11px; font-weight: 700; fill: var(--land) }
 .name { font-size: 12px; fill: var(--foreground); stroke: var(--land); stroke-width: 3; stroke-linejoin: round; paint-order: stroke }
-:is(.volcano, .short_volcano, .observatory, .off) .name { font-weight: 700 }
+:is(.volcano, .short_volcano, .observatory, .off, .failed) .name { font-weight: 700 }
 :is(.off, .cut_off, .short_volcano) text { fill: var(--short) }
+.failed text { fill: var(--failed) }
 
 figcaption { display: flex; flex-wrap: wrap; gap: .25rem 1rem; margin-top: .5rem; font-size: .8rem; color: var(--muted-foreground) }
 figcaption span { display: flex; align-items: center; gap: .25rem }

@@ -87,12 +87,13 @@ view Place(marker: Marker, offset: Point?, is_selected: Bool, on.select) {
     class="place {marker.symbol.name}"
     role={if @is_station { "button" } else { "img" }}
     tabindex={if @is_station { 0 }}
-    aria-label="{marker.name}: {marker.symbol.label}"
+    aria-label={marker.label()}
     on.click={if @is_station { on.select() }}
     on.keydown.enter={on.select()}
   >
     if is_selected { <circle class="halo" r="15"/> }
     <Glyph symbol={marker.symbol} sensors={marker.sensors}/>
+    if marker.failed_sensors > 0 { <FailedSensor/> }
     if offset is some(at) {
       <text class="name" x={at.x} y={at.y}>{marker.name}</text>
     }
@@ -103,6 +104,10 @@ view Glyph(symbol: Symbol, sensors: Int = 0) {
   match symbol {
     :observatory => <path class="shape" d="M-9 9 V-2 L0 -11 L9 -2 V9 Z"/>
     :volcano | :short_volcano => <path class="shape" d="M-11 7 L-3 -9 H3 L11 7 Z"/>
+    :failed => {
+      <path class="shape" d="M0 -13 L13 0 L0 13 L-13 0 Z"/>
+      <path class="cross" d="M0 -6 V1 M0 5.5 V5.6"/>
+    }
     :off => {
       <circle class="shape" r="10"/>
       <path class="cross" d="M-4 -4 L4 4 M-4 4 L4 -4"/>
@@ -114,16 +119,27 @@ view Glyph(symbol: Symbol, sensors: Int = 0) {
   }
 }
 
+// Goes on a station's shoulder.
+view FailedSensor() {
+  <path class="failed-sensor" d="M8 -13 L14 -7 L8 -1 L2 -7 Z"/>
+}
+
 view Legend() {
   <figcaption>
-    for symbol in [Symbol.connected, Symbol.off, Symbol.cut_off, Symbol.volcano] {
+    for symbol in [Symbol.connected, Symbol.off, Symbol.failed, Symbol.cut_off, Symbol.volcano] {
       <span>
-        <svg viewBox="-12 -12 24 24" class={symbol.name} aria-hidden="true">
+        <svg viewBox="-13 -13 26 26" class={symbol.name} aria-hidden="true">
           <Glyph symbol={symbol}/>
         </svg>
         {symbol.label}
       </span>
     }
+    <span>
+      <svg viewBox="-13 -13 28 26" aria-hidden="true">
+        <Glyph symbol={:connected}/><FailedSensor/>
+      </svg>
+      "Has a failed sensor"
+    </span>
     <span>"A number is a station's sensors, and a dashed link carries nothing."</span>
   </figcaption>
 }

@@ -1,7 +1,7 @@
 // What the map shows on one day.
 import /share/coverage
 import /share/network { Network, observatory, observatory_name }
-import /share/planning { Plan }
+import /share/planning { Conditions, Plan }
 import /share/relays
 import ./geometry { Point, Projection }
 import ./iceland
@@ -9,6 +9,7 @@ import ./iceland
 // In the order in which their names get room. Where markers overlap, the highest layer shows, so a
 // volcano never hides a station, and one that's off isn't hidden by a neighbor that's on.
 pub table Symbol | label: Str                 | layer: Int {
+  failed         | "Failed"                   | 6
   off            | "Switched off"             | 5
   cut_off        | "Cut off"                  | 4
   short_volcano  | "Volcano short of sensors" | 2
@@ -17,9 +18,25 @@ pub table Symbol | label: Str                 | layer: Int {
   connected      | "Connected"                | 3
 }
 
-pub fn Symbol.is_station(self) -> Bool { self is :off | :cut_off | :connected }
+pub fn Symbol.is_station(self) -> Bool { self is :failed | :off | :cut_off | :connected }
 
-pub data Marker { key id: Text, name: Text, symbol: Symbol, at: Point, sensors: Int = 0 }
+pub data Marker {
+  key id: Text,
+  name: Text,
+  symbol: Symbol,
+  at: Point,
+  sensors: Int = 0,
+  failed_sensors: Int = 0,
+}
+
+pub fn Marker.label(self) -> Text {
+  var label = "{@name}: {@symbol.label}"
+  if @failed_sensors > 0 {
+    label += ", {@failed_sensors.with_noun("sensor", "sensors")} failed"
+  }
+
+  label
+}
 
 // A link is `traced` if it's on the selected station's way to the observatory.
 pub type Traffic = dead | working | traced
@@ -42,13 +59,25 @@ fn place_of(listed: Network, id: Str) -> (F64, F64) {
 }
 
 pub fn markers(plan: Plan, day: Int, projection: Projection) -> List<Marker> {
-  (off, hops) = (plan.stations_off(day), plan.hops_on(day))
+  (Conditions { off, failed_stations, failed_sensors }, hops) =
+    (plan.conditions(day), plan.hops_on(day))
   var found = plan.network.stations.map((id, station) => Marker {
     id,
     name: station.name,
-    symbol: if off.has(id) { :off } else if hops.has(id) { :connected } else { :cut_off },
+    symbol: if failed_stations.has(id) {
+      :failed
+    } else if off.has(id) {
+      :off
+    } else if hops.has(id) {
+      :connected
+    } else {
+      :cut_off
+    },
     at: projection.at(place_of(plan.network, id)),
     sensors: plan.network.sensors.count((_, sensor) => sensor.station_id == id),
+    failed_sensors: plan.network.sensors.count(
+      (it, sensor) => sensor.station_id == id and failed_sensors.has(it)
+    ),
   })
 
   found.push(Marker {
