@@ -1,6 +1,7 @@
 // The calendar, through the page.
 import test_tabs { BrowserTab, css }
 import server/scenarios { wait }
+import ./failures
 import ./main { play }
 import ./team { set_up }
 
@@ -96,5 +97,26 @@ test "each step down from full cover has its own mark, and the key has all four"
     }
 
     expect tab.texts(css(".key"))[..4] == ["Full cover", "Some silent", "None to spare", "Too few"]
+  })
+}
+
+test "a failure has a lane of its own, from its report to its repair or the edge" {
+  play(() => {
+    crew = set_up()
+    _ = crew.tor.send(crew.request("west", 2, 3))
+    wait(24h)
+    id = crew.una.send(crew.failing(:station, "west"))
+    wait(24h)
+    _ = crew.una.send(crew.failing(:sensor, "k1"))
+    crew.una.send(Server.failures.report_repaired(id))
+    wait(24h)
+    tab = crew.una.open_tab("/calendar")
+    expect katla_counts(tab) == "3322222222222222222222222222"
+    expect is_at(tab, "West: Failed on 2–3 Mar", "3 / span 2")
+    expect is_at(tab, "K1: Failed since 3 Mar", "4 / span 26")
+    expect is_at(tab, "West, 2–3 Mar: Overdue", "3 / span 27")
+    expect tab.count(css(".slot.failed")) == 2
+    tab.click("Next week")
+    expect tab.texts(css(".failure .title span")) == ["K1"]
   })
 }

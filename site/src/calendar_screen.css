@@ -18,9 +18,10 @@
 .count.short { color: var(--background); font-weight: 700; background: var(--short) }
 .count:hover { outline: 2px solid var(--primary) }
 
-.station { border-top: 1px solid var(--border) }
+.station, .failure { border-top: 1px solid var(--border) }
 .slot { display: grid; border-inline-start: 1px solid color-mix(in srgb, var(--border) 50%, transparent) }
 .slot.weekend { background: var(--muted) }
+.slot.failed { background: color-mix(in srgb, var(--failed) 16%, var(--background)) }
 .slot a { display: grid; place-items: center; text-decoration: none }
 .slot a:hover::after { content: "+" }
 
@@ -29,6 +30,7 @@
 .bar.overlaps { background: var(--tight) }
 .bar.unsafe { background: var(--short) }
 .bar.overdue { background: repeating-linear-gradient(135deg, var(--short) 0 5px, color-mix(in srgb, var(--short) 70%, var(--foreground)) 5px 10px) }
+.bar.failed { background: var(--failed) }
 .bar.restored { background: var(--muted-foreground) }
 
 .key { display: flex; align-items: center; gap: .25rem; color: var(--muted-foreground) }

@@ -1,5 +1,6 @@
 // Four weeks of downtime, under each volcano's count of connected sensors.
 import time
+import /share/breakdown { Equipment, Failure }
 import /share/coverage { Flags }
 import /share/days { Day, date_of, day_text }
 import /share/planning { Plan }
@@ -19,6 +20,7 @@ view CalendarScreen(
   live flags = coverage.flags(@plan)
   live monday: Day = (@date else date_of(@plan.today)).monday().day_number()
   live shown = days.run_from(@monday, days_shown)
+  live failures = @plan.failures.filter((_, it) => @shown.any(day => it.holds_on(day, @plan.today)))
 
   <title>"Calendar"</title>
   <main class="flow">
@@ -43,6 +45,15 @@ view CalendarScreen(
         <small class="key"><i class="count short"></i>"Too few"</small>
       </div>
       <VolcanoLanes plan={@plan} shown={@shown}/>
+      if not @failures.is_empty() {
+        <div class="row heading">
+          <h2>"Failures"</h2>
+          <small class="key end"><i class="bar failed"></i>"Failed"</small>
+        </div>
+        for id, failure in @failures key id {
+          <FailureLane plan={@plan} failure={failure} shown={@shown}/>
+        }
+      }
       <div class="row heading">
         <h2>"Downtime"</h2>
         <label>
@@ -104,6 +115,28 @@ view VolcanoLanes(plan: Plan, shown: List<Day>) {
   }
 }
 
+// Each failure has a lane of its own, so that it never covers a booking at its station.
+view FailureLane(plan: Plan, failure: Failure, shown: List<Day>) {
+  start = shown.find_where(day => failure.holds_on(day, plan.today)) else return
+  length = shown.count(day => failure.holds_on(day, plan.today))
+  (name, when) = (plan.network.name_of(failure.equipment), failure.days_text(plan.today))
+
+  <div class="lane failure">
+    <div class="title">
+      <span>{name}</span><small class="muted">{failure.equipment.kind.name}</small>
+    </div>
+    <a
+      class="bar failed"
+      href={if failure.is_open() { "/failures" } else { "/?date={date_of(shown[start])}" }}
+      style.grid-column="{start + 2} / span {length}"
+      aria-label="{name}: Failed {when}"
+      data-tip="Failed {when} · {failure.note}"
+    >
+      if length > 1 { "{failure.note}" }
+    </a>
+  </div>
+}
+
 // The columns that a booking covers, counted from the first day that's shown.
 data Bar { key id: Text, start: Int, length: Int, standing: Standing, work: Text, days: Text }
 
@@ -135,11 +168,17 @@ fn bars_of(flags: Flags, station_id: Str, shown: [Day]) -> List<Bar> {
 // The first grid column has the station's name, and CSS counts from 1.
 view StationLane(plan: Plan, id: Str, shown: List<Day>, bars: List<Bar>) {
   live name = plan.network.station_name(id)
+  live failures = plan.failures.filter((_, it) => it.equipment == Equipment { kind: :station, id })
 
   <div class="lane station">
     <div class="title"><span>{@name}</span></div>
     for i, day in shown key day {
-      <div class="slot" class.weekend={date_of(day).weekday() > 5} style.grid-column="{i + 2}">
+      <div
+        class="slot"
+        class.weekend={date_of(day).weekday() > 5}
+        class.failed={@failures.any((_, it) => it.holds_on(day, plan.today))}
+        style.grid-column="{i + 2}"
+      >
         if day >= plan.today {
           <a
             href="/book?station={id}&first={date_of(day)}"
