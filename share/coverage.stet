@@ -2,6 +2,7 @@
 import ./breakdown { Equipment }
 import ./days { Day, Span }
 import ./downtime { Booking }
+import ./leeway
 import ./network { Network, Sensor }
 import ./obstacles { in_the_way }
 import ./planning { Conditions, Plan }
@@ -10,8 +11,16 @@ import ./relays
 // By id.
 pub type Sensors = Map<Text, Sensor>
 
-// One volcano on one day. `silent` has those of its sensors that aren't connected.
-pub data Coverage { key id: Text, name: Text, required: Int, connected: Int, silent: Sensors }
+// One volcano on one day. `required` is what it needs on that day, and `silent` has those of its
+// sensors that aren't connected.
+pub data Coverage {
+  key id: Text,
+  name: Text,
+  required: Int,
+  has_allowance: Bool,
+  connected: Int,
+  silent: Sensors,
+}
 
 pub type Margin = short | tight | spare
 
@@ -101,6 +110,7 @@ pub fn on_day(plan: Plan, day: Int) -> List<Coverage> {
   claim result.any(it => it.margin() is :short) == not plan.is_safe_on(day)
 
   (hops, failed, silent) = (plan.hops_on(day), plan.failed(:sensor, day), silent_sensors(plan, day))
+  allowed = plan.allowances_on(day)
   var covered = List<Coverage>()
   for id, volcano in plan.network.volcanoes {
     invariant every done in covered { done.is_true_of(plan, day) }
@@ -108,7 +118,8 @@ pub fn on_day(plan: Plan, day: Int) -> List<Coverage> {
     covered.push(Coverage {
       id,
       name: volcano.name,
-      required: volcano.required,
+      required: leeway.needs(allowed, id, volcano.required),
+      has_allowance: allowed.any(it => it.volcano_id == id),
       connected: relays.connected_sensors(plan.network, hops, failed, id),
       silent: silent.filter((_, sensor) => sensor.volcano_ids.has(id)),
     })
@@ -120,7 +131,8 @@ pub fn on_day(plan: Plan, day: Int) -> List<Coverage> {
 spec fn Coverage.is_true_of(self, plan: Plan, day: Int) -> Bool {
   plan.network.volcanoes.get(@id) is some(volcano)
     and @name == volcano.name
-    and @required == volcano.required
+    and @required == leeway.needs(plan.allowances_on(day), @id, volcano.required)
+    and @has_allowance == plan.allowances_on(day).any(it => it.volcano_id == @id)
     and @connected
       == relays.connected_sensors(plan.network, plan.hops_on(day), plan.failed(:sensor, day), @id)
     and @silent == silent_sensors(plan, day).filter((_, sensor) => sensor.volcano_ids.has(@id))
@@ -350,7 +362,8 @@ fn missed_sensors(listed: Network, conditions: Conditions) -> Sensors {
 
   hops = relays.trace_hops(listed, conditions.off)
   short = listed.volcanoes.filter((id, it) => {
-    relays.connected_sensors(listed, hops, conditions.failed_sensors, id) < it.required
+    relays.connected_sensors(listed, hops, conditions.failed_sensors, id)
+      < leeway.needs(conditions.allowances, id, it.required)
   })
 
   listed.sensors.filter((_, sensor) => {
@@ -362,7 +375,8 @@ spec fn is_missed(listed: Network, conditions: Conditions, sensor: Sensor) -> Bo
   hops = relays.trace_hops(listed, conditions.off)
   not hops.has(sensor.station_id) and any id in sensor.volcano_ids {
     listed.volcanoes.get(id) is some(volcano)
-      and relays.connected_sensors(listed, hops, conditions.failed_sensors, id) < volcano.required
+      and relays.connected_sensors(listed, hops, conditions.failed_sensors, id)
+        < leeway.needs(conditions.allowances, id, volcano.required)
   }
 }
 

@@ -1,6 +1,6 @@
 import random
 import ./network { station }
-import ./planning { booking, failure, plan_on }
+import ./planning { allowance, booking, failure, plan_on }
 
 const january = Span { first: 0, last: 30 }
 
@@ -100,6 +100,22 @@ test "a shortage names the failures behind it, and no others" {
   expect shortage.failed.map(it => plan.network.name_of(it)) == ["West", "K1"]
 }
 
+test "a booking that outlasts an allowance is flagged, for just the days that are left over" {
+  summit = booking("summit", 2, 7)
+  var plan = plan_on(0, [summit])
+  plan.allowances["1"] = allowance("katla", 1, 0, 5)
+  expect flag(plan, booking("summit", 2, 5)) is none and flag(plan, summit) == :unsafe
+  expect shortages(plan, january).map(it => it.text(0))
+    == ["Katla has 1 sensor connected on 7–8 Jan, and needs 2."]
+}
+
+test "no station is blamed for a volcano that an allowance covers" {
+  (summit, farm) = (booking("summit", 2, 2), booking("farm", 2, 2))
+  var plan = plan_on(0, [summit, farm])
+  plan.allowances["1"] = allowance("katla", 1, 2, 2)
+  expect flag(plan, summit) == :overlaps and flag(plan, farm) == :unsafe
+}
+
 type Small = Int where 0 <= it <= 3
 
 test "a shortage is explained just when a plan is unsafe" (
@@ -126,6 +142,11 @@ test "the shortages say of each day just what that day shows by itself" (seed: I
     } else {
       failure(:sensor, "k{1 + rng.below(3)}", rng.below(10))
     }
+  }
+
+  for id in ["katla", "hekla"] {
+    first = rng.below(14)
+    plan.allowances[id] = allowance(id, rng.below(2), first, first + rng.below(4))
   }
 
   found = shortages(plan, january)

@@ -1,8 +1,9 @@
-// What the bookings and the failures do to the network, day by day. The server decides by these
-// functions, and the page draws by them.
+// What the bookings, the failures and the allowances come to, day by day. The server decides by
+// these functions, and the page draws by them.
 import ./breakdown { Equipment, Failure, Kind }
 import ./days { Day, Span }
 import ./downtime { Booking }
+import ./leeway { Allowance }
 import ./network { Network, observatory }
 import ./relays
 
@@ -11,6 +12,7 @@ pub data Plan {
   network: Network,
   bookings: Map<Text, Booking> = Map(),
   failures: Map<Text, Failure> = Map(),
+  allowances: Map<Text, Allowance> = Map(),
   today: Day,
 }
 
@@ -96,15 +98,33 @@ pub fn Plan.stations_off(self, day: Int) -> List<Text> {
   switched + @failed(:station, day).filter(id => not switched.has(id))
 }
 
+pub fn Plan.allowances_on(self, day: Int) -> List<Allowance> {
+  claim every _, allowance in @allowances {
+    if allowance.applies_on(day) { result.has(allowance) }
+  }
+
+  claim every found in result {
+    found.applies_on(day) and any _, allowance in @allowances { allowance == found }
+  }
+
+  @allowances.filter((_, allowance) => allowance.applies_on(day)).values()
+}
+
 // All that a day's counts and their explanations depend on. Most days have the same as the one
 // before, and needn't be traced again.
-pub data Conditions { off: List<Text>, failed_stations: List<Text>, failed_sensors: List<Text> }
+pub data Conditions {
+  off: List<Text>,
+  failed_stations: List<Text>,
+  failed_sensors: List<Text>,
+  allowances: List<Allowance>,
+}
 
 pub fn Plan.conditions(self, day: Int) -> Conditions {
   Conditions {
     off: @stations_off(day),
     failed_stations: @failed(:station, day),
     failed_sensors: @failed(:sensor, day),
+    allowances: @allowances_on(day),
   }
 }
 
@@ -128,9 +148,10 @@ pub fn Plan.hops_on(self, day: Int) -> Map<Text, Int> {
 }
 
 pub fn Plan.is_safe_on(self, day: Int) -> Bool {
-  (hops, failed) = (@hops_on(day), @failed(:sensor, day))
+  (hops, failed, allowed) = (@hops_on(day), @failed(:sensor, day), @allowances_on(day))
   @network.volcanoes.all((id, volcano) => {
-    relays.connected_sensors(@network, hops, failed, id) >= volcano.required
+    relays.connected_sensors(@network, hops, failed, id)
+      >= leeway.needs(allowed, id, volcano.required)
   })
 }
 
@@ -138,8 +159,10 @@ pub fn Plan.is_safe_on(self, day: Int) -> Bool {
 pub fn Plan.is_safe_throughout(self, span: Span) -> Bool {
   claim result == every day in max(span.first, @today)..span.last + 1 {
     every id, volcano in @network.volcanoes {
-      relays.connected_sensors(@network, @hops_on(day), @failed(:sensor, day), id)
-        >= volcano.required
+      count = relays.connected_sensors(@network, @hops_on(day), @failed(:sensor, day), id)
+      count >= volcano.required or any _, allowance in @allowances {
+        allowance.volcano_id == id and allowance.applies_on(day) and count >= allowance.required
+      }
     }
   }
 

@@ -8,6 +8,16 @@ pub fn failure(kind: Kind, id: Str, reported_on: Day) -> Failure {
   Failure { equipment: Equipment { kind, id }, reporter_id: "una", note: "Iced up", reported_on }
 }
 
+pub fn allowance(
+  volcano_id: Str,
+  required: network.Requirement,
+  first: Day,
+  last: Day,
+) -> Allowance {
+  span = Span { first, last }
+  Allowance { volcano_id, required, span, reason: "Quiet", granter_id: "sif", granted_on: 0 }
+}
+
 // Each booking's id is its station's. Day 0 is 1 January.
 pub fn plan_on(today: Day, bookings: List<Booking>) -> Plan {
   Plan { network: small_network(), bookings: Map.of(bookings, it => (it.station_id, it)), today }
@@ -63,4 +73,27 @@ test "a booking clashes with one that has its station off, but not with itself" 
   expect plan_on(0, [east]).clash("new", booking("east", 6, 7)) is none
   expect plan_on(0, [east]).clash("east", booking("east", 5, 6)) is none
   expect plan_on(6, [east]).clash("new", booking("east", 50, 51)) == east
+}
+
+fn safe_days(plan: Plan) -> List<Int> {
+  List.filled_by(10, day => day).filter(day => plan.is_safe_on(day))
+}
+
+test "an allowance lowers only its own volcano's number, on its own days, until it's withdrawn" {
+  summit = booking("summit", 0, 9)
+  var plan = plan_on(0, [summit])
+  plan.allowances["1"] = allowance("hekla", 0, 0, 9)
+  plan.allowances["2"] = allowance("katla", 1, 3, 6)
+  expect safe_days(plan) == [3, 4, 5, 6]
+  expect plan.is_safe_throughout(Span { first: 3, last: 6 })
+  expect not plan.is_safe_throughout(Span { first: 3, last: 7 })
+  plan.allowances["2"].withdrawn_on = 5
+  expect safe_days(plan) == [3, 4]
+}
+
+test "an allowance never raises a requirement that has since been lowered" {
+  var plan = plan_on(0, [booking("summit", 0, 9)])
+  plan.allowances["1"] = allowance("katla", 2, 3, 6)
+  plan.network.volcanoes["katla"].required = 1
+  expect safe_days(plan).size == 10
 }

@@ -1,4 +1,4 @@
-import ./planning { booking, plan_on }
+import ./planning { allowance, booking, plan_on }
 
 type Small = Int where 0 <= it <= 6
 
@@ -21,4 +21,13 @@ test "nothing is suggested for a station that can't be spared, or for downtime t
   plan = plan_on(3, [booking("east", 3, 4), booking("west", 5, 6)])
   expect next_opening(plan, "", booking("summit", 10, 10)) is none
   expect next_opening(plan, "east", booking("east", 3, 5)) is none
+}
+
+test "the next opening may be under an allowance, if that's long enough" {
+  var plan = plan_on(0, [])
+  plan.allowances["1"] = allowance("katla", 1, 5, 6)
+  plan.allowances["2"] = allowance("katla", 0, 20, 22)
+  expect next_opening(plan, "", booking("summit", 0, 1)) == Span { first: 5, last: 6 }
+  expect next_opening(plan, "", booking("summit", 0, 2)) == Span { first: 20, last: 22 }
+  expect next_opening(plan, "", booking("summit", 0, 3)) is none
 }

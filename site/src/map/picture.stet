@@ -59,7 +59,7 @@ fn place_of(listed: Network, id: Str) -> (F64, F64) {
 }
 
 pub fn markers(plan: Plan, day: Int, projection: Projection) -> List<Marker> {
-  (Conditions { off, failed_stations, failed_sensors }, hops) =
+  (Conditions { off, failed_stations, failed_sensors, .. }, hops) =
     (plan.conditions(day), plan.hops_on(day))
   var found = plan.network.stations.map((id, station) => Marker {
     id,

@@ -1,0 +1,51 @@
+// An allowance, which lets one volcano do with fewer sensors for a run of days.
+import json { Json }
+import ./days { Day, Span }
+import ./network { Requirement }
+
+pub type Reason = Text where not it.is_blank(), "Give a reason."
+
+pub data Allowance {
+  volcano_id: Text,
+  required: Requirement,
+  span: Span,
+  reason: Reason,
+  granter_id: Text,
+  granted_on: Day,
+  withdrawn_on: Day? = none,
+}
+
+// Everyone who is signed in may see all of an allowance.
+pub Allowance is Json
+
+pub fn Allowance.applies_on(self, day: Int) -> Bool {
+  claim if day < @span.first or @span.last < day { not result }
+
+  // It stops on the day that it's withdrawn, and the days before keep it.
+  claim if @span.first <= day <= @span.last {
+    result == not (@withdrawn_on is some(withdrawn) and withdrawn <= day)
+  }
+
+  if @withdrawn_on is some(withdrawn) and withdrawn <= day { return false }
+  @span.first <= day <= @span.last
+}
+
+// Whether it's current or coming, and so can still be withdrawn.
+pub fn Allowance.stands(self, today: Day) -> Bool { @withdrawn_on is none and today <= @span.last }
+
+// How many sensors a volcano needs on a day that has these allowances.
+pub fn needs(applying: [Allowance], volcano_id: Str, usual: Int) -> Int {
+  claim result <= usual
+  claim every it in applying { it.volcano_id != volcano_id or result <= it.required }
+
+  // Only its own allowance lowers a volcano's number, and no further than that says.
+  claim result == usual
+    or any it in applying { it.volcano_id == volcano_id and result == it.required }
+
+  var lowest = usual
+  for allowance in applying {
+    if allowance.volcano_id == volcano_id { lowest = min(lowest, allowance.required) }
+  }
+
+  lowest
+}
