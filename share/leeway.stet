@@ -3,6 +3,8 @@ import json { Json }
 import ./days { Day, Span }
 import ./network { Requirement }
 
+pub const max_days = 90
+
 pub type Reason = Text where not it.is_blank(), "Give a reason."
 
 pub data Allowance {
@@ -32,6 +34,11 @@ pub fn Allowance.applies_on(self, day: Int) -> Bool {
 
 // Whether it's current or coming, and so can still be withdrawn.
 pub fn Allowance.stands(self, today: Day) -> Bool { @withdrawn_on is none and today <= @span.last }
+
+// As in "1 sensor for 3–5 Mar".
+pub fn Allowance.text(self, today: Day) -> Text {
+  "{@required.with_noun("sensor", "sensors")} for {@span.text(today)}"
+}
 
 // How many sensors a volcano needs on a day that has these allowances.
 pub fn needs(applying: [Allowance], volcano_id: Str, usual: Int) -> Int {

@@ -60,6 +60,10 @@ pub fn Network.station_name(self, id: Str) -> Text {
   @stations.get(id)?.name else "A removed station"
 }
 
+pub fn Network.volcano_name(self, id: Str) -> Text {
+  @volcanoes.get(id)?.name else "A removed volcano"
+}
+
 pub fn Network.name_of(self, equipment: Equipment) -> Text {
   match equipment.kind {
     :station => @station_name(equipment.id)

@@ -206,3 +206,48 @@ spec fn takes_a_day_of(other: Booking, booking: Booking, today: Day) -> Bool {
     and first_shared <= booking.span.last
     and (first_shared <= other.span.last or other.span.last < today)
 }
+
+// A volcano's current and coming allowances, by id.
+pub fn Plan.standing_allowances(self, volcano_id: Str) -> Map<Text, Allowance> {
+  @allowances.filter((_, it) => it.volcano_id == volcano_id and it.stands(@today))
+}
+
+// Returns why an allowance can't be granted under `id`, or none if it can.
+pub fn Plan.allowance_objection(self, id: Str, wanted: Allowance) -> Text? {
+  spec is_lower = @network.volcanoes.get(wanted.volcano_id) is some(volcano)
+    and wanted.required < volcano.required
+  spec has_its_days = every other_id, other in @allowances {
+    other_id == id
+      or other.volcano_id != wanted.volcano_id
+      or other.withdrawn_on is not none
+      or other.span.last < wanted.span.first
+      or wanted.span.last < other.span.first
+  }
+
+  claim (result is none)
+    == (is_lower
+      and has_its_days
+      and @today <= wanted.span.first
+      and wanted.span.last < wanted.span.first + 90)
+
+  volcano = @network.volcanoes.get(wanted.volcano_id) else return "That volcano has been removed."
+  if volcano.required == 0 { return "{volcano.name} needs no sensors as it is." }
+  if wanted.required >= volcano.required {
+    return "{volcano.name} usually needs {volcano.required}, so the number has to be lower."
+  }
+
+  if wanted.span.first < @today { return "That first day has already passed." }
+  if wanted.span.length() > leeway.max_days {
+    return "An allowance can last at most {leeway.max_days} days."
+  }
+
+  for other_id, other in @standing_allowances(wanted.volcano_id) {
+    if other_id != id
+        and other.span.first <= wanted.span.last
+        and wanted.span.first <= other.span.last {
+      return "{volcano.name} already has an allowance for {other.span.text(@today)}."
+    }
+  }
+
+  none
+}

@@ -10,7 +10,7 @@ import ../share/planning { Plan }
 import ./roles { Role }
 import ./state { LogEntry, State }
 
-// Everyone who is signed in sees the whole network, and every booking and failure.
+// Everyone who is signed in sees the whole network, and every booking, failure and allowance.
 pub fn plan(db: State, _user: User, today: Day, since: Int) -> Plan {
   claim is_whole_plan(result, db, today, since)
 
@@ -32,12 +32,13 @@ pub fn plan(db: State, _user: User, today: Day, since: Int) -> Plan {
   }
 
   shown.failures = db.failures_since(min(since, today))
+  shown.allowances = db.allowances_since(min(since, today))
   shown
 }
 
-// Whether a page can draw every day from `since` onward by this plan. It has to have the network,
-// each booking that's open or had a station off on one of those days, the failures of those days
-// and of all that are to come, and nothing that isn't saved.
+// Whether a page can draw every day from `since` onward by this plan, and flag its bookings. It has
+// to have the network, each booking that's open or had a station off on one of those days, the
+// failures and allowances of those days and of all to come, and nothing that isn't saved.
 pub spec fn is_whole_plan(shown: Plan, db: State, today: Day, since: Int) -> Bool {
   has_bookings = every id: Text {
     if db.bookings.row(id) is some(booking)
@@ -50,6 +51,7 @@ pub spec fn is_whole_plan(shown: Plan, db: State, today: Day, since: Int) -> Boo
   shown.today == today
     and db.has_network(shown.network)
     and db.has_failures(shown.failures, min(since, today))
+    and db.has_allowances(shown.allowances, min(since, today))
     and has_bookings
     and every id, booking in shown.bookings { db.bookings.row(id) == booking }
 }

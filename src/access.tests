@@ -6,6 +6,7 @@ import ../share/breakdown { Equipment }
 import ../share/network { Sensor, Station, Volcano }
 import ../share/requests { Dates }
 import ./account { joined, signed_in }
+import ./allowances { Grant }
 import ./bookings { Request }
 import ./failures { Report }
 import ./main { play }
@@ -51,6 +52,12 @@ test "only staff can tell what a member's email address is" with scenarios {
       expect anonymous().send(removing) fails e and e.kind is :signed_out
     }
 
+    volcano_id = admin.send(Server.volcanoes.add(Volcano { name: "Katla", required: 1 }))
+    dates = Dates { first: march(1), last: march(9) }
+    granting = Server.allowances.grant(Grant { volcano_id, required: 0, dates, reason: "Quiet" })
+    _ = admin.send(granting)
+    expect bo.send(granting) fails e and e.kind is :forbidden
+    expect anonymous().send(granting) fails e and e.kind is :signed_out
     expect bo.send(Server.sample.load()) fails e and e.kind is :forbidden
     expect anonymous().send(Server.sample.load()) fails e and e.kind is :signed_out
   })
@@ -63,8 +70,8 @@ const only_for_admins = """
   """
 
 const only_for_scientists: List<Text> = [
-  "/_calls/people/*", "/_calls/sample/*", "/_calls/sensors/*", "/_calls/stations/*",
-  "/_calls/volcanoes/*",
+  "/_calls/allowances/*", "/_calls/people/*", "/_calls/sample/*", "/_calls/sensors/*",
+  "/_calls/stations/*", "/_calls/volcanoes/*",
 ]
 
 // This is called for each of two users, on one server. If the test can't make an export work, it

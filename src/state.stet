@@ -6,6 +6,7 @@ import server/store
 import ../share/breakdown { Equipment, Failure }
 import ../share/days { Day, day_at }
 import ../share/downtime { Booking }
+import ../share/leeway { Allowance }
 import ../share/network { Network, Sensor, Station, Volcano, observatory }
 import ../share/planning { Plan }
 import ../share/requests
@@ -37,6 +38,12 @@ pub FailureIndexes is store.Indexes<Text, Failure> {
   }
 }
 
+pub data AllowanceIndexes { last: store.Index<Int> }
+
+pub AllowanceIndexes is store.Indexes<Text, Allowance> {
+  fn add_keys(edit self, _id: Text, allowance: Allowance) { @last.add(allowance.span.last) }
+}
+
 // Everyone who is signed in may see all of these rows, so none is private.
 pub type State {
   // By user id. Show these to others, and not email addresses.
@@ -48,6 +55,7 @@ pub type State {
   pub sensors: store.Table<Text, Sensor> = store.Table(),
   pub bookings: store.Table<Text, Booking, store.InMemory, BookingIndexes> = store.Table(),
   pub failures: store.Table<Text, Failure, store.InMemory, FailureIndexes> = store.Table(),
+  pub allowances: store.Table<Text, Allowance, store.InMemory, AllowanceIndexes> = store.Table(),
   pub log: store.Table<Text, LogEntry> = store.Table(),
 }
 
@@ -94,13 +102,28 @@ pub spec fn State.has_failures(self, found: Map<Text, Failure>, day: Int) -> Boo
   }
 }
 
+pub fn State.allowances_since(self, day: Int) -> Map<Text, Allowance> {
+  claim @has_allowances(result, day)
+
+  @allowances.all_by(it => it.last).from(day).to_map()
+}
+
+// Whether `found` has each allowance that lasts until `day` or later, and none that isn't saved.
+pub spec fn State.has_allowances(self, found: Map<Text, Allowance>, day: Int) -> Bool {
+  (every id, allowance in found { @allowances.row(id) == allowance }) and every id: Text {
+    if @allowances.row(id) is some(allowance) and day <= allowance.span.last {
+      found.get(id) == allowance
+    }
+  }
+}
+
 pub fn State.open_bookings(self) -> Map<Text, Booking> { @bookings.all_by(it => it.open).to_map() }
 
 pub fn State.plan(self, today: Day) -> Plan {
   // The rules and the mutations both call this, so only these claims would notice a missing row.
   claim result.today == today
   claim @has_network(result.network)
-  claim @has_failures(result.failures, today)
+  claim @has_failures(result.failures, today) and @has_allowances(result.allowances, today)
   claim every id: Text {
     if @bookings.row(id) is some(booking) and booking.status is :open {
       result.bookings.get(id) == booking
@@ -109,7 +132,13 @@ pub fn State.plan(self, today: Day) -> Plan {
 
   claim every id, booking in result.bookings { @bookings.row(id) == booking }
 
-  Plan { network: @network(), bookings: @open_bookings(), failures: @failures_since(today), today }
+  Plan {
+    network: @network(),
+    bookings: @open_bookings(),
+    failures: @failures_since(today),
+    allowances: @allowances_since(today),
+    today,
+  }
 }
 
 pub const database = saved_state.Database<State>.new()
@@ -134,7 +163,7 @@ pub State is saved_state.Stored {
   // nothing is saved. state.tests breaks each on purpose.
   fn rules(before: State, after: State, edit tx: saved_state.Tx) {
     // A new table won't compile until it's listed here. Give it a rule, or write `name: _`.
-    State { names, volcanoes, stations, sensors, bookings, failures, log } = after
+    State { names, volcanoes, stations, sensors, bookings, failures, allowances, log } = after
     (today, is_scientist) = (day_at(tx.now), tx.role >= Role.scientist.rank())
 
     only_own_name = names.all_changes(before.names, (member_id, _, _) => member_id == tx.user_id)
@@ -218,6 +247,41 @@ pub State is saved_state.Stored {
     kept_apart = tx.keeps_rule("only its own report or a removal changes a failure", stands_alone)
     proved require kept_apart
 
+    is_same_allowances = allowances.all_changes(before.allowances, (_, _, _) => false)
+    kept_granters = tx.keeps_rule(
+      "only a duty scientist changes the allowances, and that leaves every booking as it is",
+      is_same_allowances or (is_scientist and is_same_bookings),
+    )
+    proved require kept_granters
+
+    allowances_in_order = allowances.all_changes(before.allowances, (id, saved, changed) => {
+      match (saved, changed) {
+        (none, some(new)) => new.withdrawn_on is none
+          and new.granter_id == tx.user_id
+          and after.plan(today).allowance_objection(id, new) is none
+        (some(held), some(next)) => held.stands(today)
+          and next == Allowance { ..held, withdrawn_on: today }
+        (some(held), none) => not volcanoes.has(held.volcano_id)
+        (none, none) => true
+      }
+    })
+
+    kept_allowed = tx.keeps_rule(
+      "an allowance is granted within its limits, and is then only withdrawn or removed with its volcano",
+      allowances_in_order,
+    )
+    proved require kept_allowed
+
+    ends_at_a_rise = volcanoes.all_changes(before.volcanoes, (id, saved, changed) => {
+      (some(held), some(next)) = (saved, changed) else return true
+      next.required <= held.required
+        or after.allowances_since(today).all((_, it) => it.volcano_id != id or not it.stands(today))
+    })
+
+    kept_rise =
+      tx.keeps_rule("no allowance outlasts a rise in its volcano's requirement", ends_at_a_rise)
+    proved require kept_rise
+
     kept_log =
       tx.keeps_rule("the log is only ever added to", log.all_old_rows(before.log, _ => false))
     proved require kept_log
@@ -229,6 +293,8 @@ pub State is saved_state.Stored {
     checks.guard_rule("an open booking's station is listed", has_stations)
     has_equipment = after.open_failures().all((_, failure) => after.lists(failure.equipment))
     checks.guard_rule("an open failure's station or sensor is listed", has_equipment)
+    has_volcanoes = after.allowances.all().values().all(it => after.volcanoes.has(it.volcano_id))
+    checks.guard_rule("an allowance's volcano is listed", has_volcanoes)
   }
 }
 

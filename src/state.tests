@@ -2,7 +2,7 @@
 // would notice if a rule were weakened or removed.
 import ../share/downtime { Status }
 import ../share/network { small_network }
-import ../share/planning { booking, failure }
+import ../share/planning { allowance, booking, failure }
 
 // Tor has booked East for days 3 to 5.
 fn sample_state() -> State {
@@ -174,6 +174,59 @@ test "downtime isn't confirmed on the strength of something that has failed" {
     new = Booking { ..booking(station, 8, 9), technician_id: "sif" }
     expect is_allowed_after_failures(db => db.bookings.put("new", new)) == is_kept
   }
+}
+
+// Whether the rules let Sif make this edit on day 3, when Katla is allowed 1 for days 2 to 8.
+fn is_allowed_after_a_grant(role: Role = :scientist, make_edit: fn(edit State)) -> Bool {
+  var before = sample_state()
+  before.allowances.put("katla", allowance("katla", 1, 2, 8))
+  var after = copy before
+  make_edit(edit after)
+  keeps_rules(before, after, "sif", role.rank(), today: 3)
+}
+
+fn withdraw(edit db: State, day: Day) {
+  _ = db.allowances.update("katla", it => { it.withdrawn_on = day })
+}
+
+test "only a duty scientist changes the allowances, and that leaves every booking as it is" {
+  expect not is_allowed_after_a_grant(role: :technician, db => withdraw(edit db, 3))
+  expect not is_allowed_after_a_grant(db => {
+    withdraw(edit db, 3)
+    set_status(edit db, :restored(3))
+  })
+}
+
+test "an allowance is granted within its limits, and is then only withdrawn" {
+  for (new, is_kept) in [
+    (allowance("katla", 1, 9, 98), true),
+    (allowance("katla", 1, 9, 99), false),
+    (allowance("katla", 1, 8, 9), false),
+    (allowance("katla", 2, 9, 9), false),
+    (allowance("hekla", 0, 2, 3), false),
+    (Allowance { ..allowance("hekla", 0, 3, 3), granter_id: "tor" }, false),
+  ] {
+    expect is_allowed_after_a_grant(db => db.allowances.put("new", new)) == is_kept
+  }
+
+  expect is_allowed_after_a_grant(db => withdraw(edit db, 3))
+  expect not is_allowed_after_a_grant(db => withdraw(edit db, each(2, 4)))
+  expect not is_allowed_after_a_grant(db => db.allowances.put("katla", allowance("katla", 0, 2, 8)))
+  expect not is_allowed_after_a_grant(db => db.allowances.remove("katla"))
+}
+
+test "no allowance outlasts a rise in its volcano's requirement, or the volcano itself" {
+  is_ended = each(false, true)
+  expect is_ended == is_allowed_after_a_grant(db => {
+    db.volcanoes.put("katla", Volcano { name: "Katla", required: 3 })
+    if is_ended { withdraw(edit db, 3) }
+  })
+
+  expect is_ended == is_allowed_after_a_grant(db => {
+    for id in ["k1", "k2", "k3"] { db.sensors.remove(id) }
+    db.volcanoes.remove("katla")
+    if is_ended { db.allowances.remove("katla") }
+  })
 }
 
 test "the log is only ever added to" {

@@ -9,6 +9,7 @@ import ../share/network {
 }
 import ../share/planning { Plan }
 import ../share/requests { Dates }
+import ./allowances { Grant }
 import ./bookings { Request }
 import ./failures { Report }
 import ./logbook
@@ -61,6 +62,17 @@ pub fn Team.moving(self, id: Str, first: Int, last: Int) -> ExportCall<Request> 
 
 pub fn Team.failing(self, kind: Kind, id: Str) -> ExportCall<Text> {
   Server.failures.report(Report { equipment: Equipment { kind, id: @ids[id] }, note: "Iced up" })
+}
+
+pub fn Team.allowing(
+  self,
+  volcano: Str,
+  required: Requirement,
+  first: Int,
+  last: Int,
+) -> ExportCall<Text> {
+  dates = Dates { first: march(first), last: march(last) }
+  Server.allowances.grant(Grant { volcano_id: @ids[volcano], required, dates, reason: "All quiet" })
 }
 
 pub fn Team.open_failures(self) -> List<Text> {

@@ -2,6 +2,7 @@
 import calls { Edit, Seen }
 import server/backend { Staff, Tx }
 import ../share/network { Volcano }
+import ./allowances
 import ./logbook
 import ./names
 import ./state { State }
@@ -27,6 +28,7 @@ export mutation update(
   volcano = change.over(saved)
   save(edit db, id, volcano)
   logbook.record(edit db, edit tx, describe_edit(saved, volcano))
+  if volcano.required > saved.required { allowances.withdraw_all(edit db, edit tx, id) }
   volcano
 }
 
@@ -45,6 +47,7 @@ export mutation remove(_: Staff, edit db: State, edit tx: Tx, id: Text, seen: Se
   }
 
   db.volcanoes.remove(id)
+  allowances.remove_all(edit db, id)
   logbook.record(edit db, edit tx, "removed the volcano {volcano.name}")
 }
 
