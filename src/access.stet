@@ -1,11 +1,13 @@
 // Who may see and do what. Queries and mutations get their rows from here, and don't test the user
-// themselves. Those that edit the network take `Staff`, which admits duty scientists and admins.
+// themselves. Those that edit the network or the allowances take `Staff`, which admits duty
+// scientists and admins.
 import calls
 import server/backend { User }
 import server/store
 import ../share/breakdown { Failure }
 import ../share/days { Day }
 import ../share/downtime { Booking, Stage }
+import ../share/leeway { Allowance }
 import ../share/planning { Plan }
 import ./roles { Role }
 import ./state { LogEntry, State }
@@ -65,6 +67,10 @@ pub fn booking_to_read(db: State, _user: User, id: Str) -> Booking {
 }
 
 pub fn open_failures(db: State, _user: User) -> Map<Text, Failure> { db.open_failures() }
+
+pub fn standing_allowances(db: State, _user: User, today: Day) -> Map<Text, Allowance> {
+  db.allowances_since(today).filter((_, allowance) => allowance.stands(today))
+}
 
 pub fn log(db: State, _user: User) -> store.Iter<Text, LogEntry> {
   from db

@@ -52,7 +52,11 @@ test "only staff can tell what a member's email address is" with scenarios {
       expect anonymous().send(removing) fails e and e.kind is :signed_out
     }
 
-    volcano_id = admin.send(Server.volcanoes.add(Volcano { name: "Katla", required: 1 }))
+    katla = Volcano { name: "Katla", required: 1 }
+    volcano_id = admin.send(Server.volcanoes.add(katla))
+    raising = Server.volcanoes.update(volcano_id, Edit.of(katla, Volcano { ..katla, required: 2 }))
+    expect bo.send(raising) fails e and e.kind is :forbidden
+    expect anonymous().send(raising) fails e and e.kind is :signed_out
     dates = Dates { first: march(1), last: march(9) }
     granting = Server.allowances.grant(Grant { volcano_id, required: 0, dates, reason: "Quiet" })
     _ = admin.send(granting)

@@ -4,6 +4,7 @@ import server/backend { Now, User }
 import ../share/breakdown { Failure }
 import ../share/days { day_at }
 import ../share/downtime { Booking }
+import ../share/leeway { Allowance }
 import ../share/planning { Plan }
 import ./access { BookingAction }
 import ./account
@@ -60,5 +61,16 @@ export query open_failures(user: User, db: State) -> List<ListedFailure> {
     id,
     failure,
     reporter: account.name_of(db, failure.reporter_id),
+  })
+}
+
+pub data ListedAllowance { key id: Text, allowance: Allowance, granter: Text }
+
+// Those that are current or coming.
+export query standing_allowances(user: User, db: State, now: Now) -> List<ListedAllowance> {
+  access.standing_allowances(db, user, day_at(now)).map((id, allowance) => ListedAllowance {
+    id,
+    allowance,
+    granter: account.name_of(db, allowance.granter_id),
   })
 }

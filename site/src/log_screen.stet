@@ -12,7 +12,7 @@ view LogScreen(before: Text? = none) at "/log" in Shell {
   <main class="flow">
     <hgroup>
       <h1>"Log"</h1>
-      <p>"Every change to the network, the bookings and the failures, in Icelandic time."</p>
+      <p>"Every change to the network, bookings, failures and allowances, in Icelandic time."</p>
     </hgroup>
     if @page.lines.is_empty() { <p class="empty">"Nothing has happened yet."</p> }
     <ul class="list">

@@ -5,13 +5,15 @@ import fields
 import extra/data_table { column }
 import /share/coverage
 import /share/downtime { Booking }
+import /share/leeway { Allowance }
 import /share/network { Requirement, Volcano }
 import /share/planning { Plan }
 import /src/volcanoes
 import ../layout { Field }
 import ./parts { AddButton, Editor, FormButtons, FormDialog, NameCell, RemoveButton }
 
-data Row { id: Text, name: Text, required: Int, connected: Int, sensors: Int }
+// `required` is the usual number, and `allowed` is today's if there's an allowance.
+data Row { id: Text, name: Text, required: Int, allowed: Int?, connected: Int, sensors: Int }
 
 Row is fields.Fields
 
@@ -20,7 +22,8 @@ pub view VolcanoList(plan: Plan, may_edit: Bool) {
   live rows = coverage.on_day(plan, plan.today).map(it => Row {
     id: it.id,
     name: it.name,
-    required: it.required,
+    required: plan.network.volcanoes[it.id].required,
+    allowed: if it.has_allowance { it.required } else { none },
     connected: it.connected,
     sensors: it.connected + it.silent.size,
   })
@@ -47,6 +50,9 @@ pub view VolcanoList(plan: Plan, may_edit: Bool) {
           may_edit={may_edit}
           on.open={@editor = :editing(row.id)}
         />
+        "required" if row.allowed is some(allowed) => <span>
+          "{row.required} "<span class="badge primary">"{allowed} today, by an allowance"</span>
+        </span>
         else => "{@table.cell_text(row, field)}"
       }
     }
@@ -79,7 +85,14 @@ view NewVolcano(on.close) {
 view EditVolcano(plan: Plan, id: Text, saved: Volcano, on.close) {
   var draft = Draft.of(saved)
   live decision = calls.deciding_on(saved)
-  live affected = newly_flagged(plan, id, @draft.required.value() else saved.required)
+  live required = @draft.required.value() else saved.required
+  live withdrawn: Map<Text, Allowance> = if @required > saved.required {
+    plan.standing_allowances(id)
+  } else {
+    Map()
+  }
+
+  live affected = newly_flagged(plan, id, @required, @withdrawn.keys())
 
   <FormDialog title={saved.name} on.close={on.close()}>
     <form
@@ -91,6 +104,18 @@ view EditVolcano(plan: Plan, id: Text, saved: Volcano, on.close) {
       }
     >
       <VolcanoFields volcano={edit @draft}/>
+      if not @withdrawn.is_empty() {
+        <div class="notice warning" role="status">
+          <strong>
+            "This will withdraw {@withdrawn.size.with_noun("allowance", "allowances")}"
+          </strong>
+          <ul>
+            for allowance_id, allowance in @withdrawn key allowance_id {
+              <li>"{allowance.text(plan.today)}: {allowance.reason}"</li>
+            }
+          </ul>
+        </div>
+      }
       if not @affected.is_empty() {
         <div class="notice warning" role="status">
           <strong>"This will flag {@affected.size.with_noun("booking", "bookings")}"</strong>
@@ -132,9 +157,10 @@ view VolcanoFields(edit volcano: Draft<Volcano>) {
   </div>
 }
 
-fn newly_flagged(plan: Plan, id: Str, required: Requirement) -> List<Booking> {
+fn newly_flagged(plan: Plan, id: Str, required: Requirement, withdrawn: [Text]) -> List<Booking> {
   var raised = copy plan
   if edit raised.network.volcanoes.get(id) is some(volcano) { volcano.required = required }
+  for allowance_id in withdrawn { raised.allowances[allowance_id].withdrawn_on = plan.today }
   (before, after) = (coverage.flags(plan), coverage.flags(raised))
   plan.bookings.values().filter(it => before.get(it) is none and after.get(it) is not none)
 }

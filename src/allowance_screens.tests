@@ -1,0 +1,68 @@
+// Allowances, through the page.
+import test_tabs { BrowserTab, css }
+import server/scenarios { wait }
+import ./main { play }
+import ./team { set_up }
+
+with scenarios, test_tabs
+
+fn listed(tab: BrowserTab) -> Text { tab.texts(css(".allowances tbody :is(td, th)")).join("|") }
+
+test "a duty scientist grants an allowance, which a technician can only read, and withdraws it" {
+  play(() => {
+    crew = set_up()
+    tab = crew.sif.open_tab("/failures")
+    tab.click("Allow fewer sensors")
+    tab.type("Which volcano", crew.ids["katla"])
+    tab.type("Sensors needed", "2")
+    tab.type("First day", "2027-03-08")
+    tab.type("Last day", "2027-03-10")
+    tab.type("Reason for it", "Mast repair")
+    tab.click("Save")
+    expect tab.is_visible("Katla usually needs 2, so the number has to be lower.")
+    tab.type("Sensors needed", "1")
+    tab.click("Save")
+
+    other = crew.tor.open_tab("/failures")
+    expect listed(other) == "Katla|1 sensor|8–10 Mar 2027|sif, 1 Mar 2027|Mast repair"
+    expect not other.is_visible("Allow fewer sensors")
+    tab.click("Withdraw Katla's allowance for 8–10 Mar 2027")
+    tab.click("Withdraw it")
+    wait(3s)
+    expect other.is_visible("Every volcano needs its usual number.")
+  })
+}
+
+test "an allowance is listed through its last day, and no longer" {
+  play(() => {
+    crew = set_up()
+    _ = (
+      crew.sif.send(crew.allowing("katla", 1, 1, 1)),
+      crew.sif.send(crew.allowing("hekla", 0, 1, 2)),
+    )
+    wait(24h)
+    expect listed(crew.una.open_tab("/failures"))
+      == "Hekla|0 sensors|1–2 Mar 2027|sif, 1 Mar 2027|All quiet"
+  })
+}
+
+test "the volcano's form warns of withdrawals only for a rise, with the bookings that rest on them" {
+  play(() => {
+    crew = set_up()
+    for (volcano, day) in [("katla", 1), ("katla", 8), ("hekla", 5)] {
+      _ = crew.sif.send(crew.allowing(volcano, 0, day, day))
+    }
+
+    _ = (crew.tor.send(crew.request("summit", 8, 8)), crew.tor.send(crew.request("farm", 5, 5)))
+    tab = crew.sif.open_tab("/network")
+    expect tab.texts(css("tbody .badge")) == ["0 today, by an allowance"]
+    tab.click("Edit Katla")
+    tab.type("Working sensors needed", each("1", "2"))
+    expect tab.count(css("dialog .notice")) == 0
+    tab.type("Working sensors needed", "3")
+    expect tab.texts(css("dialog .notice strong"))
+      == ["This will withdraw 2 allowances", "This will flag 1 booking"]
+    expect tab.texts(css("dialog li"))
+      == ["0 sensors for 1 Mar: All quiet", "0 sensors for 8 Mar: All quiet", "Summit, 8 Mar"]
+  })
+}
