@@ -66,3 +66,21 @@ test "the volcano's form warns of withdrawals only for a rise, with the bookings
       == ["0 sensors for 1 Mar: All quiet", "0 sensors for 8 Mar: All quiet", "Summit, 8 Mar"]
   })
 }
+
+test "the map and the calendar mark just the days and the volcano that are under an allowance" {
+  play(() => {
+    crew = set_up()
+    _ = crew.sif.send(crew.allowing("katla", 1, 2, 3))
+    _ = crew.tor.send(crew.request("summit", 3, 3))
+    tab = crew.una.open_tab("/")
+    expect tab.texts(css(".strip .allowed strong")) == ["2", "3"]
+    expect tab.count(css(".volcanoes .allowance")) == 0
+    tab.click("3 Mar: 1 off, under an allowance")
+    expect tab.texts(css(".figure")) == ["1 of 3, needs 1", "1 of 1, needs 1"]
+    expect tab.texts(css(".volcanoes .allowance")) == ["Under an allowance. It usually needs 2."]
+    tab.click("Calendar")
+    expect tab.texts(css("a.count.allowed")) == ["3", "1"] and tab.count(css("a.count.short")) == 0
+    expect tab.is_visible("Katla has 1 on 3 Mar, and needs 1, under an allowance")
+    expect tab.is_visible("Katla has 3 on 4 Mar, and needs 2")
+  })
+}

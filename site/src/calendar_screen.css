@@ -16,6 +16,7 @@
 .count.reduced { color: var(--foreground); font-weight: 700; background: color-mix(in srgb, gold 26%, var(--background)) }
 .count.tight { color: var(--foreground); font-weight: 700; background: color-mix(in srgb, darkorange 48%, var(--background)) }
 .count.short { color: var(--background); font-weight: 700; background: var(--short) }
+.count.allowed { border: 1.5px dashed var(--foreground) }
 .count:hover { outline: 2px solid var(--primary) }
 
 .station, .failure { border-top: 1px solid var(--border) }

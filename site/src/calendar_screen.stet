@@ -43,6 +43,7 @@ view CalendarScreen(
         <small class="key"><i class="count reduced"></i>"Some silent"</small>
         <small class="key"><i class="count tight"></i>"None to spare"</small>
         <small class="key"><i class="count short"></i>"Too few"</small>
+        <small class="key"><i class="count allowed"></i>"Under an allowance"</small>
       </div>
       <VolcanoLanes plan={@plan} shown={@shown}/>
       if not @failures.is_empty() {
@@ -102,11 +103,14 @@ view VolcanoLanes(plan: Plan, shown: List<Day>) {
       </div>
       for (day, all) in @by_day key day {
         covered = all.first_where(it => it.id == id) else continue
+        why = if covered.has_allowance { ", under an allowance" } else { "" }
         <a
           class="count {covered.margin().name}"
           class.reduced={not covered.silent.is_empty()}
+          class.allowed={covered.has_allowance}
           href="/?date={date_of(day)}"
-          aria-label="{volcano.name} has {covered.connected} on {day_text(day)}, and needs {volcano.required}"
+          aria-label="{volcano.name} has {covered.connected} on {day_text(day)}, and needs {covered.required}{why}"
+          data-tip={if covered.has_allowance { "Needs {covered.required}{why}" }}
         >
           "{covered.connected}"
         </a>

@@ -7,4 +7,5 @@
 .strip .busy .state { color: var(--primary-text); font-weight: 600 }
 .strip .short { background: color-mix(in srgb, var(--short) 13%, var(--background)) }
 .strip .short .state { color: var(--short); font-weight: 600 }
+.strip .allowed:not(:focus-visible) { outline: 1.5px dashed var(--foreground); outline-offset: -1.5px }
 .strip [aria-pressed=true] { box-shadow: inset 0 0 0 2px var(--primary) }

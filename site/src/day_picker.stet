@@ -41,11 +41,13 @@ pub view DayStrip(plan: Plan, day: Day, on.pick: Day) {
       (off, is_safe) = (plan.switched_off(other).size, plan.is_safe_on(other))
       failed = plan.failed(:station, other).size + plan.failed(:sensor, other).size
       state = if is_safe { summary(off, failed) } else { "Short" }
+      has_allowance = not plan.allowances_on(other).is_empty()
       <button
         class="plain"
+        class.allowed={has_allowance}
         class.short={not is_safe}
         class.busy={off + failed > 0}
-        aria-label="{days.day_text(other)}: {state}"
+        aria-label="{days.day_text(other)}: {state}{if has_allowance { ", under an allowance" } else { "" }}"
         aria-pressed={other == day}
         on.click={on.pick(other)}
       >

@@ -7,6 +7,8 @@ li { display: grid; margin: 0 }
 .volcanoes .short { --tone: var(--short) }
 .figure { color: var(--tone); font-variant-numeric: tabular-nums }
 
+.allowance { grid-column: 1 / -1 }
+
 .bars { grid-column: 1 / -1; display: flex; column-gap: min(6px, 1%) }
 .bars i { position: relative; flex: 1; height: 6px; border-radius: 2px; background: var(--border) }
 .bars .on { background: var(--tone) }

@@ -24,7 +24,9 @@ pub view DayReport(plan: Plan, day: Int) {
 
   <h2>"Sensors connected"</h2>
   <ul class="volcanoes">
-    for volcano in coverage.on_day(plan, day) { <VolcanoRow volcano={volcano}/> }
+    for volcano in coverage.on_day(plan, day) {
+      <VolcanoRow volcano={volcano} usual={plan.network.volcanoes[volcano.id].required}/>
+    }
   </ul>
   <h2>"Silent sensors"</h2>
   if @silent.is_empty() {
@@ -96,7 +98,7 @@ fn said_of(plan: Plan, station_ids: [Text], one: Str, several: Str) -> List<Text
 }
 
 // There's a bar for each sensor, and a mark after the last that's needed.
-view VolcanoRow(volcano: Coverage) {
+view VolcanoRow(volcano: Coverage, usual: Int) {
   <li class={volcano.margin().name}>
     <strong>{volcano.name}</strong>
     <span class="figure">
@@ -107,5 +109,8 @@ view VolcanoRow(volcano: Coverage) {
         <i class.on={i < volcano.connected} class.needed={i + 1 == volcano.required}></i>
       }
     </div>
+    if volcano.has_allowance {
+      <small class="allowance muted">"Under an allowance. It usually needs {usual}."</small>
+    }
   </li>
 }

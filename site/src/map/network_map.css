@@ -18,6 +18,7 @@
 
 .place[role=button] { cursor: pointer }
 .halo { fill: var(--signal); fill-opacity: .2; stroke: var(--signal) }
+.allowance { fill: none; stroke: var(--foreground); stroke-width: 1.5; stroke-dasharray: 4 3 }
 .shape { fill: var(--signal); stroke: var(--land); stroke-width: 1.5; stroke-linejoin: round }
 .cross { stroke: var(--land); stroke-width: 2.2; stroke-linecap: round }
 .observatory .shape { fill: var(--foreground) }

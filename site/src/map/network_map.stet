@@ -92,6 +92,7 @@ view Place(marker: Marker, offset: Point?, is_selected: Bool, on.select) {
     on.keydown.enter={on.select()}
   >
     if is_selected { <circle class="halo" r="15"/> }
+    if marker.has_allowance { <circle class="allowance" r="15"/> }
     <Glyph symbol={marker.symbol} sensors={marker.sensors}/>
     if marker.failed_sensors > 0 { <FailedSensor/> }
     if offset is some(at) {
@@ -139,6 +140,12 @@ view Legend() {
         <Glyph symbol={:connected}/><FailedSensor/>
       </svg>
       "Has a failed sensor"
+    </span>
+    <span>
+      <svg viewBox="-17 -17 34 34" class="volcano" aria-hidden="true">
+        <circle class="allowance" r="15"/><Glyph symbol={:volcano}/>
+      </svg>
+      "Under an allowance"
     </span>
     <span>"A number is a station's sensors, and a dashed link carries nothing."</span>
   </figcaption>

@@ -27,6 +27,7 @@ pub data Marker {
   at: Point,
   sensors: Int = 0,
   failed_sensors: Int = 0,
+  has_allowance: Bool = false,
 }
 
 pub fn Marker.label(self) -> Text {
@@ -35,6 +36,7 @@ pub fn Marker.label(self) -> Text {
     label += ", {@failed_sensors.with_noun("sensor", "sensors")} failed"
   }
 
+  if @has_allowance { label += ", under an allowance" }
   label
 }
 
@@ -96,6 +98,7 @@ pub fn markers(plan: Plan, day: Int, projection: Projection) -> List<Marker> {
       name: covered.name,
       symbol,
       at: projection.at((north, west)),
+      has_allowance: covered.has_allowance,
     })
   }
 
