@@ -14,6 +14,7 @@ import ./bookings { Request }
 import ./failures { Report }
 import ./logbook
 import ./people { invited }
+import ./sample
 import ./schedule
 import ./sensors
 import ./stations
@@ -38,6 +39,16 @@ pub fn set_up() -> Team {
     ids[id] = sif.send(Server.sensors.add(Sensor { ..sensor, station_id, volcano_ids }))
   }
 
+  Team { sif, tor: invited("tor").0, una: invited("una").0, ids }
+}
+
+// The same people on the sample network, whose ids are fixed.
+pub fn set_up_sample() -> Team {
+  sif = invited("sif", :scientist).0
+  sif.send(Server.sample.load())
+  Network { volcanoes: watched, stations: masts, sensors: instruments } =
+    sif.send(Server.schedule.plan()).network
+  ids = Map.of(watched.keys() + masts.keys() + instruments.keys(), id => (id, id))
   Team { sif, tor: invited("tor").0, una: invited("una").0, ids }
 }
 
