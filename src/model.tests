@@ -2,8 +2,11 @@
 // data would pass a server that refused too much, and this wouldn't.
 import random
 import server/scenarios { kill, start, wait }
+import ../share/breakdown { Kind }
 import ../share/coverage { Flag }
+import ./allowances
 import ./bookings
+import ./failures
 import ./main { play }
 import ./team { Team, march, set_up }
 
@@ -12,29 +15,47 @@ with scenarios
 // An open booking. Days are counted as `march` counts them.
 data Held { id: Text, station: Text, first: Int, last: Int }
 
-data Model { held: List<Held> = [], today: Int = 1, katla_needs: Int = 2 }
+// One of Katla's allowances, which hasn't been withdrawn.
+data Allowed { id: Text, required: Int, first: Int, last: Int }
 
-fn Model.is_off(self, station: Str, day: Int) -> Bool {
+// `failed` has the id of each open failure, under that of its station or sensor.
+data Model {
+  held: List<Held> = [],
+  failed: Map<Text, Text> = Map(),
+  allowed: List<Allowed> = [],
+  today: Int = 1,
+  katla_needs: Int = 2,
+}
+
+fn Model.is_booked(self, station: Str, day: Int) -> Bool {
   @held.any(
     it => it.station == station and it.first <= day and (day <= it.last or it.last < @today)
   )
 }
 
+fn Model.is_off(self, station: Str, day: Int) -> Bool {
+  @failed.has(station) or @is_booked(station, day)
+}
+
+fn Model.needs(self, day: Int) -> Int {
+  allowance = @allowed.first_where(it => it.first <= day <= it.last) else return @katla_needs
+  min(allowance.required, @katla_needs)
+}
+
 // Katla's silent sensors, as worked out by hand for `small_network`.
 fn Model.silent(self, day: Int) -> List<Text> {
+  is_summit_lost = @is_off("summit", day) or (@is_off("east", day) and @is_off("west", day))
   var names = List<Text>()
-  if @is_off("summit", day) or (@is_off("east", day) and @is_off("west", day)) {
-    names = ["K1", "K2"]
-  }
-
-  if @is_off("east", day) { names.push("K3") }
+  if is_summit_lost or @failed.has("k1") { names.push("K1") }
+  if is_summit_lost or @failed.has("k2") { names.push("K2") }
+  if @is_off("east", day) or @failed.has("k3") { names.push("K3") }
   names
 }
 
 fn Model.short_days(self, booking: Held) -> List<Int> {
   var short = List<Int>()
   for day in max(booking.first, @today)..=booking.last {
-    if 3 - @silent(day).size < @katla_needs { short.push(day) }
+    if 3 - @silent(day).size < @needs(day) { short.push(day) }
   }
 
   short
@@ -44,12 +65,15 @@ fn Model.flag(self, booking: Held) -> Flag? {
   if booking.last < @today { return :overdue }
   if @short_days(booking).is_empty() { return none }
 
-  // Farm carries nothing for Katla, and Summit only needs West while East is off.
-  is_in_the_way = match booking.station {
-    "farm" => false
-    "west" => @short_days(booking).any(day => @is_off("east", day))
-    else => true
-  }
+  // Farm carries nothing for Katla, and Summit only needs East or West while the other is off.
+  // Nobody is blamed for a sensor that has failed.
+  has_summit_sensor = not (@failed.has("k1") and @failed.has("k2"))
+  is_in_the_way = @short_days(booking).any(day => match booking.station {
+    "summit" => has_summit_sensor
+    "west" => has_summit_sensor and @is_off("east", day)
+    "east" => not @failed.has("k3") or (has_summit_sensor and @is_off("west", day))
+    else => false
+  })
 
   if is_in_the_way { :unsafe } else { :overlaps }
 }
@@ -67,7 +91,7 @@ fn Model.accepts(self, wanted: Held) -> Bool {
   var after = copy self
   after.held.retain(it => it.id != wanted.id)
   for day in max(wanted.first, @today)..=wanted.last {
-    if after.is_off(wanted.station, day) { return false }
+    if after.is_booked(wanted.station, day) { return false }
   }
 
   after.held.push(wanted)
@@ -105,12 +129,43 @@ fn finish(crew: Team, edit model: Model, at: Int) {
   crew.tor.send(right)
 }
 
+// Reports this failed, and if it already is, repaired.
+fn fail_or_repair(crew: Team, edit model: Model, kind: Kind, id: Str) {
+  if model.failed.swap_remove(id) is some(open) {
+    expect crew.una.send(crew.failing(kind, id)) fails e and e.kind is :invalid
+    crew.tor.send(Server.failures.report_repaired(open))
+  } else {
+    model.failed[id] = crew.una.send(crew.failing(kind, id))
+  }
+}
+
+fn allow(crew: Team, edit model: Model, required: Int, first: Int, last: Int) {
+  call = crew.allowing("katla", required, first, last)
+  is_shared = model.allowed.any(it => max(it.first, first) <= min(it.last, last))
+  if required < model.katla_needs and model.today <= first and not is_shared {
+    model.allowed.push(Allowed { id: crew.sif.send(call), required, first, last })
+  } else {
+    expect crew.sif.send(call) fails e and e.kind is :invalid
+  }
+}
+
+fn withdraw(crew: Team, edit model: Model, at: Int) {
+  Allowed { id, last, .. } = model.allowed.remove(at)
+  if model.today <= last {
+    crew.sif.send(Server.allowances.withdraw(id))
+  } else {
+    expect crew.sif.send(Server.allowances.withdraw(id)) fails e and e.kind is :invalid
+  }
+}
+
 // Checks what a page would work out from the plan that it's sent.
 fn compare(crew: Team, model: Model) {
   plan = crew.plan()
   expect plan.bookings.count((_, it) => it.status is :open) == model.held.size
+  flags = coverage.flags(plan)
   for held in model.held {
     expect coverage.flag(plan, plan.bookings[held.id]) == model.flag(held)
+    expect flags.get(plan.bookings[held.id]) == model.flag(held)
   }
 
   for day in model.today..model.today + 12 {
@@ -118,6 +173,8 @@ fn compare(crew: Team, model: Model) {
     var expected = model.silent(day)
     if model.is_off("farm", day) { expected.push("H1") }
     expect silent.map((_, it) => Text(it.name)) == expected
+    expect coverage.on_day(plan, march(day).day_number()).map(it => (it.connected, it.required))[0]
+      == (3 - model.silent(day).size, model.needs(day))
   }
 }
 
@@ -129,9 +186,9 @@ test "the server confirms, refuses and flags just what a plain model does" (seed
     crew = set_up()
     crew.set_requirement("hekla", 0)
     var model = Model {}, rng = random.new(seed)
-    for _ in 0..40 {
+    for _ in 0..56 {
       count = model.held.size
-      match rng.below(20) {
+      match rng.below(28) {
         0..=5 if count > 0 =>
           move(crew, edit model, rng.below(count), rng.below(3) - 1, rng.below(3) - 1)
         6 if count > 0 => finish(crew, edit model, rng.below(count))
@@ -142,8 +199,18 @@ test "the server confirms, refuses and flags just what a plain model does" (seed
           model.today += 1
         }
         11 | 12 => {
-          model.katla_needs = rng.below(4)
+          required = rng.below(4)
+          if required > model.katla_needs { model.allowed.clear() }
+          model.katla_needs = required
           crew.set_requirement("katla", model.katla_needs)
+        }
+        13 => fail_or_repair(crew, edit model, :station, stations[rng.below(stations.size)])
+        14 | 15 => fail_or_repair(crew, edit model, :sensor, "k{1 + rng.below(3)}")
+        16 if not model.allowed.is_empty() =>
+          withdraw(crew, edit model, rng.below(model.allowed.size))
+        17..=20 => {
+          first = model.today - 1 + rng.below(8)
+          allow(crew, edit model, rng.below(3), first, first + rng.below(5))
         }
         else => {
           first = model.today - 1 + rng.below(8)
