@@ -19,6 +19,9 @@
 .sign-in-again::backdrop { background: var(--background) }
 fieldset[name=code] { display: contents }
 
+/* Just above a phone's width, the six links only fit in the bar without their icons. */
+@media (48rem <= width < 56rem) { .shell > header nav svg { display: none } }
+
 .form-dialog { width: 30rem }
 .form-dialog > h2 { margin-bottom: 1rem }
 .pair { display: grid; grid-template-columns: repeat(2, minmax(0, 1fr)); gap: .75rem; align-items: start }
@@ -48,7 +51,7 @@ fieldset[name=code] { display: contents }
 h1 .badge { vertical-align: middle; letter-spacing: 0 }
 
 /* The map's buttons are at its top and a long notice scrolls, so that they stay in view. */
-.map .zoomable-buttons { top: .5rem; bottom: auto }
+.map .zoomable-buttons { inset: .5rem auto auto .5rem }
 @media screen { .attention, .shortages { max-height: 10rem; overflow-y: auto } }
 
 /* A map with a panel or a form beside it. On a phone they're stacked. */
@@ -57,5 +60,8 @@ h1 .badge { vertical-align: middle; letter-spacing: 0 }
   .with-panel { grid-template-columns: minmax(0, 1fr) 20rem }
   .with-form { grid-template-columns: 22rem minmax(0, 1fr) }
 }
+
+/* A note or a reason may be one long word, such as a link. */
+.deed, .notice li, .failures .wrap, .allowances .wrap { overflow-wrap: anywhere }
 
 .station-card { --gap: .5rem; padding: 1rem }

@@ -126,6 +126,9 @@ test "in a small window, a station can be tapped or clicked and no screen is too
       tab.visit(address)
       expect not tab.overflows_horizontally(css("html"))
     }
+
+    tab.resize(770, 800)
+    expect not tab.overflows_horizontally(css("html"))
   })
 }
 

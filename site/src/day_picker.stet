@@ -40,14 +40,14 @@ pub view DayStrip(plan: Plan, day: Day, on.pick: Day) {
     for other in days.run_from(@first, strip_days) {
       (off, is_safe) = (plan.switched_off(other).size, plan.is_safe_on(other))
       failed = plan.failed(:station, other).size + plan.failed(:sensor, other).size
-      state = if is_safe { summary(off, failed) } else { "Short" }
+      state = summary(is_safe, off, failed)
       has_allowance = not plan.allowances_on(other).is_empty()
       <button
         class="plain"
         class.allowed={has_allowance}
         class.short={not is_safe}
         class.busy={off + failed > 0}
-        aria-label="{days.day_text(other)}: {state}{if has_allowance { ", under an allowance" } else { "" }}"
+        aria-label="{days.day_text(other)}: {state.join(", ")}{if has_allowance { ", under an allowance" } else { "" }}"
         aria-pressed={other == day}
         on.click={on.pick(other)}
       >
@@ -55,17 +55,19 @@ pub view DayStrip(plan: Plan, day: Day, on.pick: Day) {
           {if other == plan.today { "Today" } else { days.weekday_text(other).first_bytes(3) }}
         </small>
         <strong>"{date_of(other).day}"</strong>
-        <small class="state">{state}</small>
+        for line in state { <small class="state">{line}</small> }
       </button>
     }
   </div>
 }
 
-fn summary(off: Int, failed: Int) -> Text {
-  match (off, failed) {
-    (0, 0) => "All on"
-    (_, 0) => "{off} off"
-    (0, _) => "{failed} failed"
-    else => "{off} off, {failed} failed"
+// Each item is a line.
+fn summary(is_safe: Bool, off: Int, failed: Int) -> List<Text> {
+  match (is_safe, off, failed) {
+    (false, _, _) => ["Short"]
+    (_, 0, 0) => ["All on"]
+    (_, _, 0) => ["{off} off"]
+    (_, 0, _) => ["{failed} failed"]
+    else => ["{off} off", "{failed} failed"]
   }
 }
