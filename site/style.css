@@ -20,7 +20,7 @@
 fieldset[name=code] { display: contents }
 
 /* Just above a phone's width, the six links only fit in the bar without their icons. */
-@media (48rem <= width < 56rem) { .shell > header nav svg { display: none } }
+@media (48rem < width < 56rem) { .shell > header nav svg { display: none } }
 
 .form-dialog { width: 30rem }
 .form-dialog > h2 { margin-bottom: 1rem }
