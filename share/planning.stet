@@ -76,16 +76,14 @@ pub fn Plan.failed(self, kind: Kind, day: Int) -> List<Text> {
     }
   }
 
-  var ids = List<Text>()
+  var ids = Set<Text>()
   for _, failure in @failures {
-    if failure.equipment.kind == kind
-        and failure.holds_on(day, @today)
-        and not ids.has(failure.equipment.id) {
-      ids.push(failure.equipment.id)
+    if failure.equipment.kind == kind and failure.holds_on(day, @today) {
+      ids.add(failure.equipment.id)
     }
   }
 
-  ids
+  ids.keys()
 }
 
 // A station is off if it's switched off, failed or both.

@@ -73,7 +73,7 @@ async function listNetwork() {
     }
     rungs.push(pair);
   }
-  return rungs;
+  return { volcanoes, rungs };
 }
 
 const start = Date.now();
@@ -85,6 +85,34 @@ async function race(pair, firstDay) {
   const refused = (await Promise.all(pair.map(ask))).filter((reply) => !reply.ok);
   assert.equal(refused.length, 1);
   assert.match(refused[0].text, /Not confirmed\. With this downtime, Volcano/);
+}
+
+// Both stations of the lowest rung fail, which silences every sensor until one is repaired.
+async function workAroundFailures(volcanoes, rungs) {
+  const failures = [];
+  for (const id of rungs[0]) {
+    const reported = { equipment: { kind: "station", id }, note: "Iced up" };
+    const replies = await Promise.all([1, 2, 3].map(() => post("failures/report", { reported })));
+    const kept = replies.filter((reply) => reply.ok);
+    assert.equal(kept.length, 1);
+    failures.push(JSON.parse(kept[0].text));
+  }
+
+  const dates = { first: inDays(300), last: inDays(389) };
+  const request = { station_id: rungs[0][0], dates, work: "Repair" };
+  const allowances = [];
+  for (const volcano_id of volcanoes) {
+    assert.match((await post("bookings/book", { request })).text, /With or without this downtime/);
+    const asked = { volcano_id, required: 0, dates, reason: "Repair" };
+    allowances.push(await call("allowances/grant", { asked }));
+  }
+
+  await call("bookings/book", { request });
+  for (const id of allowances) await call("allowances/withdraw", { id });
+  const next = { request: { ...request, station_id: rungs[1][0] } };
+  assert.match((await post("bookings/book", next)).text, /has 0 sensors connected/);
+  await call("failures/report_repaired", { id: failures[1] });
+  await call("bookings/book", next);
 }
 
 const folder = mkdtempSync(join(tmpdir(), "downtime-"));
@@ -103,11 +131,12 @@ const stopped = once(server, "exit");
 try {
   await waitForServer();
   await call("account/sign_in", admin);
-  const rungs = await listNetwork();
+  const { volcanoes, rungs } = await listNetwork();
 
   // A cut near the top of the ladder would leave every volcano enough, so those rungs aren't raced.
   for (let i = 0; i < 30; i++) await race(rungs[i], 2 + i * 5);
-  console.log(`200 stations, 400 sensors and 30 races took ${Date.now() - start} ms.`);
+  await workAroundFailures(volcanoes, rungs);
+  console.log(`200 stations, 400 sensors, 30 races and 33 allowances took ${Date.now() - start} ms.`);
 } finally {
   server.kill();
   await stopped;
