@@ -32,9 +32,13 @@ pub fn Coverage.margin(self) -> Margin {
 
 pub fn silent_sensors(plan: Plan, day: Int) -> Sensors {
   spec listed = plan.network.sensors
-  claim identical(result, listed.filter((id, sensor) => {
-    not plan.hops_on(day).has(sensor.station_id) or plan.failed(:sensor, day).has(id)
-  }))
+  claim every id, sensor in listed {
+    result.has(id)
+      == (not plan.hops_on(day).has(sensor.station_id) or plan.failed(:sensor, day).has(id))
+  }
+
+  claim every id, sensor in result { listed.get(id) == sensor }
+  claim result.keys() == listed.keys().filter(id => result.has(id))
 
   // Each of a volcano's sensors is either named here or in the count that decides a booking.
   claim every id: Text {
@@ -45,6 +49,27 @@ pub fn silent_sensors(plan: Plan, day: Int) -> Sensors {
 
   (hops, failed) = (plan.hops_on(day), plan.failed(:sensor, day))
   plan.network.sensors.filter((id, sensor) => not hops.has(sensor.station_id) or failed.has(id))
+}
+
+// While a failure is open, no sensor is counted on the strength of what has failed. One that isn't
+// silent hasn't failed itself, and has a chain on which no station has.
+pub proof fn counts_nothing_that_failed(plan: Plan, day: Int, id: Text) {
+  require plan.network.sensors.has(id)
+
+  spec start = plan.network.sensors[id].station_id
+  claim if silent_sensors(plan, day) returns silent and not silent.has(id) {
+    chain = relays.chain_from(plan.network, plan.stations_off(day), plan.hops_on(day), start)
+    relays.is_chain(plan.network, plan.stations_off(day), chain)
+      and chain[0] == start
+      and every _, failure in plan.failures {
+        if failure.closed_on is none and failure.reported_on <= day {
+          match failure.equipment.kind {
+            :sensor => failure.equipment.id != id
+            :station => plan.stations_off(day).has(failure.equipment.id)
+          }
+        }
+      }
+  }
 }
 
 // The sensors that haven't failed themselves. No station is blamed for the others.
@@ -78,6 +103,13 @@ pub fn silenced_by(plan: Plan, id: Str) -> List<Text> {
 
     hops = without.hops_on(day)
     silent = unbroken(silent_sensors(plan, day), plan.failed(:sensor, day))
+    prove every sensor_id, sensor in plan.network.sensors {
+      if not plan.failed(:sensor, day).has(sensor_id)
+          and not plan.hops_on(day).has(sensor.station_id) {
+        silent.has(sensor)
+      }
+    }
+
     spec before = names
     for at, sensor in silent {
       invariant every name: Text {
@@ -87,6 +119,11 @@ pub fn silenced_by(plan: Plan, id: Str) -> List<Text> {
       }
 
       if hops.has(sensor.station_id) and not names.has(sensor.name) { names.push(sensor.name) }
+    }
+
+    prove every name: Text {
+      silent.any(it => it.name == name and hops.has(it.station_id))
+        == is_silenced(plan, id, day, name)
     }
   }
 

@@ -33,7 +33,18 @@ pub fn Allowance.applies_on(self, day: Int) -> Bool {
 }
 
 // Whether it's current or coming, and so can still be withdrawn.
-pub fn Allowance.stands(self, today: Day) -> Bool { @withdrawn_on is none and today <= @span.last }
+pub fn Allowance.stands(self, today: Day) -> Bool {
+  // A rise withdraws just these, so any other mustn't have a day left on which it applies.
+  claim if not result and @withdrawn_on is none {
+    every day: Day { day < today or not @applies_on(day) }
+  }
+
+  claim if result {
+    @withdrawn_on is none and today <= @span.last and @applies_on(@span.last)
+  }
+
+  @withdrawn_on is none and today <= @span.last
+}
 
 // As in "1 sensor for 3–5 Mar".
 pub fn Allowance.text(self, today: Day) -> Text {

@@ -78,6 +78,18 @@ pub fn Plan.failed(self, kind: Kind, day: Int) -> List<Text> {
 
   var ids = Set<Text>()
   for _, failure in @failures {
+    invariant every done, other in @failures {
+      if not _rest.has(done) and other.equipment.kind == kind and other.holds_on(day, @today) {
+        ids.has(other.equipment.id)
+      }
+    }
+
+    invariant every id in ids {
+      any _, other in @failures {
+        other.equipment == Equipment { kind, id } and other.holds_on(day, @today)
+      }
+    }
+
     if failure.equipment.kind == kind and failure.holds_on(day, @today) {
       ids.add(failure.equipment.id)
     }

@@ -1,7 +1,7 @@
 // Allowing a volcano fewer sensors for a while, and withdrawing that.
 import calls
 import server/backend { Staff, Tx }
-import ../share/days { day_at }
+import ../share/days { Day, day_at }
 import ../share/leeway { Allowance, Reason }
 import ../share/network { Requirement }
 import ../share/requests { Dates }
@@ -70,8 +70,31 @@ export mutation withdraw(_: Staff, edit db: State, edit tx: Tx, id: Text) {
 
 // For when a volcano's requirement rises. Those that have ended are left as they are.
 pub fn withdraw_all(edit db: State, edit tx: Tx, volcano_id: Str) {
-  for id, saved in db.plan(day_at(tx.now)).standing_allowances(volcano_id) {
+  today = day_at(tx.now)
+  standing = db.plan(today).standing_allowances(volcano_id)
+  for id, saved in standing {
+    invariant every other: Text {
+      db.allowances.row(other)
+        == if standing.get(other) is some(held) and not _rest.has(other) {
+          some(Allowance { ..held, withdrawn_on: today })
+        } else {
+          (old db.allowances).row(other)
+        }
+    }
+
     save_withdrawal(edit db, edit tx, id, saved)
+  }
+}
+
+pub spec fn are_withdrawn(before: State, after: State, volcano_id: Str, today: Day) -> Bool {
+  every id: Text {
+    if before.allowances.row(id) is some(held)
+        and held.volcano_id == volcano_id
+        and held.stands(today) {
+      after.allowances.row(id) == Allowance { ..held, withdrawn_on: today }
+    } else {
+      after.allowances.row(id) == before.allowances.row(id)
+    }
   }
 }
 

@@ -12,10 +12,8 @@ pub data Report { equipment: Equipment, note: Note }
 // the other's.
 export mutation report(_: User, edit db: State, edit tx: Tx, reported: Report) -> Text {
   // No shortage or booking prevents a report.
-  claim if (old db).lists(reported.equipment) and not is_failed(old db, reported.equipment) {
-    succeeds
-  }
-
+  claim succeeds
+    == ((old db).lists(reported.equipment) and not is_failed(old db, reported.equipment))
   claim if succeeds {
     db.failures.row(result) == Failure {
       equipment: reported.equipment,

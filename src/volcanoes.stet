@@ -1,6 +1,7 @@
 // The duty scientist's list of volcanoes.
 import calls { Edit, Seen }
 import server/backend { Staff, Tx }
+import ../share/days { day_at }
 import ../share/network { Volcano }
 import ./allowances
 import ./logbook
@@ -10,6 +11,7 @@ import ./state { State }
 // allow(mass-assignment): a duty scientist may set every field.
 export mutation add(_: Staff, edit db: State, edit tx: Tx, volcano: Volcano) -> Text {
   id = tx.new_id()
+  if db.volcanoes.has(id) { panic("a new id is never in use") }
   save(edit db, id, volcano)
   needs = volcano.required.with_noun("sensor", "sensors")
   logbook.record(edit db, edit tx, "added the volcano {volcano.name}, which needs {needs}")
@@ -24,6 +26,16 @@ export mutation update(
   id: Text,
   change: Edit<Volcano>,
 ) -> Volcano {
+  // A rise withdraws this volcano's current and coming allowances, and no other edit touches one.
+  claim if succeeds and (old db.volcanoes).row(id) is some(held) {
+    db.volcanoes.row(id) == result
+      and if result.required > held.required {
+        allowances.are_withdrawn(old db, db, id, day_at(old tx.now))
+      } else {
+        identical(db.allowances, old db.allowances)
+      }
+  }
+
   saved = find(db, id)
   volcano = change.over(saved)
   save(edit db, id, volcano)
