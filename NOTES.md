@@ -50,6 +50,7 @@
 - A repair counts at once. A past day shows whatever was failed for any part of it.
 - A failed station is booked by the usual rules. If it's both failed and switched off, the map draws it as failed, and the panel lists both.
 - Editing a station or a sensor keeps its failure, and removing it closes the failure.
+- A failure that's closed by a removal still shows on its past days, as "A removed station" or "A removed sensor".
 - The failures behind a shortage are those of the volcano's own sensors, and of the stations in the way of its other sensors.
 
 ### Allowances
