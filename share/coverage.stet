@@ -348,7 +348,7 @@ fn find_flag(plan: Plan, booking: Booking, edit known: Findings) -> Flag? {
       not is_to_blame(plan.network, plan.conditions(earlier), booking.station_id)
     }
 
-    if not known.has(day) { known[day] = examine(plan, day, known) }
+    if not known.has(day) { known[day] = reuse_or_examine(plan, day, known) }
     if known[day] is :short(blamed) {
       if blamed.has(booking.station_id) { return :unsafe }
       is_safe = false
@@ -364,13 +364,19 @@ type Finding = safe | short(List<Text>)
 // By day. Finding one is slow, and every booking on that day needs it.
 type Findings = Map<Int, Finding>
 
-fn examine(plan: Plan, day: Day, known: Findings) -> Finding {
+fn reuse_or_examine(plan: Plan, day: Day, known: Findings) -> Finding {
   proved require are_true_of(known, plan)
   claim result.is_true_of(plan, day)
 
   if known.get(day - 1) is some(before) and plan.conditions(day) == plan.conditions(day - 1) {
     return before
   }
+
+  examine(plan, day)
+}
+
+fn examine(plan: Plan, day: Int) -> Finding {
+  claim result.is_true_of(plan, day)
 
   if plan.is_safe_on(day) { return :safe }
   :short(blockers(plan, day, missed_sensors(plan.network, plan.conditions(day))))
