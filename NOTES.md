@@ -1,15 +1,14 @@
 # Notes
 
 ## Open questions
-- **Is a booking at a failed station "Unsafe" when that station is in a short volcano's way?** For now it is, since repairing the station wouldn't be enough while the booking has it off. But canceling the booking wouldn't help either, so it could be "Overlaps a shortage". It's flagged either way.
-- **Should a failure's note and an allowance's reason have a longest length?** For now they only mustn't be blank, since the ticket gives no limit. A booking's description has at most 200 characters.
+- **Should a booking that has begun be able to change its station?** The ticket makes no exception, but rule 4 keeps a station off until someone reports it restored. A change would count the old station as on with no such report, and rewrite the days that have passed. So for now it's refused from the booking's first day on. The crew reports the old station restored, and books the other.
 
 ## Rules that always hold
-1. Downtime is confirmed only if, on each of its days, every volcano keeps the number of sensors that it needs on that day. That goes for moving or extending a booking too.
+1. Downtime is confirmed only if, on each of its days, every volcano keeps the number of sensors that it needs on that day. That goes for moving or extending a booking, or changing its station, too.
 2. A sensor is connected if it hasn't failed, and a chain of stations that are all on leads from its own to the observatory. A failed station is off. A sensor counts once for each volcano that it watches, however many chains there are.
 3. Two requests that are safe separately but unsafe together are never both confirmed.
 4. A station is off from its booking's first day until someone reports it restored. Once it's overdue, it counts as off on every day to come.
-5. A booking that has begun can't be canceled, and keeps its first day. One that's restored or canceled never changes again.
+5. A booking that has begun can't be canceled, and keeps its first day and its station. One that's restored or canceled never changes again.
 6. Nobody books a day that has passed, or a day on which another booking has that station off.
 7. A booking that's no longer safe is flagged, and stays booked until a person moves it, cancels it or reports it restored.
 8. The log is only ever added to.
@@ -17,11 +16,13 @@
 10. A station or a sensor has at most one open failure. No shortage or booking prevents a report.
 11. An allowance lowers only its own volcano's number, only on its own days, and never outlasts a rise in that volcano's requirement.
 12. An allowance is never edited. Withdrawing it changes no day that has passed.
+13. A change of station is saved whole or not at all, and touches no other booking.
+14. A booking keeps its technician, whoever changes it.
 
 | Who | Sees | Does |
 |-|-|-|
 | A visitor | The sign-in form | Nothing. People join by invitation |
-| A technician | The network, every booking, failure and allowance, and the log | Books downtime in their own name. Moves, cancels and reports on their own bookings. Reports any station or sensor failed or repaired |
+| A technician | The network, every booking, failure and allowance, and the log | Books downtime in their own name. Changes, cancels and reports on their own bookings. Reports any station or sensor failed or repaired |
 | A duty scientist | That, and people's email addresses | That, for anyone's booking. Edits volcanoes, stations and sensors. Grants and withdraws allowances. Invites and disables technicians |
 | An admin | The same | That, and gives out roles |
 
@@ -32,7 +33,8 @@
 - On a day when one volcano is short, no downtime is confirmed anywhere, even at a station that has nothing to do with it.
 - A booking begins by itself on its first day, even if it's flagged. An overdue one can't be given a new last day.
 - A link works one way. "A reaches B" lets A send to B, and the way back has to be listed too.
-- Giving up days that haven't begun is always allowed, even if what's left is still unsafe, or an earlier booking at that station is overdue.
+- A booking's station, days and description can change in one go, and it keeps its address. A change of station is judged as a request for the new station in place of the old one, even for the same days or fewer. Its entry in the log names both stations.
+- Giving up days that haven't begun is always allowed if the station stays the same, even if what's left is still unsafe, or an earlier booking at that station is overdue.
 - A station counts as on as soon as it's reported restored. A past day shows every station that was off for any part of it, on the network as it's listed now. So it may show a shortage that never happened, if one station was restored before another went off.
 - If a booking begins while an earlier one for that station is overdue, each needs its own report, and the station is off until both have one.
 - A change to the network or to a requirement, or the withdrawal of an allowance, is never refused because of the bookings that it makes unsafe.
@@ -48,6 +50,8 @@
 ### Failures
 - A failed sensor is silent for all its volcanoes, and its station still relays.
 - A repair counts at once. A past day shows whatever was failed for any part of it.
+- A new failure's note has at most 200 characters. A longer one that's already saved is kept.
+- A booking at a failed station is "Unsafe" if that station is in a short volcano's way, though canceling it wouldn't help.
 - A failed station is booked by the usual rules. If it's both failed and switched off, the map draws it as failed, and the panel lists both.
 - Editing a station or a sensor keeps its failure, and removing it closes the failure.
 - A failure that's closed by a removal still shows on its past days, as "A removed station" or "A removed sensor".
@@ -56,6 +60,7 @@
 ### Allowances
 - On an allowance's days, its volcano needs the lower of its number and the usual requirement. Those days are marked even if the usual one has since become as low.
 - Its number runs from 0 to one below the usual. It can't begin in the past, last over 90 days, or share a day with another for that volcano.
+- A new allowance's reason has at most 200 characters. A longer one that's already saved is kept.
 - One that's withdrawn stops applying from that day on, and frees those days. One that has ended can't be withdrawn.
 - Raising a volcano's usual requirement withdraws its current and coming allowances, and the log has each. Lowering it again doesn't bring them back.
 - Removing a volcano removes its allowances.
