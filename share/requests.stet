@@ -79,10 +79,10 @@ pub fn only_gives_up_days(saved: Booking?, wanted: Booking) -> Bool {
 // The reasons that have nothing to do with sensors.
 pub fn Proposal.calendar_objection(self) -> Text? {
   claim (result is none)
-    == (timing_objection(@saved, @wanted.span, @plan.today) is none
+    == (timing_objection(@saved, @wanted, @plan.today) is none
       and (only_gives_up_days(@saved, @wanted) or @plan.clash(@id, @wanted) is none))
 
-  if timing_objection(@saved, @wanted.span, @plan.today) is some(reason) { return reason }
+  if timing_objection(@saved, @wanted, @plan.today) is some(reason) { return reason }
 
   // An overdue booking runs over the later ones at its station, and they may still be shortened.
   if only_gives_up_days(@saved, @wanted) { return none }
@@ -95,26 +95,34 @@ pub fn Proposal.calendar_objection(self) -> Text? {
   }
 }
 
-pub fn timing_objection(saved: Booking?, span: Span, today: Day) -> Text? {
+pub fn timing_objection(saved: Booking?, wanted: Booking, today: Day) -> Text? {
   spec may_begin = if saved is some(held) and held.span.first <= today {
-    span.first == held.span.first and today <= held.span.last
+    wanted.station_id == held.station_id
+      and wanted.span.first == held.span.first
+      and today <= held.span.last
   } else {
-    today <= span.first
+    today <= wanted.span.first
   }
 
-  claim (result is none) == (may_begin and today <= span.last < span.first + 90)
+  claim (result is none) == (may_begin and today <= wanted.span.last < wanted.span.first + 90)
 
   // The past is never rewritten, by taking a day or by giving one up.
   claim if result is none {
     every day: Day {
       was_held = saved is some(held) and held.span.first <= day <= held.span.last
-      if day < today { (span.first <= day <= span.last) == was_held }
+      if day < today { (wanted.span.first <= day <= wanted.span.last) == was_held }
     }
   }
 
+  span = wanted.span
   if saved is some(held) and held.span.first <= today {
     if held.span.last < today {
       return "This booking is overdue, so it can only be reported restored."
+    }
+
+    // The old station would count as on, though nobody had reported it restored.
+    if wanted.station_id != held.station_id {
+      return "This downtime has begun, so its station can't change. Report it restored once it's back on, and book the other."
     }
 
     if span.first != held.span.first {
@@ -141,11 +149,8 @@ pub fn next_opening(plan: Plan, id: Str, wanted: Booking) -> Span? {
     free_days = if is_free { free_days + 1 } else { 0 }
     if free_days == wanted.span.length() {
       span = Span { first: day + 1 - free_days, last: day }
-      return if timing_objection(plan.bookings.get(id), span, plan.today) is none {
-        span
-      } else {
-        none
-      }
+      objection = timing_objection(plan.bookings.get(id), Booking { ..wanted, span }, plan.today)
+      return if objection is none { span } else { none }
     }
   }
 

@@ -23,6 +23,12 @@ test "nothing is suggested for a station that can't be spared, or for downtime t
   expect next_opening(plan, "east", booking("east", 3, 5)) is none
 }
 
+test "another station's next opening leaves out the booking's old days, unless they've begun" {
+  (east, west) = (booking("east", 3, 5), booking("west", 3, 5))
+  expect next_opening(plan_on(2, [east]), "east", west) == west.span
+  expect next_opening(plan_on(3, [east]), "east", west) is none
+}
+
 test "the next opening may be under an allowance, if that's long enough" {
   var plan = plan_on(0, [])
   plan.allowances["1"] = allowance("katla", 1, 5, 6)

@@ -24,6 +24,8 @@ spec fn is_as_asked(booking: Booking, request: Request) -> Bool {
     and booking.work == request.work
 }
 
+const removed_station = "That station has been removed."
+
 // Confirms the downtime and returns its id, or else says why not.
 export mutation book(_: User, edit db: State, edit tx: Tx, request: Request) -> Text {
   claim if succeeds {
@@ -34,7 +36,7 @@ export mutation book(_: User, edit db: State, edit tx: Tx, request: Request) -> 
   }
 
   Request { station_id, dates, work } = request
-  station = db.stations.get(station_id) else fail calls.invalid("That station has been removed.")
+  station = db.stations.get(station_id) else fail calls.invalid(removed_station)
   (id, span) = (tx.new_id(), span_of(dates))
   if db.bookings.has(id) { panic("a new id is never in use") }
   confirm(edit db, tx, id, Booking { station_id, technician_id: tx.user_id, work, span })
@@ -43,7 +45,7 @@ export mutation book(_: User, edit db: State, edit tx: Tx, request: Request) -> 
   id
 }
 
-// If the new days are refused, the booking keeps the ones that it had.
+// If the change is refused, the booking keeps the station and the days that it had.
 export mutation change(
   user: User,
   edit db: State,
@@ -74,13 +76,20 @@ export mutation change(
   today = day_at(tx.now)
   saved = access.booking(db, user, id, :change, today)
   request = edited.over(Request.of(saved))
-  if request.station_id != saved.station_id {
-    fail calls.invalid("Another station needs a booking of its own.")
+  is_elsewhere = request.station_id != saved.station_id
+  if is_elsewhere and not db.stations.has(request.station_id) {
+    fail calls.invalid(removed_station)
   }
 
   span = span_of(request.dates)
-  confirm(edit db, tx, id, Booking { ..saved, span, work: request.work })
-  deed = "changed the downtime at {station_name(db, saved)}, which is now {span.text(today)}"
+  wanted = Booking { ..saved, station_id: request.station_id, span, work: request.work }
+  confirm(edit db, tx, id, wanted)
+  deed = if is_elsewhere {
+    "moved the downtime at {station_name(db, saved)} to {station_name(db, wanted)}, for {span.text(today)}"
+  } else {
+    "changed the downtime at {station_name(db, saved)}, which is now {span.text(today)}"
+  }
+
   logbook.record(edit db, edit tx, deed, id)
   request
 }

@@ -1,6 +1,7 @@
 // Booking downtime, by calls to the server.
 import tasks
 import server/scenarios { anonymous, kill, start, wait }
+import ./account { signed_in }
 import ./main { play }
 import ./team { march, set_up }
 
@@ -189,13 +190,84 @@ test "a booking can give up days while an earlier one at its station is overdue"
   })
 }
 
-test "a booking can't be handed to another station" {
+test "a booking changes its station and days in place of the old ones, and keeps its technician" {
   play(() => {
     crew = set_up()
-    id = crew.tor.send(crew.request("east", 1, 3))
-    saved = Request.of(crew.plan().bookings[id])
-    swapped = Edit.of(saved, Request { ..saved, station_id: crew.ids["west"] })
-    expect crew.tor.send(Server.bookings.change(id, swapped)) fails e
-      and e.message == "Another station needs a booking of its own."
+    (id, other) =
+      (crew.tor.send(crew.request("east", 2, 3)), crew.una.send(crew.request("east", 8, 9)))
+    before = crew.plan().bookings
+    expect crew.una.send(crew.moving_to(id, "west", 1, 3)) fails e and e.kind is :forbidden
+    person = [crew.tor, crew.sif, signed_in("admin")][each(0..3)]
+    _ = person.send(crew.moving_to(id, "west", 1, 3))
+    after = crew.plan().bookings
+    span = Span { first: march(1).day_number(), last: march(3).day_number() }
+    expect after[id] == Booking { ..before[id], station_id: crew.ids["west"], span }
+    expect after[other] == before[other] and after.size == 2
+    expect crew.log()[0].ends_with("moved the downtime at East to West, for 1–3 Mar")
+  })
+}
+
+test "a refused change of station says why, and saves nothing" {
+  play(() => {
+    crew = set_up()
+    (id, _) = (crew.tor.send(crew.request("east", 3, 5)), crew.una.send(crew.request("west", 8, 9)))
+    before = (crew.plan().bookings, crew.log())
+    for (station, first, last, reason) in [
+      ("summit", 3, 5, "Katla has 1 sensor connected on 3–5 Mar, and needs 2."),
+      ("summit", 4, 4, "Katla has 1 sensor connected on 4 Mar, and needs 2."),
+      ("west", 3, 8, "West is already booked for 8–9 Mar."),
+      ("west", 0, 5, "That first day has already passed."),
+      ("west", 5, 4, "The last day can't be before the first."),
+      ("west", 10, 100, "A booking can last at most 90 days."),
+      ("observatory", 3, 5, "That station has been removed."),
+    ] {
+      expect crew.tor.send(crew.moving_to(id, station, first, last)) fails e
+        and e.kind is :invalid
+        and e.message.ends_with(reason)
+    }
+
+    expect (crew.plan().bookings, crew.log()) == before
+  })
+}
+
+test "downtime that has begun keeps its station, which only a report switches back on" {
+  play(() => {
+    crew = set_up()
+    id = crew.tor.send(crew.request("east", 2, 5))
+    wait(each(24h, 48h))
+    for (first, last) in [(2, 5), (8, 9)] {
+      expect crew.sif.send(crew.moving_to(id, "west", first, last)) fails e
+        and e.message.contains("This downtime has begun, so its station can't change.")
+    }
+
+    expect crew.una.send(crew.request("west", 4, 5)) fails e and e.message.contains("Katla has 0")
+    crew.tor.send(Server.bookings.report_restored(id, crew.seen(id)))
+    _ = crew.tor.send(crew.request("west", 4, 5))
+  })
+}
+
+test "a screen that still shows the old station can't cancel the booking or move it back" {
+  play(() => {
+    crew = set_up()
+    id = crew.tor.send(crew.request("east", 3, 5))
+    (seen, shortening) = (crew.seen(id), crew.moving(id, 3, 4))
+    _ = crew.sif.send(crew.moving_to(id, "west", 3, 5))
+    expect crew.tor.send(Server.bookings.cancel(id, seen)) fails e and e.code == "changed_elsewhere"
+    expect crew.tor.send(shortening) fails e and e.code == "changed_elsewhere"
+  })
+}
+
+test "a change of station is saved whole or not at all, even if the server crashes or its disk fails" {
+  set_time_limit(2m)
+  play(() => {
+    crew = set_up()
+    id = crew.tor.send(crew.request("east", 3, 5))
+    (before, entries, call) =
+      (crew.plan().bookings[id], crew.log().size, crew.moving_to(id, "west", 6, 7))
+    reply = simulate(() => crew.tor.post_call(call))
+    span = Span { first: march(6).day_number(), last: march(7).day_number() }
+    found = (crew.plan().bookings.values(), crew.log().size)
+    is_saved = found == ([Booking { ..before, station_id: crew.ids["west"], span }], entries + 1)
+    expect is_saved or (found == ([before], entries) and reply.end is not :status(200))
   })
 }

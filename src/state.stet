@@ -197,7 +197,7 @@ pub State is saved_state.Stored {
     fits_calendar = bookings.all_changes(before.bookings, (id, saved, changed) => {
       booking = changed else return true
       booking.status is not :open
-        or (requests.timing_objection(saved, booking.span, today) is none
+        or (requests.timing_objection(saved, booking, today) is none
           and (requests.only_gives_up_days(saved, booking)
             or after.plan(today).clash(id, booking) is none))
     })
@@ -298,12 +298,14 @@ pub State is saved_state.Stored {
   }
 }
 
-// A booking begins open and in its maker's name, and is never removed. It can be canceled before
-// its first day, and from then on only a report ends it.
+// A booking begins open, stays in its maker's name, and is never removed. It can be canceled or
+// change its station before its first day, and from then on only a report ends it.
 fn is_next_step(saved: Booking?, changed: Booking?, user_id: Str, today: Day) -> Bool {
   next = changed else return false
   held = saved else return next.status is :open and next.technician_id == user_id
-  if (next.station_id, next.technician_id) != (held.station_id, held.technician_id) { return false }
+  if next.technician_id != held.technician_id { return false }
+  may_change_station = next.status is :open and today < held.span.first
+  if next.station_id != held.station_id and not may_change_station { return false }
   held.status is :open and match next.status {
     :open =>
       today <= held.span.last and (today < held.span.first or next.span.first == held.span.first)

@@ -114,6 +114,22 @@ test "a station that's off stays off until it's reported restored" {
   expect not is_allowed("tor", today: 6, db => db.bookings.put("east", booking("east", 3, 9)))
 }
 
+test "a booking changes its station only before it begins, and only to a safe one" {
+  expect is_allowed("tor", today: 2, db => db.bookings.put("east", booking("west", 3, 5)))
+  expect not is_allowed("tor", today: 2, db => db.bookings.put("east", booking("summit", 3, 4)))
+  for (status, today) in [(Status.canceled, 2), (Status.restored(3), 3)] {
+    ended = Booking { ..booking("west", 3, 5), status }
+    expect not is_allowed("tor", today: today, db => db.bookings.put("east", ended))
+  }
+}
+
+test "a booking keeps its technician, whoever changes it" {
+  changed = booking(each("east", "west"), 3, 5)
+  expect is_allowed("sif", Role.scientist.rank(), db => db.bookings.put("east", changed))
+  taken = Booking { ..changed, technician_id: "sif" }
+  expect not is_allowed("sif", Role.scientist.rank(), db => db.bookings.put("east", taken))
+}
+
 test "a finished booking never changes" {
   east = booking("east", 3, 5)
   expect not is_next_step(Booking { ..east, status: each(:canceled, :restored(3)) }, east, "tor", 3)

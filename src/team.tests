@@ -65,10 +65,20 @@ pub fn Team.request(self, station: Str, first: Int, last: Int) -> ExportCall<Tex
 pub fn Team.seen(self, id: Str) -> Seen<Booking> { Seen.of(@plan().bookings[id]) }
 
 pub fn Team.moving(self, id: Str, first: Int, last: Int) -> ExportCall<Request> {
-  Booking { station_id, work, span, .. } = copy @plan().bookings[id]
-  saved = Request { station_id, dates: Dates.of(span), work }
+  saved = @saved_request(id)
   dates = Dates { first: march(first), last: march(last) }
   Server.bookings.change(id, Edit.of(saved, Request { ..saved, dates }))
+}
+
+pub fn Team.moving_to(self, id: Str, station: Str, first: Int, last: Int) -> ExportCall<Request> {
+  saved = @saved_request(id)
+  dates = Dates { first: march(first), last: march(last) }
+  Server.bookings.change(id, Edit.of(saved, Request { ..saved, station_id: @ids[station], dates }))
+}
+
+fn Team.saved_request(self, id: Str) -> Request {
+  Booking { station_id, work, span, .. } = copy @plan().bookings[id]
+  Request { station_id, dates: Dates.of(span), work }
 }
 
 pub fn Team.failing(self, kind: Kind, id: Str) -> ExportCall<Text> {
