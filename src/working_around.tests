@@ -12,17 +12,17 @@ import ./team { Team, march, set_up_sample }
 
 with scenarios, test_tabs
 
-fn map_on(crew: Team, day: Int) -> BrowserTab { crew.una.open_tab("/?date={march(day)}") }
+pub fn map_on(crew: Team, day: Int) -> BrowserTab { crew.una.open_tab("/?date={march(day)}") }
 
 // As in "4 of 5, needs 3".
-fn figure(tab: BrowserTab, volcano: Str) -> Text {
+pub fn figure(tab: BrowserTab, volcano: Str) -> Text {
   at = tab.texts(css(".volcanoes strong")).find(volcano) else panic("it's in the sample")
   tab.texts(css(".figure"))[at]
 }
 
-fn silent(tab: BrowserTab) -> List<Text> { tab.texts(css(".silent strong")) }
+pub fn silent(tab: BrowserTab) -> List<Text> { tab.texts(css(".silent strong")) }
 
-fn badge(crew: Team, id: Str) -> Text {
+pub fn badge(crew: Team, id: Str) -> Text {
   tab = crew.tor.open_tab("/bookings/{id}")
   shown = tab.texts(css("h1 .badge")).join("")
   tab.close()

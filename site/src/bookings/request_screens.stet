@@ -70,6 +70,7 @@ view ChangeScreen(id: Text) at "/bookings/{id}/change" in Shell {
           router.push("/bookings/{id}")
         }
       >
+        <StationSelect label="Station" listed={@plan.network} id={edit @draft.station_id}/>
         <RequestFields request={edit @draft}/>
         if @detail.change_refusal is some(reason) {
           <div class="notice danger" role="status"><strong>{reason}</strong></div>
@@ -84,7 +85,12 @@ view ChangeScreen(id: Text) at "/bookings/{id}/change" in Shell {
         </footer>
       </form>
       if @detail.change_refusal is none {
-        <PreviewMap plan={@plan} id={id} wanted={preview.typed(@draft)}/>
+        <PreviewMap
+          plan={@plan}
+          id={id}
+          wanted={preview.typed(@draft)}
+          on.select={@draft.station_id.set(value)}
+        />
       }
     </div>
   </main>
