@@ -83,11 +83,15 @@ fn Model.accepts(self, wanted: Held) -> Bool {
   saved = @held.first_where(it => it.id == wanted.id)
   if saved is some(begun) and begun.first <= @today {
     if wanted.first != begun.first or begun.last < @today { return false }
+    if wanted.station != begun.station { return false }
   } else if wanted.first < @today {
     return false
   }
 
-  if saved is some(held) and held.first <= wanted.first and wanted.last <= held.last { return true }
+  if saved is some(held) and held.station == wanted.station {
+    if held.first <= wanted.first and wanted.last <= held.last { return true }
+  }
+
   var after = copy self
   after.held.retain(it => it.id != wanted.id)
   for day in max(wanted.first, @today)..=wanted.last {
@@ -107,10 +111,10 @@ fn book(crew: Team, edit model: Model, station: Str, first: Int, last: Int) {
   }
 }
 
-fn move(crew: Team, edit model: Model, at: Int, first_by: Int, last_by: Int) {
+fn move(crew: Team, edit model: Model, at: Int, station: Str, first_by: Int, last_by: Int) {
   held = copy model.held[at]
-  wanted = Held { ..held, first: held.first + first_by, last: held.last + last_by }
-  call = crew.moving(wanted.id, wanted.first, wanted.last)
+  wanted = Held { ..held, station, first: held.first + first_by, last: held.last + last_by }
+  call = crew.moving_to(wanted.id, station, wanted.first, wanted.last)
   if model.accepts(wanted) {
     _ = crew.tor.send(call)
     model.held[at] = wanted
@@ -164,6 +168,7 @@ fn compare(crew: Team, model: Model) {
   expect plan.bookings.count((_, it) => it.status is :open) == model.held.size
   flags = coverage.flags(plan)
   for held in model.held {
+    expect plan.bookings[held.id].station_id == crew.ids[held.station]
     expect coverage.flag(plan, plan.bookings[held.id]) == model.flag(held)
     expect flags.get(plan.bookings[held.id]) == model.flag(held)
   }
@@ -186,11 +191,14 @@ test "the server confirms, refuses and flags just what a plain model does" (seed
     crew = set_up()
     crew.set_requirement("hekla", 0)
     var model = Model {}, rng = random.new(seed)
-    for _ in 0..56 {
+    for _ in 0..66 {
       count = model.held.size
-      match rng.below(28) {
-        0..=5 if count > 0 =>
-          move(crew, edit model, rng.below(count), rng.below(3) - 1, rng.below(3) - 1)
+      match rng.below(33) {
+        0..=5 if count > 0 => {
+          at = rng.below(count)
+          station = copy model.held[at].station
+          move(crew, edit model, at, station, rng.below(3) - 1, rng.below(3) - 1)
+        }
         6 if count > 0 => finish(crew, edit model, rng.below(count))
         7..=10 => {
           kill()
@@ -211,6 +219,10 @@ test "the server confirms, refuses and flags just what a plain model does" (seed
         17..=20 => {
           first = model.today - 1 + rng.below(8)
           allow(crew, edit model, rng.below(3), first, first + rng.below(5))
+        }
+        21..=25 if count > 0 => {
+          station = stations[rng.below(stations.size)]
+          move(crew, edit model, rng.below(count), station, rng.below(3) - 1, rng.below(3) - 1)
         }
         else => {
           first = model.today - 1 + rng.below(8)
