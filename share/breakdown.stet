@@ -11,6 +11,9 @@ pub data Equipment { kind: Kind, id: Text }
 
 pub type Note = Text where not it.is_blank(), "Say what's wrong."
 
+// Only a new note has a longest length, since some that are already saved may be longer.
+pub type NewNote = Note where it.char_count() <= 200, "Say what's wrong in up to 200 characters."
+
 // It's closed by a repair, or by the removal of what had failed.
 pub data Failure {
   equipment: Equipment,

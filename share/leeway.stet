@@ -7,6 +7,9 @@ pub const max_days = 90
 
 pub type Reason = Text where not it.is_blank(), "Give a reason."
 
+// Only a new reason has a longest length, since some that are already saved may be longer.
+pub type NewReason = Reason where it.char_count() <= 200, "Give a reason in up to 200 characters."
+
 pub data Allowance {
   volcano_id: Text,
   required: Requirement,

@@ -33,6 +33,26 @@ test "a duty scientist grants an allowance, which a technician can only read, an
   })
 }
 
+test "a reason may have 200 characters, whatever their bytes, and the form refuses 201 or a blank" {
+  play(() => {
+    (crew, letter) = (set_up(), each("a", "ð"))
+    tab = crew.sif.open_tab("/failures")
+    tab.click("Allow fewer sensors")
+    tab.type("Which volcano", crew.ids["katla"])
+    tab.type("Sensors needed", "1")
+    tab.type("Reason for it", " ")
+    tab.click("Save")
+    expect tab.is_visible("Give a reason.")
+    tab.type("Reason for it", letter.repeat(201))
+    tab.click("Save")
+    expect tab.is_visible("Give a reason in up to 200 characters.")
+    expect crew.plan().allowances.is_empty()
+    tab.type("Reason for it", letter.repeat(200))
+    tab.click("Save")
+    expect listed(tab) == "Katla|1 sensor|1 Mar 2027|sif, 1 Mar 2027|{letter.repeat(200)}|Withdraw"
+  })
+}
+
 test "an allowance is listed through its last day, and no longer" {
   play(() => {
     crew = set_up()

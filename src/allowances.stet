@@ -2,13 +2,13 @@
 import calls
 import server/backend { Staff, Tx }
 import ../share/days { Day, day_at }
-import ../share/leeway { Allowance, Reason }
+import ../share/leeway { Allowance, NewReason }
 import ../share/network { Requirement }
 import ../share/requests { Dates }
 import ./logbook
 import ./state { State }
 
-pub data Grant { volcano_id: Text, required: Requirement, dates: Dates, reason: Reason }
+pub data Grant { volcano_id: Text, required: Requirement, dates: Dates, reason: NewReason }
 
 // Returns the allowance's id, or else says why not.
 export mutation grant(_: Staff, edit db: State, edit tx: Tx, asked: Grant) -> Text {

@@ -152,3 +152,16 @@ test "a request that races a withdrawal is refused or flagged" {
       == if replies[0].status() == 200 { [some(:unsafe)] } else { [] }
   })
 }
+
+test "the server itself refuses a reason of over 200 characters" {
+  play(() => {
+    crew = set_up()
+    call = crew.allowing("katla", 1, 3, 4)
+    for (length, status) in [(201, 400), (200, 200)] {
+      body = call.body.replace("All quiet", "ð".repeat(length))
+      expect crew.sif.post(call.path, body).status() == status
+    }
+
+    expect crew.plan().allowances.values().map(it => it.reason.char_count()) == [200]
+  })
+}

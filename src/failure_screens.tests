@@ -63,6 +63,21 @@ test "a report needs a note, and another choice once its kind is changed" {
   })
 }
 
+test "a note may have 200 characters, whatever their bytes, and the form refuses 201" {
+  play(() => {
+    (crew, letter) = (set_up(), each("a", "ð"))
+    tab = crew.una.open_tab("/failures")
+    fill_in(tab, crew, "station", "east")
+    tab.type("What's wrong", letter.repeat(201))
+    tab.click("Save")
+    expect tab.is_visible("Say what's wrong in up to 200 characters.")
+    expect crew.open_failures().is_empty()
+    tab.type("What's wrong", letter.repeat(200))
+    tab.click("Save")
+    expect listed(tab) == "East|Station|1 Mar 2027|una|{letter.repeat(200)}|Report repaired"
+  })
+}
+
 test "the map tells failed from switched off, and says why each sensor is silent" {
   play(() => {
     crew = set_up()

@@ -1,12 +1,12 @@
 // Reporting a station or a sensor failed, and repaired. Anyone who is signed in may do both.
 import calls
 import server/backend { Tx, User }
-import ../share/breakdown { Equipment, Failure, Note }
+import ../share/breakdown { Equipment, Failure, NewNote }
 import ../share/days { Day, day_at }
 import ./logbook
 import ./state { State }
 
-pub data Report { equipment: Equipment, note: Note }
+pub data Report { equipment: Equipment, note: NewNote }
 
 // Returns the failure's id. Changes take effect one at a time, so the slower of two reports finds
 // the other's.

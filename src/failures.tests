@@ -110,3 +110,16 @@ test "the log has each failure and repair, but not a second report" {
     expect crew.log()[..2] == ["tor reported K1 repaired", "una reported K1 failed: Iced up"]
   })
 }
+
+test "the server itself refuses a note of over 200 characters" {
+  play(() => {
+    crew = set_up()
+    call = crew.failing(:sensor, "k1")
+    for (length, status) in [(201, 400), (200, 200)] {
+      body = call.body.replace("Iced up", "ð".repeat(length))
+      expect crew.una.post(call.path, body).status() == status
+    }
+
+    expect crew.plan().failures.values().map(it => it.note.char_count()) == [200]
+  })
+}

@@ -245,6 +245,17 @@ test "no allowance outlasts a rise in its volcano's requirement, or the volcano 
   })
 }
 
+test "a failure or an allowance that was saved with a long text keeps it, and can still be ended" {
+  long = "ð".repeat(201)
+  var before = sample_state()
+  before.failures.put("k1", Failure { ..failure(:sensor, "k1", 0), note: long })
+  before.allowances.put("katla", Allowance { ..allowance("katla", 1, 2, 8), reason: long })
+  var after = copy before
+  close(edit after, "k1", 3)
+  withdraw(edit after, 3)
+  expect keeps_rules(before, after, "sif", Role.scientist.rank(), today: 3)
+}
+
 test "the log is only ever added to" {
   expect not is_allowed("tor", Role.admin.rank(), db => db.log.remove("1"))
 }
