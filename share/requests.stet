@@ -43,6 +43,15 @@ pub fn Proposal.objection(self) -> Text? {
   // Days can be given up whatever the network and the other bookings are, until they've begun.
   claim if @saved is some(held) and is_shortened(held, @wanted, @plan.today) { result is none }
 
+  // Another station is judged as a new request is, however few days are asked for.
+  claim if @saved is some(held) and held.station_id != @wanted.station_id {
+    (result is none)
+      == (@plan.today < held.span.first
+        and timing_objection(none, @wanted, @plan.today) is none
+        and @plan.clash(@id, @wanted) is none
+        and @plan.is_safe_throughout(@wanted.span))
+  }
+
   if @calendar_objection() is some(reason) { return reason }
   if only_gives_up_days(@saved, @wanted) or @plan.is_safe_throughout(@wanted.span) { return none }
   shortage = copy coverage.shortages(@plan, @wanted.span)[0]

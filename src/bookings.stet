@@ -2,7 +2,7 @@
 // that was confirmed before it.
 import calls { Edit, Seen }
 import server/backend { Tx, User }
-import ../share/days { Span, day_at }
+import ../share/days { Day, Span, day_at }
 import ../share/downtime { Booking, Status, Work }
 import ../share/requests { Dates, Proposal }
 import ./access
@@ -57,7 +57,17 @@ export mutation change(
     (old db.bookings).row(id) is some(held)
       and db.bookings.row(id) is some(booking)
       and is_as_asked(booking, edited.over(Request.of(held)))
+      and booking.technician_id == held.technician_id
       and db.bookings.differs_only_at(old db.bookings, id)
+  }
+
+  // A station that's off today, or was on a day that has passed, never comes to count as on then.
+  claim if succeeds and (old db.bookings).row(id) is some(held) {
+    db.bookings.row(id) is some(booking) and every day: Day {
+      if day <= day_at(old tx.now) and held.keeps_off(day, day_at(old tx.now)) {
+        booking.station_id == held.station_id and booking.keeps_off(day, day_at(old tx.now))
+      }
+    }
   }
 
   // Nothing else on the way refuses someone who only gives up days.
