@@ -87,6 +87,25 @@ async function race(pair, firstDay) {
   assert.match(refused[0].text, /Not confirmed\. With this downtime, Volcano/);
 }
 
+// One booking goes to a rung's left station as another goes to its right, and only one may. Then
+// that one crosses the rung, which is safe only because it gives up the station that it had.
+async function raceChanges(from, to, firstDay) {
+  const dates = { first: inDays(firstDay), last: inDays(firstDay + 89) };
+  const at = (station_id) => ({ station_id, dates, work: "Refit" });
+  const ids = [];
+  for (const station of from) ids.push(await call("bookings/book", { request: at(station) }));
+  const change = (i, was, now) =>
+    post("bookings/change", { id: ids[i], edited: { was: at(was), now: at(now) } });
+  const replies = await Promise.all([0, 1].map((i) => change(i, from[i], to[i])));
+  assert.equal(replies.filter((reply) => reply.ok).length, 1, replies[0].text);
+  const [winner, loser] = replies[0].ok ? [0, 1] : [1, 0];
+  assert.match(replies[loser].text, /Not confirmed\. With this downtime, Volcano/);
+  assert((await change(winner, to[winner], to[loser])).ok);
+  const { bookings } = await call("schedule/plan", {});
+  assert.equal(bookings[ids[winner]].station_id, to[loser]);
+  assert.equal(bookings[ids[loser]].station_id, from[loser]);
+}
+
 // Both stations of the lowest rung fail, which silences every sensor until one is repaired.
 async function workAroundFailures(volcanoes, rungs) {
   const failures = [];
@@ -135,8 +154,12 @@ try {
 
   // A cut near the top of the ladder would leave every volcano enough, so those rungs aren't raced.
   for (let i = 0; i < 30; i++) await race(rungs[i], 2 + i * 5);
+  for (let i = 0; i < 10; i++) {
+    await raceChanges([rungs[40 + i][0], rungs[50 + i][0]], rungs[30 + i], 2 + i * 5);
+  }
+
   await workAroundFailures(volcanoes, rungs);
-  console.log(`200 stations, 400 sensors, 30 races and 33 allowances took ${Date.now() - start} ms.`);
+  console.log(`200 stations, 400 sensors, 40 races and 33 allowances took ${Date.now() - start} ms.`);
 } finally {
   server.kill();
   await stopped;
