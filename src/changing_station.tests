@@ -172,6 +172,7 @@ test "a form that's open as its downtime begins says why the station has to stay
     wait(4m)
     reason = "This downtime has begun, so its station can't change. Report it restored once it's back on, and book the other."
     expect tab.texts(css("form .notice")) == [reason]
+    expect tab.is_visible("Bláfell: Switched off") and tab.is_visible("Háfell: Connected")
     tab.click("Save")
     expect tab.is_visible("Not confirmed. {reason}")
     tab.type("Station", "blf")

@@ -76,10 +76,17 @@ view Reasons(proposal: Proposal) {
   }
 }
 
+// That's refused, and drawing it would show the station as on while it's still switched off.
+fn leaves_a_station_that_is_off(plan: Plan, id: Str, wanted: Booking) -> Bool {
+  held = plan.bookings.get(id) else return false
+  held.station_id != wanted.station_id and held.keeps_off(plan.today, plan.today)
+}
+
 pub view PreviewMap(plan: Plan, id: Str, wanted: Booking?, on.select: Text) {
   live shown = if wanted is some(booking)
       and booking.span.length() <= max_days
-      and booking.span.last >= plan.today {
+      and booking.span.last >= plan.today
+      and not leaves_a_station_that_is_off(plan, id, booking) {
     proposed = plan.with_booking(id, booking)
     (impact.day_to_show(proposed, booking.span), proposed)
   } else {
