@@ -88,6 +88,13 @@ test "no station is blamed for a sensor that has itself failed, or said to silen
   expect flag(plan, east) == :overlaps and silenced_by(plan, "east").is_empty()
 }
 
+test "a booking at a failed station is unsafe if that station is in a short volcano's way" {
+  summit = booking("summit", 3, 5)
+  var plan = plan_on(0, [summit])
+  plan.failures["1"] = failure(:station, "summit", 0)
+  expect flag(plan, summit) == :unsafe
+}
+
 test "a shortage names the failures behind it, and no others" {
   var plan = plan_on(0, [booking("east", 3, 3)])
   plan.network.volcanoes["hekla"].required = 0
