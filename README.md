@@ -4,7 +4,7 @@ A maintenance calendar for the sensors around Iceland's volcanoes. It traces the
 
 - **Map** draws the network on any date, names the silent sensors, and lets you try a station off.
 - **Calendar** has four weeks of downtime and failures, under each volcano's daily count.
-- **Bookings** are previewed as they're typed, with the next safe days if yours aren't. Those that become unsafe or overdue are flagged.
+- **Bookings** are previewed as they're typed, with the next safe days if yours aren't. One can change its station until it begins. Those that become unsafe or overdue are flagged.
 - **Failures** is where anyone reports a station or a sensor failed or repaired, and where the duty scientist allows a volcano fewer sensors for a while, so that work can go on.
 - **Network** is where the duty scientist lists volcanoes, stations, links and sensors, and **Log** says who did what.
 
@@ -28,12 +28,14 @@ share/ has the tracing and the decisions, which both sides use. Start at relays.
 - A preview's list has exactly the sensors that are silent on one of the booking's remaining days, and wouldn't be without it.
 
 **Booking**
-- No mutation confirms, moves or extends downtime unless every volcano keeps the number that it needs on each remaining day of it, with every other open booking and every failure counted. So two requests that are unsafe together are never both confirmed. Only a change that takes no new days skips that check.
+- No mutation confirms, moves or extends downtime, or gives it another station, unless every volcano keeps the number that it needs on each remaining day of it, with every other open booking and every failure counted. So two requests that are unsafe together are never both confirmed. Only a change that keeps its station and takes no new days skips that check.
 - No mutation books a day that has passed, a day on which another booking has that station off, or more than 90 days. Today is the server's day in UTC.
 - The check accepts every safe request whose dates are allowed, and a booking or a change that succeeds saves what was asked for and touches no other booking. That nothing else refuses such a request is only tested.
+- A change of station is judged as a request for the new station, in place of the old one. One that succeeds saves the station, the days and the description together, under the same id. That a refused one saves nothing rests on the store, and is tested.
+- No mutation changes a booking's technician.
 - A report or a cancellation that succeeds ends that booking, and touches no other.
-- Shortening a booking by days that haven't begun always succeeds, whatever the network and the other bookings are, for someone who may change the booking and whose form is up to date.
-- An overdue station counts as off on every later day. Once downtime has begun, no mutation removes it, cancels it or changes its first day, and an overdue booking can only be reported restored.
+- Shortening a booking by days that haven't begun, at the same station, always succeeds, whatever the network and the other bookings are, for someone who may change the booking and whose form is up to date.
+- An overdue station counts as off on every later day. Once downtime has begun, no mutation removes it, cancels it or changes its first day or its station, and an overdue booking can only be reported restored.
 - Only a duty scientist or an admin edits the network or someone else's booking. No edit of the network changes a booking, and no entry in the log is ever changed or removed.
 
 **Failures**
@@ -57,10 +59,11 @@ The proofs stop at these values. What the screens do with them is only tested.
 
 ## What's only tested
 `stet test --thorough --scripts` covers the rest:
-- That the server confirms, refuses and flags just what a plain model of the rules does, as random requests, failures and allowances are made and days pass on a network of four stations.
+- That the server confirms, refuses and flags just what a plain model of the rules does, as random requests, changes, failures and allowances are made and days pass on a network of four stations.
 - That no station is blamed unless it makes a difference, by examples and against a slow model on random networks of six stations. It isn't true of every network, and NOTES.md has the exception.
 - All that the page shows, including the map's links, the calendar, the lists of shortages and the failures behind them, the next safe days, and the warning before a requirement rises. One test, of a phone's layout and the pointer, needs `--browser`. No test sees the calendar's colors.
 - That an edit of the network is saved as it was typed, and that no two names in a list read the same.
+- That a new note or reason of over 200 characters is refused, and that a longer one that's already saved is kept.
 - That visitors see nothing, that technicians see no email addresses, and what's written in the log.
 - Requests at the same moment, screens that are out of date, lost replies, crashes, a network of 200 stations on the built server, and 61 flagged bookings on the page.
 
