@@ -20,42 +20,51 @@ Open http://127.0.0.1:8081, sign in, and list a network or load the made-up samp
 share/ has the tracing and the decisions, which both sides use. Start at relays.stet, planning.stet and requests.stet. src/ is the server, with the rules on saved data in state.stet, and site/ is the page.
 
 ## What's proved
-`stet prove --thorough` shows these for every call that returns. It takes Stet's store on trust. The rules on mutations cover this build's changes, and not rows that another saved.
+`stet prove --thorough` proves the rules below. They have these limits:
+- They cover what the server saves, and the lists, counts and flags that are worked out from it. Reading a form and drawing a screen are only tested.
+- They take Stet's store and its sign-in on trust, and go by the role that an account has. Who may give out roles is only tested.
+- They say nothing of a call that crashes, and don't check again what an earlier version saved.
 
 **Tracing**
-- A station counts as connected exactly when a chain of stations that are on leads from it to the observatory. A station is on unless it's switched off or failed. A volcano's count is the number of its sensors that are at such stations and haven't failed, so none counts twice.
-- The sensors that are listed as silent on a day are exactly the others. So each of a volcano's sensors is either named or counted, and some volcano is reported short on just the days that fail the check on downtime.
-- A preview's list has exactly the sensors that are silent on one of the booking's remaining days, and wouldn't be without it.
+- A station is connected exactly when a chain of stations that are on leads from it to the observatory. A station is on unless it's switched off or failed.
+- A volcano's count is the number of its sensors that are at connected stations and haven't failed, so none counts twice. The rest of its sensors are listed as silent.
+- A day's counts have a volcano short exactly when that day fails the check on downtime.
+- A preview names exactly the sensors that are silent on one of the booking's remaining days, and wouldn't be without it.
 
 **Booking**
-- No mutation confirms, moves or extends downtime, or gives it another station, unless every volcano keeps the number that it needs on each remaining day of it, with every other open booking and every failure counted. So two requests that are unsafe together are never both confirmed. Only a change that keeps its station and takes no new days skips that check.
-- No mutation books a day that has passed, a day on which another booking has that station off, or more than 90 days. Today is the server's day in UTC.
-- The check accepts every safe request whose dates are allowed, and a booking or a change that succeeds saves what was asked for and touches no other booking. That nothing else refuses such a request is only tested.
-- A change of station is judged as a request for the new station, in place of the old one. One that succeeds saves the station, the days and the description together, under the same id. That a refused one saves nothing rests on the store, and is tested.
-- No mutation changes a booking's technician.
-- A report or a cancellation that succeeds ends that booking, and touches no other.
-- Shortening a booking by days that haven't begun, at the same station, always succeeds, whatever the network and the other bookings are, for someone who may change the booking and whose form is up to date.
-- An overdue station counts as off on every later day. Once downtime has begun, no mutation removes it, cancels it or changes its first day or its station, and an overdue booking can only be reported restored.
-- Only a duty scientist or an admin edits the network or someone else's booking. No edit of the network changes a booking, and no entry in the log is ever changed or removed.
+- Downtime is confirmed, moved, extended or given another station only if every volcano keeps the number that it needs on each remaining day. Every other open booking and every failure is counted, so two requests that are unsafe together are never both confirmed. Only a change that keeps its station and takes no new days skips this check.
+- That check goes by what's known at the time. A later failure, overdue station, withdrawn allowance or edit of the network can still make a booking unsafe, and it's then flagged.
+- Nobody books a day that has passed, a day on which another booking has that station off, or more than 90 days. Today is the server's day in UTC.
+- The check accepts every safe request whose dates are allowed. That nothing else refuses one is only tested.
+- A change of station is judged as a request for the new station, in place of the old one.
+- A booking or a change that succeeds saves the station, days and description that were asked for, and touches no other booking. That a refused one saves nothing is only tested.
+- A booking keeps its address and its technician, whoever changes it.
+- Canceling a booking or reporting it restored ends that booking, and touches no other.
+- Someone who may change a booking can always give up days that haven't begun, if its station stays the same and their form is up to date.
+- Downtime that has begun is never removed or canceled, and keeps its first day and its station. Once it's overdue, its station counts as off on every later day, and it can only be reported restored.
+- Only a duty scientist or an admin edits the network or someone else's booking. No edit of the network changes a booking.
+- No entry in the log is ever changed or removed.
 
 **Failures**
-- From the day of its report, and for as long as it's open, a failed sensor is never counted, and nor is one whose every chain needs a failed station. A repair counts at once, and a past day shows whatever was failed for any part of it.
-- A report succeeds exactly when its station or sensor is listed and has no open failure, and saves what was reported. So each has one open failure at most. A repair succeeds exactly when that failure is open, and closes no other.
-- No mutation removes a failure, reopens one or backdates one. None changes both a failure and a booking, and an edit of the network only closes the failure of something that's no longer listed.
+- From the day of its report until it's closed, a failed sensor is never counted. Nor is one whose every chain needs a failed station.
+- A repair counts at once, and a past day shows whatever was failed for any part of it.
+- A report with a valid note succeeds exactly when its station or sensor is listed and has no open failure, and saves what was reported. So each has one open failure at most.
+- Reporting a repair succeeds exactly when that failure is open, and closes no other.
+- A failure is never removed, reopened or backdated. Nothing changes both a failure and a booking. An edit of the network closes a failure only if what failed is no longer listed.
 
 **Allowances**
-- On each day, a volcano needs the lowest of its usual number and those of its own allowances that apply then. One applies on just its own days, until the day that it's withdrawn.
-- Only a duty scientist or an admin grants or withdraws one. No mutation grants one that isn't below the usual number, begins in the past, lasts over 90 days or shares a day with one for that volcano that hasn't been withdrawn. The check accepts every other, and what's saved is what was asked for. That nothing else refuses one is only tested.
-- No mutation edits an allowance, or removes one without its volcano. Withdrawing one that's current or coming always succeeds, and touches no other allowance and no booking.
+- On each day, a volcano needs its usual number, or that of its own allowance if that's lower. An allowance applies on just its own days, and stops on the day that it's withdrawn.
+- Only a duty scientist or an admin grants or withdraws one.
+- A new one is below the usual number, doesn't begin in the past and lasts at most 90 days. It shares no day with another for that volcano, unless that has been withdrawn.
+- The check accepts every such allowance, and it's saved as it was asked for. That nothing else refuses one is only tested.
+- An allowance is never edited, and is removed only with its volcano. Withdrawing a current or coming one always succeeds, and touches no other allowance and no booking.
 - A rise in a volcano's requirement withdraws all its current and coming allowances, and no others. No other edit of a volcano touches one.
 
 **Flags and the page's data**
-- The plan that the page is sent has exactly the saved network, every open booking, and each restored one that had a station off from 13 days before the date that's asked about. It has the failures and allowances of those days, and of every day from today on. It has nothing that isn't saved.
-- An open booking is flagged exactly when it's overdue, or a volcano is short on one of its remaining days. In that second case it's "Unsafe" exactly when its station is among those found in the way of a sensor that a short volcano has lost and that hasn't itself failed, and otherwise "Overlaps a shortage".
-- The badge that's worked out for a booking follows that booking's own flag, and so does the one in each of the calendar's bars and each row of the list.
-- Those that are found are all off, and include every station whose return would reconnect the sensor, alone or as one of several that are all needed. That a dead end or a detour is left out is only tested.
-
-The proofs stop at these values. What the screens do with them is only tested.
+- The page is sent the saved network and every open booking, and nothing that isn't saved. It also gets the failures, allowances and restored bookings that matter from 13 days before the date that it asks about, or from today if that's earlier.
+- An open booking is flagged exactly when it's overdue, or a volcano is short on one of its remaining days.
+- In a shortage, a booking is "Unsafe" if switching its station on would bring back one of the short volcano's sensors, alone or with other stations that are all needed. That the rest, such as one at a dead end, get "Overlaps a shortage" and not "Unsafe" is only tested.
+- A booking's badge follows its own flag, in the calendar and the list too. That every booking appears there, and which badge an unflagged one gets, are only tested.
 
 ## What's only tested
 `stet test --thorough --scripts` covers the rest:
@@ -64,7 +73,7 @@ The proofs stop at these values. What the screens do with them is only tested.
 - All that the page shows, including the map's links, the calendar, the lists of shortages and the failures behind them, the next safe days, and the warning before a requirement rises. One test, of a phone's layout and the pointer, needs `--browser`. No test sees the calendar's colors.
 - That an edit of the network is saved as it was typed, and that no two names in a list read the same.
 - That a new note or reason of over 200 characters is refused, and that a longer one that's already saved is kept.
-- That visitors see nothing, that technicians see no email addresses, and what's written in the log.
+- That visitors see nothing, that technicians see no email addresses, that only an admin gives out roles, and what's written in the log.
 - Requests at the same moment, screens that are out of date, lost replies, crashes, a network of 200 stations on the built server, and 61 flagged bookings on the page.
 
 Two things are checked on every change, and not proved. One is that links, sensors, open bookings, open failures and allowances name only what's listed, so that a removal closes a failure or takes a volcano's allowances with it. The other is that only staff set someone else's name.
