@@ -1,14 +1,14 @@
 # Notes
 
 ## Open questions
-- **Should a booking that has begun be able to change its station?** The ticket makes no exception, but rule 4 keeps a station off until someone reports it restored. A change would count the old station as on with no such report, and rewrite the days that have passed. So for now it's refused from the booking's first day on. The crew reports the old station restored, and books the other.
+There are none.
 
 ## Rules that always hold
 1. Downtime is confirmed only if, on each of its days, every volcano keeps the number of sensors that it needs on that day. That goes for moving or extending a booking, or changing its station, too.
 2. A sensor is connected if it hasn't failed, and a chain of stations that are all on leads from its own to the observatory. A failed station is off. A sensor counts once for each volcano that it watches, however many chains there are.
 3. Two requests that are safe separately but unsafe together are never both confirmed.
 4. A station is off from its booking's first day until someone reports it restored. Once it's overdue, it counts as off on every day to come.
-5. A booking that has begun can't be canceled, and keeps its first day and its station. One that's restored or canceled never changes again.
+5. A booking that has begun can't be canceled, and keeps its first day and its station. To go elsewhere, the crew reports the old station restored and books the other. A booking that's restored or canceled never changes again.
 6. Nobody books a day that has passed, or a day on which another booking has that station off.
 7. A booking that's no longer safe is flagged, and stays booked until a person moves it, cancels it or reports it restored.
 8. The log is only ever added to.

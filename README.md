@@ -8,7 +8,7 @@ A maintenance calendar for the sensors around Iceland's volcanoes. It traces the
 - **Failures** is where anyone reports a station or a sensor failed or repaired, and where the duty scientist allows a volcano fewer sensors for a while, so that work can go on.
 - **Network** is where the duty scientist lists volcanoes, stations, links and sensors, and **Log** says who did what.
 
-NOTES.md has the rules, who may do what, and the open questions.
+NOTES.md has the rules, and who may do what.
 
 ## Starting it
 It's written in Stet. Its tests and `stet run --watch` need Node 22.15 or later.
