@@ -1,8 +1,10 @@
 // Failures, through the page.
 import test_tabs { BrowserTab, css, role }
 import server/scenarios { wait }
+import ./account { signed_in }
+import ./failures
 import ./main { play }
-import ./team { Team, set_up }
+import ./team { Team, set_up, set_up_sample }
 
 with scenarios, test_tabs
 
@@ -110,5 +112,20 @@ test "a station that's both failed and switched off says so, and so does its boo
     expect tab.texts(css(".route")) == ["Failed and switched off on this day."]
     tab.click("East, 1 Mar Switched off")
     expect tab.screen().contains("East has failed, and stays off until it's")
+  })
+}
+
+test "a failure of over a year names both years, on the map and in the calendar" {
+  play(() => {
+    crew = set_up_sample()
+    id = crew.tor.send(crew.failing(:sensor, "god1"))
+    wait(24h * 370)
+    signed_in("tor").send(Server.failures.report_repaired(id))
+    wait(24h * each(1, 365))  // to 2028, or to 2029
+    tab = signed_in("tor").open_tab("/?date=2027-09-01")
+    expect tab.texts(css("ul.failed span")) == ["GOD1 on 1 Mar 2027 – 5 Mar 2028"]
+    tab.visit("/calendar?date=2027-09-01")
+    expect tab.attribute("GOD1: Failed on 1 Mar 2027 – 5 Mar 2028", "data-tip")
+      == "Failed on 1 Mar 2027 – 5 Mar 2028 · Iced up"
   })
 }
