@@ -50,6 +50,7 @@ There are none.
 ### Failures
 - A failed sensor is silent for all its volcanoes, and its station still relays.
 - A repair counts at once. A past day shows whatever was failed for any part of it.
+- A failure that ends in another year than it began is named with both years.
 - A new failure's note has at most 200 characters. A longer one that's already saved is kept.
 - A booking at a failed station is "Unsafe" if that station is in a short volcano's way, though canceling it wouldn't help.
 - A failed station is booked by the usual rules. If it's both failed and switched off, the map draws it as failed, and the panel lists both.

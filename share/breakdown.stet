@@ -45,7 +45,7 @@ pub fn Failure.holds_on(self, day: Int, today: Day) -> Bool {
 // As in "since 1 Mar", or "on 1–4 Mar" once it's closed.
 pub fn Failure.days_text(self, today: Day) -> Text {
   if @closed_on is some(last) and @reported_on <= last {
-    "on {Span { first: @reported_on, last }.text(today)}"
+    "on {Span { first: @reported_on, last }.text_with_each_year(today)}"
   } else {
     "since {Span { first: @reported_on, last: @reported_on }.text(today)}"
   }

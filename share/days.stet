@@ -46,6 +46,12 @@ pub fn Span.text(self, today: Day) -> Text {
   if date_of(@last).year == date_of(today).year { @text_without_year() } else { @text_with_year() }
 }
 
+// The same, but with both years if they differ, for a span that may be of any length.
+pub fn Span.text_with_each_year(self, today: Day) -> Text {
+  if date_of(@first).year == date_of(@last).year { return @text(today) }
+  "{day_text_with_year(@first)} – {day_text_with_year(@last)}"
+}
+
 pub fn Span.text_with_year(self) -> Text { "{@text_without_year()} {date_of(@last).year}" }
 
 fn Span.text_without_year(self) -> Text {
