@@ -1,7 +1,7 @@
 // What becomes of an invitation when its sender is disabled or demoted.
-import calls
+import random
 import test_tabs
-import server/scenarios { TestClient, anonymous, checkpoint }
+import server/scenarios { TestClient, anonymous, checkpoint, kill, start }
 import ./account { mailed_code, signed_in }
 import ./main { play }
 import ./people { id_of, invited }
@@ -66,5 +66,93 @@ test "an invitation belongs to whoever sent it last" {
     (di, ed) = (invite(admin, "di", :technician), invite(sif, "ed", :technician))
     admin.send(Server.people.set_disabled(sif_id, true))
     expect accepts(di) and not accepts(ed)
+  })
+}
+
+// A plain model. `pending` has the invitations that should still work, by who was invited.
+data Sender { id: Text, role: Role, is_disabled: Bool = false }
+data Pending { sender: Text, role: Role, link: Text }
+
+data Model {
+  senders: Map<Text, Sender>,
+  pending: Map<Text, Pending> = Map(),
+  joined: List<Text> = [],
+  links: List<Text> = [],
+}
+
+fn Sender.could_send(self, role: Role) -> Bool {
+  not @is_disabled and (@role is :admin or (@role is :scientist and role is :technician))
+}
+
+fn send_one(edit model: Model, sender: Str, name: Str, role: Role) {
+  if not model.senders[sender].could_send(role) or model.joined.has(name) { return }
+
+  // Only someone of a higher rank may invite a person again.
+  if model.pending.get(name) is some(it) and it.role.rank() >= model.senders[sender].role.rank() {
+    return
+  }
+
+  link = invite(signed_in(sender), name, role)
+  model.pending[name] = Pending { sender, role, link }
+  model.links.push(link)
+}
+
+fn give_role(admin: TestClient, edit model: Model, sender: Str, role: Role) {
+  is_demoted = role.rank() < model.senders[sender].role.rank()
+  admin.send(Server.people.set_role(model.senders[sender].id, role))
+  model.senders[sender].role = role
+  if is_demoted {
+    now = copy model.senders[sender]
+    model.pending.retain((_, it) => it.sender != sender or now.could_send(it.role))
+  }
+}
+
+fn switch_off_or_on(admin: TestClient, edit model: Model, sender: Str) {
+  is_disabled = not model.senders[sender].is_disabled
+  admin.send(Server.people.set_disabled(model.senders[sender].id, is_disabled))
+  model.senders[sender].is_disabled = is_disabled
+  if is_disabled { model.pending.retain((_, it) => it.sender != sender) }
+}
+
+test "a link works just while whoever sent it last has kept the right to" (seed: Int) {
+  set_time_limit(2m)
+  play(() => {
+    admin = signed_in("admin")
+    var rng = random.new(seed)
+    var model = Model {
+      senders: Map.of(
+        ["ann", "sif"],
+        it => (Text(it), Sender { id: invited(it, :admin).1, role: :admin }),
+      ),
+    }
+
+    for _ in 0..20 {
+      (sender, name) = (model.senders.keys()[rng.below(2)], "guest{rng.below(4)}")
+      role = Role.all[rng.below(3)]
+      match rng.below(12) {
+        0..=5 => send_one(edit model, sender, name, role)
+        6 | 7 => give_role(admin, edit model, sender, role)
+        8 => switch_off_or_on(admin, edit model, sender)
+        9 => if edit model.pending.get(name) is some(invitation) {
+          admin.send(Server.people.set_role(id_of(admin, name), role))
+          invitation.role = role
+        }
+        10 => if model.pending.swap_remove(name) is some(invitation) {
+          expect accepts(invitation.link)
+          model.joined.push(name)
+        }
+        else => {
+          kill()
+          start([])
+        }
+      }
+
+      guests = admin.send(Server.people.list()).filter(it => it.name.starts_with("guest"))
+      expect guests.map(it => it.name).sorted() == (model.pending.keys() + model.joined).sorted()
+    }
+
+    for link in model.links {
+      expect accepts(link) == model.pending.any((_, it) => it.link == link)
+    }
   })
 }
