@@ -18,6 +18,7 @@ There are none.
 12. An allowance is never edited. Withdrawing it changes no day that has passed.
 13. A change of station is saved whole or not at all, and touches no other booking.
 14. A booking keeps its technician, whoever changes it.
+15. Nobody joins by an invitation whose sender has since been disabled, or has lost the right to send it.
 
 | Who | Sees | Does |
 |-|-|-|
@@ -46,6 +47,12 @@ There are none.
 - A volcano can't be removed while a sensor watches it. A station can't be while it has a sensor or an open booking, or another reaches it. Its finished bookings are kept.
 - The next safe days are looked for up to a year on from those that were asked for.
 - The sample can only be loaded while nothing is listed.
+
+### Invitations
+- An invitation belongs to whoever sent it last. Changing the invited person's role, or their asking for a new link, doesn't change whose it is.
+- Disabling someone withdraws their invitations that haven't been accepted. Demoting someone withdraws those that they could no longer send, going by the role that the invited person has by then.
+- A withdrawn invitation leaves People and frees its address. Enabling or promoting its sender doesn't bring it back.
+- An invitation from before senders were recorded belongs to nobody, until it's sent again.
 
 ### Failures
 - A failed sensor is silent for all its volcanoes, and its station still relays.

@@ -1,5 +1,6 @@
 // What becomes of an invitation when its sender is disabled or demoted.
 import random
+import tasks
 import test_tabs
 import server/scenarios { TestClient, anonymous, checkpoint, kill, start }
 import ./account { mailed_code, signed_in }
@@ -20,7 +21,7 @@ fn invite(sender: TestClient, name: Str, role: Role) -> Text {
 // Uses a link, and returns whether it worked.
 fn accepts(code: Str) -> Bool {
   anonymous().send(Server.reset.set_password(code, "a-password")) catch e {
-    expect e.kind is :forbidden
+    expect e.message == "This link has been used or has expired."
     return false
   }
 
@@ -66,6 +67,31 @@ test "an invitation belongs to whoever sent it last" {
     (di, ed) = (invite(admin, "di", :technician), invite(sif, "ed", :technician))
     admin.send(Server.people.set_disabled(sif_id, true))
     expect accepts(di) and not accepts(ed)
+  })
+}
+
+test "an invitation that's itself disabled doesn't outlast its sender" {
+  play(() => {
+    (admin, (ann, ann_id)) = (signed_in("admin"), invited("ann", :admin))
+    _ = invite(ann, "ann2", :admin)
+    admin.send(Server.people.set_disabled(id_of(admin, "ann2"), true))
+    admin.send(Server.people.set_disabled(ann_id, true))
+    expect not is_listed(admin, "ann2")
+  })
+}
+
+test "someone who is disabled as she invites, and as her guest accepts, leaves no link behind" {
+  play(() => {
+    (admin, (ann, ann_id)) = (signed_in("admin"), invited("ann", :admin))
+    link = invite(ann, "bo", :admin)
+    replies = simulate(only: [], () => tasks.map_index(3, i => match i {
+      0 => admin.post_call(Server.people.set_disabled(ann_id, true))
+      1 => anonymous().post_call(Server.reset.set_password(link, "a-password"))
+      else => ann.post_call(Server.people.invite("ann2", "ann2@example.com", :admin))
+    }))
+
+    expect replies[0].status() < 300 and not is_listed(admin, "ann2") and not accepts(link)
+    expect is_listed(admin, "bo") == (replies[1].status() < 300)
   })
 }
 

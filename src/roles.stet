@@ -15,6 +15,12 @@ pub fn with_rank(rank: Int) -> Role {
   Role.all.filter(role => role.rank() <= rank).max_by(role => role.rank()) else :technician
 }
 
+// The lowest role that may invite someone as this one.
+pub table Role.invited_by(self) -> Role {
+  :technician          => :scientist
+  :scientist or :admin => :admin
+}
+
 pub fn check_at_least(rank: Int, least: Role) {
   if rank < least.rank() { fail calls.forbidden("You aren't allowed to do that.") }
 }

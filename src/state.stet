@@ -49,6 +49,10 @@ pub type State {
   // By user id. Show these to others, and not email addresses.
   pub names: store.Table<Text, UserName> = store.Table(),
 
+  // The id of whoever last invited each user, by that user's id. It's kept once they've accepted.
+  // An invitation from before this was recorded has no row.
+  pub inviters: store.Table<Text, Text> = store.Table(),
+
   // The rest are by id.
   pub volcanoes: store.Table<Text, Volcano> = store.Table(),
   pub stations: store.Table<Text, Station> = store.Table(),
@@ -163,11 +167,21 @@ pub State is saved_state.Stored {
   // nothing is saved. state.tests breaks each on purpose.
   fn rules(before: State, after: State, edit tx: saved_state.Tx) {
     // A new table won't compile until it's listed here. Give it a rule, or write `name: _`.
-    State { names, volcanoes, stations, sensors, bookings, failures, allowances, log } = after
+    State { names, inviters, volcanoes, stations, sensors, bookings, failures, allowances, log } =
+      after
     (today, is_scientist) = (day_at(tx.now), tx.role >= Role.scientist.rank())
 
     only_own_name = names.all_changes(before.names, (member_id, _, _) => member_id == tx.user_id)
     tx.guard_rule("only staff can set someone else's name", only_own_name or is_scientist)
+
+    has_senders = inviters.all().to_list().all(((id, sender_id)) => {
+      tx.members.get(id)?.invited == false
+        or (tx.members.get(sender_id) is some(sender)
+          and not sender.disabled
+          and sender.role >= Role.scientist.rank())
+    })
+
+    tx.guard_rule("an open invitation's sender can still invite people", has_senders)
 
     is_same_network = volcanoes.all_changes(before.volcanoes, (_, _, _) => false)
       and stations.all_changes(before.stations, (_, _, _) => false)

@@ -36,6 +36,10 @@ test "only staff can set someone else's name" {
   expect is_allowed("bo", Role.scientist.rank(), current => current.names.put("ann", "Ann"))
 }
 
+test "an open invitation's sender can still invite people" {
+  expect not is_allowed("sif", Role.admin.rank(), db => db.inviters.put("ann", "someone-gone"))
+}
+
 test "only a duty scientist edits the network" {
   hekla = Volcano { name: "Hekla", required: 0 }
   expect is_allowed("sif", Role.scientist.rank(), db => db.volcanoes.put("hekla", hekla))
