@@ -47,7 +47,7 @@ test "a technician reads the lists, with nothing to edit" {
   })
 }
 
-fn pick(tab: BrowserTab, name: Str) {
+pub fn pick(tab: BrowserTab, name: Str) {
   tab.type(css("#picker"), name)
   tab.click(css("[role=option]", text: name))
 }
