@@ -1,8 +1,9 @@
 // Forms that are open while something that's chosen in them is removed.
 import calls { Seen }
-import test_tabs { BrowserTab, css }
+import test_tabs { BrowserTab, css, role }
 import server/scenarios { wait }
-import ../share/network { Name, Station, Volcano }
+import ../share/network { Name, Sensor, Station, Volcano }
+import ./account { signed_in }
 import ./main { play }
 import ./sensors
 import ./setup_screens { pick }
@@ -86,5 +87,77 @@ test "both of a booking's forms ask for a station again once the chosen one is r
     changing.click("Save")
     expect changing.texts(css("h1")) == ["Háfell Confirmed"]
     expect changing.is_visible("10–12 Mar 2027 · tor · New batteries")
+  })
+}
+
+type Listed = volcano | station | sensor
+
+fn add_spare(crew: Team, kind: Listed) -> Text {
+  match kind {
+    :volcano => add_volcano(crew, "Spare")
+    :station => add_station(crew, "Spare")
+    :sensor => crew.sif.send(Server.sensors.add(Sensor { name: "Spare", station_id: "haf" }))
+  }
+}
+
+// Every field that chooses from the network. A picker has no `select`.
+table Choice     | address: Str             | opener: Str           | kind: Listed | select: Str {
+  new_link       | "/network?show=stations" | "Add a station"       | :station     | ""
+  link           | "/network?show=stations" | "Edit Bláfell"        | :station     | ""
+  new_watched    | "/network?show=sensors"  | "Add a sensor"        | :volcano     | ""
+  watched        | "/network?show=sensors"  | "Edit HAF1"           | :volcano     | ""
+  new_wiring     | "/network?show=sensors"  | "Add a sensor"        | :station     | "Wired to"
+  wiring         | "/network?show=sensors"  | "Edit HAF1"           | :station     | "Wired to"
+  failed_station | "/failures"              | "Report a failure"    | :station     | "Which one"
+  failed_sensor  | "/failures"              | "Report a failure"    | :sensor      | "Which one"
+  allowed        | "/failures"              | "Allow fewer sensors" | :volcano     | "Which volcano"
+  booked         | "/bookings"              | "Book downtime"       | :station     | "Station"
+  changed        | "/bookings"              | "Bláfell"             | :station     | "Station"
+}
+
+// Opens a form, and fills in its other fields.
+fn open_form(tab: BrowserTab, choice: Choice) {
+  tab.click(choice.opener)
+  if choice is :changed { tab.click("Change") }
+  if choice is :failed_sensor { tab.type(role(:field, "What has failed"), "sensor") }
+  for (label, text) in [
+    ("Name", "Typed"),
+    ("Latitude (°N)", "64.5"),
+    ("Longitude (°W)", "19.5"),
+    ("Wired to", "haf"),
+    ("What's wrong", "Typed"),
+    ("Sensors needed", "0"),
+    ("Reason for it", "Typed"),
+    ("Work to be done", "Typed"),
+  ] {
+    if tab.is_visible(role(:field, label)) { tab.type(role(:field, label), text) }
+  }
+}
+
+fn submit(tab: BrowserTab) { tab.click(css("form button.primary")) }
+
+test "every form treats a choice that has been removed as one that was never made" {
+  set_time_limit(2m)
+  play(() => {
+    (crew, choice) = (set_up_sample(), Choice.all[each(0..Choice.all.size)])
+    _ = crew.tor.send(crew.request("blf", 10, 12))
+    id = add_spare(crew, choice.kind)
+    tab = crew.sif.open_tab(choice.address)
+    open_form(tab, choice)
+    if choice.select.is_empty() { pick(tab, "Spare") } else { tab.type(choice.select, id) }
+    remove(crew, id)
+    before = crew.log()
+    catch_up()
+    if choice.select.is_empty() {
+      submit(tab)
+      expect crew.log().size == before.size + 1 and crew.log()[0].ends_with(" Typed")
+    } else {
+      empty = signed_in("admin").open_tab(choice.address)
+      open_form(empty, choice)
+      empty.type(choice.select, "")
+      expect tab.texts(css("form, .stack > h2")) == empty.texts(css("form, .stack > h2"))
+      for it in [tab, empty] { submit(it) }
+      expect tab.texts(css("form")) == empty.texts(css("form")) and crew.log() == before
+    }
   })
 }
