@@ -19,6 +19,7 @@ There are none.
 13. A change of station is saved whole or not at all, and touches no other booking.
 14. A booking keeps its technician, whoever changes it.
 15. Nobody joins by an invitation whose sender has since been disabled, or has lost the right to send it.
+16. A form saves and previews just the choices that it shows.
 
 | Who | Sees | Does |
 |-|-|-|
@@ -46,6 +47,7 @@ There are none.
 - No two volcanoes, stations or sensors share a name in their list, whatever its case and the spaces between its words. No station is called Observatory.
 - A volcano can't be removed while a sensor watches it. A station can't be while it has a sensor or an open booking, or another reaches it. Its finished bookings are kept.
 - The next safe days are looked for up to a year on from those that were asked for.
+- If something that's chosen in an open form is removed, the form lets go of it and keeps the rest of what was typed. The server refuses a call that still names it.
 - The sample can only be loaded while nothing is listed.
 
 ### Invitations

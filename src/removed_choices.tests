@@ -90,6 +90,47 @@ test "both of a booking's forms ask for a station again once the chosen one is r
   })
 }
 
+test "the server refuses a Save that a removal overtakes, and the next one works" {
+  play(() => {
+    crew = set_up_sample()
+    spare = add_station(crew, "Spare")
+    tab = crew.sif.open_tab("/network?show=stations")
+    tab.click("Edit Bláfell")
+    pick(tab, "Spare")
+    tab.set_network(:late_request(5s))
+    tab.click("Save")
+    remove(crew, spare)
+    tab.set_network(:ok)
+    wait(10s)
+    expect tab.is_visible("One of the stations that it reaches has been removed.")
+    tab.click("Save")
+    expect tab.count(css("dialog")) == 0 and crew.network().stations["blf"].reaches == ["ska"]
+  })
+}
+
+test "a form follows someone who takes a saved choice out, and then removes it" {
+  play(() => {
+    var crew = set_up_sample()
+    crew.ids["spare"] = add_station(crew, "Spare")
+    crew.ids["observatory"] = "observatory"
+    crew.set_links("blf", ["ska", "spare"])
+    id = crew.tor.send(crew.request("spare", 10, 12))
+    (links, booking) =
+      (crew.sif.open_tab("/network?show=stations"), crew.tor.open_tab("/bookings/{id}/change"))
+    links.click("Edit Bláfell")
+    for tab in [links, booking] { tab.set_network(:offline) }
+    crew.set_links("blf", ["ska", "observatory"])
+    _ = crew.tor.send(crew.moving_to(id, "haf", 10, 12))
+    remove(crew, crew.ids["spare"])
+    for tab in [links, booking] { tab.set_network(:ok) }
+    wait(1m)
+    expect links.is_visible("Remove: Observatory") and booking.value("Station") == "haf"
+    for tab in [links, booking] { tab.click("Save") }
+    expect links.count(css("dialog")) == 0 and booking.texts(css("h1")) == ["Háfell Confirmed"]
+    expect crew.network().stations["blf"].reaches == ["ska", "observatory"]
+  })
+}
+
 type Listed = volcano | station | sensor
 
 fn add_spare(crew: Team, kind: Listed) -> Text {

@@ -1,7 +1,9 @@
 // Choosing a station by name.
 import editing { Draft }
 import locale
+import widgets/combobox { Option }
 import /share/network { Network }
+import ./layout { Select }
 
 pub fn ids_by_name(listed: Network) -> List<Text> {
   var ids = listed.stations.keys()
@@ -10,15 +12,7 @@ pub fn ids_by_name(listed: Network) -> List<Text> {
 }
 
 pub view StationSelect(label: Str, listed: Network, edit id: Draft<Text>) {
-  <div>
-    <label>
-      {label}
-      <select value={edit @id} required>
-        <option value="">"Choose a station"</option>
-        for choice in ids_by_name(listed) {
-          <option value={choice}>{listed.station_name(choice)}</option>
-        }
-      </select>
-    </label>
-  </div>
+  live options = ids_by_name(listed).map(it => Option { value: it, label: listed.station_name(it) })
+
+  <Select label={label} prompt="Choose a station" options={@options} id={edit @id}/>
 }

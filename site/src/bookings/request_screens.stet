@@ -51,7 +51,9 @@ view BookScreen(station: Text = "", first: time.Date? = none) at "/book" in Shel
 view ChangeScreen(id: Text) at "/bookings/{id}/change" in Shell {
   live plan = await Server.schedule.plan()
   live detail = await Server.schedule.one_booking(id)
-  live saved = @detail.booking
+
+  // The two queries answer separately, and a booking's station has to be among those on offer.
+  live saved = @plan.bookings.get(id) else @detail.booking
   var draft = Draft.of(Request {
     station_id: @saved.station_id,
     dates: Dates.of(@saved.span),

@@ -3,13 +3,14 @@ import editing { Draft }
 import fields
 import time
 import extra/data_table { column }
+import widgets/combobox { Option }
 import widgets/dialog
 import /share/days { date_of }
 import /share/planning { Plan }
 import /share/requests { Dates }
 import /src/allowances { Grant }
 import /src/schedule { ListedAllowance }
-import ../layout { Field }
+import ../layout { Field, Select }
 import ../setup/parts { AddButton, FormButtons, FormDialog }
 
 data Row {
@@ -119,17 +120,15 @@ view NewAllowance(plan: Plan, on.close) {
       }
     >
       <div class="pair">
-        <div>
-          <label>
-            "Which volcano"
-            <select value={edit @draft.volcano_id} required>
-              <option value="">"Choose a volcano"</option>
-              for id, volcano in plan.network.volcanoes key id {
-                <option value={id}>"{volcano.name}, usually {volcano.required}"</option>
-              }
-            </select>
-          </label>
-        </div>
+        <Select
+          label="Which volcano"
+          prompt="Choose a volcano"
+          options={plan.network.volcanoes.map((id, it) => Option {
+            value: id,
+            label: "{it.name}, usually {it.required}",
+          })}
+          id={edit @draft.volcano_id}
+        />
         <Field label="Sensors needed" type="number" value={edit @draft.required} required/>
       </div>
       <div class="pair">

@@ -4,13 +4,14 @@ import fields
 import locale
 import time
 import extra/data_table { column }
+import widgets/combobox { Option }
 import widgets/dialog
 import /share/breakdown { Equipment, Kind }
 import /share/days { date_of }
 import /share/planning { Plan }
 import /src/failures { Report }
 import /src/schedule { ListedFailure }
-import ../layout { Field }
+import ../layout { Field, Select }
 import ../setup/parts { AddButton, FormButtons, FormDialog }
 
 data Row { id: Text, name: Text, kind: Text, since: time.Date, reporter: Text, note: Text }
@@ -93,17 +94,12 @@ view NewFailure(plan: Plan, on.close) {
             for choice in Kind.all { <option value={choice.name}>{choice.label}</option> }
           </select>
         </label>
-        <div>
-          <label>
-            "Which one"
-            <select value={edit @draft.equipment.id} required>
-              <option value="">"Choose a {@kind.name}"</option>
-              for choice in choices(plan, @kind) key choice.id {
-                <option value={choice.id}>{plan.network.name_of(choice)}</option>
-              }
-            </select>
-          </label>
-        </div>
+        <Select
+          label="Which one"
+          prompt="Choose a {@kind.name}"
+          options={choices(plan, @kind)}
+          id={edit @draft.equipment.id}
+        />
       </div>
       <Field label="What's wrong" value={edit @draft.note} required/>
       <FormButtons on.cancel={on.close()}/>
@@ -111,9 +107,9 @@ view NewFailure(plan: Plan, on.close) {
   </FormDialog>
 }
 
-fn choices(plan: Plan, kind: Kind) -> List<Equipment> {
+fn choices(plan: Plan, kind: Kind) -> List<Option> {
   ids = if kind is :station { plan.network.stations.keys() } else { plan.network.sensors.keys() }
-  var all = ids.map(id => Equipment { kind, id })
-  locale.sort_by(edit all, it => plan.network.name_of(it))
+  var all = ids.map(id => Option { value: id, label: plan.network.name_of(Equipment { kind, id }) })
+  locale.sort_by(edit all, it => it.label)
   all
 }

@@ -52,10 +52,17 @@ pub view RemoveButton(name: Str, on.remove) {
   </button>
 }
 
-// Picks several ids by their names.
+// Picks several ids by their names, and lets go of any that's removed meanwhile.
 pub view Picker(label: Str, hint: Str, options: List<Option>, edit ids: Draft<List<Text>>) {
   var search = ""
   live chosen = (@ids.value() else []).filter_map(id => options.first_where(it => it.value == id))
+
+  task drop_removed {
+    run while @chosen.size < @ids.size
+
+    await next_draw()  // If someone else has saved other choices, the draft takes those first.
+    @ids.set(@chosen.map(it => it.value))
+  }
 
   <div class="picker">
     <label for="picker">{label}</label>
