@@ -48,6 +48,7 @@ There are none.
 - A volcano can't be removed while a sensor watches it. A station can't be while it has a sensor or an open booking, or another reaches it. Its finished bookings are kept.
 - The next safe days are looked for up to a year on from those that were asked for.
 - If something that's chosen in an open form is removed, the form lets go of it and keeps the rest of what was typed. The server refuses a call that still names it.
+- A long name or text wraps, even within a word. A field, a name on the map, a bar in the calendar and your own name in the top bar have one line, and may be cut short.
 - The sample can only be loaded while nothing is listed.
 
 ### Invitations

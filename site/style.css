@@ -61,7 +61,12 @@ h1 .badge { vertical-align: middle; letter-spacing: 0 }
   .with-form { grid-template-columns: 22rem minmax(0, 1fr) }
 }
 
-/* A note or a reason may be one long word, such as a link. */
-.deed, .notice li, .failures .wrap, .allowances .wrap { overflow-wrap: anywhere }
+/* Any name or text that people type may be one long word, such as a link. */
+main, dialog, [role=tooltip] { overflow-wrap: anywhere }
+
+/* The bar has only one line, so a person's own name gives way there. */
+.brand { white-space: nowrap }
+.shell > header > .account { flex-shrink: 1000; min-width: 3.5rem }
+.account > .wide-only { max-width: 14rem; overflow: hidden; text-overflow: ellipsis }
 
 .station-card { --gap: .5rem; padding: 1rem }

@@ -5,8 +5,8 @@
 
 .lane { display: grid; grid-template-columns: 9.5rem repeat(28, minmax(0, 1fr)); min-width: 58rem; min-height: 1.75rem }
 .lane > * { grid-row: 1 }
-.title { position: sticky; left: 0; z-index: 1; grid-column: 1; display: flex; align-items: center; justify-content: space-between; gap: .3rem; padding-inline-end: .5rem; background: var(--background); white-space: nowrap }
-.title span { overflow: hidden; text-overflow: ellipsis }
+.title { position: sticky; left: 0; z-index: 1; grid-column: 1; display: flex; align-items: center; justify-content: space-between; gap: .3rem; padding-inline-end: .5rem; background: var(--background) }
+.title small { white-space: nowrap }
 
 .date { display: grid; justify-items: center; padding: .15rem 0; border-radius: var(--radius); font-weight: 600; line-height: 1.2 }
 .date small { font-weight: 400; opacity: .75 }

@@ -16,4 +16,3 @@ li { display: grid; margin: 0 }
 
 .silent strong { color: var(--short) }
 .failed strong { color: var(--failed) }
-.failed small { overflow-wrap: anywhere }

@@ -34,7 +34,7 @@ pub view Shell(children: view()) in Layout {
         </a>
         <a href="/log" aria-current={current("log")}><Icon name={icons.scroll_text}/>"Log"</a>
       </nav>
-      <menus.Menu class="ghost" aria-label="Account menu">
+      <menus.Menu class="ghost account" aria-label="Account menu">
         view label() {
           <Avatar name={@me.name}/> <span class="wide-only">{@me.name}</span>
         }

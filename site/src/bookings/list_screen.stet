@@ -40,13 +40,13 @@ view BookingsScreen() at "/bookings" in Shell {
   live all = await Server.schedule.all_bookings()
   live flags = coverage.flags(@plan)
   live columns = [
-    column("station", "Station"),
+    column("station", "Station", cell_class: "wrap"),
     column("first", "Days", also_shows: ["days"]),
     column("standing", "Status", options: Standing.all.map(it => FilterOption {
       value: it.name,
       label: it.label,
     })),
-    column("technician", "Technician", filter: true),
+    column("technician", "Technician", filter: true, cell_class: "wrap"),
     column("work", "Work", cell_class: "wrap"),
   ]
   live table = data_table.table(

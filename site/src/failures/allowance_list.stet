@@ -41,10 +41,10 @@ fn Row.new(plan: Plan, listed: ListedAllowance) -> Row {
 pub view AllowanceList(plan: Plan, listed: List<ListedAllowance>, may_edit: Bool) {
   var is_granting = false
   live columns = [
-    column("volcano", "Volcano"),
+    column("volcano", "Volcano", cell_class: "wrap"),
     column("needs", "Allowed", sortable: false),
     column("first", "Days", also_shows: ["days"]),
-    column("granted", "Granted by"),
+    column("granted", "Granted by", cell_class: "wrap"),
     column("reason", "Reason", cell_class: "wrap"),
     data_table.actions_column("Actions", width: 120),
   ].filter(it => may_edit or not it.is_actions)

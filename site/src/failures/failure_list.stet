@@ -30,10 +30,10 @@ pub view FailureList(plan: Plan, listed: List<ListedFailure>) {
   })
 
   live columns = [
-    column("name", "Name"),
+    column("name", "Name", cell_class: "wrap"),
     column("kind", "Kind"),
     column("since", "Since"),
-    column("reporter", "Reported by"),
+    column("reporter", "Reported by", cell_class: "wrap"),
     column("note", "Note", cell_class: "wrap"),
     data_table.actions_column("Actions", width: 160),
   ]

@@ -27,9 +27,9 @@ fn rows_of(listed: Network) -> List<Row> {
 pub view SensorList(listed: Network, may_edit: Bool) {
   var editor = Editor.closed
   live columns = [
-    column("name", "Sensor"),
+    column("name", "Sensor", cell_class: "wrap"),
     column("instrument", "Instrument"),
-    column("station", "Station"),
+    column("station", "Station", cell_class: "wrap"),
     column("watches", "Watches", cell_class: "wrap"),
   ]
   live table = data_table.table(rows_of(listed), row => row.id, @columns, default_sort: "name")

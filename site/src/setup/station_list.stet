@@ -29,7 +29,7 @@ fn rows_of(listed: Network) -> List<Row> {
 pub view StationList(listed: Network, may_edit: Bool) {
   var editor = Editor.closed
   live columns = [
-    column("name", "Station"),
+    column("name", "Station", cell_class: "wrap"),
     column("reaches", "Reaches", cell_class: "wrap"),
     column("sensors", "Sensors"),
     column("hops", "Hops to the observatory"),

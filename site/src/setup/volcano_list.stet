@@ -29,7 +29,7 @@ pub view VolcanoList(plan: Plan, may_edit: Bool) {
   })
 
   live columns = [
-    column("name", "Volcano"),
+    column("name", "Volcano", cell_class: "wrap"),
     column("required", "Sensors needed"),
     column("connected", "Connected today"),
     column("sensors", "Sensors listed"),
