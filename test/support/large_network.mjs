@@ -1,53 +1,10 @@
 // The network is a ladder. Each rung has two stations, and both reach both on the rung below. So
 // either one of a pair can be off, and never the two together.
 import assert from "node:assert/strict";
-import { spawn } from "node:child_process";
-import { once } from "node:events";
-import { mkdtempSync, rmSync } from "node:fs";
-import { createServer } from "node:net";
-import { tmpdir } from "node:os";
-import { join } from "node:path";
-import { setTimeout as sleep } from "node:timers/promises";
+import { call, inDays, post, start, withServer } from "./server.mjs";
 
 const rungCount = 100;
 const volcanoCount = 33;
-
-async function freePort() {
-  const probe = createServer().listen(0, "127.0.0.1");
-  await once(probe, "listening");
-  const { port } = probe.address();
-  await once(probe.close(), "close");
-  return port;
-}
-
-const port = await freePort();
-const origin = `http://127.0.0.1:${port}`;
-const admin = { email: "admin@example.com", password: "a-long-test-password" };
-let cookie = "";
-
-async function post(name, body) {
-  const reply = await fetch(`${origin}/_calls/${name}`, {
-    method: "POST",
-    headers: { "content-type": "application/json", origin, cookie },
-    body: JSON.stringify(body),
-  });
-  cookie ||= reply.headers.getSetCookie().map((line) => line.split(";")[0]).join("; ");
-  return { ok: reply.ok, text: await reply.text() };
-}
-
-async function call(name, body) {
-  const reply = await post(name, body);
-  assert(reply.ok, `${name}: ${reply.text}`);
-  return reply.text && JSON.parse(reply.text);
-}
-
-async function waitForServer() {
-  for (let tries = 0; tries < 300; tries++) {
-    if (await fetch(`${origin}/healthz`).then((reply) => reply.ok, () => false)) return;
-    await sleep(100);
-  }
-  assert.fail("the server didn't start");
-}
 
 // Each volcano has at least 12 sensors, and needs the 6 on one side of the ladder.
 async function listNetwork() {
@@ -75,9 +32,6 @@ async function listNetwork() {
   }
   return { volcanoes, rungs };
 }
-
-const start = Date.now();
-const inDays = (days) => new Date(start + days * 86_400_000).toISOString().slice(0, 10);
 
 async function race(pair, firstDay) {
   const dates = { first: inDays(firstDay), last: inDays(firstDay + 89) };
@@ -134,22 +88,7 @@ async function workAroundFailures(volcanoes, rungs) {
   await call("bookings/book", next);
 }
 
-const folder = mkdtempSync(join(tmpdir(), "downtime-"));
-const settings = {
-  PORT: String(port),
-  DATA: join(folder, "data"),
-  ADMIN_EMAIL: admin.email,
-  ADMIN_PASSWORD: admin.password,
-};
-const server = spawn(process.env.PROGRAM, {
-  env: { ...process.env, ...settings },
-  stdio: "ignore",
-  timeout: 180_000,
-});
-const stopped = once(server, "exit");
-try {
-  await waitForServer();
-  await call("account/sign_in", admin);
+await withServer(async () => {
   const { volcanoes, rungs } = await listNetwork();
 
   // A cut near the top of the ladder would leave every volcano enough, so those rungs aren't raced.
@@ -160,8 +99,4 @@ try {
 
   await workAroundFailures(volcanoes, rungs);
   console.log(`200 stations, 400 sensors, 40 races and 33 allowances took ${Date.now() - start} ms.`);
-} finally {
-  server.kill();
-  await stopped;
-  rmSync(folder, { recursive: true });
-}
+});
