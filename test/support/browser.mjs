@@ -1,0 +1,69 @@
+// Drives Chromium over its debugging pipe. Page tests have a simulated clock, so they can't time
+// anything.
+import assert from "node:assert/strict";
+import { spawn } from "node:child_process";
+import { once } from "node:events";
+import { mkdtempSync, rmSync } from "node:fs";
+import { tmpdir } from "node:os";
+import { join } from "node:path";
+
+// These run in the page, ahead of each script.
+const helpers = `
+  const all = (selector) => [...document.querySelectorAll(selector)];
+  const texts = (selector) => all(selector).map((it) => it.textContent.trim());
+  const click = (label) => document.querySelector('[aria-label="' + label + '"]').click();
+  const type = (label, text) => {
+    const field = all("label").find((it) => it.textContent.startsWith(label)).control;
+    field.value = text;
+    for (const name of ["input", "change"]) field.dispatchEvent(new Event(name, { bubbles: true }));
+  };
+  const painted = () => new Promise((done) => requestAnimationFrame(() => setTimeout(done)));
+  const until = async (holds) => {
+    do await painted(); while (!holds());
+    await painted();
+  };
+`;
+
+export async function withBrowser(scene) {
+  const profile = mkdtempSync(join(tmpdir(), "downtime-browser-"));
+  const flags = ["--headless", "--remote-debugging-pipe", "--window-size=1280,800"];
+  if (process.env.STET_NO_BROWSER_SANDBOX) flags.push("--no-sandbox");
+  const chromium = spawn(process.env.CHROME_PATH ?? "chromium", [...flags, `--user-data-dir=${profile}`], {
+    stdio: ["ignore", "ignore", "ignore", "pipe", "pipe"],
+    timeout: 540_000,
+  });
+  const stopped = once(chromium, "exit");
+  const waiting = new Map();
+  let [lastId, unread] = [0, ""];
+  chromium.stdio[4].setEncoding("utf8").on("data", (text) => {
+    const messages = (unread + text).split("\0");
+    unread = messages.pop();
+    for (const message of messages.map((it) => JSON.parse(it))) waiting.get(message.id)?.(message);
+  });
+
+  async function send(method, params, sessionId) {
+    const id = ++lastId;
+    chromium.stdio[3].write(`${JSON.stringify({ id, method, params, sessionId })}\0`);
+    const answered = new Promise((done) => waiting.set(id, done));
+    const reply = await Promise.race([answered, stopped.then(() => ({ error: "Chromium stopped" }))]);
+    assert(!reply.error && !reply.result.exceptionDetails, JSON.stringify(reply));
+    return reply.result;
+  }
+
+  try {
+    const { targetId } = await send("Target.createTarget", { url: "about:blank" });
+    const { sessionId } = await send("Target.attachToTarget", { targetId, flatten: true });
+    await scene({
+      visit: (url) => send("Page.navigate", { url }, sessionId),
+      async run(script) {
+        const expression = `(async () => { ${helpers} ${script} })()`;
+        const asked = { expression, awaitPromise: true, returnByValue: true };
+        return (await send("Runtime.evaluate", asked, sessionId)).result.value;
+      },
+    });
+  } finally {
+    chromium.kill();
+    await stopped;
+    rmSync(profile, { recursive: true, maxRetries: 10 });
+  }
+}
