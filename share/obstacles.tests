@@ -50,3 +50,59 @@ test "a station is blamed just when switching it on could reconnect the sensor" 
   expect in_the_way(network_of(links), off.map(it => id_of(it)), "1").sorted()
     == expected.map(it => id_of(it))
 }
+
+// A slower search, which begins afresh at `start` and shares nothing between stations. Unlike
+// `matters`, it also gives the exception in NOTES.md, so the two have to agree on every network.
+fn in_the_way_of_one(listed: Network, off: [Text], start: Text) -> List<Text> {
+  var met = Map.of([start], id => (id, [id].map(it => it))), pending: List<Text> = [start]
+  while pending.pop() is some(here) {
+    (behind, ahead) = (copy met[here], hearers(listed, here, off))
+    if ahead.has(observatory) { continue }
+    new = off.filter(id => ahead.has(id) and not behind.has(id))
+    for id in new.filter(it => hearers(listed, it, ahead + behind).has(observatory)) {
+      shared = (behind + new).filter(it => met.get(id)?.has(it) != false)
+      if met.get(id)?.size == shared.size { continue }
+      met[id] = shared
+      pending.push(id)
+    }
+  }
+
+  off.filter(id => met.has(id) and hearers(listed, id, []).has(observatory))
+}
+
+fn hearers(listed: Network, start: Text, stops: [Text]) -> List<Text> {
+  var heard: List<Text> = [start], at = 0
+  while at < heard.size {
+    if at == 0 or not stops.has(heard[at]) {
+      for next in listed.stations.get(heard[at])?.reaches else [] {
+        if not heard.has(next) { heard.push(next) }
+      }
+    }
+
+    at += 1
+  }
+
+  heard
+}
+
+test "each station has just those in its way that a search of its own would find" (seed: Int) {
+  var rng = random.new(seed), listed = Network {}, off = List<Text>()
+  (size, off_in_ten, back_in_four) = (2 + rng.below(19), 1 + rng.below(9), rng.below(5))
+  for from in 1..=size { listed.stations[id_of(from)] = station("Relay", []) }
+  for from in 1..=size {
+    if rng.below(10) < off_in_ten { off.push(id_of(from)) }
+    for _ in 0..1 + rng.below(3) {
+      to = (from + 2 - rng.below(7)).clamp(0, size)
+      listed.stations[id_of(from)].reaches.push(id_of(to))
+      if to > 0 and rng.below(4) < back_in_four {
+        listed.stations[id_of(to)].reaches.push(id_of(from))
+      }
+    }
+  }
+
+  off.push("removed")  // A past day may have a station off that's no longer listed.
+  rng.shuffle(edit off)
+  for start in listed.stations.keys() {
+    expect in_the_way(listed, off, start) == in_the_way_of_one(listed, off, start)
+  }
+}
