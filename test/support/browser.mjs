@@ -62,7 +62,8 @@ export async function withBrowser(scene) {
       },
     });
   } finally {
-    chromium.kill();
+    // A signal would leave its helpers still writing to the profile.
+    await send("Browser.close").catch(() => chromium.kill());
     await stopped;
     rmSync(profile, { recursive: true, maxRetries: 10 });
   }
