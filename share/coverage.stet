@@ -177,27 +177,54 @@ spec fn Coverage.is_true_of(self, plan: Plan, day: Int) -> Bool {
 
 // Returns the stations that are off and in the way of one of these sensors, unless that has failed.
 pub fn blockers(plan: Plan, day: Int, sensors: Sensors) -> List<Text> {
-  claim every id: Text {
-    result.has(id) == any sensor_id, sensor in sensors {
+  claim are_blockers(result, plan, day, sensors)
+
+  blockers_of_each(plan, day, [sensors])[0]
+}
+
+// The same for each of several groups, which is far quicker than asking for one at a time.
+pub fn blockers_of_each(plan: Plan, day: Int, groups: [Sensors]) -> List<List<Text>> {
+  claim result.size == groups.size
+  claim every at, sensors in groups { are_blockers(result[at], plan, day, sensors) }
+
+  (off, failed) = (plan.stations_off(day), plan.failed(:sensor, day))
+  starts = groups.flat_map(sensors => starts_of(sensors, failed))
+  found = obstacles.in_the_way_of_each(plan.network, off, starts)
+  var all = List<List<Text>>()
+  for at, sensors in groups {
+    invariant all.size == at
+      and every done in 0..at { are_blockers(all[done], plan, day, groups[done]) }
+
+    own = starts_of(sensors, failed)
+    prove every start in own { starts.has(start) }
+    ids = off.filter(id => own.any(start => found[start].has(id)))
+    prove every id: Text {
+      ids.has(id) == own.any(start => in_the_way(plan.network, off, start).has(id))
+    }
+
+    prove are_blockers(ids, plan, day, sensors)
+    all.push(ids)
+  }
+
+  all
+}
+
+fn starts_of(sensors: Sensors, failed: [Text]) -> List<Text> {
+  claim every id, sensor in sensors { failed.has(id) or result.has(sensor.station_id) }
+  claim every start in result {
+    any id, sensor in sensors { sensor.station_id == start and not failed.has(id) }
+  }
+
+  unbroken(sensors, failed).map(sensor => sensor.station_id)
+}
+
+spec fn are_blockers(ids: [Text], plan: Plan, day: Int, sensors: Sensors) -> Bool {
+  every id: Text {
+    ids.has(id) == any sensor_id, sensor in sensors {
       not plan.failed(:sensor, day).has(sensor_id)
         and in_the_way(plan.network, plan.stations_off(day), sensor.station_id).has(id)
     }
   }
-
-  off = plan.stations_off(day)
-  starts = Set.of(unbroken(sensors, plan.failed(:sensor, day)).map(sensor => sensor.station_id))
-  var found = Set<Text>()
-  for start in starts {
-    invariant every id: Text {
-      found.has(id) == any done in starts {
-        not _rest.has(done) and in_the_way(plan.network, off, done).has(id)
-      }
-    }
-
-    found.extend(in_the_way(plan.network, off, start))
-  }
-
-  off.filter(id => found.has(id))
 }
 
 // A run of days on which a volcano is short in the same way. `failed` has those of its blockers and
@@ -229,8 +256,10 @@ pub fn shortages(plan: Plan, span: Span) -> List<Shortage> {
       continue
     }
 
-    for volcano in on_day(plan, day).filter(it => it.margin() is :short) {
-      blocking = blockers(plan, day, volcano.silent)
+    short = on_day(plan, day).filter(it => it.margin() is :short)
+    if short.is_empty() { continue }
+    for i, blocking in blockers_of_each(plan, day, short.map(it => it.silent)) {
+      volcano = short[i]
       failed = failures_behind(plan, day, volcano, blocking)
       continued = found.find_where(it => {
         it.span.last == day - 1
@@ -379,7 +408,15 @@ fn examine(plan: Plan, day: Int) -> Finding {
   claim result.is_true_of(plan, day)
 
   if plan.is_safe_on(day) { return :safe }
-  :short(blockers(plan, day, missed_sensors(plan.network, plan.conditions(day))))
+  :short(to_blame(plan, day))
+}
+
+fn to_blame(plan: Plan, day: Int) -> List<Text> {
+  claim every id: Text {
+    result.has(id) == is_to_blame(plan.network, plan.conditions(day), id)
+  }
+
+  blockers(plan, day, missed_sensors(plan.network, plan.conditions(day)))
 }
 
 spec fn Finding.is_true_of(self, plan: Plan, day: Int) -> Bool {

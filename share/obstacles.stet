@@ -1,9 +1,11 @@
-// Finds which of the stations that are off stand between a station and the observatory.
+// Finds which of the stations that are off stand between a station and the observatory. Readings
+// only ever stop at those or at the observatory, so the network is first reduced to these stops.
 import graph
 import ./network { Network, observatory }
 import ./relays { trace_hops }
 
 part proofs/obstacles
+part proofs/stops
 
 // Returns the stations that are off and in the way of `start`'s readings. One is in their way if
 // it would lead them on to the observatory, without going back to anywhere that they'd have
@@ -16,16 +18,40 @@ pub fn in_the_way(listed: Network, off: [Text], start: Text) -> List<Text> {
     }
   }
 
-  stops = Set.of(off)
-  found = search(listed, stops, start)
+  catchments = find_catchments(listed, off)
+  (onward, first) = (link_stops(listed, catchments), stops_of(catchments, [start]))
   prove every cut: Cut {
-    if cut.fits(listed, stops) and cut.chain[0] == start { found.has(cut.culprit) }
+    if cut.is_in(listed) and cut.chain[0] == start and every id in cut.off { off.has(id) } {
+      cut.fits(onward) and cut.begins_with(onward, first)
+    }
   } by {
-    reaches_culprit(cut, found, cut.chain.find_last_where(id => id == start) else 0)
+    fits_the_stops(listed, off, catchments, onward, cut)
+    starts_silent(listed, off, catchments, onward, first, cut)
   }
 
-  is_own_obstacle = stops.has(start) and leads_on(listed, start, Set())
-  off.filter(id => if id == start { is_own_obstacle } else { found.has(id) })
+  from_first(onward, off, first)
+}
+
+// The same for many stations, by id. Those whose readings have the same first stops share one
+// search, and in a wide outage that's nearly all of them.
+pub fn in_the_way_of_each(listed: Network, off: [Text], starts: [Text]) -> Map<Text, List<Text>> {
+  claim every start in starts { result.get(start) == in_the_way(listed, off, start) }
+
+  catchments = find_catchments(listed, off)
+  onward = link_stops(listed, catchments)
+  var searched = Map<List<Text>, List<Text>>(), found = Map<Text, List<Text>>()
+  for at, start in starts {
+    invariant every stops, ids in searched { ids == from_first(onward, off, stops) }
+    invariant every done, ids in found { ids == in_the_way(listed, off, done) }
+    invariant every done in starts[..at] { found.has(done) }
+
+    if found.has(start) { continue }
+    first = stops_of(catchments, [start])
+    if not searched.has(first) { searched[first] = from_first(onward, off, first) }
+    found[start] = searched[first]
+  }
+
+  found
 }
 
 // No station is let off if switching it on would reconnect `start`, whichever others stay off.
@@ -47,31 +73,165 @@ pub proof fn blames_all_that_matter(listed: Network, off: [Text], start: Text, s
   }
 }
 
-// For each station that's been found, those that are off and that the readings must have met by
-// then. Trying each way to a station separately could take exponential time.
+// ## The stops
+
+// For each stop, itself and the stations whose readings get as far as it. One that's connected is
+// only under the observatory.
+type Catchments = Map<Text, Set<Text>>
+
+fn find_catchments(listed: Network, off: [Text]) -> Catchments {
+  claim are_catchments(listed, off, result)
+
+  senders = senders_of(listed, off)
+  connected = gather(senders, observatory, Set())
+  proof makes_a_catchment(listed, off, senders, observatory, Set(), connected)
+  var catchments: Catchments = Map()
+  catchments[observatory] = connected
+  for at, id in off {
+    invariant catchments.get(observatory) is some(kept) and identical(kept, connected)
+    invariant every done in off[..at] { catchments.has(done) }
+    invariant every stop, found in catchments { is_catchment(listed, off, stop, connected, found) }
+
+    if catchments.has(id) { continue }
+    catchment = gather(senders, id, connected)
+    proof makes_a_catchment(listed, off, senders, id, connected, catchment)
+    catchments[id] = catchment
+  }
+
+  catchments
+}
+
+// For each place, the stations that are on and reach it.
+type Senders = Map<Text, List<Text>>
+
+fn senders_of(listed: Network, off: [Text]) -> Senders {
+  claim every id: Text {
+    every next: Text {
+      is_sender(result, id, next) == sends_to(listed, off, id, next)
+    }
+  }
+
+  var senders: Senders = Map()
+  for id, station in listed.stations {
+    invariant every done: Text {
+      every next: Text {
+        is_sender(senders, done, next)
+          == (not _rest.has(done) and sends_to(listed, off, done, next))
+      }
+    }
+
+    if off.has(id) { continue }
+    spec before = senders
+    for at, next in station.reaches {
+      invariant every other: Text {
+        every to: Text {
+          is_sender(senders, other, to)
+            == (is_sender(before, other, to) or (other == id and station.reaches[..at].has(to)))
+        }
+      }
+
+      senders.get_or_insert(next, []).push(id)
+    }
+  }
+
+  senders
+}
+
+// Returns `stop`, and all that it hears from by way of stations that aren't `skipped`.
+fn gather(senders: Senders, stop: Text, skipped: Set<Text>) -> Set<Text> {
+  claim gathers_all(senders, stop, skipped, result)
+
+  graph.reachable([stop], id => senders.get(id)?.filter(it => not skipped.has(it)) else [])
+}
+
+// Where readings stop once they're at one of these places.
+fn stops_of(catchments: Catchments, places: [Text]) -> List<Text> {
+  claim every stop: Text { result.has(stop) == catches(catchments, stop, places) }
+
+  var stops = List<Text>()
+  for stop, catchment in catchments {
+    invariant every done: Text {
+      stops.has(done) == (not _rest.has(done) and catches(catchments, done, places))
+    }
+
+    if places.any(id => catchment.has(id)) { stops.push(stop) }
+  }
+
+  stops
+}
+
+// For each stop, those that would come next if it were on.
+type Onward = Map<Text, List<Text>>
+
+fn link_stops(listed: Network, catchments: Catchments) -> Onward {
+  claim links_stops(listed, catchments, result)
+
+  var onward: Onward = Map()
+  for id, _ in catchments {
+    invariant every done: Text {
+      onward.has(done) == (catchments.has(done) and not _rest.has(done))
+    }
+
+    invariant every done, stops in onward { are_next_stops(listed, catchments, done, stops) }
+
+    onward[id] = stops_of(catchments, listed.stations.get(id)?.reaches else [])
+  }
+
+  onward
+}
+
+// ## The search
+
+// Returns the stations in the way of any readings whose first stops are these.
+fn from_first(onward: Onward, off: [Text], first: [Text]) -> List<Text> {
+  claim every id in result { off.has(id) }
+  claim every cut: Cut {
+    if cut.fits(onward) and cut.begins_with(onward, first) and off.has(cut.culprit) {
+      result.has(cut.culprit)
+    }
+  }
+
+  met = Set.of(first)
+  found = search(onward, met)
+  prove every cut: Cut {
+    if cut.fits(onward) and cut.begins_with(onward, first) { found.has(cut.culprit) }
+  } by {
+    at = cut.chain.find_last_where(id => met.has(id)) else 0
+    prove has_way_round(onward, cut.chain[at], met)
+    reaches_culprit(cut, found, at)
+  }
+
+  off.filter(id => found.has(id))
+}
+
+// For each stop that's been found, those that the readings must have met by then. Trying each way
+// to a stop separately could take exponential time.
 type Found = Map<Text, Set<Text>>
 
-// Finds `start`, and the stations in its way.
-fn search(listed: Network, off: Set<Text>, start: Text) -> Found {
-  claim result.get(start) is some(met) and every id in met { id == start }
+// Finds those of `first` that lead on, and the stops in their way.
+fn search(onward: Onward, first: Set<Text>) -> Found {
+  claim every id in first {
+    not has_way_round(onward, id, first) or has_met_only(result, id, first)
+  }
+
   claim every cut: Cut {
-    if cut.fits(listed, off) {
+    if cut.fits(onward) {
       every at in 0..cut.chain.size { cut.is_followed(result, at) }
     }
   }
 
-  var found: Found = Map(), pending: List<Text> = [start]
-  found[start] = Set.of([start])
+  var pending = first.keys().filter(id => leads_on(onward, id, first))
+  var found: Found = Map.of(pending, id => (id, first))
   while not pending.is_empty() {
     invariant every cut: Cut {
-      if cut.fits(listed, off) {
+      if cut.fits(onward) {
         every at in 0..cut.chain.size { pending.has(cut.chain[at]) or cut.is_followed(found, at) }
       }
     }
 
     here = pending.remove(0)
     spec before = found
-    changed = follow(listed, off, edit found, here)
+    changed = follow(onward, edit found, here)
     prove every cut: Cut {
       every at in 0..cut.chain.size {
         if cut.is_followed(before, at) and not changed.has(cut.chain[at]) {
@@ -88,68 +248,53 @@ fn search(listed: Network, off: Set<Text>, start: Text) -> Found {
   found
 }
 
-// Adds the next stations in the way after `here`, and returns those that have to be followed.
-fn follow(listed: Network, off: Set<Text>, edit found: Found, here: Text) -> List<Text> {
+// Adds the next stops in the way after `here`, and returns those that have to be followed.
+fn follow(onward: Onward, edit found: Found, here: Text) -> List<Text> {
   claim only_narrows(old found, found, result)
   claim every cut: Cut {
     every at in 0..cut.chain.size {
-      if cut.fits(listed, off) and cut.chain[at] == here { cut.is_followed(found, at) }
+      if cut.fits(onward) and cut.chain[at] == here { cut.is_followed(found, at) }
     }
   }
 
-  (behind, ahead) = (copy found[here], spread(listed, here, off))
+  (behind, ahead) = (copy found[here], onward[here])
   if ahead.has(observatory) { return [] }
-  new = off.filter(id => ahead.has(id) and not behind.has(id))
-  prove every id: Text {
-    new.has(id) == (off.has(id) and ahead.has(id) and not behind.has(id))
-  }
-
-  spec heard = ahead
-  (met, avoided) = ((copy behind).union(new), ahead.union(behind))
-  prove every id in met { avoided.has(id) }
-  prove every id: Text { avoided.has(id) == (heard.has(id) or behind.has(id)) }
+  new = Set.of(ahead).filter(id => not behind.has(id))
+  prove every id: Text { new.has(id) == (ahead.has(id) and not behind.has(id)) }
+  met = (copy behind).union(new)
+  prove every id: Text { met.has(id) == (ahead.has(id) or behind.has(id)) }
   var changed = List<Text>()
   for id in new {
     invariant only_narrows(old found, found, changed) and not changed.has(here)
     invariant every done in new {
-      _rest.has(done)
-        or not has_way_round(listed, done, avoided)
-        or has_met_only(found, done, avoided)
+      _rest.has(done) or not has_way_round(onward, done, met) or has_met_only(found, done, met)
     }
 
     if found.get(id) is some(known) and met.has_all(known) { continue }
-    if not leads_on(listed, id, avoided) { continue }
+    if not leads_on(onward, id, met) { continue }
     found[id] = found.get(id)?.intersection(met) else copy met
     changed.push(id)
   }
 
   prove every cut: Cut {
     every at in 0..cut.chain.size {
-      if cut.fits(listed, off) and cut.chain[at] == here { cut.is_followed(found, at) }
+      if cut.fits(onward) and cut.chain[at] == here { cut.is_followed(found, at) }
     }
   } by {
-    moves_on(listed, off, found, heard, avoided, cut, at)
+    moves_on(onward, found, met, cut, at)
   }
 
   changed
 }
 
-fn leads_on(listed: Network, id: Text, avoided: Set<Text>) -> Bool {
-  claim if has_way_round(listed, id, avoided) { result }
-
-  heard = spread(listed, id, avoided)
-  proof takes_every_way(listed, id, avoided, heard)
-  heard.has(observatory)
-}
-
-// Returns all that hear what `start` sends, if every other station but `stops` passes it on.
-fn spread(listed: Network, start: Text, stops: Set<Text>) -> Set<Text> {
-  claim is_spread(listed, start, stops, result)
+// Whether the observatory would hear from `start`, if every other stop but `avoided` passed it on.
+fn leads_on(onward: Onward, start: Text, avoided: Set<Text>) -> Bool {
+  claim if has_way_round(onward, start, avoided) { result }
 
   heard = graph.reachable([start], id => {
-    if id != start and stops.has(id) { [] } else { listed.stations.get(id)?.reaches else [] }
+    if id != start and avoided.has(id) { [] } else { onward.get(id) else [] }
   })
 
-  proof stays_silent(listed, start, stops, heard.keys(), heard.size)
-  heard
+  proof takes_every_way(onward, start, avoided, heard)
+  heard.has(observatory)
 }

@@ -102,7 +102,7 @@ test "each station has just those in its way that a search of its own would find
 
   off.push("removed")  // A past day may have a station off that's no longer listed.
   rng.shuffle(edit off)
-  for start in listed.stations.keys() {
-    expect in_the_way(listed, off, start) == in_the_way_of_one(listed, off, start)
+  for start, found in in_the_way_of_each(listed, off, listed.stations.keys()) {
+    expect found == in_the_way_of_one(listed, off, start)
   }
 }

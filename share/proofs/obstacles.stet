@@ -17,8 +17,34 @@ spec fn Cut.is_in(self, listed: Network) -> Bool {
     }
 }
 
-spec fn Cut.fits(self, listed: Network, off: Set<Text>) -> Bool {
-  @is_in(listed) and every id in @off { off.has(id) }
+// Whether the chain can be taken from stop to stop.
+spec fn Cut.runs_through(self, onward: Onward) -> Bool {
+  @chain.size > 0
+    and @chain[@chain.size - 1] == observatory
+    and (every _, stops in onward {
+      every stop in stops { onward.has(stop) }
+    })
+    and every at in 0..@chain.size - 1 {
+      if onward.get(@chain[at]) is some(stops) {
+        any later in at + 1..@chain.size { stops.has(@chain[later]) }
+      }
+    }
+}
+
+// All that the search needs to know of a cut: only the culprit leads from silence to a connection.
+spec fn Cut.fits(self, onward: Onward) -> Bool {
+  @runs_through(onward) and @hops.has(observatory) and every at in 0..@chain.size - 1 {
+    if @chain[at] != @culprit
+        and not @hops.has(@chain[at])
+        and onward.get(@chain[at]) is some(stops) {
+      every stop in stops { not @hops.has(stop) }
+    }
+  }
+}
+
+spec fn Cut.begins_with(self, onward: Onward, first: [Text]) -> Bool {
+  (any at in 0..@chain.size { first.has(@chain[at]) })
+    and every stop in first { onward.has(stop) and not @hops.has(stop) }
 }
 
 spec fn Cut.avoids(self, at: Int, ids: Set<Text>) -> Bool {
@@ -46,11 +72,11 @@ spec fn is_linked(listed: Network, chain: [Text]) -> Bool {
   }
 }
 
-spec fn has_way_round(listed: Network, id: Text, avoided: Set<Text>) -> Bool {
+spec fn has_way_round(onward: Onward, id: Text, avoided: Set<Text>) -> Bool {
   opaque
 
-  any cut: Cut {
-    is_linked(listed, cut.chain)
+  onward.has(id) and any cut: Cut {
+    cut.runs_through(onward)
       and any at in 0..cut.chain.size { cut.chain[at] == id and cut.avoids(at, avoided) }
   }
 }
@@ -93,90 +119,48 @@ proof fn has_each_link(listed: Network, off: [Text], chain: [Text]) {
   if chain.size > 1 { has_each_link(listed, off, chain[1..]) }
 }
 
-spec fn is_spread_in_order(listed: Network, start: Text, stops: Set<Text>, order: [Text]) -> Bool {
-  every at, id in order {
-    id == start or any earlier in 0..at {
-      (order[earlier] == start or not stops.has(order[earlier]))
-        and listed.stations.get(order[earlier]) is some(sender)
-        and sender.reaches.has(id)
-    }
-  }
-}
-
-spec fn is_spread(listed: Network, start: Text, stops: Set<Text>, heard: Set<Text>) -> Bool {
-  misses_none = every id in heard {
-    if (id == start or not stops.has(id)) and listed.stations.get(id) is some(station) {
-      every next in station.reaches { heard.has(next) }
+proof fn takes_every_way(onward: Onward, start: Text, avoided: Set<Text>, heard: Set<Text>) {
+  require heard.has(start) and every id in heard {
+    if (id == start or not avoided.has(id)) and onward.get(id) is some(stops) {
+      every stop in stops { heard.has(stop) }
     }
   }
 
-  heard.has(start) and misses_none and every cut: Cut {
-    if cut.silences(listed, stops, start) {
-      every id in heard { not cut.hops.has(id) }
-    }
-  }
-}
-
-spec fn Cut.silences(self, listed: Network, off: Set<Text>, id: Text) -> Bool {
-  @fits(listed, off) and not @off.has(id) and not @hops.has(id)
-}
-
-// Nothing that hears a silent station is connected.
-proof fn stays_silent(listed: Network, start: Text, stops: Set<Text>, order: [Text], count: Int) {
-  require is_spread_in_order(listed, start, stops, order) and 0 <= count <= order.size
-  claim every cut: Cut {
-    if cut.silences(listed, stops, start) {
-      every at in 0..count { not cut.hops.has(order[at]) }
-    }
-  }
-
-  if count > 0 { stays_silent(listed, start, stops, order, count - 1) }
-}
-
-proof fn takes_every_way(listed: Network, id: Text, avoided: Set<Text>, heard: Set<Text>) {
-  require is_spread(listed, id, avoided, heard)
-  claim if has_way_round(listed, id, avoided) { heard.has(observatory) }
+  claim if has_way_round(onward, start, avoided) { heard.has(observatory) }
 
   prove every cut: Cut {
     every at in 0..cut.chain.size {
-      if is_linked(listed, cut.chain) and cut.chain[at] == id and cut.avoids(at, avoided) {
-        every later in at..cut.chain.size { heard.has(cut.chain[later]) }
+      if cut.runs_through(onward)
+          and onward.has(start)
+          and cut.chain[at] == start
+          and cut.avoids(at, avoided) {
+        heard.has(observatory)
       }
     }
+  } by {
+    last = cut.chain.find_last_where(id => heard.has(id) and onward.has(id)) else 0
+    prove last == cut.chain.size - 1
   }
 }
 
-// The search's next place in the chain is the last one that hears this one. That has to be off, or
-// the one after it would hear too.
-proof fn moves_on(
-  listed: Network,
-  off: Set<Text>,
-  found: Found,
-  heard: Set<Text>,
-  avoided: Set<Text>,
-  cut: Cut,
-  at: Int,
-) {
-  require cut.fits(listed, off)
-    and 0 <= at < cut.chain.size
-    and is_spread(listed, cut.chain[at], off, heard)
-  require found.get(cut.chain[at]) is some(behind)
-    and every id: Text { avoided.has(id) == (heard.has(id) or behind.has(id)) }
-  require found.get(cut.chain[at]) is some(behind) and every id in heard {
-    if off.has(id) and not behind.has(id) and has_way_round(listed, id, avoided) {
-      has_met_only(found, id, avoided)
-    }
+// The search's next place in the chain is the last one that's among this one's next stops.
+proof fn moves_on(onward: Onward, found: Found, met: Set<Text>, cut: Cut, at: Int) {
+  require cut.fits(onward) and 0 <= at < cut.chain.size and onward.has(cut.chain[at])
+  require found.get(cut.chain[at]) is some(behind) and every id: Text {
+    met.has(id) == (onward[cut.chain[at]].has(id) or behind.has(id))
+  }
+
+  require found.get(cut.chain[at]) is some(behind) and every id in onward[cut.chain[at]] {
+    if not behind.has(id) and has_way_round(onward, id, met) { has_met_only(found, id, met) }
   }
 
   claim cut.is_followed(found, at)
 
   if cut.is_found(found, at) and cut.chain[at] != cut.culprit {
-    prove cut.silences(listed, off, cut.chain[at])
-    next = cut.chain.find_last_where(id => heard.has(id)) else 0
-    prove at < next < cut.chain.size - 1 and not heard.has(cut.chain[next + 1])
-    prove off.has(cut.chain[next])
-    prove cut.avoids(next, avoided)
-    prove has_way_round(listed, cut.chain[next], avoided)
+    ahead = onward[cut.chain[at]]
+    next = cut.chain.find_last_where(id => ahead.has(id)) else 0
+    prove at < next and cut.avoids(next, met)
+    prove has_way_round(onward, cut.chain[next], met)
     prove cut.is_found(found, next)
   }
 }

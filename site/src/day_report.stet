@@ -1,7 +1,6 @@
 // What goes beside a map: each volcano's count, and the sensors that are silent.
 import locale
-import /share/coverage { Coverage, Flags }
-import /share/network { Sensor }
+import /share/coverage { Coverage, Flags, Sensors }
 import /share/planning { Plan }
 import ./bookings/standing { BookingLink }
 
@@ -21,6 +20,7 @@ pub view Headline(plan: Plan, day: Int) {
 
 pub view DayReport(plan: Plan, day: Int) {
   live silent = coverage.silent_sensors(plan, day)
+  live causes = find_causes(plan, day, @silent)
 
   <h2>"Sensors connected"</h2>
   <ul class="volcanoes">
@@ -39,9 +39,7 @@ pub view DayReport(plan: Plan, day: Int) {
             <strong>{sensor.name}</strong>
             " {sensor.instrument.label} at {plan.network.station_name(sensor.station_id)}"
           </span>
-          <small class="muted">
-            {(plan.network.watched_by(sensor) + causes(plan, day, id, sensor)).join(" · ")}
-          </small>
+          <small class="muted">{(plan.network.watched_by(sensor) + @causes[id]).join(" · ")}</small>
         </li>
       }
     </ul>
@@ -81,10 +79,17 @@ pub view Failed(plan: Plan, day: Int) {
   }
 }
 
-// Why a sensor is silent.
-fn causes(plan: Plan, day: Int, id: Text, sensor: Sensor) -> List<Text> {
+// Why each of these sensors is silent, by id.
+fn find_causes(plan: Plan, day: Int, silent: Sensors) -> Map<Text, List<Text>> {
+  one_by_one = silent.map((id, sensor) => Map.of([id], it => (it, sensor)))
+  blocking = coverage.blockers_of_each(plan, day, one_by_one)
+  var found = Map<Text, List<Text>>()
+  for i, id in silent.keys() { found[id] = causes_of(plan, day, id, blocking[i]) }
+  found
+}
+
+fn causes_of(plan: Plan, day: Int, id: Text, blocking: [Text]) -> List<Text> {
   if plan.failed(:sensor, day).has(id) { return ["It has failed"] }
-  blocking = coverage.blockers(plan, day, Map.of([id], it => (it, sensor)))
   if blocking.is_empty() { return ["No route is listed"] }
   failed = plan.failed(:station, day)
   said_of(plan, blocking.filter(it => not failed.has(it)), "is off", "are off")
