@@ -3,7 +3,7 @@ import calls
 import editing { Draft }
 import fields
 import extra/data_table { column }
-import /share/coverage
+import /share/coverage { Flags }
 import /share/downtime { Booking }
 import /share/leeway { Allowance }
 import /share/network { Requirement, Volcano }
@@ -92,7 +92,13 @@ view EditVolcano(plan: Plan, id: Text, saved: Volcano, on.close) {
     Map()
   }
 
-  live affected = newly_flagged(plan, id, @required, @withdrawn.keys())
+  // Flags are slow to work out on a large network, and only a rise can add one.
+  live flags = coverage.flags(plan)
+  live affected: List<Booking> = if @required > saved.required {
+    newly_flagged(@flags, id, @required, @withdrawn.keys())
+  } else {
+    []
+  }
 
   <FormDialog title={saved.name} on.close={on.close()}>
     <form
@@ -157,10 +163,16 @@ view VolcanoFields(edit volcano: Draft<Volcano>) {
   </div>
 }
 
-fn newly_flagged(plan: Plan, id: Str, required: Requirement, withdrawn: [Text]) -> List<Booking> {
+fn newly_flagged(
+  before: Flags,
+  id: Str,
+  required: Requirement,
+  withdrawn: [Text],
+) -> List<Booking> {
+  plan = before.plan
   var raised = copy plan
   if edit raised.network.volcanoes.get(id) is some(volcano) { volcano.required = required }
   for allowance_id in withdrawn { raised.allowances[allowance_id].withdrawn_on = plan.today }
-  (before, after) = (coverage.flags(plan), coverage.flags(raised))
+  after = coverage.flags(raised)
   plan.bookings.values().filter(it => before.get(it) is none and after.get(it) is not none)
 }
