@@ -368,8 +368,14 @@ fn find_flag(plan: Plan, booking: Booking, edit known: Findings) -> Flag? {
 
   if booking.status is not :open { return none }
   if booking.stage(plan.today) is :overdue { return :overdue }
-  var is_safe = true
   first = max(booking.span.first, plan.today)
+
+  // One day is enough to make it unsafe, so those that have been examined are tried first.
+  for day in first..booking.span.last + 1 {
+    if known.get(day) is some(:short(blamed)) and blamed.has(booking.station_id) { return :unsafe }
+  }
+
+  var is_safe = true
   for day in first..booking.span.last + 1 {
     invariant are_true_of(known, plan)
     invariant is_safe == every earlier in first..day { plan.is_safe_on(earlier) }
@@ -416,7 +422,17 @@ fn to_blame(plan: Plan, day: Int) -> List<Text> {
     result.has(id) == is_to_blame(plan.network, plan.conditions(day), id)
   }
 
-  blockers(plan, day, missed_sensors(plan.network, plan.conditions(day)))
+  conditions = plan.conditions(day)
+  missed = missed_sensors(plan.network, conditions)
+  prove conditions.off == plan.stations_off(day)
+    and conditions.failed_sensors == plan.failed(:sensor, day)
+  prove every id, sensor in missed {
+    every station_id in in_the_way(plan.network, conditions.off, sensor.station_id) {
+      conditions.failed_sensors.has(id) or is_to_blame(plan.network, conditions, station_id)
+    }
+  }
+
+  blockers(plan, day, missed)
 }
 
 spec fn Finding.is_true_of(self, plan: Plan, day: Int) -> Bool {
