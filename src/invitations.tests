@@ -112,9 +112,7 @@ fn Sender.could_send(self, role: Role) -> Bool {
 
 fn send_one(edit model: Model, sender: Str, name: Str, role: Role) {
   if not model.senders[sender].could_send(role) or model.joined.has(name) { return }
-
-  // Only someone of a higher rank may invite a person again.
-  if model.pending.get(name) is some(it) and it.role.rank() >= model.senders[sender].role.rank() {
+  if model.pending.get(name) is some(it) and not model.senders[sender].could_send(it.role) {
     return
   }
 

@@ -88,8 +88,6 @@ fn withdraw_lapsed(staff: Staff, edit db: State, edit tx: Tx, sender_id: Str) {
     invitee = tx.members.get(id) else continue
     if not invitee.invited { continue }
     if sender.disabled or sender.role < roles.with_rank(invitee.role).invited_by().rank() {
-      // An admin can remove another only after demoting them.
-      members.set_role(edit tx, id, Role.technician.rank(), members.as_staff(staff), database)
       remove_invited(staff, edit db, edit tx, id)
     }
   }
