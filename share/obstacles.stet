@@ -75,7 +75,7 @@ pub proof fn blames_all_that_matter(listed: Network, off: [Text], start: Text, s
 
 // ## The stops
 
-// For each stop, itself and the stations whose readings get as far as it. One that's connected is
+// For each stop, itself and the stations whose readings get as far as it. A connected station is
 // only under the observatory.
 type Catchments = Map<Text, Set<Text>>
 
@@ -287,14 +287,11 @@ fn follow(onward: Onward, edit found: Found, here: Text) -> List<Text> {
   changed
 }
 
-// Whether the observatory would hear from `start`, if every other stop but `avoided` passed it on.
+// Whether the observatory would hear from `start`, by way of stops that aren't `avoided`.
 fn leads_on(onward: Onward, start: Text, avoided: Set<Text>) -> Bool {
   claim if has_way_round(onward, start, avoided) { result }
 
-  heard = graph.reachable([start], id => {
-    if id != start and avoided.has(id) { [] } else { onward.get(id) else [] }
-  })
-
+  heard = graph.reachable([start], id => onward.get(id)?.filter(it => not avoided.has(it)) else [])
   proof takes_every_way(onward, start, avoided, heard)
   heard.has(observatory)
 }

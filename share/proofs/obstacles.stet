@@ -121,8 +121,8 @@ proof fn has_each_link(listed: Network, off: [Text], chain: [Text]) {
 
 proof fn takes_every_way(onward: Onward, start: Text, avoided: Set<Text>, heard: Set<Text>) {
   require heard.has(start) and every id in heard {
-    if (id == start or not avoided.has(id)) and onward.get(id) is some(stops) {
-      every stop in stops { heard.has(stop) }
+    if onward.get(id) is some(stops) {
+      every stop in stops { heard.has(stop) or avoided.has(stop) }
     }
   }
 
