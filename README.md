@@ -11,18 +11,18 @@ A maintenance calendar for the sensors around Iceland's volcanoes. It traces the
 NOTES.md has the rules, and who may do what.
 
 ## Starting it
-It's written in Stet. Its tests and `stet run --watch` need Node 22.15 or later.
+It's written in Stet. Its tests and `stet run --watch` need Node 22.15 or later, and the tests need Chromium.
 
     ADMIN_EMAIL=you@example.com ADMIN_PASSWORD=… stet run --watch
 
-Open http://127.0.0.1:8081, sign in, and list a network or load the made-up sample. Invite the others from People, in the account menu. With no mail settings, their invitations are printed. The server also starts with no settings at all, but nobody can sign in until it has an admin. Admins give out roles, and can demote or disable each other.
+Open http://127.0.0.1:8081, sign in, and list a network or load the made-up sample. Invite the others from People, in the account menu. With no mail settings, their invitations are printed. The server also starts with no settings at all, but nobody can sign in until it has an admin. Admins give out roles, and can demote or disable each other. That withdraws the open invitations that the person could no longer send.
 
 share/ has the tracing and the decisions, which both sides use. Start at relays.stet, planning.stet and requests.stet. src/ is the server, with the rules on saved data in state.stet, and site/ is the page.
 
 ## What's proved
 `stet prove --thorough` proves the rules below. They have these limits:
 - They cover what the server saves, and the lists, counts and flags that are worked out from it. Reading a form and drawing a screen are only tested.
-- They take Stet's store and its sign-in on trust, and go by the role that an account has. Who may give out roles is only tested.
+- They take Stet's store and its sign-in on trust, and go by the role that an account has. Who may give out roles, and which invitations still work, are only tested.
 - They say nothing of a call that crashes, and don't check again what an earlier version saved.
 
 **Tracing**
@@ -69,14 +69,17 @@ share/ has the tracing and the decisions, which both sides use. Start at relays.
 ## What's only tested
 `stet test --thorough --scripts` covers the rest:
 - That the server confirms, refuses and flags just what a plain model of the rules does, as random requests, changes, failures and allowances are made and days pass on a network of four stations.
-- That no station is blamed unless it makes a difference, by examples and against a slow model on random networks of six stations. It isn't true of every network, and NOTES.md has the exception.
+- That no station is blamed unless it makes a difference, by examples and against a slow model on random networks of six stations. It isn't true of every network, and NOTES.md has the exception. On random networks of up to 20, the stations that are blamed are also just those that a plain search from each sensor finds.
 - All that the page shows, including the map's links, the calendar, the lists of shortages and the failures behind them, the next safe days, and the warning before a requirement rises. One test, of a phone's layout and the pointer, needs `--browser`. No test sees the calendar's colors.
+- That every form lets go of a choice that has been removed, that the longest names and texts wrap on a phone, and that a failure's days can be read back whatever its length.
+- That a link works just while its last sender has kept the right to send it, against a plain model as random invitations are sent and roles change.
 - That an edit of the network is saved as it was typed, and that no two names in a list read the same.
 - That a new note or reason of over 200 characters is refused, and that a longer one that's already saved is kept.
 - That visitors see nothing, that technicians see no email addresses, that only an admin gives out roles, and what's written in the log.
 - Requests at the same moment, screens that are out of date, lost replies, crashes, a network of 200 stations on the built server, and 61 flagged bookings on the page.
+- That when 200 stations with 396 bookings are cut off, each of seven steps in Chromium takes at most 2 s or twice its usual time, and a refusal under 1 s. slow/other_outages.sh, which is run by hand, does the same on random networks. About ten stations are off at a time in those. With 60, a step took up to 5 s.
 
-Two things are checked on every change, and not proved. One is that links, sensors, open bookings, open failures and allowances name only what's listed, so that a removal closes a failure or takes a volcano's allowances with it. The other is that only staff set someone else's name.
+Three things are checked on every change, and not proved. One is that links, sensors, open bookings, open failures and allowances name only what's listed, so that a removal closes a failure or takes a volcano's allowances with it. Another is that only staff set someone else's name. The third is that an open invitation's sender, where one is recorded, is a duty scientist or an admin who isn't disabled.
 
 ## Stet's parts
 The lists are extra/data_table, and the map is in extra/zoomable. It also uses the look, icons, dialog, toasts, tabs, menus, tooltips and MultiSelect. The calendar isn't a data_table, since its bars span columns and it has nothing to sort. The log is a plain list of sentences. A station, or what a failure or an allowance is for, is chosen with the browser's own select and not the combobox, since that suits a phone, and a booking's station can be picked on the map too.
