@@ -176,7 +176,7 @@ proof fn starts_silent(
   first: [Text],
   cut: Cut,
 ) {
-  require are_catchments(listed, off, catchments) and links_stops(listed, catchments, onward)
+  require are_catchments(listed, off, catchments) and every id, _ in catchments { onward.has(id) }
   require cut.is_in(listed) and every id in cut.off { off.has(id) }
   require every stop: Text {
     first.has(stop) == (catchments.get(stop) is some(catchment) and catchment.has(cut.chain[0]))
@@ -186,8 +186,8 @@ proof fn starts_silent(
 
   comes_to_a_stop(listed, off, catchments, cut.chain, 0)
   prove every stop, catchment in catchments {
-    if cut.hops.has(stop) {
-      every id in catchment { cut.hops.has(id) }
-    }
+    if catchment.has(cut.chain[0]) { not cut.hops.has(stop) }
   }
+
+  prove any at in 0..cut.chain.size { first.has(cut.chain[at]) }
 }
