@@ -3,7 +3,7 @@ import server/access_test { Customer }
 import server/scenarios { TestClient, anonymous }
 import server/two_worlds
 import ../share/breakdown { Equipment }
-import ../share/network { Sensor, Station, Volcano }
+import ../share/network { Sensor, Volcano }
 import ../share/requests { Dates }
 import ./account { joined, signed_in }
 import ./allowances { Grant }
@@ -11,7 +11,7 @@ import ./bookings { Request }
 import ./failures { Report }
 import ./main { play }
 import ./people { invited }
-import ./team { march }
+import ./support/team { add_station, march }
 import ./sensors
 import ./stations
 import ./schedule
@@ -101,8 +101,7 @@ fn set_up_users(name: Str) -> Customer {
 
 // Sends each call about bookings and failures, since the tests above can't make those up.
 fn work_on_a_station(admin: TestClient, technician: TestClient, name: Str) {
-  station_id =
-    admin.send(Server.stations.add(Station { name: "Mast of {name}", north: 64.0, west: 19.0 }))
+  station_id = add_station(admin, "Mast of {name}")
   asked = [1, 3, 5].map(day => Request {
     station_id,
     dates: Dates { first: march(day), last: march(day) },

@@ -1,12 +1,11 @@
 // Allowances, through the page.
-import test_tabs { BrowserTab, css }
+import test_tabs { css }
 import server/scenarios { wait }
 import ./main { play }
-import ./team { set_up }
+import ./support/screens { cells }
+import ./support/team { set_up }
 
 with scenarios, test_tabs
-
-fn listed(tab: BrowserTab) -> Text { tab.texts(css(".allowances tbody :is(td, th)")).join("|") }
 
 test "a duty scientist grants an allowance, which a technician can only read, and withdraws it" {
   play(() => {
@@ -24,7 +23,8 @@ test "a duty scientist grants an allowance, which a technician can only read, an
     tab.click("Save")
 
     other = crew.tor.open_tab("/failures")
-    expect listed(other) == "Katla|1 sensor|8–10 Mar 2027|sif, 1 Mar 2027|Mast repair"
+    expect cells(other, part: ".allowances")
+      == "Katla|1 sensor|8–10 Mar 2027|sif, 1 Mar 2027|Mast repair"
     expect not other.is_visible("Allow fewer sensors")
     tab.click("Withdraw Katla's allowance for 8–10 Mar 2027")
     tab.click("Withdraw it")
@@ -49,7 +49,8 @@ test "a reason may have 200 characters, whatever their bytes, and the form refus
     expect crew.plan().allowances.is_empty()
     tab.type("Reason for it", letter.repeat(200))
     tab.click("Save")
-    expect listed(tab) == "Katla|1 sensor|1 Mar 2027|sif, 1 Mar 2027|{letter.repeat(200)}|Withdraw"
+    expect cells(tab, part: ".allowances")
+      == "Katla|1 sensor|1 Mar 2027|sif, 1 Mar 2027|{letter.repeat(200)}|Withdraw"
   })
 }
 
@@ -61,7 +62,7 @@ test "an allowance is listed through its last day, and no longer" {
       crew.sif.send(crew.allowing("hekla", 0, 1, 2)),
     )
     wait(24h)
-    expect listed(crew.una.open_tab("/failures"))
+    expect cells(crew.una.open_tab("/failures"), part: ".allowances")
       == "Hekla|0 sensors|1–2 Mar 2027|sif, 1 Mar 2027|All quiet"
   })
 }

@@ -7,7 +7,7 @@ import ../share/network { Volcano }
 import ./account { signed_in }
 import ./main { play }
 import ./schedule
-import ./team { Team, march, set_up }
+import ./support/team { Team, march, set_up }
 import ./volcanoes
 
 with scenarios

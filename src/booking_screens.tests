@@ -4,8 +4,8 @@ import time
 import server/scenarios { wait }
 import ./bookings
 import ./main { play }
-import ./setup_screens { cells }
-import ./team { Team, march, set_up }
+import ./support/screens { cells }
+import ./support/team { Team, march, set_up }
 
 with scenarios, test_tabs
 

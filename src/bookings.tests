@@ -3,7 +3,7 @@ import tasks
 import server/scenarios { anonymous, kill, start, wait }
 import ./account { signed_in }
 import ./main { play }
-import ./team { march, set_up }
+import ./support/team { march, set_up }
 
 with scenarios
 

@@ -3,7 +3,7 @@ import test_tabs { BrowserTab, css }
 import server/scenarios { wait }
 import ./failures
 import ./main { play }
-import ./team { set_up }
+import ./support/team { set_up }
 
 with scenarios, test_tabs
 

@@ -4,9 +4,8 @@ import tasks
 import test_tabs { BrowserTab, css }
 import server/scenarios { wait }
 import ./main { play }
-import ./setup_screens { cells }
-import ./team { Team, march, set_up_sample }
-import ./working_around { badge, figure, map_on, silent }
+import ./support/screens { badge, cells, figure, map_on, silent }
+import ./support/team { Team, march, set_up_sample }
 
 with scenarios, test_tabs
 

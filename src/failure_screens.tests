@@ -4,11 +4,10 @@ import server/scenarios { wait }
 import ./account { signed_in }
 import ./failures
 import ./main { play }
-import ./team { Team, set_up, set_up_sample }
+import ./support/screens { cells }
+import ./support/team { Team, set_up, set_up_sample }
 
 with scenarios, test_tabs
-
-fn listed(tab: BrowserTab) -> Text { tab.texts(css(".failures tbody :is(td, th)")).join("|") }
 
 fn fill_in(tab: BrowserTab, crew: Team, kind: Str, id: Str) {
   tab.click("Report a failure")
@@ -30,10 +29,11 @@ test "one technician reports a failure, and another sees who, when and why, and 
     _ = crew.sif.send(crew.failing(:station, "east"))
     other = crew.tor.open_tab("/failures")
     east = "East|Station|2 Mar 2027|sif|Iced up|Report repaired"
-    expect listed(other) == "K1|Sensor|1 Mar 2027|una|No signal|Report repaired|{east}"
+    expect cells(other, part: ".failures")
+      == "K1|Sensor|1 Mar 2027|una|No signal|Report repaired|{east}"
     other.click("Report K1 repaired")
     other.click("Yes, it works")
-    expect listed(other) == east
+    expect cells(other, part: ".failures") == east
   })
 }
 
@@ -76,7 +76,8 @@ test "a note may have 200 characters, whatever their bytes, and the form refuses
     expect crew.open_failures().is_empty()
     tab.type("What's wrong", letter.repeat(200))
     tab.click("Save")
-    expect listed(tab) == "East|Station|1 Mar 2027|una|{letter.repeat(200)}|Report repaired"
+    expect cells(tab, part: ".failures")
+      == "East|Station|1 Mar 2027|una|{letter.repeat(200)}|Report repaired"
   })
 }
 

@@ -7,7 +7,7 @@ import ../share/network { Sensor, Station }
 import ./main { play }
 import ./sensors
 import ./stations
-import ./team { Team, set_up }
+import ./support/team { Team, set_up }
 
 with scenarios
 

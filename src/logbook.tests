@@ -2,7 +2,7 @@ import test_tabs { css }
 import server/scenarios
 import ./bookings
 import ./main { play }
-import ./team { set_up }
+import ./support/team { set_up }
 
 with scenarios, test_tabs
 

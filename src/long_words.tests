@@ -15,7 +15,7 @@ import ./reset
 import ./sensors
 import ./stations
 import ./volcanoes
-import ./team { march, set_up_sample }
+import ./support/team { march, set_up_sample }
 
 with scenarios, test_tabs
 

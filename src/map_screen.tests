@@ -6,7 +6,7 @@ import ../share/network { Station, Volcano, observatory }
 import ../share/requests { Dates }
 import ./main { play }
 import ./people { invited }
-import ./team { march, set_up }
+import ./support/team { march, set_up }
 import ./account { signed_in }
 import ./bookings { Request }
 import ./sample

@@ -8,7 +8,7 @@ import ./allowances
 import ./bookings
 import ./failures
 import ./main { play }
-import ./team { Team, march, set_up }
+import ./support/team { Team, march, set_up }
 
 with scenarios
 

@@ -2,22 +2,18 @@
 import calls { Seen }
 import test_tabs { BrowserTab, css, role }
 import server/scenarios { wait }
-import ../share/network { Name, Sensor, Station, Volcano }
+import ../share/network { Name, Sensor, Volcano }
 import ./account { signed_in }
 import ./main { play }
 import ./sensors
-import ./setup_screens { pick }
 import ./stations
-import ./team { Team, set_up_sample }
+import ./support/screens { pick }
+import ./support/team { Team, add_station, set_up_sample }
 import ./volcanoes
 
 with scenarios, test_tabs
 
 const asks_for_a_station = "Choose a station and days, to see what would go silent."
-
-fn add_station(crew: Team, name: Name) -> Text {
-  crew.sif.send(Server.stations.add(Station { name, north: 64.0, west: 19.0 }))
-}
 
 fn add_volcano(crew: Team, name: Name) -> Text {
   crew.sif.send(Server.volcanoes.add(Volcano { name, required: 0 }))
@@ -71,7 +67,7 @@ test "a sensor's form saves just the volcanoes that it shows" {
 test "both of a booking's forms ask for a station again once the chosen one is removed" {
   play(() => {
     crew = set_up_sample()
-    (spare, id) = (add_station(crew, "Spare"), crew.tor.send(crew.request("blf", 10, 12)))
+    (spare, id) = (add_station(crew.sif, "Spare"), crew.tor.send(crew.request("blf", 10, 12)))
     (changing, booking) = (crew.tor.open_tab("/bookings/{id}/change"), crew.una.open_tab("/book"))
     for tab in [changing, booking] { tab.type("Station", spare) }
     before = crew.plan().bookings
@@ -93,7 +89,7 @@ test "both of a booking's forms ask for a station again once the chosen one is r
 test "the server refuses a Save that a removal overtakes, and the next one works" {
   play(() => {
     crew = set_up_sample()
-    spare = add_station(crew, "Spare")
+    spare = add_station(crew.sif, "Spare")
     tab = crew.sif.open_tab("/network?show=stations")
     tab.click("Edit Bláfell")
     pick(tab, "Spare")
@@ -111,7 +107,7 @@ test "the server refuses a Save that a removal overtakes, and the next one works
 test "a form follows someone who takes a saved choice out, and then removes it" {
   play(() => {
     var crew = set_up_sample()
-    crew.ids["spare"] = add_station(crew, "Spare")
+    crew.ids["spare"] = add_station(crew.sif, "Spare")
     crew.ids["observatory"] = "observatory"
     crew.set_links("blf", ["ska", "spare"])
     id = crew.tor.send(crew.request("spare", 10, 12))
@@ -136,7 +132,7 @@ type Listed = volcano | station | sensor
 fn add_spare(crew: Team, kind: Listed) -> Text {
   match kind {
     :volcano => add_volcano(crew, "Spare")
-    :station => add_station(crew, "Spare")
+    :station => add_station(crew.sif, "Spare")
     :sensor => crew.sif.send(Server.sensors.add(Sensor { name: "Spare", station_id: "haf" }))
   }
 }

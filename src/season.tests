@@ -2,23 +2,16 @@
 import calls { Edit }
 import test_tabs { css }
 import server/scenarios { TestClient }
-import ../share/network { Name, Sensor, Station, Volcano, observatory }
+import ../share/network { Name, Sensor, Volcano, observatory }
 import ../share/requests { Dates }
 import ./account { signed_in }
 import ./bookings { Request }
 import ./main { play }
 import ./sensors
-import ./stations
-import ./team { march }
+import ./support/team { add_station, march }
 import ./volcanoes
 
 with scenarios, test_tabs
-
-fn name(text: Str) -> Name { Name.of(text) else panic("it's short") }
-
-fn add_station(admin: TestClient, title: Str, reaches: List<Text>) -> Text {
-  admin.send(Server.stations.add(Station { name: name(title), north: 64.0, west: 19.0, reaches }))
-}
 
 fn book_for_90_days(admin: TestClient, station_id: Text, first: Int) {
   dates = Dates { first: march(first), last: march(first + 89) }
@@ -32,16 +25,17 @@ test "no screen freezes when a raised requirement flags a whole season" {
     admin = signed_in("admin")
     katla = Volcano { name: "Katla", required: 0 }
     katla_id = admin.send(Server.volcanoes.add(katla))
-    hub = add_station(admin, "Hub", [observatory])
+    hub = add_station(admin, "Hub", reaches: [observatory])
     book_for_90_days(admin, hub, 2)
     for i in 0..60 {
-      book_for_90_days(admin, add_station(admin, "Spare {i}", [observatory]), 2 + i)
+      book_for_90_days(admin, add_station(admin, "Spare {i}", reaches: [observatory]), 2 + i)
     }
 
     var masts: List<Text> = [hub]
     for i in 0..100 {
-      station_id = add_station(admin, "Mast {i}", copy masts[max(0, masts.size - 3)..])
-      sensor = Sensor { name: name("K{i}"), station_id, volcano_ids: [katla_id] }
+      station_id = add_station(admin, "Mast {i}", reaches: copy masts[max(0, masts.size - 3)..])
+      name = Name.of("K{i}") else panic("it's short")
+      sensor = Sensor { name, station_id, volcano_ids: [katla_id] }
       _ = admin.send(Server.sensors.add(sensor))
       masts.push(station_id)
     }

@@ -1,12 +1,11 @@
 // Listing the network, through the page.
-import test_tabs { BrowserTab, css, role }
+import test_tabs { css, role }
 import server/scenarios
 import ./main { play }
-import ./team { set_up }
+import ./support/screens { cells, pick }
+import ./support/team { set_up }
 
 with scenarios, test_tabs
-
-pub fn cells(tab: BrowserTab) -> Text { tab.texts(css("tbody td, tbody th")).join("|") }
 
 test "a duty scientist adds a volcano, and removes it" {
   play(() => {
@@ -45,11 +44,6 @@ test "a technician reads the lists, with nothing to edit" {
     expect tab.is_visible("Katla")
     expect not tab.is_visible("Edit Katla") and not tab.is_visible("Add a volcano")
   })
-}
-
-pub fn pick(tab: BrowserTab, name: Str) {
-  tab.type(css("#picker"), name)
-  tab.click(css("[role=option]", text: name))
 }
 
 test "a duty scientist adds a station, and then links it" {

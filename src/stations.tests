@@ -2,7 +2,7 @@
 import server/scenarios
 import ../share/network { Name, Sensor, Volcano }
 import ./main { play }
-import ./team { set_up }
+import ./support/team { add_station, set_up }
 import ./volcanoes
 import ./sensors
 import ./bookings
@@ -127,7 +127,7 @@ test "no two choices under Reaches read the same, whether a station is added or 
 ) {
   play(() => {
     crew = set_up()
-    _ = crew.sif.send(Server.stations.add(Station { name: "Far East", north: 64.0, west: 19.0 }))
+    _ = add_station(crew.sif, "Far East")
     (id, farm) = (crew.ids["farm"], copy crew.network().stations[crew.ids["farm"]])
     for taken in ["Far East", "Observatory"] {
       var typed = taken.replace(" ", gap.text)

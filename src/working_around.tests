@@ -1,50 +1,17 @@
 // The owner's eight cases of failures and allowances, on the sample network and through the page.
 import calls { Edit, Seen }
-import test_tabs { BrowserTab, css }
-import server/scenarios { kill, start, wait }
+import test_tabs { css }
+import server/scenarios
 import ../share/network { Sensor }
 import ./allowances
 import ./bookings
 import ./failures
 import ./main { play }
 import ./sensors
-import ./team { Team, march, set_up_sample }
+import ./support/screens { badge, figure, map_on, preview, silent }
+import ./support/team { let_days_pass, set_up_sample }
 
 with scenarios, test_tabs
-
-pub fn map_on(crew: Team, day: Int) -> BrowserTab { crew.una.open_tab("/?date={march(day)}") }
-
-// As in "4 of 5, needs 3".
-pub fn figure(tab: BrowserTab, volcano: Str) -> Text {
-  at = tab.texts(css(".volcanoes strong")).find(volcano) else panic("it's in the sample")
-  tab.texts(css(".figure"))[at]
-}
-
-pub fn silent(tab: BrowserTab) -> List<Text> { tab.texts(css(".silent strong")) }
-
-pub fn badge(crew: Team, id: Str) -> Text {
-  tab = crew.tor.open_tab("/bookings/{id}")
-  shown = tab.texts(css("h1 .badge")).join("")
-  tab.close()
-  shown
-}
-
-fn preview(crew: Team, station: Str, first: Int, last: Int) -> BrowserTab {
-  tab = crew.tor.open_tab("/book?station={station}&first={march(first)}")
-  tab.type("Last day", "{march(last)}")
-  tab
-}
-
-fn refusal(crew: Team, station: Str, first: Int, last: Int) -> Text {
-  _ = crew.tor.send(crew.request(station, first, last)) catch e { return e.message }
-  "It was confirmed."
-}
-
-fn let_days_pass(count: Int) {
-  kill()
-  wait(24h * count)
-  start([])
-}
 
 test "case 1: a second failed sensor makes a booking unsafe, until it's repaired" {
   play(() => {
@@ -77,7 +44,7 @@ test "case 2: a failed relay stops downtime on the other way round, until it's r
     next_year = crew.una.open_tab("/?date=2028-03-01")
     expect silent(next_year) == ["HAF1"]
     shortage = "Katla has 1 sensor connected on 5–6 Mar, and needs 3."
-    expect refusal(crew, "hvo", 5, 6) == "Not confirmed. With this downtime, {shortage}"
+    expect crew.refusal("hvo", 5, 6) == "Not confirmed. With this downtime, {shortage}"
     expect preview(crew, "hvo", 5, 6).texts(css(".shortages li"))
       == ["{shortage} Off then: Hvolsfjall. Failed: Heimaey."]
     crew.una.send(Server.failures.report_repaired(id))
@@ -92,15 +59,15 @@ test "case 3: an allowance lets work go on around a failure, and only on its own
     _ = crew.una.send(crew.failing(:station, "vad"))
     expect figure(map_on(crew, 1), "Askja") == "1 of 3, needs 2"
     expect badge(crew, id) == "Overlaps a shortage"
-    expect refusal(crew, "vad", 3, 4)
+    expect crew.refusal("vad", 3, 4)
       == "Not confirmed. With or without this downtime, Askja has 1 sensor connected on 3–4 Mar, and needs 2."
 
     _ = crew.sif.send(crew.allowing("askja", 1, 1, 12))
     expect badge(crew, id) == "Confirmed"
     expect badge(crew, crew.tor.send(crew.request("vad", 3, 4))) == "Confirmed"
-    expect refusal(crew, "sva", 3, 4)
+    expect crew.refusal("sva", 3, 4)
       .ends_with("Askja has 0 sensors connected on 3–4 Mar, and needs 1.")
-    expect refusal(crew, "mid", 12, 13)
+    expect crew.refusal("mid", 12, 13)
       .ends_with("Askja has 1 sensor connected on 13 Mar, and needs 2.")
     expect badge(crew, crew.tor.send(crew.request("mid", 11, 12))) == "Confirmed"
   })
@@ -110,9 +77,9 @@ test "cases 4 and 5: an allowance opens its days, and a rise withdraws it for go
   play(() => {
     crew = set_up_sample()
     _ = crew.sif.send(crew.allowing("svartsengi", 2, 8, 10))
-    expect refusal(crew, "rey", 2, 4).starts_with("Not confirmed.")
+    expect crew.refusal("rey", 2, 4).starts_with("Not confirmed.")
     expect preview(crew, "rey", 2, 4).is_visible("Use the next safe days, 8–10 Mar 2027")
-    expect refusal(crew, "rey", 8, 11)
+    expect crew.refusal("rey", 8, 11)
       .ends_with("Svartsengi has 2 sensors connected on 11 Mar, and needs 3.")
     id = crew.tor.send(crew.request("rey", 8, 10))
     expect badge(crew, id) == "Confirmed"

@@ -1,24 +1,24 @@
 // The people and the network that most scenes begin with. A scene starts on Monday 1 March 2027.
 import calls { Edit, ExportCall, Seen }
 import time
-import server/scenarios { TestClient }
-import ../share/breakdown { Equipment, Kind }
-import ../share/downtime { Booking }
-import ../share/network {
-  Network, Requirement, Sensor, Station, Volcano, observatory, small_network,
+import server/scenarios { TestClient, kill, start, wait }
+import ../../share/breakdown { Equipment, Kind }
+import ../../share/downtime { Booking }
+import ../../share/network {
+  Name, Network, Requirement, Sensor, Station, Volcano, observatory, small_network,
 }
-import ../share/planning { Plan }
-import ../share/requests { Dates }
-import ./allowances { Grant }
-import ./bookings { Request }
-import ./failures { Report }
-import ./logbook
-import ./people { invited }
-import ./sample
-import ./schedule
-import ./sensors
-import ./stations
-import ./volcanoes
+import ../../share/planning { Plan }
+import ../../share/requests { Dates }
+import ../allowances { Grant }
+import ../bookings { Request }
+import ../failures { Report }
+import ../logbook
+import ../people { invited }
+import ../sample
+import ../schedule
+import ../sensors
+import ../stations
+import ../volcanoes
 
 // Sif is the duty scientist, and Tor and Una are technicians. `ids` has the server's id for each of
 // those in `small_network`.
@@ -57,9 +57,28 @@ pub fn march(day: Int) -> time.Date {
   time.Date { year: 2027, month: 3, day: 1 }.plus_days(day - 1) else panic("that's too far away")
 }
 
+// Stops the server meanwhile, which is quicker than letting it run.
+pub fn let_days_pass(count: Int) {
+  kill()
+  wait(24h * count)
+  start([])
+}
+
+// Returns the new station's id.
+pub fn add_station(staff: TestClient, title: Str, reaches: List<Text> = []) -> Text {
+  name = Name.of(title) else panic("that's too long for a name")
+  staff.send(Server.stations.add(Station { name, north: 64.0, west: 19.0, reaches }))
+}
+
 pub fn Team.request(self, station: Str, first: Int, last: Int) -> ExportCall<Text> {
   dates = Dates { first: march(first), last: march(last) }
   Server.bookings.book(Request { station_id: @ids[station], dates, work: "New batteries" })
+}
+
+// What Tor is told when he asks for this downtime.
+pub fn Team.refusal(self, station: Str, first: Int, last: Int) -> Text {
+  _ = @tor.send(@request(station, first, last)) catch e { return e.message }
+  "It was confirmed."
 }
 
 pub fn Team.seen(self, id: Str) -> Seen<Booking> { Seen.of(@plan().bookings[id]) }
