@@ -17,7 +17,6 @@
 .sign-in-again[open] { display: grid; gap: 1rem }
 .sign-in-again > .row { order: -1 }
 .sign-in-again::backdrop { background: var(--background) }
-fieldset[name=code] { display: contents }
 
 /* Just above a phone's width, the six links only fit in the bar without their icons. */
 @media (48rem < width < 56rem) { .shell > header nav svg { display: none } }
