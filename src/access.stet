@@ -1,6 +1,6 @@
-// Who may see and do what. Queries and mutations get their rows from here, and don't test the user
-// themselves. Those that edit the network or the allowances take `Staff`, which admits duty
-// scientists and admins.
+// Who may see the plan and the log, and who may change a booking. Queries and mutations get those
+// rows from here. The ones that edit the network or the allowances take `Staff` instead, which
+// admits duty scientists and admins. Who may invite someone or change an account is in people.stet.
 import calls
 import server/backend { User }
 import server/store
