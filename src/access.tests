@@ -5,12 +5,12 @@ import server/two_worlds
 import ../share/breakdown { Equipment }
 import ../share/network { Sensor, Volcano }
 import ../share/requests { Dates }
-import ./account { joined, signed_in }
 import ./allowances { Grant }
 import ./bookings { Request }
 import ./failures { Report }
 import ./main { play }
-import ./people { invited }
+import ./people
+import ./support/accounts { invited, signed_in }
 import ./support/team { add_station, march }
 import ./sensors
 import ./stations
@@ -81,7 +81,7 @@ const only_for_scientists: List<Text> = [
 // This is called for each of two users, on one server. If the test can't make an export work, it
 // prints a line to add here, and a release waits for that.
 fn set_up_users(name: Str) -> Customer {
-  (user, signed_out, admin) = (joined(name), joined("old-{name}"), signed_in("admin"))
+  (user, signed_out, admin) = (invited(name).0, invited("old-{name}").0, signed_in("admin"))
   expect signed_out.post("/_calls/sign_out", "").status() == 204
   ((clerk, _), (leaver, leaver_id)) =
     (invited("clerk-{name}", :scientist), invited("left-{name}", :scientist))

@@ -4,9 +4,9 @@ import tasks
 import server/scenarios { kill, start, wait }
 import ../share/coverage
 import ../share/network { Volcano }
-import ./account { signed_in }
 import ./main { play }
 import ./schedule
+import ./support/accounts { signed_in }
 import ./support/team { Team, march, set_up }
 import ./volcanoes
 

@@ -1,8 +1,8 @@
 // Booking downtime, by calls to the server.
 import tasks
 import server/scenarios { anonymous, kill, start, wait }
-import ./account { signed_in }
 import ./main { play }
+import ./support/accounts { signed_in }
 import ./support/team { march, set_up }
 
 with scenarios

@@ -1,9 +1,9 @@
 // Failures, through the page.
 import test_tabs { BrowserTab, css, role }
 import server/scenarios { wait }
-import ./account { signed_in }
 import ./failures
 import ./main { play }
+import ./support/accounts { signed_in }
 import ./support/screens { cells }
 import ./support/team { Team, set_up, set_up_sample }
 

@@ -2,31 +2,15 @@
 import random
 import tasks
 import test_tabs
-import server/scenarios { TestClient, anonymous, checkpoint, kill, start }
-import ./account { mailed_code, signed_in }
+import server/scenarios { TestClient, anonymous, kill, start }
+import ./account
 import ./main { play }
-import ./people { id_of, invited }
+import ./people
 import ./reset
 import ./roles { Role }
+import ./support/accounts { accepts, id_of, invite, invited, signed_in }
 
 with scenarios, test_tabs
-
-// Returns the code in the link that's mailed.
-fn invite(sender: TestClient, name: Str, role: Role) -> Text {
-  since = checkpoint()
-  sender.send(Server.people.invite(name, "{name}@example.com", role))
-  mailed_code(name, since)
-}
-
-// Uses a link, and returns whether it worked.
-fn accepts(code: Str) -> Bool {
-  anonymous().send(Server.reset.set_password(code, "a-password")) catch e {
-    expect e.message == "This link has been used or has expired."
-    return false
-  }
-
-  true
-}
 
 fn is_listed(admin: TestClient, name: Str) -> Bool {
   admin.send(Server.people.list()).any(it => it.email == "{name}@example.com")

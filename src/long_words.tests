@@ -1,19 +1,17 @@
 // Names and texts with no space to break at. These tests need a layout, so they run in Chromium.
 import test_tabs { BrowserTab, css }
-import server/scenarios { TestClient, anonymous, checkpoint, wait }
+import server/scenarios { TestClient, wait }
 import ../share/breakdown { Equipment }
 import ../share/downtime { Work }
 import ../share/network { Sensor, Station, Volcano, observatory }
 import ../share/requests { Dates }
-import ./account { mailed_code, signed_in }
 import ./allowances { Grant }
 import ./bookings { Request }
 import ./failures { Report }
 import ./main { play }
-import ./people
-import ./reset
 import ./sensors
 import ./stations
+import ./support/accounts { invited }
 import ./volcanoes
 import ./support/team { march, set_up_sample }
 
@@ -49,10 +47,7 @@ const text = "W".repeat(200)
 // Fills in everything that people type with one word, as long as it may be. Returns whoever did,
 // the station's id, and that of a booking there.
 fn type_long_words() -> (TestClient, Text, Text) {
-  (address, since) = ("w".repeat(60), checkpoint())
-  signed_in("admin").send(Server.people.invite("W".repeat(100), "{address}@example.com", :admin))
-  anonymous().send(Server.reset.set_password(mailed_code(address, since), "a-password"))
-  user = signed_in(address)
+  (user, _) = invited("w".repeat(60), :admin, full_name: "W".repeat(100))
   volcano_id =
     user.send(Server.volcanoes.add(Volcano { name: volcano, required: 1, north: 64.5, west: 18.0 }))
   station_id = user.send(Server.stations.add(Station {

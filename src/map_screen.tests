@@ -5,9 +5,8 @@ import server/scenarios { kill, start, wait }
 import ../share/network { Station, Volcano, observatory }
 import ../share/requests { Dates }
 import ./main { play }
-import ./people { invited }
+import ./support/accounts { invited, signed_in }
 import ./support/team { march, set_up }
-import ./account { signed_in }
 import ./bookings { Request }
 import ./sample
 import ./stations

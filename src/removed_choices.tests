@@ -3,10 +3,10 @@ import calls { Seen }
 import test_tabs { BrowserTab, css, role }
 import server/scenarios { wait }
 import ../share/network { Name, Sensor, Volcano }
-import ./account { signed_in }
 import ./main { play }
 import ./sensors
 import ./stations
+import ./support/accounts { signed_in }
 import ./support/screens { pick }
 import ./support/team { Team, add_station, set_up_sample }
 import ./volcanoes

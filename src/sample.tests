@@ -1,7 +1,7 @@
 import server/scenarios
 import ./main { play }
-import ./people { invited }
 import ./schedule
+import ./support/accounts { invited }
 
 test "the sample loads once, and covers every volcano" with scenarios {
   play(() => {

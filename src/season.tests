@@ -4,10 +4,10 @@ import test_tabs { css }
 import server/scenarios { TestClient }
 import ../share/network { Name, Sensor, Volcano, observatory }
 import ../share/requests { Dates }
-import ./account { signed_in }
 import ./bookings { Request }
 import ./main { play }
 import ./sensors
+import ./support/accounts { signed_in }
 import ./support/team { add_station, march }
 import ./volcanoes
 

@@ -13,12 +13,12 @@ import ../allowances { Grant }
 import ../bookings { Request }
 import ../failures { Report }
 import ../logbook
-import ../people { invited }
 import ../sample
 import ../schedule
 import ../sensors
 import ../stations
 import ../volcanoes
+import ./accounts { invited }
 
 // Sif is the duty scientist, and Tor and Una are technicians. `ids` has the server's id for each of
 // those in `small_network`.
