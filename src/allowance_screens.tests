@@ -1,9 +1,10 @@
 // Allowances, through the page.
 import test_tabs { css }
 import server/scenarios { wait }
+import ./allowances
 import ./main { play }
-import ./support/screens { cells }
-import ./support/team { set_up }
+import ./support/screens { badge, cells, figure, map_on, preview }
+import ./support/team { let_days_pass, set_up, set_up_sample }
 
 with scenarios, test_tabs
 
@@ -103,5 +104,79 @@ test "the map and the calendar mark just the days and the volcano that are under
     expect tab.texts(css("a.count.allowed")) == ["3", "1"] and tab.count(css("a.count.short")) == 0
     expect tab.is_visible("Katla has 1 on 3 Mar, and needs 1, under an allowance")
     expect tab.is_visible("Katla has 3 on 4 Mar, and needs 2")
+  })
+}
+
+test "an allowance lets work go on around a failure, and only on its own days" {
+  play(() => {
+    crew = set_up_sample()
+    id = crew.tor.send(crew.request("haf", 10, 12))
+    _ = crew.una.send(crew.failing(:station, "vad"))
+    expect figure(map_on(crew, 1), "Askja") == "1 of 3, needs 2"
+    expect badge(crew, id) == "Overlaps a shortage"
+    expect crew.refusal("vad", 3, 4)
+      == "Not confirmed. With or without this downtime, Askja has 1 sensor connected on 3–4 Mar, and needs 2."
+
+    _ = crew.sif.send(crew.allowing("askja", 1, 1, 12))
+    expect badge(crew, id) == "Confirmed"
+    expect badge(crew, crew.tor.send(crew.request("vad", 3, 4))) == "Confirmed"
+    expect crew.refusal("sva", 3, 4)
+      .ends_with("Askja has 0 sensors connected on 3–4 Mar, and needs 1.")
+    expect crew.refusal("mid", 12, 13)
+      .ends_with("Askja has 1 sensor connected on 13 Mar, and needs 2.")
+    expect badge(crew, crew.tor.send(crew.request("mid", 11, 12))) == "Confirmed"
+  })
+}
+
+test "an allowance opens its days, and a rise withdraws it for good" {
+  play(() => {
+    crew = set_up_sample()
+    _ = crew.sif.send(crew.allowing("svartsengi", 2, 8, 10))
+    expect crew.refusal("rey", 2, 4).starts_with("Not confirmed.")
+    expect preview(crew, "rey", 2, 4).is_visible("Use the next safe days, 8–10 Mar 2027")
+    expect crew.refusal("rey", 8, 11)
+      .ends_with("Svartsengi has 2 sensors connected on 11 Mar, and needs 3.")
+    id = crew.tor.send(crew.request("rey", 8, 10))
+    expect badge(crew, id) == "Confirmed"
+    expect crew.sif.send(crew.allowing("svartsengi", 1, 10, 12)) fails e
+      and e.message == "Svartsengi already has an allowance for 8–10 Mar."
+    expect crew.sif.send(crew.allowing("svartsengi", 3, 20, 21)) fails e
+      and e.message == "Svartsengi usually needs 3, so the number has to be lower."
+    expect crew.tor.send(crew.allowing("svartsengi", 2, 20, 21)) fails e and e.kind is :forbidden
+
+    tab = crew.sif.open_tab("/network")
+    tab.click("Edit Svartsengi")
+    tab.type("Working sensors needed", "4")
+    expect tab.texts(css("dialog li"))
+      == ["2 sensors for 8–10 Mar: All quiet", "Reykjanestá, 8–10 Mar"]
+    tab.click("Save")
+    expect figure(map_on(crew, 9), "Svartsengi") == "2 of 4, needs 4"
+      and badge(crew, id) == "Unsafe"
+    expect crew.log()[0] == "sif withdrew Svartsengi's allowance of 2 sensors for 8–10 Mar"
+    crew.set_requirement("svartsengi", 3)
+    expect figure(map_on(crew, 9), "Svartsengi") == "2 of 4, needs 3"
+      and badge(crew, id) == "Unsafe"
+    expect crew.una.open_tab("/failures").is_visible("Every volcano needs its usual number.")
+  })
+}
+
+test "a withdrawal flags downtime that has begun, and past days keep the allowance" {
+  play(() => {
+    crew = set_up_sample()
+    allowed = crew.sif.send(crew.allowing("svartsengi", 2, 1, 5))
+    id = crew.tor.send(crew.request("rey", 1, 5))
+    let_days_pass(2)
+    crew.sif.send(Server.allowances.withdraw(allowed))
+    expect badge(crew, id) == "Unsafe"
+    before = map_on(crew, 2)
+    expect figure(before, "Svartsengi") == "2 of 4, needs 2"
+    expect before.is_visible("Every volcano has enough sensors")
+    expect before.is_visible("Svartsengi: Volcano, under an allowance")
+    for day in 3..=5 {
+      tab = map_on(crew, day)
+      expect figure(tab, "Svartsengi") == "2 of 4, needs 3"
+      expect tab.is_visible("Reykjanestá: Switched off")
+      expect tab.is_visible("Svartsengi: Volcano short of sensors")
+    }
   })
 }

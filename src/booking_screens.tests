@@ -1,4 +1,4 @@
-// Bookings, through the page.
+// Making, listing and ending bookings, through the page. change_screen.tests has changing one.
 import test_tabs { BrowserTab, css }
 import time
 import server/scenarios { wait }
@@ -135,39 +135,6 @@ test "downtime is booked once, whatever the network does" {
   })
 }
 
-test "a technician moves a booking, which doesn't get in its own way" {
-  play(() => {
-    crew = set_up()
-    tab = crew.tor.open_tab("/bookings/{crew.tor.send(crew.request("east", 3, 5))}")
-    tab.click("Change")
-    tab.type("Last day", "2027-03-02")
-    expect tab.is_visible("The last day can't be before the first.")
-    tab.type("Last day", "2207-03-08")
-    expect tab.is_visible("A booking can last at most 90 days.")
-    tab.type("Last day", "2027-03-08")
-    expect tab.is_visible("It silences K3.")
-    tab.click("Save")
-    expect tab.is_visible("3–8 Mar 2027 · tor · New batteries")
-  })
-}
-
-test "the form lets a flagged booking give up days behind an overdue one, but not take any" {
-  play(() => {
-    crew = set_up()
-    (_, id) = (crew.una.send(crew.request("east", 1, 1)), crew.tor.send(crew.request("east", 3, 6)))
-    crew.set_requirement("katla", 3)
-    wait(24h)
-    tab = crew.tor.open_tab("/bookings/{id}/change")
-    tab.type("Last day", "2027-03-07")
-    expect tab.is_visible("East is overdue, and has to be reported restored first.")
-    tab.type("Last day", "2027-03-04")
-    expect tab.is_visible("This can be saved, but it stays flagged")
-    tab.click("Save")
-    expect tab.texts(css("h1")) == ["East Unsafe"]
-    expect tab.is_visible("3–4 Mar 2027 · tor · New batteries")
-  })
-}
-
 // A browser reports a date after each of its parts, so this one is 28 April before it's 1 April.
 test "typing a later first day, a part at a time, leaves the last day alone" {
   play(() => {
@@ -199,45 +166,6 @@ test "the last day moves only as far as the first day that's finally typed" (
     tab.type("Work to be done", "De-ice the mast")
     tab.type("First day", "{march(earlier)}")
     expect tab.value("Last day") == "{march(max(earlier, max(first, last)))}"
-  })
-}
-
-test "the form doesn't call a booking overdue once it has been reported restored" {
-  play(() => {
-    crew = set_up()
-    id = crew.tor.send(crew.request("east", 1, 1))
-    crew.sif.send(Server.bookings.report_restored(id, crew.seen(id)))
-    wait(24h)
-    expect crew.tor.open_tab("/bookings/{id}/change").texts(css("form .notice"))
-      == ["This station has already been reported restored."]
-  })
-}
-
-type Fate = upcoming | under_way | overdue | restored | canceled
-
-test "a form that's left open says just what the server would, whatever becomes of its booking" {
-  set_time_limit(2m)
-  play(() => {
-    crew = set_up()
-    person = if each(true, false) { crew.tor } else { crew.una }
-    fate = Fate.all[each(0..Fate.all.size)]
-    day = if fate is :upcoming | :canceled { 3 } else { 1 }
-    id = crew.tor.send(crew.request("east", day, day))
-    saving = crew.moving(id, day, day)
-    wait(14h + 57m)
-    tab = person.open_tab("/bookings/{id}/change")
-    match fate {
-      :upcoming | :under_way => {}
-      :overdue => wait(4m)
-      :restored => crew.sif.send(Server.bookings.report_restored(id, crew.seen(id)))
-      :canceled => crew.sif.send(Server.bookings.cancel(id, crew.seen(id)))
-    }
-
-    wait(5s)
-    said = tab.texts(css("form .notice strong"))
-    var answer = "Every volcano keeps enough sensors"
-    _ = person.send(saving) catch e { answer = e.message }
-    expect said == [answer]
   })
 }
 

@@ -3,7 +3,7 @@ import tasks
 import server/scenarios { anonymous, kill, start, wait }
 import ./main { play }
 import ./support/accounts { signed_in }
-import ./support/team { march, set_up }
+import ./support/team { march, set_up, set_up_sample }
 
 with scenarios
 
@@ -53,6 +53,23 @@ test "of a move and a request at once that are unsafe together, exactly one is c
     expect replies.map(reply => reply.status()).sorted() == [200, 400]
     saved = crew.plan().bookings.values().map(it => it.span.text(march(1).day_number())).join(", ")
     expect saved == if replies[0].status() == 200 { "3–6 Mar" } else { "3–4 Mar, 6–7 Mar" }
+  })
+}
+
+test "of a change of station and a request at once that are unsafe together, exactly one succeeds" {
+  set_time_limit(2m)
+  play(() => {
+    crew = set_up_sample()
+    id = crew.tor.send(crew.request("mid", 5, 6))
+    (change, request) = (crew.moving_to(id, "hvo", 5, 6), crew.request("hei", 5, 6))
+    tors_turn = each(0, 1)
+    replies = simulate(only: [], () => tasks.map_index(2, i => {
+      if i == tors_turn { crew.tor.post_call(change) } else { crew.una.post_call(request) }
+    }))
+
+    expect replies.map(reply => reply.status()).sorted() == [200, 400]
+    saved = crew.plan().bookings.values().map(it => it.station_id).join(", ")
+    expect saved == if replies[tors_turn].status() == 200 { "hvo" } else { "mid, hei" }
   })
 }
 

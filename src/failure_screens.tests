@@ -1,11 +1,15 @@
 // Failures, through the page.
+import calls { Edit, Seen }
 import test_tabs { BrowserTab, css, role }
 import server/scenarios { wait }
+import ../share/network { Sensor }
+import ./bookings
 import ./failures
 import ./main { play }
+import ./sensors
 import ./support/accounts { signed_in }
-import ./support/screens { cells }
-import ./support/team { Team, set_up, set_up_sample }
+import ./support/screens { badge, cells, figure, map_on, preview, silent }
+import ./support/team { Team, let_days_pass, set_up, set_up_sample }
 
 with scenarios, test_tabs
 
@@ -128,5 +132,90 @@ test "a failure of over a year names both years, on the map and in the calendar"
     tab.visit("/calendar?date=2027-09-01")
     expect tab.attribute("GOD1: Failed on 1 Mar 2027 – 5 Mar 2028", "data-tip")
       == "Failed on 1 Mar 2027 – 5 Mar 2028 · Iced up"
+  })
+}
+
+test "a second failed sensor makes a booking unsafe, until it's repaired" {
+  play(() => {
+    crew = set_up_sample()
+    id = crew.tor.send(crew.request("haf", 10, 12))
+    _ = crew.una.send(crew.failing(:sensor, "god1"))
+    today = map_on(crew, 1)
+    expect figure(today, "Katla") == "4 of 5, needs 3" and silent(today) == ["GOD1"]
+    expect badge(crew, id) == "Confirmed"
+    expect crew.tor.send(crew.failing(:sensor, "god1")) fails e
+      and e.message == "GOD1 has already been reported failed."
+
+    second = crew.una.send(crew.failing(:sensor, "god2"))
+    expect figure(map_on(crew, 1), "Katla") == "3 of 5, needs 3"
+    for day in 10..=12 {
+      expect figure(map_on(crew, day), "Katla") == "2 of 5, needs 3"
+    }
+
+    expect badge(crew, id) == "Unsafe"
+    crew.tor.send(Server.failures.report_repaired(second))
+    expect badge(crew, id) == "Confirmed"
+  })
+}
+
+test "a failed relay stops downtime on the other way round, until it's repaired" {
+  play(() => {
+    crew = set_up_sample()
+    id = crew.una.send(crew.failing(:station, "hei"))
+    expect silent(map_on(crew, 1)) == ["HAF1"]
+    next_year = crew.una.open_tab("/?date=2028-03-01")
+    expect silent(next_year) == ["HAF1"]
+    shortage = "Katla has 1 sensor connected on 5–6 Mar, and needs 3."
+    expect crew.refusal("hvo", 5, 6) == "Not confirmed. With this downtime, {shortage}"
+    expect preview(crew, "hvo", 5, 6).texts(css(".shortages li"))
+      == ["{shortage} Off then: Hvolsfjall. Failed: Heimaey."]
+    crew.una.send(Server.failures.report_repaired(id))
+    expect badge(crew, crew.tor.send(crew.request("hvo", 5, 6))) == "Confirmed"
+  })
+}
+
+test "restoring doesn't end a failure, and past days show it after its repair" {
+  play(() => {
+    crew = set_up_sample()
+    failure = crew.una.send(crew.failing(:station, "haf"))
+    id = crew.tor.send(crew.request("haf", 2, 3))
+    expect badge(crew, id) == "Confirmed"
+    let_days_pass(1)
+    crew.tor.send(Server.bookings.report_restored(id, crew.seen(id)))
+    tab = map_on(crew, 2)
+    expect badge(crew, id) == "Restored"
+      and tab.is_visible("Háfell: Failed")
+      and silent(tab) == ["HAF1"]
+    tab.close()
+
+    let_days_pass(2)
+    crew.tor.send(Server.failures.report_repaired(failure))
+    repaired = map_on(crew, 4)
+    expect repaired.is_visible("Háfell: Connected") and silent(repaired).is_empty()
+    repaired.close()
+
+    let_days_pass(1)
+    for day in 0..=5 {
+      expect map_on(crew, day)
+        .is_visible("Háfell: {if 1 <= day <= 4 { "Failed" } else { "Connected" }}")
+    }
+  })
+}
+
+test "a station isn't blamed for its failed sensor, which a rename keeps and a removal closes" {
+  play(() => {
+    crew = set_up_sample()
+    id = crew.tor.send(crew.request("sva", 10, 12))
+    for sensor in ["sva1", "vad1"] { _ = crew.una.send(crew.failing(:sensor, sensor)) }
+    expect figure(map_on(crew, 1), "Askja") == "1 of 3, needs 2"
+    expect badge(crew, id) == "Overlaps a shortage"
+
+    listed = crew.network().sensors
+    renamed = Sensor { ..listed["vad1"], name: "VAD9" }
+    _ = crew.sif.send(Server.sensors.update("vad1", Edit.of(listed["vad1"], renamed)))
+    expect silent(map_on(crew, 1)) == ["SVA1", "VAD9"]
+    crew.sif.send(Server.sensors.remove("sva1", Seen.of(listed["sva1"])))
+    expect crew.una.open_tab("/failures").texts(css(".failures tbody tr > :first-child"))
+      == ["VAD9"]
   })
 }

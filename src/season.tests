@@ -1,4 +1,5 @@
-// A busy season on a large network, through the page.
+// A busy season on a large network, through the page. A scene's clock is simulated, so it's
+// test/wide_outage.sh that times the screens.
 import calls { Edit }
 import test_tabs { css }
 import server/scenarios { TestClient }
@@ -20,7 +21,7 @@ fn book_for_90_days(admin: TestClient, station_id: Text, first: Int) {
 
 // Katla's 100 sensors are behind one hub, which is off. Nothing depends on the 60 spare stations,
 // and their bookings each begin a day after the last.
-test "no screen freezes when a raised requirement flags a whole season" {
+test "each screen has the right badges when a raised requirement flags a whole season" {
   play(() => {
     admin = signed_in("admin")
     katla = Volcano { name: "Katla", required: 0 }

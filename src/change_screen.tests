@@ -1,11 +1,10 @@
-// Changing a booking's station, on the sample network and through the page. The numbered cases are
-// the owner's.
-import tasks
+// Changing a booking's station and days, through the page.
 import test_tabs { BrowserTab, css }
 import server/scenarios { wait }
+import ./bookings
 import ./main { play }
 import ./support/screens { badge, cells, figure, map_on, silent }
-import ./support/team { Team, march, set_up_sample }
+import ./support/team { Team, march, set_up, set_up_sample }
 
 with scenarios, test_tabs
 
@@ -13,7 +12,7 @@ fn change_form(crew: Team, id: Str) -> BrowserTab { crew.tor.open_tab("/bookings
 
 fn listed(crew: Team) -> Text { cells(crew.una.open_tab("/bookings")) }
 
-test "case 1: the booking moves to the station that's chosen, from the list or on the map" {
+test "the booking moves to the station that's chosen, from the list or on the map" {
   play(() => {
     crew = set_up_sample()
     id = crew.tor.send(crew.request("blf", 10, 12))
@@ -39,7 +38,7 @@ test "case 1: the booking moves to the station that's chosen, from the list or o
   })
 }
 
-test "case 2: an unsafe station is refused, even for fewer days" {
+test "an unsafe station is refused, even for fewer days" {
   play(() => {
     crew = set_up_sample()
     tab = change_form(crew, crew.tor.send(crew.request("haf", 10, 12)))
@@ -58,7 +57,7 @@ test "case 2: an unsafe station is refused, even for fewer days" {
   })
 }
 
-test "case 3: the old station doesn't count against the new one" {
+test "the old station doesn't count against the new one" {
   play(() => {
     crew = set_up_sample()
     tab = change_form(crew, crew.tor.send(crew.request("hvo", 5, 6)))
@@ -73,7 +72,7 @@ test "case 3: the old station doesn't count against the new one" {
   })
 }
 
-test "case 4: a station that's taken is refused, and station, days and work change in one go" {
+test "a station that's taken is refused, and station, days and work change in one go" {
   play(() => {
     crew = set_up_sample()
     unas = crew.una.send(crew.request("haf", 12, 14))
@@ -93,7 +92,7 @@ test "case 4: a station that's taken is refused, and station, days and work chan
   })
 }
 
-test "case 5: the next safe days are those of the station that's chosen" {
+test "the next safe days are those of the station that's chosen" {
   play(() => {
     crew = set_up_sample()
     _ = crew.sif.send(crew.allowing("svartsengi", 2, 8, 10))
@@ -107,7 +106,7 @@ test "case 5: the next safe days are those of the station that's chosen" {
   })
 }
 
-test "case 6: a duty scientist moves an unsafe booking, which stays its technician's" {
+test "a duty scientist moves an unsafe booking, which stays its technician's" {
   play(() => {
     crew = set_up_sample()
     id = crew.tor.send(crew.request("haf", 10, 12))
@@ -121,23 +120,6 @@ test "case 6: a duty scientist moves an unsafe booking, which stays its technici
     map = map_on(crew, 11)
     expect figure(map, "Katla") == "3 of 5, needs 3"
     expect figure(map, "Svartsengi") == "3 of 4, needs 3"
-  })
-}
-
-test "case 7: of a change and a request at once that are unsafe together, exactly one succeeds" {
-  set_time_limit(2m)
-  play(() => {
-    crew = set_up_sample()
-    id = crew.tor.send(crew.request("mid", 5, 6))
-    (change, request) = (crew.moving_to(id, "hvo", 5, 6), crew.request("hei", 5, 6))
-    tors_turn = each(0, 1)
-    replies = simulate(only: [], () => tasks.map_index(2, i => {
-      if i == tors_turn { crew.tor.post_call(change) } else { crew.una.post_call(request) }
-    }))
-
-    expect replies.map(reply => reply.status()).sorted() == [200, 400]
-    saved = crew.plan().bookings.values().map(it => it.station_id).join(", ")
-    expect saved == if replies[tors_turn].status() == 200 { "hvo" } else { "mid, hei" }
   })
 }
 
@@ -206,5 +188,77 @@ test "a station that was chosen and then left isn't saved, or offered again" {
     expect tab.texts(css("h1")) == ["Bláfell Confirmed"]
     tab.click("Change")
     expect tab.value("Station") == "blf"
+  })
+}
+
+test "a technician moves a booking, which doesn't get in its own way" {
+  play(() => {
+    crew = set_up()
+    tab = crew.tor.open_tab("/bookings/{crew.tor.send(crew.request("east", 3, 5))}")
+    tab.click("Change")
+    tab.type("Last day", "2027-03-02")
+    expect tab.is_visible("The last day can't be before the first.")
+    tab.type("Last day", "2207-03-08")
+    expect tab.is_visible("A booking can last at most 90 days.")
+    tab.type("Last day", "2027-03-08")
+    expect tab.is_visible("It silences K3.")
+    tab.click("Save")
+    expect tab.is_visible("3–8 Mar 2027 · tor · New batteries")
+  })
+}
+
+test "the form lets a flagged booking give up days behind an overdue one, but not take any" {
+  play(() => {
+    crew = set_up()
+    (_, id) = (crew.una.send(crew.request("east", 1, 1)), crew.tor.send(crew.request("east", 3, 6)))
+    crew.set_requirement("katla", 3)
+    wait(24h)
+    tab = crew.tor.open_tab("/bookings/{id}/change")
+    tab.type("Last day", "2027-03-07")
+    expect tab.is_visible("East is overdue, and has to be reported restored first.")
+    tab.type("Last day", "2027-03-04")
+    expect tab.is_visible("This can be saved, but it stays flagged")
+    tab.click("Save")
+    expect tab.texts(css("h1")) == ["East Unsafe"]
+    expect tab.is_visible("3–4 Mar 2027 · tor · New batteries")
+  })
+}
+
+test "the form doesn't call a booking overdue once it has been reported restored" {
+  play(() => {
+    crew = set_up()
+    id = crew.tor.send(crew.request("east", 1, 1))
+    crew.sif.send(Server.bookings.report_restored(id, crew.seen(id)))
+    wait(24h)
+    expect crew.tor.open_tab("/bookings/{id}/change").texts(css("form .notice"))
+      == ["This station has already been reported restored."]
+  })
+}
+
+type Fate = upcoming | under_way | overdue | restored | canceled
+
+test "a form that's left open says just what the server would, whatever becomes of its booking" {
+  set_time_limit(2m)
+  play(() => {
+    crew = set_up()
+    person = if each(true, false) { crew.tor } else { crew.una }
+    fate = Fate.all[each(0..Fate.all.size)]
+    day = if fate is :upcoming | :canceled { 3 } else { 1 }
+    id = crew.tor.send(crew.request("east", day, day))
+    saving = crew.moving(id, day, day)
+    wait(14h + 57m)
+    tab = person.open_tab("/bookings/{id}/change")
+    match fate {
+      :upcoming | :under_way => {}
+      :overdue => wait(4m)
+      :restored => crew.sif.send(Server.bookings.report_restored(id, crew.seen(id)))
+      :canceled => crew.sif.send(Server.bookings.cancel(id, crew.seen(id)))
+    }
+
+    wait(5s)
+    said = tab.texts(css("form .notice strong"))
+    var answer = "Every volcano keeps enough sensors"
+    _ = person.send(saving) catch e { answer = e.message }
+    expect said == [answer]
   })
 }
