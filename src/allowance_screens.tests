@@ -180,3 +180,20 @@ test "a withdrawal flags downtime that has begun, and past days keep the allowan
     }
   })
 }
+
+test "an allowance in the middle of a shortage splits it in two, and the badge stays" {
+  play(() => {
+    crew = set_up_sample()
+    id = crew.tor.send(crew.request("mid", 10, 12))
+    crew.set_requirement("askja", 4)
+    tab = crew.tor.open_tab("/bookings/{id}")
+    rest = "and needs 4. It's short even with every station on."
+    expect tab.texts(css("h1 .badge")) == ["Overlaps a shortage"]
+    expect tab.texts(css(".shortages li")) == ["Askja has 3 sensors connected on 10–12 Mar, {rest}"]
+    _ = crew.sif.send(crew.allowing("askja", 3, 11, 11))
+    wait(4s)
+    expect tab.texts(css("h1 .badge")) == ["Overlaps a shortage"]
+    expect tab.texts(css(".shortages li"))
+      == [10, 12].map(day => "Askja has 3 sensors connected on {day} Mar, {rest}")
+  })
+}

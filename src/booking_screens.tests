@@ -2,10 +2,11 @@
 import test_tabs { BrowserTab, css }
 import time
 import server/scenarios { wait }
+import ./allowances
 import ./bookings
 import ./main { play }
-import ./support/screens { cells }
-import ./support/team { Team, march, set_up }
+import ./support/screens { badge, cells, figure, map_on, preview, silent }
+import ./support/team { Team, march, set_up, set_up_sample }
 
 with scenarios, test_tabs
 
@@ -198,5 +199,53 @@ test "wherever a booking's days are named, so is their year if it isn't this one
     crew.tor.send(Server.bookings.cancel(id, crew.seen(id)))
     tab.click("Log")
     expect tab.texts(css(".deed")).count(deed => deed.ends_with(named)) == 3
+  })
+}
+
+test "the next safe days have to end within 365, though later ones can be booked" {
+  play(() => {
+    crew = set_up_sample()
+    allowed = crew.sif.send(crew.allowing("svartsengi", 2, 364, 366))
+    tab = preview(crew, "rey", 2, 4)
+    expect tab.texts(css("form .notice button")) == ["Use the next safe days, 27–29 Feb 2028"]
+    crew.sif.send(Server.allowances.withdraw(allowed))
+    _ = crew.sif.send(crew.allowing("svartsengi", 2, 365, 367))
+    wait(4s)
+    expect tab.is_visible("This can't be confirmed") and tab.count(css("form .notice button")) == 0
+    tab.type("First day", "2028-02-28")
+    tab.type("Last day", "2028-03-01")
+    tab.type("Work to be done", "De-ice the mast")
+    tab.click("Book it")
+    expect tab.texts(css("h1")) == ["Reykjanestá Confirmed"]
+  })
+}
+
+test "cutting a link makes a booking unsafe, until it's put back" {
+  play(() => {
+    crew = set_up_sample()
+    id = crew.tor.send(crew.request("hvo", 10, 12))
+    crew.set_links("hei", [])
+    today = map_on(crew, 1)
+    expect figure(today, "Katla") == "4 of 5, needs 3" and silent(today) == ["HAF1"]
+    expect today.texts(css(".silent small")) == ["Katla · No route is listed"]
+    expect badge(crew, id) == "Unsafe"
+    expect crew.tor.open_tab("/bookings/{id}").texts(css(".shortages li"))
+      == ["Katla has 1 sensor connected on 10–12 Mar, and needs 3. Off then: Hvolsfjall."]
+    crew.set_links("hei", ["bla"])
+    expect badge(crew, id) == "Confirmed"
+  })
+}
+
+test "a booking goes by its station's new name, and the log keeps the old one" {
+  play(() => {
+    crew = set_up_sample()
+    _ = crew.tor.send(crew.request("haf", 305, 308))
+    tab = crew.sif.open_tab("/network?show=stations")
+    tab.click("Edit Háfell")
+    tab.type("Name", "Háfell II")
+    tab.click("Save")
+    tab.click("Bookings")
+    expect cells(tab) == "Háfell II|30 Dec – 2 Jan 2028|Confirmed|tor|New batteries"
+    expect crew.log()[1] == "tor booked downtime at Háfell for 30 Dec – 2 Jan 2028"
   })
 }

@@ -219,3 +219,24 @@ test "a station isn't blamed for its failed sensor, which a rename keeps and a r
       == ["VAD9"]
   })
 }
+
+test "each short volcano and each silent sensor has its own causes" {
+  play(() => {
+    crew = set_up_sample()
+    id = crew.tor.send(crew.request("bur", 10, 12))
+    _ = (crew.una.send(crew.failing(:station, "blf")), crew.una.send(crew.failing(:sensor, "grf1")))
+    tab = crew.tor.open_tab("/bookings/{id}")
+    expect tab.texts(css("h1")) == ["Búrfell Unsafe"]
+    lost = "has 0 sensors connected on 10–12 Mar, and needs 2. Off then: Búrfell."
+    expect tab.texts(css(".shortages li"))
+      == ["Askja {lost} Failed: Bláfell.", "Grímsvötn {lost} Failed: Bláfell and GRF1."]
+    for (sensor, causes) in [
+      ("GRF1", "Grímsvötn · It has failed"),
+      ("GRF2", "Grímsvötn · Búrfell is off · Bláfell has failed"),
+      ("JOK1", "Grímsvötn · Búrfell is off"),
+    ] {
+      at = silent(tab).find(sensor) else panic("it isn't silent")
+      expect tab.texts(css(".silent small"))[at] == causes
+    }
+  })
+}

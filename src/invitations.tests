@@ -9,6 +9,7 @@ import ./people
 import ./reset
 import ./roles { Role }
 import ./support/accounts { accepts, id_of, invite, invited, signed_in }
+import ./support/team { let_days_pass }
 
 with scenarios, test_tabs
 
@@ -41,6 +42,21 @@ test "a demotion withdraws the invitations that can no longer be sent, and for g
     if each(false, true) { admin.send(Server.people.set_role(ann_id, :admin)) }
     expect not accepts(cy) and not is_listed(admin, "cy")
     expect accepts(bo) == (role is :scientist)
+  })
+}
+
+test "a demotion goes by the invited person's role by then, and disabling withdraws even an old link" {
+  play(() => {
+    (admin, (ann, ann_id)) = (signed_in("admin"), invited("ann", :admin))
+    (_, cy) = (invite(ann, "bo", :technician), invite(ann, "cy", :technician))
+    ann.send(Server.people.set_role(id_of(ann, "cy"), :admin))
+    admin.send(Server.people.set_role(ann_id, :scientist))
+    expect is_listed(admin, "bo") and not is_listed(admin, "cy") and not accepts(cy)
+    let_days_pass(100)
+    later = signed_in("admin")
+    expect is_listed(later, "bo")
+    later.send(Server.people.set_disabled(ann_id, true))
+    expect not is_listed(later, "bo")
   })
 }
 
