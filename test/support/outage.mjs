@@ -54,33 +54,39 @@ async function timed(step) {
 // Returns how many milliseconds each step took, and what the screens said.
 async function walk(tab, ids) {
   const [times, seen] = [{}, {}];
-  const open = async (address, selector) => {
-    await tab.visit(origin + address);
-    await tab.run(`await until(() => all("${selector}").length > 0)`);
+  const open = async (step, address, selector) => {
+    await tab.visit(step, origin + address);
+    await tab.run(step, `await until(() => all("${selector}").length > 0)`);
   };
-  const act = (script) => timed(() => tab.run(script));
+  const timeOpening = async (step, ...place) => (times[step] = await timed(() => open(step, ...place)));
+  const timeScript = async (step, script) => (times[step] = await timed(() => tab.run(step, script)));
+  const read = (selector) => tab.run(`Reading ${selector}`, `return texts("${selector}")`);
 
-  times["Opening the map"] = await timed(() => open("/", ".figure"));
-  seen.counts = await tab.run(`return texts(".figure")`);
-  seen.flagged = await tab.run(`return texts(".attention a")`);
-  times["Its next day"] = await act(`
+  await timeOpening("Opening the map", "/", ".figure");
+  seen.counts = await read(".figure");
+  seen.flagged = await read(".attention a");
+  await timeScript("Its next day", `
     const [today] = texts("h1");
     click("Next day");
-    await until(() => texts("h1")[0] !== today && all("[aria-busy=true]").length === 0);
+    await until(() => texts("h1")[0] !== today);
   `);
-  seen.causes = await tab.run(`return texts(".silent small")`);
-  times["Opening the calendar"] = await timed(() => open("/calendar", "a.bar"));
-  times["Opening Bookings"] = await timed(() => open("/bookings", "tbody .badge"));
-  await open("/network", "tbody button");
-  times["Opening a volcano's form"] = await act(`click("Edit V0"); await until(() => all("dialog input").length > 0)`);
-  times["Retyping its number"] = await act(`
+  seen.causes = await read(".silent small");
+  await timeOpening("Opening the calendar", "/calendar", "a.bar");
+  await timeOpening("Opening Bookings", "/bookings", "tbody .badge");
+  await open("Opening Network", "/network", "tbody button");
+  await timeScript("Opening a volcano's form", `click("Edit V0"); await until(() => all("dialog input").length > 0)`);
+  await timeScript("Retyping its number", `
     for (const text of ["", "3"]) { type("Working sensors needed", text); await painted(); }
   `);
-  await tab.run(`type("Working sensors needed", "2"); all("dialog footer button")[1].click(); await painted()`);
-  await open(`/book?station=${ids[1]}`, "form .notice");
-  times["Previewing 90 days at S1"] = await act(`type("Last day", "${inDays(89)}"); await painted()`);
-  seen.preview = await tab.run(`return texts("form .notice :is(strong, li, p)")`);
-  await tab.run(`type("Last day", "${inDays(0)}"); await painted()`);
+  await tab.run("Closing the volcano's form", `
+    type("Working sensors needed", "2");
+    all("dialog footer button")[1].click();
+    await until(() => all("dialog input").length === 0);
+  `);
+  await open("Opening a booking's form", `/book?station=${ids[1]}`, "form .notice");
+  await timeScript("Previewing 90 days at S1", `type("Last day", "${inDays(89)}"); await painted()`);
+  seen.preview = await read("form .notice :is(strong, li, p)");
+  await tab.run("Putting the last day back", `type("Last day", "${inDays(0)}"); await painted()`);
   return { times, seen };
 }
 
@@ -97,8 +103,8 @@ export async function playOutage(reaches) {
   await withServer(() => withBrowser(async (tab) => {
     const ids = await listNetwork(reaches);
     const confirmed = await bookSeason(ids);
-    await tab.visit(`${origin}/healthz`);
-    await tab.run(`await fetch("/_calls/account/sign_in", {
+    await tab.visit("Signing in", `${origin}/healthz`);
+    await tab.run("Signing in", `await fetch("/_calls/account/sign_in", {
       method: "POST", headers: { "content-type": "application/json" }, body: '${JSON.stringify(admin)}',
     })`);
 

@@ -26,7 +26,8 @@ export async function post(name, body) {
     method: "POST",
     headers: { "content-type": "application/json", origin, cookie },
     body: JSON.stringify(body),
-  });
+    signal: AbortSignal.timeout(20_000),
+  }).catch((error) => assert.fail(`${name}: ${error.message}`));
   cookie ||= reply.headers.getSetCookie().map((line) => line.split(";")[0]).join("; ");
   return { ok: reply.ok, text: await reply.text() };
 }
