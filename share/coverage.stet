@@ -1,8 +1,8 @@
 // Explains a plan to people: which sensors are silent, which volcanoes are short, and why.
-import ./breakdown { Equipment }
+import ./allowance
 import ./days { Day, Span }
 import ./downtime { Booking }
-import ./leeway
+import ./failure { Equipment }
 import ./network { Network, Sensor }
 import ./obstacles { in_the_way }
 import ./planning { Conditions, Plan }
@@ -155,7 +155,7 @@ pub fn on_day(plan: Plan, day: Int) -> List<Coverage> {
     covered.push(Coverage {
       id,
       name: volcano.name,
-      required: leeway.needs(allowed, id, volcano.required),
+      required: allowance.needs(allowed, id, volcano.required),
       has_allowance: allowed.any(it => it.volcano_id == id),
       connected: relays.connected_sensors(plan.network, hops, failed, id),
       silent: silent.filter((_, sensor) => sensor.volcano_ids.has(id)),
@@ -168,7 +168,7 @@ pub fn on_day(plan: Plan, day: Int) -> List<Coverage> {
 spec fn Coverage.is_true_of(self, plan: Plan, day: Int) -> Bool {
   plan.network.volcanoes.get(@id) is some(volcano)
     and @name == volcano.name
-    and @required == leeway.needs(plan.allowances_on(day), @id, volcano.required)
+    and @required == allowance.needs(plan.allowances_on(day), @id, volcano.required)
     and @has_allowance == plan.allowances_on(day).any(it => it.volcano_id == @id)
     and @connected
       == relays.connected_sensors(plan.network, plan.hops_on(day), plan.failed(:sensor, day), @id)
@@ -459,7 +459,7 @@ fn missed_sensors(listed: Network, conditions: Conditions) -> Sensors {
   hops = relays.trace_hops(listed, conditions.off)
   short = listed.volcanoes.filter((id, it) => {
     relays.connected_sensors(listed, hops, conditions.failed_sensors, id)
-      < leeway.needs(conditions.allowances, id, it.required)
+      < allowance.needs(conditions.allowances, id, it.required)
   })
 
   listed.sensors.filter((_, sensor) => {
@@ -472,7 +472,7 @@ spec fn is_missed(listed: Network, conditions: Conditions, sensor: Sensor) -> Bo
   not hops.has(sensor.station_id) and any id in sensor.volcano_ids {
     listed.volcanoes.get(id) is some(volcano)
       and relays.connected_sensors(listed, hops, conditions.failed_sensors, id)
-        < leeway.needs(conditions.allowances, id, volcano.required)
+        < allowance.needs(conditions.allowances, id, volcano.required)
   }
 }
 

@@ -1,7 +1,7 @@
 // The network as the duty scientist lists it. A form shows the message that follows each `where`.
 // These rows go to the page whole, and a duty scientist may set every field.
 import json { Json }
-import ./breakdown { Equipment }
+import ./failure { Equipment }
 
 pub type Name = Text
   where not it.is_blank() and it.char_count() <= 40, "Enter a name of up to 40 characters."

@@ -1,9 +1,9 @@
 // What the bookings, the failures and the allowances come to, day by day. The server decides by
 // these functions, and the page draws by them.
-import ./breakdown { Equipment, Failure, Kind }
+import ./allowance { Allowance }
 import ./days { Day, Span }
 import ./downtime { Booking }
-import ./leeway { Allowance }
+import ./failure { Equipment, Failure, Kind }
 import ./network { Network, observatory }
 import ./relays
 
@@ -161,7 +161,7 @@ pub fn Plan.is_safe_on(self, day: Int) -> Bool {
   (hops, failed, allowed) = (@hops_on(day), @failed(:sensor, day), @allowances_on(day))
   @network.volcanoes.all((id, volcano) => {
     relays.connected_sensors(@network, hops, failed, id)
-      >= leeway.needs(allowed, id, volcano.required)
+      >= allowance.needs(allowed, id, volcano.required)
   })
 }
 
@@ -247,8 +247,8 @@ pub fn Plan.allowance_objection(self, id: Str, wanted: Allowance) -> Text? {
   }
 
   if wanted.span.first < @today { return "That first day has already passed." }
-  if wanted.span.length() > leeway.max_days {
-    return "An allowance can last at most {leeway.max_days} days."
+  if wanted.span.length() > allowance.max_days {
+    return "An allowance can last at most {allowance.max_days} days."
   }
 
   for other_id, other in @standing_allowances(wanted.volcano_id) {

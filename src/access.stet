@@ -4,10 +4,10 @@
 import calls
 import server/backend { User }
 import server/store
-import ../share/breakdown { Failure }
+import ../share/allowance { Allowance }
 import ../share/days { Day }
 import ../share/downtime { Booking, Stage }
-import ../share/leeway { Allowance }
+import ../share/failure { Failure }
 import ../share/planning { Plan }
 import ./roles { Role }
 import ./state { LogEntry, State }

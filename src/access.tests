@@ -2,7 +2,7 @@ import calls { Edit, Seen }
 import server/access_test { Customer }
 import server/scenarios { TestClient, anonymous }
 import server/two_worlds
-import ../share/breakdown { Equipment }
+import ../share/failure { Equipment }
 import ../share/network { Sensor, Volcano }
 import ../share/requests { Dates }
 import ./allowances { Grant }
@@ -10,12 +10,12 @@ import ./bookings { Request }
 import ./failures { Report }
 import ./main { play }
 import ./people
-import ./support/accounts { invited, signed_in }
-import ./support/team { add_station, march }
+import ./sample
+import ./schedule
 import ./sensors
 import ./stations
-import ./schedule
-import ./sample
+import ./support/accounts { invited, signed_in }
+import ./support/team { add_station, march }
 import ./volcanoes
 
 // Everyone works on the same network, so this is about roles. It finds each export by itself, and

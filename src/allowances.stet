@@ -1,8 +1,8 @@
 // Allowing a volcano fewer sensors for a while, and withdrawing that.
 import calls
 import server/backend { Staff, Tx }
+import ../share/allowance { Allowance, NewReason }
 import ../share/days { Day, day_at }
-import ../share/leeway { Allowance, NewReason }
 import ../share/network { Requirement }
 import ../share/requests { Dates }
 import ./logbook

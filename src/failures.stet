@@ -1,8 +1,8 @@
 // Reporting a station or a sensor failed, and repaired. Anyone who is signed in may do both.
 import calls
 import server/backend { Tx, User }
-import ../share/breakdown { Equipment, Failure, NewNote }
 import ../share/days { Day, day_at }
+import ../share/failure { Equipment, Failure, NewNote }
 import ./logbook
 import ./state { State }
 

@@ -1,8 +1,8 @@
 // Names and texts with no space to break at. These tests need a layout, so they run in Chromium.
 import test_tabs { BrowserTab, css }
 import server/scenarios { TestClient, wait }
-import ../share/breakdown { Equipment }
 import ../share/downtime { Work }
+import ../share/failure { Equipment }
 import ../share/network { Sensor, Station, Volcano, observatory }
 import ../share/requests { Dates }
 import ./allowances { Grant }
@@ -12,8 +12,8 @@ import ./main { play }
 import ./sensors
 import ./stations
 import ./support/accounts { invited }
-import ./volcanoes
 import ./support/team { march, set_up_sample }
+import ./volcanoes
 
 with scenarios, test_tabs
 

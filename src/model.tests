@@ -2,8 +2,8 @@
 // data would pass a server that refused too much, and this wouldn't.
 import random
 import server/scenarios { kill, start, wait }
-import ../share/breakdown { Kind }
 import ../share/coverage { Flag }
+import ../share/failure { Kind }
 import ./allowances
 import ./bookings
 import ./failures

@@ -1,10 +1,10 @@
 // What the page draws its maps and calendars from.
 import time
 import server/backend { Now, User }
-import ../share/breakdown { Failure }
+import ../share/allowance { Allowance }
 import ../share/days { day_at }
 import ../share/downtime { Booking }
-import ../share/leeway { Allowance }
+import ../share/failure { Failure }
 import ../share/planning { Plan }
 import ./access { BookingAction }
 import ./account

@@ -1,8 +1,8 @@
 // The duty scientist's list of sensors.
 import calls { Edit, Seen }
 import server/backend { Staff, Tx }
-import ../share/breakdown { Equipment }
 import ../share/days { day_at }
+import ../share/failure { Equipment }
 import ../share/network { Sensor }
 import ./failures
 import ./logbook

@@ -3,10 +3,10 @@
 import server/members
 import server/saved_state
 import server/store
-import ../share/breakdown { Equipment, Failure }
+import ../share/allowance { Allowance }
 import ../share/days { Day, day_at }
 import ../share/downtime { Booking }
-import ../share/leeway { Allowance }
+import ../share/failure { Equipment, Failure }
 import ../share/network { Network, Sensor, Station, Volcano, observatory }
 import ../share/planning { Plan }
 import ../share/requests

@@ -1,8 +1,8 @@
 // The duty scientist's list of radio stations, and which others each can reach.
 import calls { Edit, Seen }
 import server/backend { Staff, Tx }
-import ../share/breakdown { Equipment }
 import ../share/days { day_at }
+import ../share/failure { Equipment }
 import ../share/network { Station, observatory, observatory_name }
 import ./failures
 import ./logbook

@@ -1,8 +1,8 @@
 // Four weeks of downtime, under each volcano's count of connected sensors.
 import time
-import /share/breakdown { Equipment, Failure }
 import /share/coverage { Flags }
 import /share/days { Day, date_of, day_text }
+import /share/failure { Equipment, Failure }
 import /share/planning { Plan }
 import /src/schedule
 import ./bookings/standing { Attention, Standing }

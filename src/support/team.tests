@@ -2,8 +2,8 @@
 import calls { Edit, ExportCall, Seen }
 import time
 import server/scenarios { TestClient, kill, start, wait }
-import ../../share/breakdown { Equipment, Kind }
 import ../../share/downtime { Booking }
+import ../../share/failure { Equipment, Kind }
 import ../../share/network {
   Name, Network, Requirement, Sensor, Station, Volcano, observatory, small_network,
 }

@@ -1,8 +1,8 @@
 // What a run of days looks like for the volcanoes.
 import locale
-import /share/breakdown { Equipment }
 import /share/coverage { Shortage }
 import /share/days { Day, Span }
+import /share/failure { Equipment }
 import /share/planning { Plan }
 
 // The first day on which a volcano is short, or else the first that's still to come.

@@ -6,8 +6,8 @@ import time
 import extra/data_table { column }
 import widgets/combobox { Option }
 import widgets/dialog
-import /share/breakdown { Equipment, Kind }
 import /share/days { date_of }
+import /share/failure { Equipment, Kind }
 import /share/planning { Plan }
 import /src/failures { Report }
 import /src/schedule { ListedFailure }

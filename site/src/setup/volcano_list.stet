@@ -3,9 +3,9 @@ import calls
 import editing { Draft }
 import fields
 import extra/data_table { column }
+import /share/allowance { Allowance }
 import /share/coverage { Flags }
 import /share/downtime { Booking }
-import /share/leeway { Allowance }
 import /share/network { Requirement, Volcano }
 import /share/planning { Plan }
 import /src/volcanoes
