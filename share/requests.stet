@@ -1,10 +1,10 @@
 // Whether a request for downtime can be confirmed. The page asks this while the form is being
 // filled in, and the server asks again when it's sent.
 import time
-import ./coverage
 import ./days { Day, Span }
 import ./downtime { Booking, max_days }
 import ./planning { Plan }
+import ./shortages
 
 // The days that someone has typed, which may be in the wrong order.
 pub data Dates { first: time.Date, last: time.Date }
@@ -54,7 +54,7 @@ pub fn Proposal.objection(self) -> Text? {
 
   if @calendar_objection() is some(reason) { return reason }
   if only_gives_up_days(@saved, @wanted) or @plan.is_safe_throughout(@wanted.span) { return none }
-  shortage = copy coverage.shortages(@plan, @wanted.span)[0]
+  shortage = copy shortages.during(@plan, @wanted.span)[0]
   is_failed = @plan.failed(:station, shortage.span.first).has(@wanted.station_id)
   is_cause = shortage.blockers.has(@wanted.station_id) and not is_failed
   "{if is_cause { "With" } else { "With or without" }} this downtime, {shortage.text(@plan.today)}"

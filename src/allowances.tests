@@ -3,6 +3,7 @@ import calls { Seen }
 import tasks
 import server/scenarios { kill, start, wait }
 import ../share/coverage
+import ../share/flagging
 import ../share/network { Volcano }
 import ./main { play }
 import ./schedule
@@ -123,7 +124,7 @@ test "a page that looks far ahead is still sent the allowances that today's flag
     crew = set_up()
     _ = crew.sif.send(crew.allowing("katla", 1, 2, 3))
     _ = crew.tor.send(crew.request("summit", 2, 3))
-    expect coverage.flags(crew.tor.send(Server.schedule.plan(march(200)))).ids().is_empty()
+    expect flagging.flags(crew.tor.send(Server.schedule.plan(march(200)))).ids().is_empty()
   })
 }
 
@@ -148,7 +149,7 @@ test "a request that races a withdrawal is refused or flagged" {
 
     plan = crew.plan()
     expect needs(crew, "katla") == "222222222"
-    expect plan.bookings.map((_, it) => coverage.flag(plan, it))
+    expect plan.bookings.map((_, it) => flagging.flag(plan, it))
       == if replies[0].status() == 200 { [some(:unsafe)] } else { [] }
   })
 }

@@ -2,8 +2,9 @@
 // data would pass a server that refused too much, and this wouldn't.
 import random
 import server/scenarios { kill, start, wait }
-import ../share/coverage { Flag }
+import ../share/coverage
 import ../share/failure { Kind }
+import ../share/flagging { Flag }
 import ./allowances
 import ./bookings
 import ./failures
@@ -166,10 +167,10 @@ fn withdraw(crew: Team, edit model: Model, at: Int) {
 fn compare(crew: Team, model: Model) {
   plan = crew.plan()
   expect plan.bookings.count((_, it) => it.status is :open) == model.held.size
-  flags = coverage.flags(plan)
+  flags = flagging.flags(plan)
   for held in model.held {
     expect plan.bookings[held.id].station_id == crew.ids[held.station]
-    expect coverage.flag(plan, plan.bookings[held.id]) == model.flag(held)
+    expect flagging.flag(plan, plan.bookings[held.id]) == model.flag(held)
     expect flags.get(plan.bookings[held.id]) == model.flag(held)
   }
 

@@ -1,8 +1,9 @@
 // Four weeks of downtime, under each volcano's count of connected sensors.
 import time
-import /share/coverage { Flags }
+import /share/coverage
 import /share/days { Day, date_of, day_text }
 import /share/failure { Equipment, Failure }
+import /share/flagging { Flags }
 import /share/planning { Plan }
 import /src/schedule
 import ./bookings/standing { Attention, Standing }
@@ -17,7 +18,7 @@ view CalendarScreen(
   edit only_booked: Bool = false,
 ) at "/calendar" in Shell {
   live plan = await Server.schedule.plan(@date)
-  live flags = coverage.flags(@plan)
+  live flags = flagging.flags(@plan)
   live monday: Day = (@date else date_of(@plan.today)).monday().day_number()
   live shown = days.run_from(@monday, days_shown)
   live failures = @plan.failures.filter((_, it) => @shown.any(day => it.holds_on(day, @plan.today)))

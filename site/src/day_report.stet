@@ -1,6 +1,7 @@
 // What goes beside a map: each volcano's count, and the sensors that are silent.
 import locale
-import /share/coverage { Coverage, Flags, Sensors }
+import /share/coverage { Coverage, Sensors }
+import /share/flagging { Flags }
 import /share/planning { Plan }
 import ./bookings/standing { BookingLink }
 

@@ -1,8 +1,8 @@
 // The first screen, which shows the network on any day.
 import time
-import /share/coverage { Flags }
 import /share/days { Day, Span, date_of }
 import /share/downtime
+import /share/flagging { Flags }
 import /share/planning { Plan }
 import /src/account
 import /src/sample
@@ -17,7 +17,7 @@ import ./station_card { StationCard }
 view MapScreen(edit date: time.Date? = none, edit station: Text = "") at "/" in Shell {
   live plan = await Server.schedule.plan(@date)
   live me = await Server.account.me()
-  live flags = coverage.flags(@plan)
+  live flags = flagging.flags(@plan)
   live day: Day = @date?.day_number() else @plan.today
 
   <title>"Map"</title>

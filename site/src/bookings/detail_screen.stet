@@ -2,10 +2,11 @@
 import calls
 import router
 import widgets/dialog
-import /share/coverage
 import /share/days { day_text }
 import /share/downtime { Booking }
+import /share/flagging
 import /share/planning { Plan }
+import /share/shortages
 import /src/bookings
 import /src/schedule { BookingDetail }
 import ../day_report { DayReport }
@@ -18,7 +19,7 @@ view BookingScreen(id: Text) at "/bookings/{id}" in Shell {
   live plan = await Server.schedule.plan()
   live detail = await Server.schedule.one_booking(id)
   live booking = @detail.booking
-  live standing = Standing.of(coverage.flags_on_demand(@plan), @booking)
+  live standing = Standing.of(flagging.flags_on_demand(@plan), @booking)
   live station = @plan.network.station_name(@booking.station_id)
 
   <title>"Downtime at {@station}"</title>
@@ -87,7 +88,7 @@ view Actions(id: Text, station: Text, detail: BookingDetail) {
 }
 
 view Explanation(plan: Plan, booking: Booking, standing: Standing) {
-  live shortages = coverage.shortages(plan, booking.span)
+  live shortages = shortages.during(plan, booking.span)
 
   match (standing, booking.status) {
     (:overdue, _) => <div class="notice danger">

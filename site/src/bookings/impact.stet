@@ -1,9 +1,9 @@
 // What a run of days looks like for the volcanoes.
 import locale
-import /share/coverage { Shortage }
 import /share/days { Day, Span }
 import /share/failure { Equipment }
 import /share/planning { Plan }
+import /share/shortages { Shortage }
 
 // The first day on which a volcano is short, or else the first that's still to come.
 pub fn day_to_show(plan: Plan, span: Span) -> Day {

@@ -2,8 +2,8 @@
 import fields
 import time
 import extra/data_table { DataTable, FilterOption, column }
-import /share/coverage { Flags }
 import /share/days { date_of }
+import /share/flagging { Flags }
 import /src/schedule { ListedBooking }
 import ../shell { Shell }
 import ./standing { Standing, StandingBadge }
@@ -38,7 +38,7 @@ fn Row.new(flags: Flags, listed: ListedBooking) -> Row {
 view BookingsScreen() at "/bookings" in Shell {
   live plan = await Server.schedule.plan()
   live all = await Server.schedule.all_bookings()
-  live flags = coverage.flags(@plan)
+  live flags = flagging.flags(@plan)
   live columns = [
     column("station", "Station", cell_class: "wrap"),
     column("first", "Days", also_shows: ["days"]),

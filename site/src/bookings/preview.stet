@@ -7,6 +7,7 @@ import /share/days
 import /share/downtime { Booking, max_days }
 import /share/planning { Plan }
 import /share/requests { Dates, Proposal }
+import /share/shortages
 import /src/bookings { Request }
 import ../map/network_map { NetworkMap }
 import ./impact { ShortageList }
@@ -52,9 +53,9 @@ view Reasons(proposal: Proposal) {
   if proposal.calendar_objection() is some(reason) {
     <strong>{reason}</strong>
   } else {
-    shortages = coverage.shortages(proposal.plan, proposal.wanted.span)
+    found = shortages.during(proposal.plan, proposal.wanted.span)
     silenced = coverage.silenced_by(proposal.plan, proposal.id)
-    if shortages.is_empty() {
+    if found.is_empty() {
       <strong>"Every volcano keeps enough sensors"</strong>
     } else {
       <strong>
@@ -64,7 +65,7 @@ view Reasons(proposal: Proposal) {
           "This can't be confirmed"
         }
       </strong>
-      <ShortageList plan={proposal.plan} shortages={shortages}/>
+      <ShortageList plan={proposal.plan} shortages={found}/>
     }
     <p>
       if silenced.is_empty() {

@@ -1,6 +1,6 @@
 // How a booking stands, in a word, and which bookings need attention.
-import /share/coverage { Flag, Flags }
 import /share/downtime { Booking }
+import /share/flagging { Flag, Flags }
 
 // The most urgent come first. `tone` is one of the look's classes.
 pub table Standing | label: Str            | tone: Literal {
@@ -24,7 +24,7 @@ spec fn Standing.flag(self) -> Flag? {
 }
 
 pub fn Standing.of(flags: Flags, booking: Booking) -> Standing {
-  claim coverage.is_flag_of(flags.plan, booking, result.flag())
+  claim flagging.is_flag_of(flags.plan, booking, result.flag())
 
   match (flags.get(booking), booking.stage(flags.plan.today)) {
     (some(:unsafe), _) => :unsafe

@@ -4,8 +4,9 @@ import editing { Draft }
 import fields
 import extra/data_table { column }
 import /share/allowance { Allowance }
-import /share/coverage { Flags }
+import /share/coverage
 import /share/downtime { Booking }
+import /share/flagging { Flags }
 import /share/network { Requirement, Volcano }
 import /share/planning { Plan }
 import /src/volcanoes
@@ -93,7 +94,7 @@ view EditVolcano(plan: Plan, id: Text, saved: Volcano, on.close) {
   }
 
   // Flags are slow to work out on a large network, and only a rise can add one.
-  live flags = coverage.flags(plan)
+  live flags = flagging.flags(plan)
   live affected: List<Booking> = if @required > saved.required {
     newly_flagged(@flags, id, @required, @withdrawn.keys())
   } else {
@@ -173,6 +174,6 @@ fn newly_flagged(
   var raised = copy plan
   if edit raised.network.volcanoes.get(id) is some(volcano) { volcano.required = required }
   for allowance_id in withdrawn { raised.allowances[allowance_id].withdrawn_on = plan.today }
-  after = coverage.flags(raised)
+  after = flagging.flags(raised)
   plan.bookings.values().filter(it => before.get(it) is none and after.get(it) is not none)
 }
