@@ -128,9 +128,7 @@ fn reuse_or_examine(plan: Plan, day: Day, known: Findings) -> Finding {
   proved require are_true_of(known, plan)
   claim result.is_true_of(plan, day)
 
-  if known.get(day - 1) is some(before) and plan.conditions(day) == plan.conditions(day - 1) {
-    return before
-  }
+  if known.get(day - 1) is some(before) and plan.is_like_day_before(day) { return before }
 
   examine(plan, day)
 }

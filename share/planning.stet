@@ -120,8 +120,7 @@ pub fn Plan.allowances_on(self, day: Int) -> List<Allowance> {
   @allowances.filter((_, allowance) => allowance.applies_on(day)).values()
 }
 
-// All that a day's counts and their explanations depend on. Most days have the same as the one
-// before, and needn't be traced again.
+// All that a day's counts and their explanations depend on.
 pub data Conditions {
   off: List<Text>,
   failed_stations: List<Text>,
@@ -137,6 +136,9 @@ pub fn Plan.conditions(self, day: Int) -> Conditions {
     allowances: @allowances_on(day),
   }
 }
+
+// Most days are, and then they needn't be traced again.
+pub fn Plan.is_like_day_before(self, day: Int) -> Bool { @conditions(day) == @conditions(day - 1) }
 
 pub fn Plan.hops_on(self, day: Int) -> Map<Text, Int> {
   // Every claim about a day goes by this, so only this one would notice if it traced another day.
@@ -176,15 +178,24 @@ pub fn Plan.is_safe_throughout(self, span: Span) -> Bool {
     }
   }
 
+  @first_short_day(span) is none
+}
+
+// Returns the first of these days that hasn't passed, and on which a volcano is short.
+pub fn Plan.first_short_day(self, span: Span) -> Day? {
+  spec start = max(span.first, @today)
+  claim every day in start..(result else span.last + 1) { @is_safe_on(day) }
+  claim if result is some(day) { start <= day <= span.last and not @is_safe_on(day) }
+
   first = max(span.first, @today)
   for day in first..span.last + 1 {
     invariant every earlier in first..day { @is_safe_on(earlier) }
 
-    if day > first and @conditions(day) == @conditions(day - 1) { continue }
-    if not @is_safe_on(day) { return false }
+    if day > first and @is_like_day_before(day) { continue }
+    if not @is_safe_on(day) { return day }
   }
 
-  true
+  none
 }
 
 // Returns another booking that has the same station off on one of this one's remaining days.

@@ -67,6 +67,13 @@ test "two bookings that are safe separately are unsafe if they share even one da
   expect not plan_on(0, [east, booking("west", 4, 4)]).is_safe_throughout(east.span)
 }
 
+test "the first short day is one that hasn't passed" {
+  (bookings, week) = ([booking("east", 3, 6), booking("west", 4, 5)], Span { first: 0, last: 6 })
+  expect plan_on(each(0, 4), bookings).first_short_day(week) == 4
+  expect plan_on(5, bookings).first_short_day(week) == 5
+  expect plan_on(0, bookings).first_short_day(Span { first: 0, last: 3 }) is none
+}
+
 test "a booking clashes with one that has its station off, but not with itself" {
   east = booking("east", 3, 5)
   expect plan_on(0, [east]).clash("new", booking("east", 5, 6)) == east

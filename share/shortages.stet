@@ -25,7 +25,7 @@ pub fn during(plan: Plan, span: Span) -> List<Shortage> {
   var found = List<Shortage>()
   first = max(span.first, plan.today)
   for day in first..=span.last {
-    if day > first and plan.conditions(day) == plan.conditions(day - 1) {
+    if day > first and plan.is_like_day_before(day) {
       for edit shortage in found {
         if shortage.span.last == day - 1 { shortage.span.last = day }
       }

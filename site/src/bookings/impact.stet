@@ -7,13 +7,7 @@ import /share/shortages { Shortage }
 
 // The first day on which a volcano is short, or else the first that's still to come.
 pub fn day_to_show(plan: Plan, span: Span) -> Day {
-  first = max(span.first, plan.today)
-  for day in first..=span.last {
-    if day > first and plan.conditions(day) == plan.conditions(day - 1) { continue }
-    if not plan.is_safe_on(day) { return day }
-  }
-
-  first
+  plan.first_short_day(span) else max(span.first, plan.today)
 }
 
 pub view ShortageList(plan: Plan, shortages: List<Shortage>) {
