@@ -43,9 +43,9 @@ Each person can only do what their role allows:
 
 ### Flags
 - Flags are shown in the app, and nobody is mailed.
-- A station that's off stands in a sensor's way if it would lead the readings on to the observatory, without going back to anywhere that they'd have reached anyway. So a dead end, a spur that's linked both ways and a mere detour don't. The exception is a station that lies beyond several broken ways, and is a different detour after each. It may still be blamed, since trying every combination could take too long.
-- A flagged booking is "Unsafe" if its station stands in the way of a sensor that a short volcano has lost, and otherwise "Overlaps a shortage". That goes for a failed station too, though canceling its booking wouldn't help. No station is blamed for a sensor that has itself failed.
-- The failures behind a shortage are those of the volcano's own sensors, and of the stations in the way of its other sensors.
+- A station that's off blocks a sensor if it would lead the readings on to the observatory, without going back to anywhere that they'd have reached anyway. So a dead end, a spur that's linked both ways and a mere detour don't. The exception is a station that lies beyond several broken ways, and is a different detour after each. It may still count as a blocker, since trying every combination could take too long.
+- A flagged booking is "Unsafe" if its station blocks a sensor that a short volcano has lost, and otherwise "Overlaps a shortage". That goes for a failed station too, though canceling its booking wouldn't help. No station blocks a sensor that has itself failed.
+- The failures behind a shortage are those of the volcano's own sensors, and of the stations that block its other sensors.
 
 ### The network
 - A link works one way. "A reaches B" lets A send to B, and the way back has to be listed too.

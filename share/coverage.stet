@@ -1,7 +1,7 @@
 // A day's counts: which sensors are silent, and how many each volcano has left.
 import ./allowance
+import ./blockers
 import ./network { Sensor }
-import ./obstacles { in_the_way }
 import ./planning { Plan }
 import ./relays
 
@@ -69,7 +69,7 @@ pub proof fn counts_nothing_that_failed(plan: Plan, day: Int, id: Text) {
   }
 }
 
-// The sensors that haven't failed themselves. No station is blamed for the others.
+// The sensors that haven't failed themselves. No station blocks or silences the others.
 fn unbroken(sensors: Sensors, failed: [Text]) -> List<Sensor> {
   claim every id, sensor in sensors { failed.has(id) or result.has(sensor) }
   claim every sensor in result {
@@ -172,7 +172,7 @@ spec fn Coverage.is_true_of(self, plan: Plan, day: Int) -> Bool {
     and @silent == silent_sensors(plan, day).filter((_, sensor) => sensor.volcano_ids.has(@id))
 }
 
-// Returns the stations that are off and in the way of one of these sensors, unless that has failed.
+// Returns the stations that block one of these sensors, unless that has failed.
 pub fn blockers(plan: Plan, day: Int, sensors: Sensors) -> List<Text> {
   claim are_blockers(result, plan, day, sensors)
 
@@ -186,7 +186,7 @@ pub fn blockers_of_each(plan: Plan, day: Int, groups: [Sensors]) -> List<List<Te
 
   (off, failed) = (plan.stations_off(day), plan.failed(:sensor, day))
   starts = groups.flat_map(sensors => starts_of(sensors, failed))
-  found = obstacles.in_the_way_of_each(plan.network, off, starts)
+  found = blockers.by_station(plan.network, off, starts)
   var all = List<List<Text>>()
   for at, sensors in groups {
     invariant all.size == at
@@ -196,7 +196,7 @@ pub fn blockers_of_each(plan: Plan, day: Int, groups: [Sensors]) -> List<List<Te
     prove every start in own { starts.has(start) }
     ids = off.filter(id => own.any(start => found[start].has(id)))
     prove every id: Text {
-      ids.has(id) == own.any(start => in_the_way(plan.network, off, start).has(id))
+      ids.has(id) == own.any(start => blockers.of_station(plan.network, off, start).has(id))
     }
 
     prove are_blockers(ids, plan, day, sensors)
@@ -219,7 +219,7 @@ spec fn are_blockers(ids: [Text], plan: Plan, day: Int, sensors: Sensors) -> Boo
   every id: Text {
     ids.has(id) == any sensor_id, sensor in sensors {
       not plan.failed(:sensor, day).has(sensor_id)
-        and in_the_way(plan.network, plan.stations_off(day), sensor.station_id).has(id)
+        and blockers.of_station(plan.network, plan.stations_off(day), sensor.station_id).has(id)
     }
   }
 }

@@ -1,10 +1,10 @@
 // Which bookings need attention, and why.
 import ./allowance
+import ./blockers
 import ./coverage { Sensors }
 import ./days { Day }
 import ./downtime { Booking }
 import ./network { Network, Sensor }
-import ./obstacles
 import ./planning { Conditions, Plan }
 import ./relays
 
@@ -78,13 +78,13 @@ pub spec fn is_flag_of(plan: Plan, booking: Booking, given: Flag?) -> Bool {
   is_overdue = booking.span.last < plan.today
   (first, end) = (max(booking.span.first, plan.today), booking.span.last + 1)
   is_safe = every day in first..end { plan.is_safe_on(day) }
-  is_blamed = any day in first..end {
-    is_to_blame(plan.network, plan.conditions(day), booking.station_id)
+  is_blocker = any day in first..end {
+    blocks_a_short_volcano(plan.network, plan.conditions(day), booking.station_id)
   }
 
   (given is none) == (not is_open or (not is_overdue and is_safe))
     and (given == :overdue) == (is_open and is_overdue)
-    and (given == :unsafe) == (is_open and is_blamed)
+    and (given == :unsafe) == (is_open and is_blocker)
 }
 
 fn find_flag(plan: Plan, booking: Booking, edit known: Findings) -> Flag? {
@@ -97,7 +97,9 @@ fn find_flag(plan: Plan, booking: Booking, edit known: Findings) -> Flag? {
 
   // One day is enough to make it unsafe, so those that have been examined are tried first.
   for day in first..booking.span.last + 1 {
-    if known.get(day) is some(:short(blamed)) and blamed.has(booking.station_id) { return :unsafe }
+    if known.get(day) is some(:short(blocking)) and blocking.has(booking.station_id) {
+      return :unsafe
+    }
   }
 
   var is_safe = true
@@ -105,12 +107,12 @@ fn find_flag(plan: Plan, booking: Booking, edit known: Findings) -> Flag? {
     invariant are_true_of(known, plan)
     invariant is_safe == every earlier in first..day { plan.is_safe_on(earlier) }
     invariant every earlier in first..day {
-      not is_to_blame(plan.network, plan.conditions(earlier), booking.station_id)
+      not blocks_a_short_volcano(plan.network, plan.conditions(earlier), booking.station_id)
     }
 
     if not known.has(day) { known[day] = reuse_or_examine(plan, day, known) }
-    if known[day] is :short(blamed) {
-      if blamed.has(booking.station_id) { return :unsafe }
+    if known[day] is :short(blocking) {
+      if blocking.has(booking.station_id) { return :unsafe }
       is_safe = false
     }
   }
@@ -118,7 +120,7 @@ fn find_flag(plan: Plan, booking: Booking, edit known: Findings) -> Flag? {
   if is_safe { none } else { :overlaps }
 }
 
-// Whether a volcano is short on one day, and if so which stations are to blame.
+// Whether a volcano is short on one day, and if so which stations block its sensors.
 type Finding = safe | short(List<Text>)
 
 // By day. Finding one is slow, and every booking on that day needs it.
@@ -137,12 +139,12 @@ fn examine(plan: Plan, day: Int) -> Finding {
   claim result.is_true_of(plan, day)
 
   if plan.is_safe_on(day) { return :safe }
-  :short(to_blame(plan, day))
+  :short(find_blockers(plan, day))
 }
 
-fn to_blame(plan: Plan, day: Int) -> List<Text> {
+fn find_blockers(plan: Plan, day: Int) -> List<Text> {
   claim every id: Text {
-    result.has(id) == is_to_blame(plan.network, plan.conditions(day), id)
+    result.has(id) == blocks_a_short_volcano(plan.network, plan.conditions(day), id)
   }
 
   conditions = plan.conditions(day)
@@ -150,8 +152,9 @@ fn to_blame(plan: Plan, day: Int) -> List<Text> {
   prove conditions.off == plan.stations_off(day)
     and conditions.failed_sensors == plan.failed(:sensor, day)
   prove every id, sensor in missed {
-    every station_id in obstacles.in_the_way(plan.network, conditions.off, sensor.station_id) {
-      conditions.failed_sensors.has(id) or is_to_blame(plan.network, conditions, station_id)
+    every station_id in blockers.of_station(plan.network, conditions.off, sensor.station_id) {
+      conditions.failed_sensors.has(id)
+        or blocks_a_short_volcano(plan.network, conditions, station_id)
     }
   }
 
@@ -160,8 +163,8 @@ fn to_blame(plan: Plan, day: Int) -> List<Text> {
 
 spec fn Finding.is_true_of(self, plan: Plan, day: Int) -> Bool {
   (self is :safe) == plan.is_safe_on(day) and every id: Text {
-    (self is :short(blamed) and blamed.has(id))
-      == is_to_blame(plan.network, plan.conditions(day), id)
+    (self is :short(blocking) and blocking.has(id))
+      == blocks_a_short_volcano(plan.network, plan.conditions(day), id)
   }
 }
 
@@ -199,14 +202,14 @@ spec fn is_missed(listed: Network, conditions: Conditions, sensor: Sensor) -> Bo
   }
 }
 
-// Whether this station is in the way of a sensor that a short volcano has lost, and that hasn't
+// Whether this station blocks a sensor that a short volcano has lost, and that hasn't
 // failed itself.
-spec fn is_to_blame(listed: Network, conditions: Conditions, station_id: Text) -> Bool {
+spec fn blocks_a_short_volcano(listed: Network, conditions: Conditions, station_id: Text) -> Bool {
   opaque
 
   any id, sensor in listed.sensors {
     not conditions.failed_sensors.has(id)
       and is_missed(listed, conditions, sensor)
-      and obstacles.in_the_way(listed, conditions.off, sensor.station_id).has(station_id)
+      and blockers.of_station(listed, conditions.off, sensor.station_id).has(station_id)
   }
 }

@@ -28,21 +28,21 @@ test "an overdue station flags a later booking that counted on it" {
   expect flag(plan_on(6, [east, west]), west) == :unsafe
 }
 
-test "a booking at a failed station is unsafe if that station is in a short volcano's way" {
+test "a booking at a failed station is unsafe if that station blocks a short volcano's sensor" {
   summit = booking("summit", 3, 5)
   var plan = plan_on(0, [summit])
   plan.failures["1"] = failure(:station, "summit", 0)
   expect flag(plan, summit) == :unsafe
 }
 
-test "no station is blamed for a volcano that an allowance covers" {
+test "no booking is unsafe because of a volcano that an allowance covers" {
   (summit, farm) = (booking("summit", 2, 2), booking("farm", 2, 2))
   var plan = plan_on(0, [summit, farm])
   plan.allowances["1"] = allowance("katla", 1, 2, 2)
   expect flag(plan, summit) == :overlaps and flag(plan, farm) == :unsafe
 }
 
-test "no station is blamed for a sensor that has itself failed, or said to silence it" {
+test "no station blocks a sensor that has itself failed, or is said to silence it" {
   east = booking("east", 3, 5)
   var plan = plan_on(0, [east])
   plan.failures["1"] = failure(:sensor, "k1", 0)

@@ -35,7 +35,7 @@ test "a raised requirement flags a booking on a screen that's already open" {
   })
 }
 
-test "a station on a spur isn't blamed for a shortage, on any screen or in a refusal" {
+test "a station on a spur isn't named as a blocker, on any screen or in a refusal" {
   play(() => {
     crew = set_up()
     crew.set_requirement("katla", 0)

@@ -202,7 +202,7 @@ test "restoring doesn't end a failure, and past days show it after its repair" {
   })
 }
 
-test "a station isn't blamed for its failed sensor, which a rename keeps and a removal closes" {
+test "a station doesn't block its failed sensor, which a rename keeps and a removal closes" {
   play(() => {
     crew = set_up_sample()
     id = crew.tor.send(crew.request("sva", 10, 12))

@@ -67,7 +67,7 @@ fn Model.flag(self, booking: Held) -> Flag? {
   if @short_days(booking).is_empty() { return none }
 
   // Farm carries nothing for Katla, and Summit only needs East or West while the other is off.
-  // Nobody is blamed for a sensor that has failed.
+  // No station blocks a sensor that has failed.
   has_summit_sensor = not (@failed.has("k1") and @failed.has("k2"))
   is_in_the_way = @short_days(booking).any(day => match booking.station {
     "summit" => has_summit_sensor

@@ -1,6 +1,6 @@
 // Why reducing the network to its stops loses no chain, and joins no silent stop to a connected
 // one.
-part of obstacles
+part of blockers
 
 spec fn sends_to(listed: Network, off: [Text], id: Text, next: Text) -> Bool {
   not off.has(id) and listed.stations.get(id) is some(station) and station.reaches.has(next)

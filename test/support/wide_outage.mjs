@@ -7,7 +7,7 @@ const outage = await playOutage((i) => {
   return [...beside, i - 20, i + 20].filter((it) => 0 <= it && it < 200);
 });
 
-// Each booked station is in the way of its own sensors.
+// Each booked station blocks its own sensors.
 assert.equal(outage.confirmed, 396);
 assert(outage.flagged.every((link) => link.endsWith(" Unsafe")));
 assert(outage.causes.length === 400 && outage.causes.every((it) => it.endsWith(" · S0 has failed")));

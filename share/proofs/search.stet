@@ -1,17 +1,17 @@
 // Why the search misses no station that matters. Take a chain that only that station breaks. Each
 // place in it that the search gets to leads to a later one, until it has got to that station.
-part of obstacles
+part of blockers
 
-// A chain that only `culprit` breaks, from a station that has no other. `hops` has the stations
+// A chain that only `blocker` breaks, from a station that has no other. `hops` has the stations
 // that are connected while `off` are off.
-pub spec data Cut { off: [Text], hops: Map<Text, Int>, chain: [Text], culprit: Text }
+pub spec data Cut { off: [Text], hops: Map<Text, Int>, chain: [Text], blocker: Text }
 
 spec fn Cut.is_in(self, listed: Network) -> Bool {
   is_linked(listed, @chain)
-    and @off.has(@culprit)
+    and @off.has(@blocker)
     and @hops.has(observatory)
     and not @hops.has(@chain[0])
-    and (every at in 0..@chain.size - 1 { @chain[at] == @culprit or not @off.has(@chain[at]) })
+    and (every at in 0..@chain.size - 1 { @chain[at] == @blocker or not @off.has(@chain[at]) })
     and every id, station in listed.stations {
       if not @off.has(id) and station.reaches.any(next => @hops.has(next)) { @hops.has(id) }
     }
@@ -31,10 +31,10 @@ spec fn Cut.runs_through(self, onward: Onward) -> Bool {
     }
 }
 
-// All that the search needs to know of a cut: only the culprit leads from silence to a connection.
+// All that the search needs to know of a cut: only the blocker leads from silence to a connection.
 spec fn Cut.fits(self, onward: Onward) -> Bool {
   @runs_through(onward) and @hops.has(observatory) and every at in 0..@chain.size - 1 {
-    if @chain[at] != @culprit
+    if @chain[at] != @blocker
         and not @hops.has(@chain[at])
         and onward.get(@chain[at]) is some(stops) {
       every stop in stops { not @hops.has(stop) }
@@ -59,10 +59,10 @@ spec fn Cut.is_found(self, found: Found, at: Int) -> Bool {
     and @avoids(at, met)
 }
 
-// The search never stops at a place in the chain, unless that's the culprit.
+// The search never stops at a place in the chain, unless that's the cut's blocker.
 spec fn Cut.is_followed(self, found: Found, at: Int) -> Bool {
   not @is_found(found, at)
-    or @chain[at] == @culprit
+    or @chain[at] == @blocker
     or any later in at + 1..@chain.size { @is_found(found, later) }
 }
 
@@ -98,16 +98,16 @@ proof fn stays_followed(cut: Cut, before: Found, after: Found, changed: [Text], 
   claim cut.is_followed(after, at)
 }
 
-proof fn reaches_culprit(cut: Cut, found: Found, at: Int) {
+proof fn reaches_blocker(cut: Cut, found: Found, at: Int) {
   require cut.is_found(found, at)
     and every place in 0..cut.chain.size { cut.is_followed(found, place) }
-  claim found.has(cut.culprit)
+  claim found.has(cut.blocker)
   decreases cut.chain.size - at
 
   prove every later in at + 1..cut.chain.size {
-    if cut.is_found(found, later) { found.has(cut.culprit) }
+    if cut.is_found(found, later) { found.has(cut.blocker) }
   } by {
-    reaches_culprit(cut, found, later)
+    reaches_blocker(cut, found, later)
   }
 }
 
@@ -156,7 +156,7 @@ proof fn moves_on(onward: Onward, found: Found, met: Set<Text>, cut: Cut, at: In
 
   claim cut.is_followed(found, at)
 
-  if cut.is_found(found, at) and cut.chain[at] != cut.culprit {
+  if cut.is_found(found, at) and cut.chain[at] != cut.blocker {
     ahead = onward[cut.chain[at]]
     next = cut.chain.find_last_where(id => ahead.has(id)) else 0
     prove at < next and cut.avoids(next, met)

@@ -3,17 +3,32 @@ import ./network { station }
 import ./relays { Node, has_chain, id_of, network_of }
 
 // Each letter is a station, and "sa" means that S reaches A. The observatory is "!".
-fn blamed(links: Str, off: Str) -> Text {
+fn lettered(links: Str) -> Network {
   var listed = Network {}
   for link in links.split(' ') {
     to = if link[1] == '!' { Text(observatory) } else { "{Char(link[1])}" }
     listed.stations.get_or_insert("{Char(link[0])}", station("Relay", [])).reaches.push(to)
   }
 
-  in_the_way(listed, off.bytes.map(it => "{Char(it)}"), "s").sorted().join("")
+  listed
 }
 
-test blamed {
+fn blockers_in(links: Str, off: Str) -> Text {
+  of_station(lettered(links), off.bytes.map(it => "{Char(it)}"), "s").sorted().join("")
+}
+
+test "the example at the top of blockers.stet goes as it says" {
+  listed = lettered("sa am mb bg g! sx xa")
+  catchments = find_catchments(listed, ["a", "b", "x"])
+  expect catchments.map((_, it) => it.keys().join(" ")) == ["observatory g", "a s", "b m", "x s"]
+  (onward, first) = (link_stops(listed, catchments), stops_of(catchments, ["s"]))
+  expect ["x", "a", "b"].map(stop => onward[stop].join(" ")) == ["a", "b", observatory]
+  expect first == ["a", "x"]
+  expect search(onward, Set.of(first)).map((stop, met) => "{stop}: {met.keys().join(" ")}")
+    == ["a: a x", "b: a x b"]
+}
+
+test blockers_in {
   "sa ab b!", "sab"                         => "abs"     // in a row
   "sa a! sb bc c!", "abc"                   => "abc"     // on a short way and a long one
   "sa a! sx", "ax"                          => "a"       // at a dead end
@@ -35,7 +50,7 @@ fn matters(links: [(Node, Node)], still_off: List<Node>, undecided: [Node], node
     or matters(links, still_off + [other], undecided[1..], node)
 }
 
-test "a station is blamed just when switching it on could reconnect the sensor" (seed: Int) {
+test "a station is a blocker just when switching it on could reconnect the sensor" (seed: Int) {
   var rng = random.new(seed), links = List<(Node, Node)>(), off = List<Node>()
   for from in 1..=6 {
     if rng.below(3) > 0 { off.push(from) }
@@ -47,13 +62,13 @@ test "a station is blamed just when switching it on could reconnect the sensor" 
   }
 
   expected = off.filter(node => matters(links, [], off.filter(other => other != node), node))
-  expect in_the_way(network_of(links), off.map(it => id_of(it)), "1").sorted()
+  expect of_station(network_of(links), off.map(it => id_of(it)), "1").sorted()
     == expected.map(it => id_of(it))
 }
 
 // A slower search, which begins afresh at `start` and shares nothing between stations. Unlike
 // `matters`, it also gives the exception in NOTES.md, so the two have to agree on every network.
-fn in_the_way_of_one(listed: Network, off: [Text], start: Text) -> List<Text> {
+fn plain_search(listed: Network, off: [Text], start: Text) -> List<Text> {
   var met = Map.of([start], id => (id, [id].map(it => it))), pending: List<Text> = [start]
   while pending.pop() is some(here) {
     (behind, ahead) = (copy met[here], hearers(listed, here, off))
@@ -85,7 +100,7 @@ fn hearers(listed: Network, start: Text, stops: [Text]) -> List<Text> {
   heard
 }
 
-test "each station has just those in its way that a search of its own would find" (seed: Int) {
+test "each station has just the blockers that a search of its own would find" (seed: Int) {
   var rng = random.new(seed), listed = Network {}, off = List<Text>()
   (size, off_in_ten, back_in_four) = (2 + rng.below(19), 1 + rng.below(9), rng.below(5))
   for from in 1..=size { listed.stations[id_of(from)] = station("Relay", []) }
@@ -102,7 +117,7 @@ test "each station has just those in its way that a search of its own would find
 
   off.push("removed")  // A past day may have a station off that's no longer listed.
   rng.shuffle(edit off)
-  for start, found in in_the_way_of_each(listed, off, listed.stations.keys()) {
-    expect found == in_the_way_of_one(listed, off, start)
+  for start, found in by_station(listed, off, listed.stations.keys()) {
+    expect found == plain_search(listed, off, start)
   }
 }

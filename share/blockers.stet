@@ -1,48 +1,41 @@
-// Finds which of the stations that are off stand between a station and the observatory. Readings
-// only ever stop at those or at the observatory, so the network is first reduced to these stops.
+// Finds the stations that block a sensor's readings. A station that's off *blocks* them if it would
+// lead them on to the observatory, without going back to anywhere that they'd have reached anyway.
+// So a dead end isn't a blocker, and nor is a detour.
+//
+// Here A, B and X are off, and the readings start at S:
+//
+//   S ──> A ──> M ──> B ──> G ──> Observatory
+//   │     ^
+//   └─> X ┘
+//
+// 1. Readings only ever stop at a station that's off or at the observatory, so the network is
+//    reduced to those *stops*. A stop's *catchment* is itself and the stations whose readings get
+//    as far as it. S is in those of A and X, M is in B's, and G is in the observatory's.
+// 2. `onward` has the stops that would come next if a stop were on. That's A for X, B for A, and
+//    the observatory for B.
+// 3. The search begins with the stops that the readings come to `first`, which are A and X. It
+//    keeps the set of stops that they've `met`, and takes only those that lead on without going
+//    back to one of these. So it takes A, but not X, whose only way on is through A.
+// 4. It then follows each stop that it has taken. At A, the readings have A and X `behind` them and
+//    B `ahead`, so they've now met all three. B leads on, so the blockers are A and B.
 import graph
 import ./network { Network, observatory }
 import ./relays { trace_hops }
 
-part proofs/obstacles
+part proofs/search
 part proofs/stops
 
-// Returns the stations that are off and in the way of `start`'s readings. One is in their way if
-// it would lead them on to the observatory, without going back to anywhere that they'd have
-// reached anyway. So a dead end isn't, and nor is a detour.
-pub fn in_the_way(listed: Network, off: [Text], start: Text) -> List<Text> {
-  claim every id in result { off.has(id) }
-  claim every cut: Cut {
-    if cut.is_in(listed) and cut.chain[0] == start and every id in cut.off { off.has(id) } {
-      result.has(cut.culprit)
-    }
-  }
-
-  catchments = find_catchments(listed, off)
-  (onward, first) = (link_stops(listed, catchments), stops_of(catchments, [start]))
-  prove every cut: Cut {
-    if cut.is_in(listed) and cut.chain[0] == start and every id in cut.off { off.has(id) } {
-      cut.fits(onward) and cut.begins_with(onward, first)
-    }
-  } by {
-    fits_the_stops(listed, off, catchments, onward, cut)
-    starts_silent(listed, off, catchments, onward, first, cut)
-  }
-
-  from_first(onward, off, first)
-}
-
-// The same for many stations, by id. Those whose readings have the same first stops share one
-// search, and in a wide outage that's nearly all of them.
-pub fn in_the_way_of_each(listed: Network, off: [Text], starts: [Text]) -> Map<Text, List<Text>> {
-  claim every start in starts { result.get(start) == in_the_way(listed, off, start) }
+// Returns the blockers of each of `starts`, by its id. Those that have the same first stops share
+// one search, and in a wide outage that's nearly all of them.
+pub fn by_station(listed: Network, off: [Text], starts: [Text]) -> Map<Text, List<Text>> {
+  claim every start in starts { result.get(start) == of_station(listed, off, start) }
 
   catchments = find_catchments(listed, off)
   onward = link_stops(listed, catchments)
   var searched = Map<List<Text>, List<Text>>(), found = Map<Text, List<Text>>()
   for at, start in starts {
     invariant every stops, ids in searched { ids == from_first(onward, off, stops) }
-    invariant every done, ids in found { ids == in_the_way(listed, off, done) }
+    invariant every done, ids in found { ids == of_station(listed, off, done) }
     invariant every done in starts[..at] { found.has(done) }
 
     if found.has(start) { continue }
@@ -52,25 +45,6 @@ pub fn in_the_way_of_each(listed: Network, off: [Text], starts: [Text]) -> Map<T
   }
 
   found
-}
-
-// No station is let off if switching it on would reconnect `start`, whichever others stay off.
-pub proof fn blames_all_that_matter(listed: Network, off: [Text], start: Text, still_off: [Text]) {
-  require still_off.size > 0 and every id in still_off { off.has(id) }
-  claim if trace_hops(listed, still_off) returns before
-      and trace_hops(listed, still_off[1..]) returns after
-      and in_the_way(listed, off, start) returns blamed {
-    if after.has(start) and not before.has(start) { blamed.has(still_off[0]) }
-  }
-
-  if trace_hops(listed, still_off) returns hops
-      and trace_hops(listed, still_off[1..]) returns restored
-      and restored.has(start)
-      and not hops.has(start) {
-    chain = relays.chain_from(listed, still_off[1..], restored, start)
-    has_each_link(listed, still_off[1..], chain)
-    prove Cut { off: still_off, hops, chain, culprit: still_off[0] }.is_in(listed)
-  }
 }
 
 // ## The stops
@@ -182,23 +156,23 @@ fn link_stops(listed: Network, catchments: Catchments) -> Onward {
 
 // ## The search
 
-// Returns the stations in the way of any readings whose first stops are these.
+// Returns the blockers of any readings whose first stops are these.
 fn from_first(onward: Onward, off: [Text], first: [Text]) -> List<Text> {
   claim every id in result { off.has(id) }
   claim every cut: Cut {
-    if cut.fits(onward) and cut.begins_with(onward, first) and off.has(cut.culprit) {
-      result.has(cut.culprit)
+    if cut.fits(onward) and cut.begins_with(onward, first) and off.has(cut.blocker) {
+      result.has(cut.blocker)
     }
   }
 
   met = Set.of(first)
   found = search(onward, met)
   prove every cut: Cut {
-    if cut.fits(onward) and cut.begins_with(onward, first) { found.has(cut.culprit) }
+    if cut.fits(onward) and cut.begins_with(onward, first) { found.has(cut.blocker) }
   } by {
     at = cut.chain.find_last_where(id => met.has(id)) else 0
     prove has_way_round(onward, cut.chain[at], met)
-    reaches_culprit(cut, found, at)
+    reaches_blocker(cut, found, at)
   }
 
   off.filter(id => found.has(id))
@@ -208,7 +182,7 @@ fn from_first(onward: Onward, off: [Text], first: [Text]) -> List<Text> {
 // to a stop separately could take exponential time.
 type Found = Map<Text, Set<Text>>
 
-// Finds those of `first` that lead on, and the stops in their way.
+// Finds those of `first` that lead on, and the blockers that come after them.
 fn search(onward: Onward, first: Set<Text>) -> Found {
   claim every id in first {
     not has_way_round(onward, id, first) or has_met_only(result, id, first)
@@ -248,7 +222,7 @@ fn search(onward: Onward, first: Set<Text>) -> Found {
   found
 }
 
-// Adds the next stops in the way after `here`, and returns those that have to be followed.
+// Adds the blockers that come next after `here`, and returns those that have to be followed.
 fn follow(onward: Onward, edit found: Found, here: Text) -> List<Text> {
   claim only_narrows(old found, found, result)
   claim every cut: Cut {
@@ -294,4 +268,49 @@ fn leads_on(onward: Onward, start: Text, avoided: Set<Text>) -> Bool {
   heard = graph.reachable([start], id => onward.get(id)?.filter(it => not avoided.has(it)) else [])
   proof takes_every_way(onward, start, avoided, heard)
   heard.has(observatory)
+}
+
+// ## What the claims go by
+
+// One station's blockers, with nothing shared. The program never calls this. It's what the claims
+// mean by a blocker, and what the tests' examples try.
+pub fn of_station(listed: Network, off: [Text], start: Text) -> List<Text> {
+  claim every id in result { off.has(id) }
+  claim every cut: Cut {
+    if cut.is_in(listed) and cut.chain[0] == start and every id in cut.off { off.has(id) } {
+      result.has(cut.blocker)
+    }
+  }
+
+  catchments = find_catchments(listed, off)
+  (onward, first) = (link_stops(listed, catchments), stops_of(catchments, [start]))
+  prove every cut: Cut {
+    if cut.is_in(listed) and cut.chain[0] == start and every id in cut.off { off.has(id) } {
+      cut.fits(onward) and cut.begins_with(onward, first)
+    }
+  } by {
+    fits_the_stops(listed, off, catchments, onward, cut)
+    starts_silent(listed, off, catchments, onward, first, cut)
+  }
+
+  from_first(onward, off, first)
+}
+
+// No station is missed if switching it on would reconnect `start`, whichever others stay off.
+pub proof fn finds_all_that_matter(listed: Network, off: [Text], start: Text, still_off: [Text]) {
+  require still_off.size > 0 and every id in still_off { off.has(id) }
+  claim if trace_hops(listed, still_off) returns before
+      and trace_hops(listed, still_off[1..]) returns after
+      and of_station(listed, off, start) returns found {
+    if after.has(start) and not before.has(start) { found.has(still_off[0]) }
+  }
+
+  if trace_hops(listed, still_off) returns hops
+      and trace_hops(listed, still_off[1..]) returns restored
+      and restored.has(start)
+      and not hops.has(start) {
+    chain = relays.chain_from(listed, still_off[1..], restored, start)
+    has_each_link(listed, still_off[1..], chain)
+    prove Cut { off: still_off, hops, chain, blocker: still_off[0] }.is_in(listed)
+  }
 }
