@@ -20,14 +20,28 @@
 //    B `ahead`, so they've now met all three. B leads on, so the blockers are A and B.
 import graph
 import ./network { Network, observatory }
+import ./planning { Plan }
 import ./relays { trace_hops }
 
 part proofs/search
 part proofs/stops
 
+// Returns the blockers of each of these sensors on one day, by its id. One that has failed has
+// none. Asking for many at once is far quicker than asking for one at a time.
+pub fn by_sensor(plan: Plan, day: Int, ids: [Text]) -> Map<Text, List<Text>> {
+  claim every id in ids {
+    result.get(id) is some(found) and are_blockers(found, plan, day, id)
+  }
+
+  (sensors, failed) = (plan.network.sensors, plan.failed(:sensor, day))
+  starts = ids.filter(id => not failed.has(id)).map(id => sensors[id].station_id)
+  found = by_station(plan.network, plan.stations_off(day), starts)
+  Map.of(ids, id => (id, if failed.has(id) { [] } else { found[sensors[id].station_id] }))
+}
+
 // Returns the blockers of each of `starts`, by its id. Those that have the same first stops share
 // one search, and in a wide outage that's nearly all of them.
-pub fn by_station(listed: Network, off: [Text], starts: [Text]) -> Map<Text, List<Text>> {
+fn by_station(listed: Network, off: [Text], starts: [Text]) -> Map<Text, List<Text>> {
   claim every start in starts { result.get(start) == of_station(listed, off, start) }
 
   catchments = find_catchments(listed, off)
@@ -294,6 +308,17 @@ pub fn of_station(listed: Network, off: [Text], start: Text) -> List<Text> {
   }
 
   from_first(onward, off, first)
+}
+
+pub spec fn are_blockers(found: [Text], plan: Plan, day: Int, sensor_id: Text) -> Bool {
+  every id: Text { found.has(id) == blocks(plan, day, id, sensor_id) }
+}
+
+// Whether this station blocks this sensor, which hasn't failed itself.
+pub spec fn blocks(plan: Plan, day: Int, station_id: Text, sensor_id: Text) -> Bool {
+  not plan.failed(:sensor, day).has(sensor_id)
+    and plan.network.sensors.get(sensor_id) is some(sensor)
+    and of_station(plan.network, plan.stations_off(day), sensor.station_id).has(station_id)
 }
 
 // No station is missed if switching it on would reconnect `start`, whichever others stay off.

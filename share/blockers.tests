@@ -1,5 +1,6 @@
 import random
 import ./network { station }
+import ./planning { booking, failure, plan_on }
 import ./relays { Node, has_chain, id_of, network_of }
 
 // Each letter is a station, and "sa" means that S reaches A. The observatory is "!".
@@ -120,4 +121,17 @@ test "each station has just the blockers that a search of its own would find" (s
   for start, found in by_station(listed, off, listed.stations.keys()) {
     expect found == plain_search(listed, off, start)
   }
+}
+
+test "a station that's off doesn't block a sensor that has no need of it" {
+  var plan = plan_on(0, [booking("east", 0, 0), booking("farm", 0, 0)])
+  plan.network.stations["east"].reaches.push("farm")
+  expect by_sensor(plan, 0, ["k3"])["k3"] == ["east"]
+}
+
+test "each sensor has its own blockers, and one that has failed has none" {
+  var plan = plan_on(0, [booking("east", 0, 0), booking("west", 0, 0)])
+  plan.failures["1"] = failure(:sensor, "k1", 0)
+  expect by_sensor(plan, 0, ["k1", "k2", "k3", "h1"]).map((id, found) => "{id}:{found.join(" ")}")
+    == ["k1:", "k2:east west", "k3:east", "h1:"]
 }

@@ -1,7 +1,6 @@
 // A day's counts: which sensors are silent, and how many each volcano has left.
 import ./allowance
-import ./blockers
-import ./network { Sensor }
+import ./network { Network, Sensor }
 import ./planning { Plan }
 import ./relays
 
@@ -44,8 +43,12 @@ pub fn silent_sensors(plan: Plan, day: Int) -> Sensors {
       == listed.count((_, sensor) => sensor.volcano_ids.has(id))
   }
 
-  (hops, failed) = (plan.hops_on(day), plan.failed(:sensor, day))
-  plan.network.sensors.filter((id, sensor) => not hops.has(sensor.station_id) or failed.has(id))
+  unheard(plan.network, plan.hops_on(day), plan.failed(:sensor, day))
+}
+
+// The same, for a day that has already been traced.
+fn unheard(listed: Network, hops: Map<Text, Int>, failed: [Text]) -> Sensors {
+  listed.sensors.filter((id, sensor) => not hops.has(sensor.station_id) or failed.has(id))
 }
 
 // While a failure is open, no sensor is counted on the strength of what has failed. One that isn't
@@ -69,7 +72,7 @@ pub proof fn counts_nothing_that_failed(plan: Plan, day: Int, id: Text) {
   }
 }
 
-// The sensors that haven't failed themselves. No station blocks or silences the others.
+// The sensors that haven't failed themselves. No booking is said to silence the others.
 fn unbroken(sensors: Sensors, failed: [Text]) -> List<Sensor> {
   claim every id, sensor in sensors { failed.has(id) or result.has(sensor) }
   claim every sensor in result {
@@ -139,15 +142,19 @@ spec fn is_silenced(plan: Plan, id: Str, day: Int, name: Text) -> Bool {
 pub fn on_day(plan: Plan, day: Int) -> List<Coverage> {
   claim result.map(it => it.id) == plan.network.volcanoes.keys()
   claim every volcano in result { volcano.is_true_of(plan, day) }
+  claim every volcano in result {
+    volcano.has_its_losses(plan.network, plan.hops_on(day), plan.failed(:sensor, day))
+  }
 
   // The page shows a volcano as short on just the days when downtime would be refused.
   claim result.any(it => it.margin() is :short) == not plan.is_safe_on(day)
 
-  (hops, failed, silent) = (plan.hops_on(day), plan.failed(:sensor, day), silent_sensors(plan, day))
-  allowed = plan.allowances_on(day)
+  (hops, failed, allowed) = (plan.hops_on(day), plan.failed(:sensor, day), plan.allowances_on(day))
+  silent = unheard(plan.network, hops, failed)
   var covered = List<Coverage>()
   for id, volcano in plan.network.volcanoes {
     invariant every done in covered { done.is_true_of(plan, day) }
+    invariant every done in covered { done.has_its_losses(plan.network, hops, failed) }
 
     covered.push(Coverage {
       id,
@@ -162,6 +169,30 @@ pub fn on_day(plan: Plan, day: Int) -> List<Coverage> {
   covered
 }
 
+pub fn short_volcanoes(plan: Plan, day: Int) -> List<Coverage> {
+  claim result.is_empty() == plan.is_safe_on(day)
+  claim every volcano in result {
+    volcano.has_its_losses(plan.network, plan.hops_on(day), plan.failed(:sensor, day))
+  }
+
+  claim every id: Text { result.any(it => it.id == id) == is_short(plan, day, id) }
+
+  var short = on_day(plan, day)
+  spec all = short
+  prove every volcano in all {
+    (volcano.connected < volcano.required) == is_short(plan, day, volcano.id)
+  }
+
+  prove every id, _ in plan.network.volcanoes { all.any(it => it.id == id) }
+  short.retain(it => it.margin() is :short)
+  prove every volcano in short { is_short(plan, day, volcano.id) }
+  prove every volcano in all {
+    if is_short(plan, day, volcano.id) { short.any(it => it.id == volcano.id) }
+  }
+
+  short
+}
+
 spec fn Coverage.is_true_of(self, plan: Plan, day: Int) -> Bool {
   plan.network.volcanoes.get(@id) is some(volcano)
     and @name == volcano.name
@@ -172,54 +203,23 @@ spec fn Coverage.is_true_of(self, plan: Plan, day: Int) -> Bool {
     and @silent == silent_sensors(plan, day).filter((_, sensor) => sensor.volcano_ids.has(@id))
 }
 
-// Returns the stations that block one of these sensors, unless that has failed.
-pub fn blockers(plan: Plan, day: Int, sensors: Sensors) -> List<Text> {
-  claim are_blockers(result, plan, day, sensors)
-
-  blockers_of_each(plan, day, [sensors])[0]
-}
-
-// The same for each of several groups, which is far quicker than asking for one at a time.
-pub fn blockers_of_each(plan: Plan, day: Int, groups: [Sensors]) -> List<List<Text>> {
-  claim result.size == groups.size
-  claim every at, sensors in groups { are_blockers(result[at], plan, day, sensors) }
-
-  (off, failed) = (plan.stations_off(day), plan.failed(:sensor, day))
-  starts = groups.flat_map(sensors => starts_of(sensors, failed))
-  found = blockers.by_station(plan.network, off, starts)
-  var all = List<List<Text>>()
-  for at, sensors in groups {
-    invariant all.size == at
-      and every done in 0..at { are_blockers(all[done], plan, day, groups[done]) }
-
-    own = starts_of(sensors, failed)
-    prove every start in own { starts.has(start) }
-    ids = off.filter(id => own.any(start => found[start].has(id)))
-    prove every id: Text {
-      ids.has(id) == own.any(start => blockers.of_station(plan.network, off, start).has(id))
-    }
-
-    prove are_blockers(ids, plan, day, sensors)
-    all.push(ids)
-  }
-
-  all
-}
-
-fn starts_of(sensors: Sensors, failed: [Text]) -> List<Text> {
-  claim every id, sensor in sensors { failed.has(id) or result.has(sensor.station_id) }
-  claim every start in result {
-    any id, sensor in sensors { sensor.station_id == start and not failed.has(id) }
-  }
-
-  unbroken(sensors, failed).map(sensor => sensor.station_id)
-}
-
-spec fn are_blockers(ids: [Text], plan: Plan, day: Int, sensors: Sensors) -> Bool {
+// Whether `silent` has just those of its sensors that have no chain or have failed.
+pub spec fn Coverage.has_its_losses(
+  self,
+  listed: Network,
+  hops: Map<Text, Int>,
+  failed: [Text],
+) -> Bool {
   every id: Text {
-    ids.has(id) == any sensor_id, sensor in sensors {
-      not plan.failed(:sensor, day).has(sensor_id)
-        and blockers.of_station(plan.network, plan.stations_off(day), sensor.station_id).has(id)
-    }
+    @silent.has(id)
+      == (listed.sensors.get(id) is some(sensor)
+        and sensor.volcano_ids.has(@id)
+        and (not hops.has(sensor.station_id) or failed.has(id)))
   }
+}
+
+pub spec fn is_short(plan: Plan, day: Int, id: Text) -> Bool {
+  plan.network.volcanoes.get(id) is some(volcano)
+    and relays.connected_sensors(plan.network, plan.hops_on(day), plan.failed(:sensor, day), id)
+      < allowance.needs(plan.allowances_on(day), id, volcano.required)
 }

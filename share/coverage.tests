@@ -7,12 +7,6 @@ test "a day's coverage names the silent sensors, and says what's to spare" {
   expect katla.margin() is :tight and katla.silent.map((_, it) => it.name) == ["K3"]
 }
 
-test "a station that's off doesn't block a sensor that has no need of it" {
-  var plan = plan_on(0, [booking("east", 0, 0), booking("farm", 0, 0)])
-  plan.network.stations["east"].reaches.push("farm")
-  expect blockers(plan, 0, plan.network.sensors.filter((id, _) => id == "k3")) == ["east"]
-}
-
 test "a booking isn't said to silence what would be silent anyway" {
   plan = plan_on(0, [booking("east", 0, 5), booking("west", 5, 6)])
   expect silenced_by(plan, "west") == ["K1", "K2"]

@@ -1,12 +1,8 @@
 // Which bookings need attention, and why.
-import ./allowance
-import ./blockers
-import ./coverage { Sensors }
 import ./days { Day }
 import ./downtime { Booking }
-import ./network { Network, Sensor }
-import ./planning { Conditions, Plan }
-import ./relays
+import ./planning { Plan }
+import ./shortages { blocks_a_short_volcano }
 
 // Why a booking needs attention. One that `overlaps` a shortage wouldn't be confirmed now either,
 // but giving it up wouldn't help.
@@ -110,7 +106,7 @@ fn find_flag(plan: Plan, booking: Booking, edit known: Findings) -> Flag? {
       not blocks_a_short_volcano(plan.network, plan.conditions(earlier), booking.station_id)
     }
 
-    if not known.has(day) { known[day] = reuse_or_examine(plan, day, known) }
+    if not known.has(day) { known[day] = examine(plan, day, known) }
     if known[day] is :short(blocking) {
       if blocking.has(booking.station_id) { return :unsafe }
       is_safe = false
@@ -121,44 +117,18 @@ fn find_flag(plan: Plan, booking: Booking, edit known: Findings) -> Flag? {
 }
 
 // Whether a volcano is short on one day, and if so which stations block its sensors.
-type Finding = safe | short(List<Text>)
+type Finding = safe | short(Set<Text>)
 
 // By day. Finding one is slow, and every booking on that day needs it.
 type Findings = Map<Int, Finding>
 
-fn reuse_or_examine(plan: Plan, day: Day, known: Findings) -> Finding {
+fn examine(plan: Plan, day: Day, known: Findings) -> Finding {
   proved require are_true_of(known, plan)
   claim result.is_true_of(plan, day)
 
   if known.get(day - 1) is some(before) and plan.is_like_day_before(day) { return before }
-
-  examine(plan, day)
-}
-
-fn examine(plan: Plan, day: Int) -> Finding {
-  claim result.is_true_of(plan, day)
-
-  if plan.is_safe_on(day) { return :safe }
-  :short(find_blockers(plan, day))
-}
-
-fn find_blockers(plan: Plan, day: Int) -> List<Text> {
-  claim every id: Text {
-    result.has(id) == blocks_a_short_volcano(plan.network, plan.conditions(day), id)
-  }
-
-  conditions = plan.conditions(day)
-  missed = missed_sensors(plan.network, conditions)
-  prove conditions.off == plan.stations_off(day)
-    and conditions.failed_sensors == plan.failed(:sensor, day)
-  prove every id, sensor in missed {
-    every station_id in blockers.of_station(plan.network, conditions.off, sensor.station_id) {
-      conditions.failed_sensors.has(id)
-        or blocks_a_short_volcano(plan.network, conditions, station_id)
-    }
-  }
-
-  coverage.blockers(plan, day, missed)
+  found = shortages.on_day(plan, day)
+  if found.is_empty() { :safe } else { :short(Set.of(found.flat_map(it => it.blockers))) }
 }
 
 spec fn Finding.is_true_of(self, plan: Plan, day: Int) -> Bool {
@@ -170,46 +140,4 @@ spec fn Finding.is_true_of(self, plan: Plan, day: Int) -> Bool {
 
 spec fn are_true_of(known: Findings, plan: Plan) -> Bool {
   every day, finding in known { finding.is_true_of(plan, day) }
-}
-
-// Returns the sensors that have no chain, and that watch a short volcano.
-fn missed_sensors(listed: Network, conditions: Conditions) -> Sensors {
-  claim every id, sensor in result {
-    listed.sensors.get(id) == sensor and is_missed(listed, conditions, sensor)
-  }
-
-  claim every id, sensor in listed.sensors {
-    if is_missed(listed, conditions, sensor) { result.get(id) == sensor }
-  }
-
-  hops = relays.trace_hops(listed, conditions.off)
-  short = listed.volcanoes.filter((id, it) => {
-    relays.connected_sensors(listed, hops, conditions.failed_sensors, id)
-      < allowance.needs(conditions.allowances, id, it.required)
-  })
-
-  listed.sensors.filter((_, sensor) => {
-    not hops.has(sensor.station_id) and sensor.volcano_ids.any(id => short.has(id))
-  })
-}
-
-spec fn is_missed(listed: Network, conditions: Conditions, sensor: Sensor) -> Bool {
-  hops = relays.trace_hops(listed, conditions.off)
-  not hops.has(sensor.station_id) and any id in sensor.volcano_ids {
-    listed.volcanoes.get(id) is some(volcano)
-      and relays.connected_sensors(listed, hops, conditions.failed_sensors, id)
-        < allowance.needs(conditions.allowances, id, volcano.required)
-  }
-}
-
-// Whether this station blocks a sensor that a short volcano has lost, and that hasn't
-// failed itself.
-spec fn blocks_a_short_volcano(listed: Network, conditions: Conditions, station_id: Text) -> Bool {
-  opaque
-
-  any id, sensor in listed.sensors {
-    not conditions.failed_sensors.has(id)
-      and is_missed(listed, conditions, sensor)
-      and blockers.of_station(listed, conditions.off, sensor.station_id).has(station_id)
-  }
 }

@@ -1,4 +1,5 @@
 import ./planning { allowance, booking, failure, plan_on }
+import ./coverage
 
 test "a raised requirement flags the bookings that it makes unsafe, and tells which is the cause" {
   (east, farm, west) = (booking("east", 3, 5), booking("farm", 5, 6), booking("west", 8, 9))

@@ -1,19 +1,17 @@
 // The days on which a volcano has too few sensors, and what's behind that.
-import ./coverage { Coverage }
+import ./allowance
+import ./blockers
+import ./coverage { Coverage, Sensors }
 import ./days { Day, Span }
 import ./failure { Equipment }
-import ./planning { Plan }
+import ./network { Network, Sensor }
+import ./planning { Conditions, Plan }
+import ./relays
 
-// A run of days on which a volcano is short in the same way. `failed` has those of its blockers and
-// its sensors that have failed.
+// A run of days on which a volcano is short in the same way. `blockers` has the stations that
+// block its silent sensors, and `failed` has those of its blockers and its sensors that have
+// failed.
 pub data Shortage { span: Span, volcano: Coverage, blockers: List<Text>, failed: List<Equipment> }
-
-fn failures_behind(plan: Plan, day: Int, volcano: Coverage, blocking: [Text]) -> List<Equipment> {
-  stations = plan.failed(:station, day).filter(id => blocking.has(id))
-  sensors = plan.failed(:sensor, day).filter(id => volcano.silent.has(id))
-  stations.map(id => Equipment { kind: :station, id })
-    + sensors.map(id => Equipment { kind: :sensor, id })
-}
 
 pub fn Shortage.text(self, today: Day) -> Text {
   sensors = @volcano.connected.with_noun("sensor", "sensors")
@@ -33,29 +31,168 @@ pub fn during(plan: Plan, span: Span) -> List<Shortage> {
       continue
     }
 
-    short = coverage.on_day(plan, day).filter(it => it.margin() is :short)
-    if short.is_empty() { continue }
-    for i, blocking in coverage.blockers_of_each(plan, day, short.map(it => it.silent)) {
-      volcano = short[i]
-      failed = failures_behind(plan, day, volcano, blocking)
-      continued = found.find_where(it => {
-        it.span.last == day - 1
-          and it.volcano == volcano
-          and it.blockers == blocking
-          and it.failed == failed
-      })
-
-      match continued {
+    for new in take on_day(plan, day) {
+      match found.find_where(it => it.goes_on_as(new)) {
         some(at) => found[at].span.last = day
-        none => found.push(Shortage {
-          span: Span { first: day, last: day },
-          volcano,
-          blockers: blocking,
-          failed,
-        })
+        none => found.push(new)
       }
     }
   }
 
   found
+}
+
+fn Shortage.goes_on_as(self, next: Shortage) -> Bool {
+  @span.last == next.span.first - 1
+    and @volcano == next.volcano
+    and @blockers == next.blockers
+    and @failed == next.failed
+}
+
+// Returns a shortage of one day for each volcano that's short. The flags go by these too.
+pub fn on_day(plan: Plan, day: Day) -> List<Shortage> {
+  claim result.is_empty() == plan.is_safe_on(day)
+  claim every shortage in result { shortage.has_its_blockers(plan, day) }
+  claim every id: Text {
+    result.any(it => it.blockers.has(id))
+      == blocks_a_short_volcano(plan.network, plan.conditions(day), id)
+  }
+
+  if plan.is_safe_on(day) { return [] }  // Most days are, and this is quicker than their counts.
+  short = coverage.short_volcanoes(plan, day)
+  spec conditions = plan.conditions(day)
+  prove conditions.off == plan.stations_off(day)
+    and conditions.failed_sensors == plan.failed(:sensor, day)
+  prove every _, sensor in plan.network.sensors {
+    is_missed(plan.network, conditions, sensor) == is_cut_off_from(short, plan.hops_on(day), sensor)
+  }
+
+  proof loses_what_is_cut_off(plan.network, plan.hops_on(day), plan.failed(:sensor, day), short)
+  prove every id, sensor in plan.network.sensors {
+    conditions.failed_sensors.has(id)
+      or is_lost(short, id) == is_missed(plan.network, conditions, sensor)
+  }
+
+  prove every id, sensor in plan.network.sensors {
+    if is_lost(short, id) and not conditions.failed_sensors.has(id) {
+      every station_id in blockers.of_station(plan.network, conditions.off, sensor.station_id) {
+        blocks_a_short_volcano(plan.network, conditions, station_id)
+      }
+    }
+  }
+
+  explain(plan, day, short)
+}
+
+// Finds what's behind each volcano's shortage, with one search for them all.
+fn explain(plan: Plan, day: Day, take short: List<Coverage>) -> List<Shortage> {
+  claim result.size == short.size
+  claim every shortage in result { shortage.has_its_blockers(plan, day) }
+  claim every id: Text {
+    result.any(it => it.blockers.has(id)) == any sensor_id, _ in plan.network.sensors {
+      is_lost(short, sensor_id) and blockers.blocks(plan, day, id, sensor_id)
+    }
+  }
+
+  (off, lost) = (plan.stations_off(day), short.flat_map(it => it.silent.keys()))
+  by_sensor = blockers.by_sensor(plan, day, lost)
+  var found = List<Shortage>()
+  spec all = short
+  for at, volcano in take short {
+    invariant found.size == at
+    invariant every done in 0..at { identical(found[done].volcano, all[done]) }
+    invariant every done in found { done.has_its_blockers(plan, day) }
+
+    prove every id in volcano.silent.keys() { lost.has(id) }
+    prove every id, _ in volcano.silent { lost.has(id) }
+    blocking = blockers_of_any(volcano.silent, by_sensor, off)
+    failed = failures_behind(plan, day, volcano, blocking)
+    span = Span { first: day, last: day }
+    shortage = Shortage { span, volcano, blockers: blocking, failed }
+    prove shortage.has_its_blockers(plan, day)
+    found.push(shortage)
+  }
+
+  prove every shortage in found {
+    every id, _ in shortage.volcano.silent { is_lost(all, id) }
+  }
+
+  prove every id: Text {
+    if is_lost(all, id) { found.any(it => it.volcano.silent.has(id)) }
+  }
+
+  found
+}
+
+// They come in the order of `off`, so that two days' lists can be compared.
+fn blockers_of_any(sensors: Sensors, by_sensor: Map<Text, List<Text>>, off: [Text]) -> List<Text> {
+  claim every id: Text {
+    result.has(id)
+      == (off.has(id)
+        and any sensor_id, _ in sensors { by_sensor.get(sensor_id) is some(ids) and ids.has(id) })
+  }
+
+  of_each = sensors.map((id, _) => by_sensor[id][..])
+  off.filter(id => of_each.any(it => it.has(id)))
+}
+
+fn failures_behind(plan: Plan, day: Int, volcano: Coverage, blocking: [Text]) -> List<Equipment> {
+  stations = plan.failed(:station, day).filter(id => blocking.has(id))
+  sensors = plan.failed(:sensor, day).filter(id => volcano.silent.has(id))
+  stations.map(id => Equipment { kind: :station, id })
+    + sensors.map(id => Equipment { kind: :sensor, id })
+}
+
+// ## What the claims go by
+
+spec fn Shortage.has_its_blockers(self, plan: Plan, day: Int) -> Bool {
+  every id: Text {
+    @blockers.has(id)
+      == any sensor_id, _ in @volcano.silent { blockers.blocks(plan, day, id, sensor_id) }
+  }
+}
+
+// Whether this station blocks a sensor that a short volcano has lost, and that hasn't
+// failed itself.
+pub spec fn blocks_a_short_volcano(
+  listed: Network,
+  conditions: Conditions,
+  station_id: Text,
+) -> Bool {
+  opaque
+
+  any id, sensor in listed.sensors {
+    not conditions.failed_sensors.has(id)
+      and is_missed(listed, conditions, sensor)
+      and blockers.of_station(listed, conditions.off, sensor.station_id).has(station_id)
+  }
+}
+
+spec fn is_missed(listed: Network, conditions: Conditions, sensor: Sensor) -> Bool {
+  hops = relays.trace_hops(listed, conditions.off)
+  not hops.has(sensor.station_id) and any id in sensor.volcano_ids {
+    listed.volcanoes.get(id) is some(volcano)
+      and relays.connected_sensors(listed, hops, conditions.failed_sensors, id)
+        < allowance.needs(conditions.allowances, id, volcano.required)
+  }
+}
+
+spec fn is_lost(short: [Coverage], sensor_id: Text) -> Bool {
+  short.any(it => it.silent.has(sensor_id))
+}
+
+spec fn is_cut_off_from(short: [Coverage], hops: Map<Text, Int>, sensor: Sensor) -> Bool {
+  not hops.has(sensor.station_id) and any id in sensor.volcano_ids { short.any(it => it.id == id) }
+}
+
+proof fn loses_what_is_cut_off(
+  listed: Network,
+  hops: Map<Text, Int>,
+  failed: [Text],
+  short: [Coverage],
+) {
+  require every volcano in short { volcano.has_its_losses(listed, hops, failed) }
+  claim every id, sensor in listed.sensors {
+    failed.has(id) or is_lost(short, id) == is_cut_off_from(short, hops, sensor)
+  }
 }

@@ -58,6 +58,14 @@ test "a shortage is explained just when a plan is unsafe" (
   expect during(plan, january).is_empty() == plan.is_safe_throughout(january)
 }
 
+// The blockers of any of these sensors, with a search for each.
+fn one_at_a_time(plan: Plan, day: Int, sensors: coverage.Sensors) -> List<Text> {
+  (off, failed) = (plan.stations_off(day), plan.failed(:sensor, day))
+  off.filter(id => sensors.any((sensor_id, sensor) => {
+    not failed.has(sensor_id) and blockers.of_station(plan.network, off, sensor.station_id).has(id)
+  }))
+}
+
 test "the shortages say of each day just what that day shows by itself" (seed: Int) {
   ids: [Str] = ["east", "west", "summit", "farm"]
   var rng = random.new(seed)
@@ -87,7 +95,7 @@ test "the shortages say of each day just what that day shows by itself" (seed: I
     listed = found.filter(it => it.span.first <= day <= it.span.last)
     expect listed.map(it => it.volcano).sorted_by(it => it.id[..])
       == short.sorted_by(it => it.id[..])
-    expect listed.all(it => it.blockers == coverage.blockers(plan, day, it.volcano.silent))
+    expect listed.all(it => it.blockers == one_at_a_time(plan, day, it.volcano.silent))
     expect listed.all(it => it.failed == failures_behind(plan, day, it.volcano, it.blockers))
   }
 }

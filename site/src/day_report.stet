@@ -1,12 +1,13 @@
 // What goes beside a map: each volcano's count, and the sensors that are silent.
 import locale
-import /share/coverage { Coverage, Sensors }
+import /share/blockers
+import /share/coverage { Coverage }
 import /share/flagging { Flags }
 import /share/planning { Plan }
 import ./bookings/standing { BookingLink }
 
 pub view Headline(plan: Plan, day: Int) {
-  live short = coverage.on_day(plan, day).filter(it => it.margin() is :short).map(it => it.name)
+  live short = coverage.short_volcanoes(plan, day).map(it => it.name)
 
   <div class="notice headline {if @short.is_empty() { "success" } else { "danger" }}" role="status">
     <strong>
@@ -21,7 +22,7 @@ pub view Headline(plan: Plan, day: Int) {
 
 pub view DayReport(plan: Plan, day: Int) {
   live silent = coverage.silent_sensors(plan, day)
-  live causes = find_causes(plan, day, @silent)
+  live blocking = blockers.by_sensor(plan, day, @silent.keys())
 
   <h2>"Sensors connected"</h2>
   <ul class="volcanoes">
@@ -35,12 +36,13 @@ pub view DayReport(plan: Plan, day: Int) {
   } else {
     <ul class="silent">
       for id, sensor in @silent key id {
+        causes = causes_of(plan, day, id, @blocking[id])
         <li>
           <span>
             <strong>{sensor.name}</strong>
             " {sensor.instrument.label} at {plan.network.station_name(sensor.station_id)}"
           </span>
-          <small class="muted">{(plan.network.watched_by(sensor) + @causes[id]).join(" · ")}</small>
+          <small class="muted">{(plan.network.watched_by(sensor) + causes).join(" · ")}</small>
         </li>
       }
     </ul>
@@ -80,15 +82,7 @@ pub view Failed(plan: Plan, day: Int) {
   }
 }
 
-// Why each of these sensors is silent, by id.
-fn find_causes(plan: Plan, day: Int, silent: Sensors) -> Map<Text, List<Text>> {
-  one_by_one = silent.map((id, sensor) => Map.of([id], it => (it, sensor)))
-  blocking = coverage.blockers_of_each(plan, day, one_by_one)
-  var found = Map<Text, List<Text>>()
-  for i, id in silent.keys() { found[id] = causes_of(plan, day, id, blocking[i]) }
-  found
-}
-
+// Why this sensor is silent.
 fn causes_of(plan: Plan, day: Int, id: Text, blocking: [Text]) -> List<Text> {
   if plan.failed(:sensor, day).has(id) { return ["It has failed"] }
   if blocking.is_empty() { return ["No route is listed"] }
