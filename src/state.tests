@@ -136,7 +136,12 @@ test "a booking keeps its technician, whoever changes it" {
 
 test "a finished booking never changes" {
   east = booking("east", 3, 5)
-  expect not is_next_step(Booking { ..east, status: each(:canceled, :restored(3)) }, east, "tor", 3)
+  expect not is_next_step_of_booking(
+    Booking { ..east, status: each(:canceled, :restored(3)) },
+    east,
+    "tor",
+    3,
+  )
 }
 
 // Whether the rules let Sif make this edit on day 3, when K1 and West have been failed since day 0.
