@@ -8,8 +8,8 @@ import /share/planning { Plan }
 import /src/schedule
 import ./bookings/standing { Attention, Standing }
 import ./day_picker { DayPicker }
+import ./forms/station_choice
 import ./shell { Shell }
-import ./station_choice
 
 const days_shown = 28
 

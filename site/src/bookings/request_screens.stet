@@ -7,9 +7,9 @@ import /share/days { date_of }
 import /share/requests { Dates }
 import /src/bookings { Request }
 import /src/schedule
+import ../forms/station_choice { StationSelect }
 import ../layout { Field }
 import ../shell { Shell }
-import ../station_choice { StationSelect }
 import ./preview { PreviewMap, Verdict }
 
 view BookScreen(station: Text = "", first: time.Date? = none) at "/book" in Shell {

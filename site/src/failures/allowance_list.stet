@@ -10,8 +10,9 @@ import /share/planning { Plan }
 import /share/requests { Dates }
 import /src/allowances { Grant }
 import /src/schedule { ListedAllowance }
-import ../layout { Field, Select }
-import ../setup/parts { AddButton, FormButtons, FormDialog }
+import ../forms/choices { Select }
+import ../forms/dialogs { AddButton, FormButtons, FormDialog }
+import ../layout { Field }
 
 data Row {
   id: Text,

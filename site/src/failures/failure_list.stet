@@ -11,8 +11,9 @@ import /share/failure { Equipment, Kind }
 import /share/planning { Plan }
 import /src/failures { Report }
 import /src/schedule { ListedFailure }
-import ../layout { Field, Select }
-import ../setup/parts { AddButton, FormButtons, FormDialog }
+import ../forms/choices { Select }
+import ../forms/dialogs { AddButton, FormButtons, FormDialog }
+import ../layout { Field }
 
 data Row { id: Text, name: Text, kind: Text, since: time.Date, reporter: Text, note: Text }
 

@@ -6,9 +6,11 @@ import extra/data_table { column }
 import widgets/combobox { Option }
 import /share/network { Instrument, Network, Sensor }
 import /src/sensors
+import ../forms/choices { Picker }
+import ../forms/dialogs { AddButton, FormButtons, FormDialog }
+import ../forms/station_choice { StationSelect }
 import ../layout { Field }
-import ../station_choice { StationSelect }
-import ./parts { AddButton, Editor, FormButtons, FormDialog, NameCell, Picker, RemoveButton }
+import ./parts { Editor, NameCell, RemoveButton }
 
 data Row { id: Text, name: Text, instrument: Text, station: Text, watches: Text }
 

@@ -7,8 +7,10 @@ import widgets/combobox { Option }
 import /share/network { Network, Station, observatory }
 import /share/relays
 import /src/stations
+import ../forms/choices { Picker }
+import ../forms/dialogs { AddButton, FormButtons, FormDialog }
 import ../layout { Field }
-import ./parts { AddButton, Editor, FormButtons, FormDialog, NameCell, Picker, RemoveButton }
+import ./parts { Editor, NameCell, RemoveButton }
 
 // `hops` is with every station on.
 data Row { id: Text, name: Text, reaches: Text, sensors: Int, hops: Int? }

@@ -10,8 +10,9 @@ import /share/flagging { Flags }
 import /share/network { Requirement, Volcano }
 import /share/planning { Plan }
 import /src/volcanoes
+import ../forms/dialogs { AddButton, FormButtons, FormDialog }
 import ../layout { Field }
-import ./parts { AddButton, Editor, FormButtons, FormDialog, NameCell, RemoveButton }
+import ./parts { Editor, NameCell, RemoveButton }
 
 // `required` is the usual number, and `allowed` is today's if there's an allowance.
 data Row { id: Text, name: Text, required: Int, allowed: Int?, connected: Int, sensors: Int }

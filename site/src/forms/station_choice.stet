@@ -3,7 +3,7 @@ import editing { Draft }
 import locale
 import widgets/combobox { Option }
 import /share/network { Network }
-import ./layout { Select }
+import ./choices { Select }
 
 pub fn ids_by_name(listed: Network) -> List<Text> {
   var ids = listed.stations.keys()
