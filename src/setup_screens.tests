@@ -1,9 +1,9 @@
 // Listing the network, through the page.
 import test_tabs { css, role }
-import server/scenarios
+import server/scenarios { wait }
 import ./main { play }
 import ./support/screens { cells, pick }
-import ./support/team { set_up }
+import ./support/team { add_station, set_up }
 
 with scenarios, test_tabs
 
@@ -77,5 +77,40 @@ test "a duty scientist adds a sensor that watches two volcanoes" {
     expect cells(tab).starts_with("Both|GPS|West|Katla, Hekla|H1|Seismometer|Farm|Hekla|")
     tab.click(role(:tab, "Volcanoes"))
     expect cells(tab) == "Hekla|1|2|2|Katla|2|4|4"
+  })
+}
+
+table Listed | address: Str             | adder: Str      | row: Str {
+  volcano    | "/network"               | "Add a volcano" | "Katla"
+  station    | "/network?show=stations" | "Add a station" | "Farm"
+  sensor     | "/network?show=sensors"  | "Add a sensor"  | "K1"
+}
+
+test "each list's forms say what a name has to be" {
+  play(() => {
+    listed = Listed.all[each(0..Listed.all.size)]
+    tab = set_up().sif.open_tab(listed.address)
+    tab.click(each(Text(listed.adder), "Edit {listed.row}"))
+    tab.type("Name", "")
+    tab.click("Save")
+    expect tab.is_visible("Enter a name of up to 40 characters.")
+  })
+}
+
+test "Remove is stopped once by a change that comes while it's being confirmed" {
+  play(() => {
+    var crew = set_up()
+    crew.ids["spare"] = add_station(crew.sif, "Spare")
+    tab = crew.sif.open_tab("/network?show=stations")
+    tab.click("Edit Spare")
+    tab.click("Remove")
+    crew.set_links("spare", ["east"])
+    wait(4s)
+    tab.click("Remove it")
+    expect crew.network().stations.has(crew.ids["spare"])
+    wait(1s)
+    tab.click("Remove")
+    tab.click("Remove it")
+    expect not crew.network().stations.has(crew.ids["spare"]) and tab.count(css("dialog")) == 0
   })
 }

@@ -12,15 +12,15 @@ import /src/bookings { Request }
 import ../map/network_map { NetworkMap }
 import ./impact { ShortageList }
 
-// Returns what the form describes, once it has a station and days.
-pub fn typed(request: Draft<Request>) -> Booking? {
+// Returns what the form describes, once it has a station and days. This leaves out the description,
+// so that typing one doesn't trace the network again.
+fn typed(request: Draft<Request>) -> Booking? {
   station_id = try request.station_id.value()
   if station_id.is_empty() { return none }
   downtime.trial(station_id, try (try request.dates.value()).span())
 }
 
 pub view Verdict(plan: Plan, id: Str, edit request: Draft<Request>) {
-  // This leaves out the description, so that typing one doesn't trace the network again.
   live wanted = typed(@request)
 
   <div role="status">
@@ -83,8 +83,10 @@ fn leaves_a_station_that_is_off(plan: Plan, id: Str, wanted: Booking) -> Bool {
   held.station_id != wanted.station_id and held.keeps_off(plan.today, plan.today)
 }
 
-pub view PreviewMap(plan: Plan, id: Str, wanted: Booking?, on.select: Text) {
-  live shown = if wanted is some(booking)
+// Picking a station on it chooses that in the form.
+pub view PreviewMap(plan: Plan, id: Str, edit request: Draft<Request>) {
+  live wanted = typed(@request)
+  live shown = if @wanted is some(booking)
       and booking.span.length() <= max_days
       and booking.span.last >= plan.today
       and not leaves_a_station_that_is_off(plan, id, booking) {
@@ -99,8 +101,8 @@ pub view PreviewMap(plan: Plan, id: Str, wanted: Booking?, on.select: Text) {
     <NetworkMap
       plan={@shown.1}
       day={@shown.0}
-      selected={wanted?.station_id else ""}
-      on.select={on.select(value)}
+      selected={@wanted?.station_id else ""}
+      on.select={@request.station_id.set(value)}
     />
   </div>
 }

@@ -4,6 +4,7 @@ import router
 import time
 import widgets/toasts
 import /share/days { date_of }
+import /share/network { Network }
 import /share/requests { Dates }
 import /src/bookings { Request }
 import /src/schedule
@@ -33,17 +34,11 @@ view BookScreen(station: Text = "", first: time.Date? = none) at "/book" in Shel
           router.push("/bookings/{id}")
         }
       >
-        <StationSelect label="Station" listed={@plan.network} id={edit @draft.station_id}/>
-        <RequestFields request={edit @draft}/>
+        <RequestFields listed={@plan.network} request={edit @draft}/>
         <Verdict plan={@plan} id="" request={edit @draft}/>
         <button class="primary">"Book it"</button>
       </form>
-      <PreviewMap
-        plan={@plan}
-        id=""
-        wanted={preview.typed(@draft)}
-        on.select={@draft.station_id.set(value)}
-      />
+      <PreviewMap plan={@plan} id="" request={edit @draft}/>
     </div>
   </main>
 }
@@ -72,8 +67,7 @@ view ChangeScreen(id: Text) at "/bookings/{id}/change" in Shell {
           router.push("/bookings/{id}")
         }
       >
-        <StationSelect label="Station" listed={@plan.network} id={edit @draft.station_id}/>
-        <RequestFields request={edit @draft}/>
+        <RequestFields listed={@plan.network} request={edit @draft}/>
         if @detail.change_refusal is some(reason) {
           <div class="notice danger" role="status"><strong>{reason}</strong></div>
         } else {
@@ -87,18 +81,13 @@ view ChangeScreen(id: Text) at "/bookings/{id}/change" in Shell {
         </footer>
       </form>
       if @detail.change_refusal is none {
-        <PreviewMap
-          plan={@plan}
-          id={id}
-          wanted={preview.typed(@draft)}
-          on.select={@draft.station_id.set(value)}
-        />
+        <PreviewMap plan={@plan} id={id} request={edit @draft}/>
       }
     </div>
   </main>
 }
 
-view RequestFields(edit request: Draft<Request>) {
+view RequestFields(listed: Network, edit request: Draft<Request>) {
   // A date is typed a part at a time, so the first day may pass the last and come back. This is the
   // last day that it has pushed aside since it got the focus.
   var displaced: time.Date? = none
@@ -110,6 +99,7 @@ view RequestFields(edit request: Draft<Request>) {
     @request.dates.last.set(max(chosen, dates.first))
   }
 
+  <StationSelect label="Station" listed={listed} id={edit @request.station_id}/>
   <div class="pair">
     <Field
       label="First day"

@@ -3,17 +3,12 @@ import widgets/tabs
 import /src/account
 import /src/schedule
 import ../shell { Shell }
+import ./editable_list { Listing }
 import ./sensor_list { SensorList }
 import ./station_list { StationList }
 import ./volcano_list { VolcanoList }
 
-table Part  | label: Str {
-  volcanoes | "Volcanoes"
-  stations  | "Stations"
-  sensors   | "Sensors"
-}
-
-view SetupScreen(edit show: Part = :volcanoes) at "/network" in Shell {
+view SetupScreen(edit show: Listing = :volcanoes) at "/network" in Shell {
   live plan = await Server.schedule.plan()
   live me = await Server.account.me()
 
@@ -26,7 +21,7 @@ view SetupScreen(edit show: Part = :volcanoes) at "/network" in Shell {
     <tabs.Tabs
       id="lists"
       aria-label="Lists"
-      items={Part.all}
+      items={Listing.all}
       selected={@show}
       on.select={@show = value}
     >

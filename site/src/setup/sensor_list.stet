@@ -1,5 +1,4 @@
 // The sensors, where each is wired, and what it watches.
-import calls
 import editing { Draft }
 import fields
 import extra/data_table { column }
@@ -7,10 +6,10 @@ import widgets/combobox { Option }
 import /share/network { Instrument, Network, Sensor }
 import /src/sensors
 import ../forms/choices { Picker }
-import ../forms/dialogs { AddButton, FormButtons, FormDialog }
+import ../forms/dialogs { FormButtons }
 import ../forms/station_choice { StationSelect }
 import ../layout { Field }
-import ./parts { Editor, NameCell, RemoveButton }
+import ./editable_list { EditableList, Editor, RemoveButton }
 
 data Row { id: Text, name: Text, instrument: Text, station: Text, watches: Text }
 
@@ -34,75 +33,61 @@ pub view SensorList(listed: Network, may_edit: Bool) {
     column("station", "Station", cell_class: "wrap"),
     column("watches", "Watches", cell_class: "wrap"),
   ]
-  live table = data_table.table(rows_of(listed), row => row.id, @columns, default_sort: "name")
 
-  <div class="row">
-    <data_table.Search table={@table}/>
-    if may_edit {
-      <AddButton label="Add a sensor" on.click={@editor = :adding}/>
+  <EditableList
+    listing={:sensors}
+    rows={rows_of(listed)}
+    id_of={row => row.id}
+    columns={@columns}
+    may_edit={may_edit}
+    editor={edit @editor}
+  >
+    view new_form() {
+      <NewSensor listed={listed} on.close={@editor = :closed}/>
     }
-  </div>
-  <data_table.Table table={@table} label="Sensors" empty="No sensors are listed yet.">
-    view cell(row, field) {
-      match field {
-        "name" => <NameCell
-          name={row.name}
-          may_edit={may_edit}
-          on.open={@editor = :editing(row.id)}
-        />
-        else => "{@table.cell_text(row, field)}"
-      }
+    view edit_form(id) {
+      saved = listed.sensors.get(id) else return
+      <EditSensor listed={listed} id={id} saved={saved} on.close={@editor = :closed}/>
     }
-  </data_table.Table>
-  <data_table.Footer table={@table}/>
-  if @editor is :adding {
-    <NewSensor listed={listed} on.close={@editor = :closed}/>
-  }
-  if @editor is :editing(id) and listed.sensors.get(id) is some(saved) {
-    <EditSensor listed={listed} id={id} saved={saved} on.close={@editor = :closed}/>
-  }
+  </EditableList>
 }
 
 view NewSensor(listed: Network, on.close) {
   var draft = Draft<Sensor>.blank()
 
-  <FormDialog title="New sensor" on.close={on.close()}>
-    <form
-      edits={edit @draft}
-      key={1}
-      on.submit={
-        _ = await Server.sensors.add(form)
-        on.close()
-      }
-    >
-      <SensorFields listed={listed} sensor={edit @draft}/>
-      <FormButtons on.cancel={on.close()}/>
-    </form>
-  </FormDialog>
+  <form
+    edits={edit @draft}
+    key={1}
+    on.submit={
+      _ = await Server.sensors.add(form)
+      on.close()
+    }
+  >
+    <SensorFields listed={listed} sensor={edit @draft}/>
+    <FormButtons on.cancel={on.close()}/>
+  </form>
 }
 
 view EditSensor(listed: Network, id: Text, saved: Sensor, on.close) {
   var draft = Draft.of(saved)
-  live decision = calls.deciding_on(saved)
 
-  <FormDialog title={saved.name} on.close={on.close()}>
-    <form
-      edits={edit @draft}
-      key={id}
-      on.submit={
-        await Server.sensors.update(id, form)
-        on.close()
-      }
-    >
-      <SensorFields listed={listed} sensor={edit @draft}/>
-      <FormButtons on.cancel={on.close()}>
-        <RemoveButton
-          name={saved.name}
-          on.remove={await Server.sensors.remove(id, @decision.seen)}
-        />
-      </FormButtons>
-    </form>
-  </FormDialog>
+  <form
+    edits={edit @draft}
+    key={id}
+    on.submit={
+      await Server.sensors.update(id, form)
+      on.close()
+    }
+  >
+    <SensorFields listed={listed} sensor={edit @draft}/>
+    <FormButtons on.cancel={on.close()}>
+      <RemoveButton
+        name={saved.name}
+        saved={saved}
+        on.remove={await Server.sensors.remove(id, value)}
+      />
+    </FormButtons>
+  </form>
 }
 
 view SensorFields(listed: Network, edit sensor: Draft<Sensor>) {

@@ -1,5 +1,4 @@
 // The radio stations, and which others each can reach.
-import calls
 import editing { Draft }
 import fields
 import extra/data_table { column }
@@ -8,9 +7,9 @@ import /share/network { Network, Station, observatory }
 import /share/relays
 import /src/stations
 import ../forms/choices { Picker }
-import ../forms/dialogs { AddButton, FormButtons, FormDialog }
+import ../forms/dialogs { FormButtons }
 import ../layout { Field }
-import ./parts { Editor, NameCell, RemoveButton }
+import ./editable_list { EditableList, Editor, RemoveButton }
 
 // `hops` is with every station on.
 data Row { id: Text, name: Text, reaches: Text, sensors: Int, hops: Int? }
@@ -36,76 +35,67 @@ pub view StationList(listed: Network, may_edit: Bool) {
     column("sensors", "Sensors"),
     column("hops", "Hops to the observatory"),
   ]
-  live table = data_table.table(rows_of(listed), row => row.id, @columns, default_sort: "name")
 
-  <div class="row">
-    <data_table.Search table={@table}/>
-    if may_edit {
-      <AddButton label="Add a station" on.click={@editor = :adding}/>
-    }
-  </div>
-  <data_table.Table table={@table} label="Stations" empty="No stations are listed yet.">
-    view cell(row, field) {
+  <EditableList
+    listing={:stations}
+    rows={rows_of(listed)}
+    id_of={row => row.id}
+    columns={@columns}
+    may_edit={may_edit}
+    editor={edit @editor}
+  >
+    view other_cell(row, field, text) {
       match field {
-        "name" => <NameCell
-          name={row.name}
-          may_edit={may_edit}
-          on.open={@editor = :editing(row.id)}
-        />
         "hops" if row.hops is none => <span class="badge danger">"No route"</span>
-        else => "{@table.cell_text(row, field)}"
+        else => "{text}"
       }
     }
-  </data_table.Table>
-  <data_table.Footer table={@table}/>
-  if @editor is :adding {
-    <NewStation listed={listed} on.close={@editor = :closed}/>
-  }
-  if @editor is :editing(id) and listed.stations.get(id) is some(saved) {
-    <EditStation listed={listed} id={id} saved={saved} on.close={@editor = :closed}/>
-  }
+    view new_form() {
+      <NewStation listed={listed} on.close={@editor = :closed}/>
+    }
+    view edit_form(id) {
+      saved = listed.stations.get(id) else return
+      <EditStation listed={listed} id={id} saved={saved} on.close={@editor = :closed}/>
+    }
+  </EditableList>
 }
 
 view NewStation(listed: Network, on.close) {
   var draft = Draft<Station>.blank()
 
-  <FormDialog title="New station" on.close={on.close()}>
-    <form
-      edits={edit @draft}
-      key={1}
-      on.submit={
-        _ = await Server.stations.add(form)
-        on.close()
-      }
-    >
-      <StationFields listed={listed} id="" station={edit @draft}/>
-      <FormButtons on.cancel={on.close()}/>
-    </form>
-  </FormDialog>
+  <form
+    edits={edit @draft}
+    key={1}
+    on.submit={
+      _ = await Server.stations.add(form)
+      on.close()
+    }
+  >
+    <StationFields listed={listed} id="" station={edit @draft}/>
+    <FormButtons on.cancel={on.close()}/>
+  </form>
 }
 
 view EditStation(listed: Network, id: Text, saved: Station, on.close) {
   var draft = Draft.of(saved)
-  live decision = calls.deciding_on(saved)
 
-  <FormDialog title={saved.name} on.close={on.close()}>
-    <form
-      edits={edit @draft}
-      key={id}
-      on.submit={
-        await Server.stations.update(id, form)
-        on.close()
-      }
-    >
-      <StationFields listed={listed} id={id} station={edit @draft}/>
-      <FormButtons on.cancel={on.close()}>
-        <RemoveButton
-          name={saved.name}
-          on.remove={await Server.stations.remove(id, @decision.seen)}
-        />
-      </FormButtons>
-    </form>
-  </FormDialog>
+  <form
+    edits={edit @draft}
+    key={id}
+    on.submit={
+      await Server.stations.update(id, form)
+      on.close()
+    }
+  >
+    <StationFields listed={listed} id={id} station={edit @draft}/>
+    <FormButtons on.cancel={on.close()}>
+      <RemoveButton
+        name={saved.name}
+        saved={saved}
+        on.remove={await Server.stations.remove(id, value)}
+      />
+    </FormButtons>
+  </form>
 }
 
 view StationFields(listed: Network, id: Str, edit station: Draft<Station>) {
