@@ -138,10 +138,6 @@ fn stops_of(catchments: Catchments, places: [Text]) -> List<Text> {
 
   var stops = List<Text>()
   for stop, catchment in catchments {
-    invariant every done: Text {
-      stops.has(done) == (not _rest.has(done) and catches(catchments, done, places))
-    }
-
     if places.any(id => catchment.has(id)) { stops.push(stop) }
   }
 
@@ -310,7 +306,7 @@ pub fn of_station(listed: Network, off: [Text], start: Text) -> List<Text> {
   from_first(onward, off, first)
 }
 
-pub spec fn are_blockers(found: [Text], plan: Plan, day: Int, sensor_id: Text) -> Bool {
+spec fn are_blockers(found: [Text], plan: Plan, day: Int, sensor_id: Text) -> Bool {
   every id: Text { found.has(id) == blocks(plan, day, id, sensor_id) }
 }
 

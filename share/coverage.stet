@@ -169,6 +169,7 @@ pub fn on_day(plan: Plan, day: Int) -> List<Coverage> {
   covered
 }
 
+// The headline, the shortages and the flags all go by this.
 pub fn short_volcanoes(plan: Plan, day: Int) -> List<Coverage> {
   claim result.is_empty() == plan.is_safe_on(day)
   claim every volcano in result {

@@ -189,6 +189,7 @@ pub fn Plan.first_short_day(self, span: Span) -> Day? {
 
   first = max(span.first, @today)
   for day in first..span.last + 1 {
+    // So a day that's like the one before is safe too.
     invariant every earlier in first..day { @is_safe_on(earlier) }
 
     if day > first and @is_like_day_before(day) { continue }

@@ -8,6 +8,8 @@ import ./network { Network, Sensor }
 import ./planning { Conditions, Plan }
 import ./relays
 
+part proofs/shortages
+
 // A run of days on which a volcano is short in the same way. `blockers` has the stations that
 // block its silent sensors, and `failed` has those of its blockers and its sensors that have
 // failed.
@@ -60,6 +62,8 @@ pub fn on_day(plan: Plan, day: Day) -> List<Shortage> {
 
   if plan.is_safe_on(day) { return [] }  // Most days are, and this is quicker than their counts.
   short = coverage.short_volcanoes(plan, day)
+
+  // Their silent sensors are just those that the last claim is about.
   spec conditions = plan.conditions(day)
   prove conditions.off == plan.stations_off(day)
     and conditions.failed_sensors == plan.failed(:sensor, day)
@@ -100,8 +104,6 @@ fn explain(plan: Plan, day: Day, take short: List<Coverage>) -> List<Shortage> {
   spec all = short
   for at, volcano in take short {
     invariant found.size == at
-    invariant every done in 0..at { identical(found[done].volcano, all[done]) }
-    invariant every done in found { done.has_its_blockers(plan, day) }
 
     prove every id in volcano.silent.keys() { lost.has(id) }
     prove every id, _ in volcano.silent { lost.has(id) }
@@ -141,58 +143,4 @@ fn failures_behind(plan: Plan, day: Int, volcano: Coverage, blocking: [Text]) ->
   sensors = plan.failed(:sensor, day).filter(id => volcano.silent.has(id))
   stations.map(id => Equipment { kind: :station, id })
     + sensors.map(id => Equipment { kind: :sensor, id })
-}
-
-// ## What the claims go by
-
-spec fn Shortage.has_its_blockers(self, plan: Plan, day: Int) -> Bool {
-  every id: Text {
-    @blockers.has(id)
-      == any sensor_id, _ in @volcano.silent { blockers.blocks(plan, day, id, sensor_id) }
-  }
-}
-
-// Whether this station blocks a sensor that a short volcano has lost, and that hasn't
-// failed itself.
-pub spec fn blocks_a_short_volcano(
-  listed: Network,
-  conditions: Conditions,
-  station_id: Text,
-) -> Bool {
-  opaque
-
-  any id, sensor in listed.sensors {
-    not conditions.failed_sensors.has(id)
-      and is_missed(listed, conditions, sensor)
-      and blockers.of_station(listed, conditions.off, sensor.station_id).has(station_id)
-  }
-}
-
-spec fn is_missed(listed: Network, conditions: Conditions, sensor: Sensor) -> Bool {
-  hops = relays.trace_hops(listed, conditions.off)
-  not hops.has(sensor.station_id) and any id in sensor.volcano_ids {
-    listed.volcanoes.get(id) is some(volcano)
-      and relays.connected_sensors(listed, hops, conditions.failed_sensors, id)
-        < allowance.needs(conditions.allowances, id, volcano.required)
-  }
-}
-
-spec fn is_lost(short: [Coverage], sensor_id: Text) -> Bool {
-  short.any(it => it.silent.has(sensor_id))
-}
-
-spec fn is_cut_off_from(short: [Coverage], hops: Map<Text, Int>, sensor: Sensor) -> Bool {
-  not hops.has(sensor.station_id) and any id in sensor.volcano_ids { short.any(it => it.id == id) }
-}
-
-proof fn loses_what_is_cut_off(
-  listed: Network,
-  hops: Map<Text, Int>,
-  failed: [Text],
-  short: [Coverage],
-) {
-  require every volcano in short { volcano.has_its_losses(listed, hops, failed) }
-  claim every id, sensor in listed.sensors {
-    failed.has(id) or is_lost(short, id) == is_cut_off_from(short, hops, sensor)
-  }
 }

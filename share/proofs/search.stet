@@ -160,7 +160,6 @@ proof fn moves_on(onward: Onward, found: Found, met: Set<Text>, cut: Cut, at: In
     ahead = onward[cut.chain[at]]
     next = cut.chain.find_last_where(id => ahead.has(id)) else 0
     prove at < next and cut.avoids(next, met)
-    prove has_way_round(onward, cut.chain[next], met)
     prove cut.is_found(found, next)
   }
 }

@@ -188,6 +188,4 @@ proof fn starts_silent(
   prove every stop, catchment in catchments {
     if catchment.has(cut.chain[0]) { not cut.hops.has(stop) }
   }
-
-  prove any at in 0..cut.chain.size { first.has(cut.chain[at]) }
 }

@@ -1,6 +1,6 @@
 // The frame that the network's three lists share, for New, Edit and Remove. Each list brings its
-// own two forms, since a draft can't be generic, and a form checks its fields by the one call it
-// makes.
+// own two forms. A draft can't be generic, and one form that made both calls would give the
+// browser's messages in place of our own.
 import calls { Seen }
 import fields
 import icons { Icon }
