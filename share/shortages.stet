@@ -134,7 +134,7 @@ fn blockers_of_any(sensors: Sensors, by_sensor: Map<Text, List<Text>>, off: [Tex
         and any sensor_id, _ in sensors { by_sensor.get(sensor_id) is some(ids) and ids.has(id) })
   }
 
-  of_each = sensors.map((id, _) => by_sensor[id][..])
+  of_each = sensors.keys().map(id => by_sensor[id][..])
   off.filter(id => of_each.any(it => it.has(id)))
 }
 

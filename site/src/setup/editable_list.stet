@@ -17,17 +17,21 @@ pub table Listing | label: Str  | noun: Str {
 // Which form is open over a list.
 pub type Editor = closed | adding | editing(Text)
 
-// One column has to be "name". `other_cell` draws each of the rest, given its row, field and text.
+// `tone` is one of the look's classes.
+pub data Badge { label: Text, tone: Literal }
+
+// One column has to be "name". `badge_of` may add a badge to another's cell, given its row and
+// field.
 pub view EditableList<Row: fields.Fields + Owned + Copy>(
   listing: Listing,
   rows: List<Row>,
   id_of: fn(Row) -> Text,
   columns: [Column],
+  badge_of: fn(Row, Str) -> Badge?,
   may_edit: Bool,
   edit editor: Editor,
   new_form: view(),
   edit_form: view(Text),
-  other_cell: view(Row, Str, Str) = view(_, _, text) { {text} },
 ) {
   live table = data_table.table(rows, id_of, columns, default_sort: "name")
 
@@ -42,8 +46,10 @@ pub view EditableList<Row: fields.Fields + Owned + Copy>(
       text = @table.cell_text(row, field)
       if field == "name" {
         <NameCell name={text} may_edit={may_edit} on.open={@editor = :editing(id_of(row))}/>
+      } else if badge_of(row, field) is some(badge) {
+        <BadgeCell text={text} badge={badge}/>
       } else {
-        other_cell(row, field, text)
+        {text}
       }
     }
   </data_table.Table>
@@ -66,6 +72,14 @@ view NameCell(name: Str, may_edit: Bool, on.open) {
     </button>
   } else {
     {name}
+  }
+}
+
+view BadgeCell(text: Str, badge: Badge) {
+  if text.is_empty() {
+    <span class="badge {badge.tone}">{badge.label}</span>
+  } else {
+    <span>"{text} "<span class="badge {badge.tone}">{badge.label}</span></span>
   }
 }
 

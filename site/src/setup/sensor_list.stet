@@ -39,6 +39,7 @@ pub view SensorList(listed: Network, may_edit: Bool) {
     rows={rows_of(listed)}
     id_of={row => row.id}
     columns={@columns}
+    badge_of={(_, _) => none}
     may_edit={may_edit}
     editor={edit @editor}
   >

@@ -9,7 +9,7 @@ import /src/stations
 import ../forms/choices { Picker }
 import ../forms/dialogs { FormButtons }
 import ../layout { Field }
-import ./editable_list { EditableList, Editor, RemoveButton }
+import ./editable_list { Badge, EditableList, Editor, RemoveButton }
 
 // `hops` is with every station on.
 data Row { id: Text, name: Text, reaches: Text, sensors: Int, hops: Int? }
@@ -27,6 +27,11 @@ fn rows_of(listed: Network) -> List<Row> {
   })
 }
 
+fn badge_of(row: Row, field: Str) -> Badge? {
+  if field != "hops" or row.hops is not none { return none }
+  Badge { label: "No route", tone: "danger" }
+}
+
 pub view StationList(listed: Network, may_edit: Bool) {
   var editor = Editor.closed
   live columns = [
@@ -41,15 +46,10 @@ pub view StationList(listed: Network, may_edit: Bool) {
     rows={rows_of(listed)}
     id_of={row => row.id}
     columns={@columns}
+    badge_of={badge_of}
     may_edit={may_edit}
     editor={edit @editor}
   >
-    view other_cell(row, field, text) {
-      match field {
-        "hops" if row.hops is none => <span class="badge danger">"No route"</span>
-        else => "{text}"
-      }
-    }
     view new_form() {
       <NewStation listed={listed} on.close={@editor = :closed}/>
     }

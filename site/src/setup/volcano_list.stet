@@ -8,13 +8,18 @@ import /share/planning { Plan }
 import /src/volcanoes
 import ../forms/dialogs { FormButtons }
 import ../layout { Field }
-import ./editable_list { EditableList, Editor, RemoveButton }
+import ./editable_list { Badge, EditableList, Editor, RemoveButton }
 import ./rise_warning { RiseWarning }
 
 // `required` is the usual number, and `allowed` is today's if there's an allowance.
 data Row { id: Text, name: Text, required: Int, allowed: Int?, connected: Int, sensors: Int }
 
 Row is fields.Fields
+
+fn badge_of(row: Row, field: Str) -> Badge? {
+  if field != "required" { return none }
+  Badge { label: "{try row.allowed} today, by an allowance", tone: "primary" }
+}
 
 pub view VolcanoList(plan: Plan, may_edit: Bool) {
   var editor = Editor.closed
@@ -39,17 +44,10 @@ pub view VolcanoList(plan: Plan, may_edit: Bool) {
     rows={@rows}
     id_of={row => row.id}
     columns={@columns}
+    badge_of={badge_of}
     may_edit={may_edit}
     editor={edit @editor}
   >
-    view other_cell(row, field, text) {
-      match field {
-        "required" if row.allowed is some(allowed) => <span>
-          "{row.required} "<span class="badge primary">"{allowed} today, by an allowance"</span>
-        </span>
-        else => "{text}"
-      }
-    }
     view new_form() { <NewVolcano on.close={@editor = :closed}/> }
     view edit_form(id) {
       saved = plan.network.volcanoes.get(id) else return
