@@ -26,7 +26,7 @@ You need Stet, and Node 22.15 or later. Start the app from this folder, with an 
 
 Stop the app with Ctrl-C. It keeps what you've entered in the folder data/, so delete that to start again.
 
-Other people join only by invitation, which you send from **People** in the account menu. With no mail settings, each invitation's link is printed in the terminal. Admins give out roles, and can demote or disable each other. The server also starts with no settings at all, but nobody can sign in until it has an admin.
+Other people join only by invitation, which you send from **People** in the account menu. If there are no mail settings, `stet run` prints each invitation's link in the terminal. Admins give out roles, and can demote or disable each other. The server also starts with no settings at all, but nobody can sign in until it has an admin.
 
 ## What's proved
 `stet prove --thorough` proves the rules below for every input. In short, the sensors are counted correctly, unsafe downtime is never confirmed, and a booking that becomes unsafe later is flagged.
