@@ -41,7 +41,7 @@ pub fn by_sensor(plan: Plan, day: Int, ids: [Text]) -> Map<Text, List<Text>> {
 
 // Returns the blockers of each of `starts`, by its id. Those that have the same first stops share
 // one search, and in a wide outage that's nearly all of them.
-fn by_station(listed: Network, off: [Text], starts: [Text]) -> Map<Text, List<Text>> {
+pub fn by_station(listed: Network, off: [Text], starts: [Text]) -> Map<Text, List<Text>> {
   claim every start in starts { result.get(start) == of_station(listed, off, start) }
 
   catchments = find_catchments(listed, off)
@@ -54,8 +54,12 @@ fn by_station(listed: Network, off: [Text], starts: [Text]) -> Map<Text, List<Te
 
     if found.has(start) { continue }
     first = stops_of(catchments, [start])
-    if not searched.has(first) { searched[first] = from_first(onward, off, first) }
-    found[start] = searched[first]
+    if searched.get(first) is some(ids) {
+      found[start] = ids
+    } else {
+      found[start] = from_first(onward, off, first)
+      searched[first] = found[start]
+    }
   }
 
   found

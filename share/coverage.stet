@@ -211,7 +211,7 @@ pub spec fn Coverage.has_its_losses(
   hops: Map<Text, Int>,
   failed: [Text],
 ) -> Bool {
-  every id: Text {
+  (every id, sensor in @silent { listed.sensors.get(id) == sensor }) and every id: Text {
     @silent.has(id)
       == (listed.sensors.get(id) is some(sensor)
         and sensor.volcano_ids.has(@id)

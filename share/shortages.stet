@@ -90,6 +90,10 @@ pub fn on_day(plan: Plan, day: Day) -> List<Shortage> {
 
 // Finds what's behind each volcano's shortage, with one search for them all.
 fn explain(plan: Plan, day: Day, take short: List<Coverage>) -> List<Shortage> {
+  proved require every volcano in short {
+    every id, sensor in volcano.silent { plan.network.sensors.get(id) == sensor }
+  }
+
   claim result.size == short.size
   claim every shortage in result { shortage.has_its_blockers(plan, day) }
   claim every id: Text {
@@ -98,17 +102,25 @@ fn explain(plan: Plan, day: Day, take short: List<Coverage>) -> List<Shortage> {
     }
   }
 
-  (off, lost) = (plan.stations_off(day), short.flat_map(it => it.silent.keys()))
-  by_sensor = blockers.by_sensor(plan, day, lost)
+  conditions = plan.conditions(day)
+  prove conditions.off == plan.stations_off(day)
+    and conditions.failed_sensors == plan.failed(:sensor, day)
+  starts = short.map(it => starts_of(it.silent, conditions.failed_sensors))
+  all_starts = starts.flat_map(it => it)
+  by_station = blockers.by_station(plan.network, conditions.off, all_starts)
   var found = List<Shortage>()
   spec all = short
   for at, volcano in take short {
     invariant found.size == at
 
-    prove every id in volcano.silent.keys() { lost.has(id) }
-    prove every id, _ in volcano.silent { lost.has(id) }
-    blocking = blockers_of_any(volcano.silent, by_sensor, off)
-    failed = failures_behind(plan, day, volcano, blocking)
+    prove every start in starts[at] { all_starts.has(start) }
+    blocking = blockers_of_any(starts[at], by_station, conditions.off)
+    prove every id: Text {
+      blocking.has(id)
+        == starts[at].any(start => blockers.of_station(plan.network, conditions.off, start).has(id))
+    }
+
+    failed = failures_behind(conditions, volcano, blocking)
     span = Span { first: day, last: day }
     shortage = Shortage { span, volcano, blockers: blocking, failed }
     prove shortage.has_its_blockers(plan, day)
@@ -126,21 +138,36 @@ fn explain(plan: Plan, day: Day, take short: List<Coverage>) -> List<Shortage> {
   found
 }
 
+// The stations of those of these sensors that haven't failed.
+fn starts_of(sensors: Sensors, failed: [Text]) -> List<Text> {
+  claim every id, sensor in sensors { failed.has(id) or result.has(sensor.station_id) }
+  claim every start in result {
+    any id, sensor in sensors { sensor.station_id == start and not failed.has(id) }
+  }
+
+  var starts = List<Text>()
+  for id, sensor in sensors {
+    if not failed.has(id) { starts.push(sensor.station_id) }
+  }
+
+  starts
+}
+
 // They come in the order of `off`, so that two days' lists can be compared.
-fn blockers_of_any(sensors: Sensors, by_sensor: Map<Text, List<Text>>, off: [Text]) -> List<Text> {
+fn blockers_of_any(starts: [Text], by_station: Map<Text, List<Text>>, off: [Text]) -> List<Text> {
   claim every id: Text {
     result.has(id)
       == (off.has(id)
-        and any sensor_id, _ in sensors { by_sensor.get(sensor_id) is some(ids) and ids.has(id) })
+        and any start in starts { by_station.get(start) is some(ids) and ids.has(id) })
   }
 
-  of_each = sensors.keys().map(id => by_sensor[id][..])
+  of_each = starts.map(start => by_station[start][..])
   off.filter(id => of_each.any(it => it.has(id)))
 }
 
-fn failures_behind(plan: Plan, day: Int, volcano: Coverage, blocking: [Text]) -> List<Equipment> {
-  stations = plan.failed(:station, day).filter(id => blocking.has(id))
-  sensors = plan.failed(:sensor, day).filter(id => volcano.silent.has(id))
+fn failures_behind(conditions: Conditions, volcano: Coverage, blocking: [Text]) -> List<Equipment> {
+  stations = conditions.failed_stations.filter(id => blocking.has(id))
+  sensors = conditions.failed_sensors.filter(id => volcano.silent.has(id))
   stations.map(id => Equipment { kind: :station, id })
     + sensors.map(id => Equipment { kind: :sensor, id })
 }

@@ -96,6 +96,8 @@ test "the shortages say of each day just what that day shows by itself" (seed: I
     expect listed.map(it => it.volcano).sorted_by(it => it.id[..])
       == short.sorted_by(it => it.id[..])
     expect listed.all(it => it.blockers == one_at_a_time(plan, day, it.volcano.silent))
-    expect listed.all(it => it.failed == failures_behind(plan, day, it.volcano, it.blockers))
+    expect listed.all(
+      it => it.failed == failures_behind(plan.conditions(day), it.volcano, it.blockers)
+    )
   }
 }
