@@ -186,6 +186,10 @@ pub fn short_volcanoes(plan: Plan, day: Int) -> List<Coverage> {
 
   prove every id, _ in plan.network.volcanoes { all.any(it => it.id == id) }
   short.retain(it => it.margin() is :short)
+  prove every volcano in short {
+    any other in all { identical(other, volcano) }
+  }
+
   prove every volcano in short { is_short(plan, day, volcano.id) }
   prove every volcano in all {
     if is_short(plan, day, volcano.id) { short.any(it => it.id == volcano.id) }
@@ -211,12 +215,13 @@ pub spec fn Coverage.has_its_losses(
   hops: Map<Text, Int>,
   failed: [Text],
 ) -> Bool {
-  (every id, sensor in @silent { listed.sensors.get(id) == sensor }) and every id: Text {
-    @silent.has(id)
-      == (listed.sensors.get(id) is some(sensor)
-        and sensor.volcano_ids.has(@id)
-        and (not hops.has(sensor.station_id) or failed.has(id)))
-  }
+  (every id, sensor in @silent { listed.sensors.get(id)?.station_id == sensor.station_id })
+    and every id: Text {
+      @silent.has(id)
+        == (listed.sensors.get(id) is some(sensor)
+          and sensor.volcano_ids.has(@id)
+          and (not hops.has(sensor.station_id) or failed.has(id)))
+    }
 }
 
 pub spec fn is_short(plan: Plan, day: Int, id: Text) -> Bool {

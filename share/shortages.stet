@@ -91,7 +91,9 @@ pub fn on_day(plan: Plan, day: Day) -> List<Shortage> {
 // Finds what's behind each volcano's shortage, with one search for them all.
 fn explain(plan: Plan, day: Day, take short: List<Coverage>) -> List<Shortage> {
   proved require every volcano in short {
-    every id, sensor in volcano.silent { plan.network.sensors.get(id) == sensor }
+    every id, sensor in volcano.silent {
+      plan.network.sensors.get(id)?.station_id == sensor.station_id
+    }
   }
 
   claim result.size == short.size
