@@ -143,7 +143,13 @@ pub fn on_day(plan: Plan, day: Int) -> List<Coverage> {
   claim result.map(it => it.id) == plan.network.volcanoes.keys()
   claim every volcano in result { volcano.is_true_of(plan, day) }
   claim every volcano in result {
-    volcano.has_its_losses(plan.network, plan.hops_on(day), plan.failed(:sensor, day))
+    are_losses(
+      volcano.silent,
+      volcano.id,
+      plan.network,
+      plan.hops_on(day),
+      plan.failed(:sensor, day),
+    )
   }
 
   // The page shows a volcano as short on just the days when downtime would be refused.
@@ -154,15 +160,17 @@ pub fn on_day(plan: Plan, day: Int) -> List<Coverage> {
   var covered = List<Coverage>()
   for id, volcano in plan.network.volcanoes {
     invariant every done in covered { done.is_true_of(plan, day) }
-    invariant every done in covered { done.has_its_losses(plan.network, hops, failed) }
+    invariant every done in covered { are_losses(done.silent, done.id, plan.network, hops, failed) }
 
+    own = silent.filter((_, sensor) => sensor.volcano_ids.has(id))
+    prove are_losses(own, id, plan.network, hops, failed)
     covered.push(Coverage {
       id,
       name: volcano.name,
       required: allowance.needs(allowed, id, volcano.required),
       has_allowance: allowed.any(it => it.volcano_id == id),
       connected: relays.connected_sensors(plan.network, hops, failed, id),
-      silent: silent.filter((_, sensor) => sensor.volcano_ids.has(id)),
+      silent: own,
     })
   }
 
@@ -173,7 +181,13 @@ pub fn on_day(plan: Plan, day: Int) -> List<Coverage> {
 pub fn short_volcanoes(plan: Plan, day: Int) -> List<Coverage> {
   claim result.is_empty() == plan.is_safe_on(day)
   claim every volcano in result {
-    volcano.has_its_losses(plan.network, plan.hops_on(day), plan.failed(:sensor, day))
+    are_losses(
+      volcano.silent,
+      volcano.id,
+      plan.network,
+      plan.hops_on(day),
+      plan.failed(:sensor, day),
+    )
   }
 
   claim every id: Text { result.any(it => it.id == id) == is_short(plan, day, id) }
@@ -208,18 +222,21 @@ spec fn Coverage.is_true_of(self, plan: Plan, day: Int) -> Bool {
     and @silent == silent_sensors(plan, day).filter((_, sensor) => sensor.volcano_ids.has(@id))
 }
 
-// Whether `silent` has just those of its sensors that have no chain or have failed.
-pub spec fn Coverage.has_its_losses(
-  self,
+// Whether `silent` has just those of a volcano's sensors that have no chain or have failed.
+pub spec fn are_losses(
+  silent: Sensors,
+  volcano_id: Text,
   listed: Network,
   hops: Map<Text, Int>,
   failed: [Text],
 ) -> Bool {
-  (every id, sensor in @silent { listed.sensors.get(id)?.station_id == sensor.station_id })
+  opaque
+
+  (every id, sensor in silent { listed.sensors.get(id)?.station_id == sensor.station_id })
     and every id: Text {
-      @silent.has(id)
+      silent.has(id)
         == (listed.sensors.get(id) is some(sensor)
-          and sensor.volcano_ids.has(@id)
+          and sensor.volcano_ids.has(volcano_id)
           and (not hops.has(sensor.station_id) or failed.has(id)))
     }
 }

@@ -50,7 +50,10 @@ proof fn loses_what_is_cut_off(
   failed: [Text],
   short: [Coverage],
 ) {
-  require every volcano in short { volcano.has_its_losses(listed, hops, failed) }
+  require every volcano in short {
+    coverage.are_losses(volcano.silent, volcano.id, listed, hops, failed)
+  }
+
   claim every id, sensor in listed.sensors {
     failed.has(id) or is_lost(short, id) == is_cut_off_from(short, hops, sensor)
   }
