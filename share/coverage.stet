@@ -4,6 +4,8 @@ import ./network { Network, Sensor }
 import ./planning { Plan }
 import ./relays
 
+part proofs/coverage
+
 // By id.
 pub type Sensors = Map<Text, Sensor>
 
@@ -43,12 +45,8 @@ pub fn silent_sensors(plan: Plan, day: Int) -> Sensors {
       == listed.count((_, sensor) => sensor.volcano_ids.has(id))
   }
 
-  unheard(plan.network, plan.hops_on(day), plan.failed(:sensor, day))
-}
-
-// The same, for a day that has already been traced.
-fn unheard(listed: Network, hops: Map<Text, Int>, failed: [Text]) -> Sensors {
-  listed.sensors.filter((id, sensor) => not hops.has(sensor.station_id) or failed.has(id))
+  (hops, failed) = (plan.hops_on(day), plan.failed(:sensor, day))
+  plan.network.sensors.filter((id, sensor) => not hops.has(sensor.station_id) or failed.has(id))
 }
 
 // While a failure is open, no sensor is counted on the strength of what has failed. One that isn't
@@ -156,13 +154,18 @@ pub fn on_day(plan: Plan, day: Int) -> List<Coverage> {
   claim result.any(it => it.margin() is :short) == not plan.is_safe_on(day)
 
   (hops, failed, allowed) = (plan.hops_on(day), plan.failed(:sensor, day), plan.allowances_on(day))
-  silent = unheard(plan.network, hops, failed)
+  silent = silent_by_volcano(plan.network, hops, failed)
   var covered = List<Coverage>()
   for id, volcano in plan.network.volcanoes {
     invariant every done in covered { done.is_true_of(plan, day) }
     invariant every done in covered { are_losses(done.silent, done.id, plan.network, hops, failed) }
 
-    own = silent.filter((_, sensor) => sensor.volcano_ids.has(id))
+    own = silent.get(id) else Map()
+    prove every sensor_id: Text {
+      own.get(sensor_id) == if_lost(plan.network, hops, failed, id, sensor_id)
+    }
+
+    proof is_its_share(plan, day, id, own)
     prove are_losses(own, id, plan.network, hops, failed)
     covered.push(Coverage {
       id,
@@ -175,6 +178,44 @@ pub fn on_day(plan: Plan, day: Int) -> List<Coverage> {
   }
 
   covered
+}
+
+// One pass over the sensors is quicker than one for each volcano.
+fn silent_by_volcano(listed: Network, hops: Map<Text, Int>, failed: [Text]) -> Map<Text, Sensors> {
+  claim every volcano_id: Text {
+    every id: Text {
+      listed_under(result, volcano_id, id) == if_lost(listed, hops, failed, volcano_id, id)
+    }
+  }
+
+  var found = Map<Text, Sensors>()
+  for id, sensor in listed.sensors {
+    invariant every volcano_id: Text {
+      every done: Text {
+        listed_under(found, volcano_id, done)
+          == if _rest.has(done) { none } else { if_lost(listed, hops, failed, volcano_id, done) }
+      }
+    }
+
+    if hops.has(sensor.station_id) and not failed.has(id) { continue }
+    spec before = found
+    for at, watched in sensor.volcano_ids {
+      invariant every volcano_id: Text {
+        every other: Text {
+          listed_under(found, volcano_id, other)
+            == if other == id and sensor.volcano_ids[..at].has(volcano_id) {
+              some(sensor)
+            } else {
+              listed_under(before, volcano_id, other)
+            }
+        }
+      }
+
+      found.get_or_insert(watched, Map())[id] = sensor
+    }
+  }
+
+  found
 }
 
 // The headline, the shortages and the flags all go by this.
@@ -210,39 +251,4 @@ pub fn short_volcanoes(plan: Plan, day: Int) -> List<Coverage> {
   }
 
   short
-}
-
-spec fn Coverage.is_true_of(self, plan: Plan, day: Int) -> Bool {
-  plan.network.volcanoes.get(@id) is some(volcano)
-    and @name == volcano.name
-    and @required == allowance.needs(plan.allowances_on(day), @id, volcano.required)
-    and @has_allowance == plan.allowances_on(day).any(it => it.volcano_id == @id)
-    and @connected
-      == relays.connected_sensors(plan.network, plan.hops_on(day), plan.failed(:sensor, day), @id)
-    and @silent == silent_sensors(plan, day).filter((_, sensor) => sensor.volcano_ids.has(@id))
-}
-
-// Whether `silent` has just those of a volcano's sensors that have no chain or have failed.
-pub spec fn are_losses(
-  silent: Sensors,
-  volcano_id: Text,
-  listed: Network,
-  hops: Map<Text, Int>,
-  failed: [Text],
-) -> Bool {
-  opaque
-
-  (every id, sensor in silent { listed.sensors.get(id)?.station_id == sensor.station_id })
-    and every id: Text {
-      silent.has(id)
-        == (listed.sensors.get(id) is some(sensor)
-          and sensor.volcano_ids.has(volcano_id)
-          and (not hops.has(sensor.station_id) or failed.has(id)))
-    }
-}
-
-pub spec fn is_short(plan: Plan, day: Int, id: Text) -> Bool {
-  plan.network.volcanoes.get(id) is some(volcano)
-    and relays.connected_sensors(plan.network, plan.hops_on(day), plan.failed(:sensor, day), id)
-      < allowance.needs(plan.allowances_on(day), id, volcano.required)
 }
